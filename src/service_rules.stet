@@ -1,0 +1,108 @@
+// The yard's own service rules, as it writes them in rules.csv.
+import csv
+import ./sheet { refusal }
+import ./units { GivenCount, GivenHours, Name }
+
+pub type HourLimit = GivenHours where it > 0, "must be more than 0"
+pub type CountLimit = GivenCount where it > 0, "must be more than 0"
+pub type MonthLimit = Int where 1 <= it <= 12_000
+
+// How much use is allowed between two services. A limit that's none doesn't apply.
+pub data Limits {
+  hours: HourLimit? = none,
+  months: MonthLimit? = none,
+  assemblies: CountLimit? = none,
+}
+
+pub data Rule { service: Name, limits: Limits, includes: List<Name> }
+
+pub type Rules { by_kind: Map<Name, List<Rule>> }
+
+pub fn Rules.has_kind(self, kind: Name) -> Bool { @by_kind.has(kind) }
+
+pub fn Rules.for_kind(self, kind: Name) -> [Rule] {
+  rules = @by_kind.get(kind) else return []
+  rules
+}
+
+// Returns the services that count as done along with this one: itself, those that it includes,
+// those that they include, and so on. It's none if this kind of part has no such service.
+pub fn Rules.done_with(self, kind: Name, service: Name) -> List<Name>? {
+  rules = @for_kind(kind)
+  if not rules.any(rule => rule.service == service) { return none }
+
+  var done: List<Name> = [service], next = 0
+  while next < done.size {
+    rule = rules.first_where(rule => rule.service == done[next])
+      else panic("`parse` refuses a rule that includes an unknown service")
+    for smaller in rule.includes { done.push_unique(smaller) }
+    next += 1
+  }
+
+  done
+}
+
+data Row is csv.Csv {
+  kind: Name,
+  service: Name,
+  hours: HourLimit?,
+  months: MonthLimit?,
+  assemblies: CountLimit?,
+  includes: Text?,
+}
+
+pub fn parse(text: Str) -> Rules {
+  var by_kind = Map<Name, List<Rule>>()
+  for (line, row) in sheet.rows<Row>(text, optional: [
+    "hours", "months", "assemblies", "includes",
+  ]) {
+    edit siblings = by_kind.get_or_insert(row.kind, [])
+    if siblings.any(rule => rule.service == row.service) {
+      fail refusal("line {line}: {row.kind} already has a rule for {row.service}")
+    }
+
+    includes = parse_names(row.includes)
+      else fail refusal("line {line}: includes must be names with semicolons between them")
+    limits = Limits { hours: row.hours, months: row.months, assemblies: row.assemblies }
+    siblings.push(Rule { service: row.service, limits, includes })
+  }
+
+  rules = Rules { by_kind }
+  rules.refuse_unknown_includes()
+  rules.refuse_circles()
+  rules
+}
+
+fn parse_names(cell: Text?) -> List<Name>? {
+  text = cell else return []
+  var names = List<Name>()
+  for name in text.split(';') { names.push(try Name.of(name.trim())) }
+  names
+}
+
+fn Rules.refuse_unknown_includes(self) {
+  for kind, rules in @by_kind {
+    for rule in rules {
+      for smaller in rule.includes {
+        if not rules.any(other => other.service == smaller) {
+          fail refusal("{rule.service} includes {smaller}, but {kind} has no rule for that")
+        }
+      }
+    }
+  }
+}
+
+// In a circle, the smallest service would restart the largest one's clock.
+fn Rules.refuse_circles(self) {
+  for kind, rules in @by_kind {
+    for rule in rules {
+      if rule.includes.any(
+        smaller => @done_with(kind, smaller) is some(done) and done.has(rule.service)
+      ) {
+        fail refusal(
+          "{rule.service} for {kind} includes itself, directly or through another service"
+        )
+      }
+    }
+  }
+}

@@ -1,0 +1,55 @@
+import ./sheet { Refusal }
+
+const header = "kind,service,hours,months,assemblies,includes\n"
+
+fn problem(text: Str) -> Text {
+  _ = parse(text) catch Refusal(e) { return e.message }
+  "accepted"
+}
+
+test "a rule has any of the three limits" {
+  rules = parse("Kind, Service, Hours, Months\nrope, inspect, 250.5,\n,,,\nrope,replace,,24\n")
+  expect rules.for_kind("rope").map(rule => rule.limits)
+    == [Limits { hours: 250.5 }, Limits { months: 24 }]
+  expect rules.has_kind("rope") and not rules.has_kind("mast")
+}
+
+test "a service includes the smaller ones at any depth, for its own kind alone" {
+  rules = parse(
+    header + """
+      winch,overhaul,4000,,,brakes; paint
+      winch,brakes,1000,,,oil
+      winch,paint,,60,,oil
+      winch,oil,250,,,
+      mast,paint,,60,,
+      """
+  )
+  expect rules.done_with("winch", "overhaul") == ["overhaul", "brakes", "paint", "oil"]
+  expect rules.done_with("winch", "oil") == ["oil"]
+  expect rules.done_with("mast", "paint") == ["paint"]
+  expect rules.done_with("mast", "oil") is none
+}
+
+test "rules that contradict themselves are refused" {
+  expect problem(header + "rope,a,1,,,\nrope,a,2,,,") == "line 3: rope already has a rule for a"
+  expect problem(header + "rope,a,1,,,b\nmast,b,2,,,")
+    == "a includes b, but rope has no rule for that"
+  expect problem(header + each("rope,a,1,,,a", "rope,a,1,,,b\nrope,b,1,,,c\nrope,c,1,,,a"))
+    == "a for rope includes itself, directly or through another service"
+}
+
+test "a malformed file is refused" {
+  expect problem("") == "there's no header row"
+  expect problem("kind,service,month\n")
+    == `the column "month" isn't one of kind, service, hours, months, assemblies, includes`
+  row = each(
+    ",a,1,,,",
+    "rope,a,0,,,",
+    "rope,a,,0,,",
+    "rope,a,,,-1,",
+    "rope,a,x,,,",
+    "rope,a,1,,,;",
+    "rope",
+  )
+  expect problem(header + row).contains("line 2")
+}
