@@ -4,6 +4,7 @@ import time
 // The name of a part, a crane, a kind of part or a service.
 pub type Name = Text
   where not it.is_empty(), "can't be blank",
+    it == it.trim(), "can't begin or end with a space",
     not it.chars.any(char => char.is_unsafe_to_print()), "can't hold control characters"
 
 pub type Hours = Decimal(2)

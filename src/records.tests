@@ -1,0 +1,41 @@
+import ./sheet { Refusal }
+
+fn problem(row: Str) -> Text {
+  _ = parse("time,event,part,crane,hours\n{row}") catch Refusal(e) { return e.message }
+  "accepted"
+}
+
+test "records read back as they were saved" (records: List<Record>) {
+  expect parse(format(records)) == records
+}
+
+test "a file needs only the columns that it uses, in any order" {
+  expect parse("\u{feff}Crane,Hours,Event,Time\r\nTC 1, 12.5 ,reading,1970-01-01 00:10\r\n")
+    == [Record { at: 10, event: :reading("TC 1", 12.5) }]
+}
+
+test "a row with a missing, spare or bad cell is refused" {
+  expect problem("2027-01-05,fit,W1,TC1,")
+    == "line 2: the time must be a date and a time of day, such as 2027-01-05 08:30"
+  expect problem("2027-01-05 08:00,swap,W1,TC1,")
+    == "line 2: the event must be new, fit, remove, reading, service, used or retire"
+  expect problem("2027-01-05 08:00,fit,W1,,") == "line 2: this event needs a value under crane"
+  expect problem("2027-01-05 08:00,fit,W1,TC1,40")
+    == "line 2: hours must be empty when the event is fit"
+  hours = each("-1", "1.005", "10000000.01", "99999999999999999999", "many")
+  expect problem("2027-01-05 08:00,reading,,TC1,{hours}").starts_with("hours: ")
+  expect problem("2027-01-05 08:00,fit,W\u{1b}1,TC1,").starts_with("part: ")
+}
+
+test "within a minute, a removal comes before a service and a fitting" {
+  fit = Record { at: 5, event: :fit("W1", "TC2") }
+  service = Record { at: 5, event: :service("W1", "oil") }
+  remove = Record { at: 5, event: :remove("W1", "TC1") }
+  earlier = Record { at: 4, event: :fit("W1", "TC1") }
+  expect in_order(Set.of([fit, service, remove, earlier])) == [earlier, remove, service, fit]
+}
+
+test "spaces around a name are dropped, even inside quotes" {
+  expect parse("time,event,part\n1970-01-01 00:00,retire,\" W1 \"")[0].event == :retire("W1")
+  expect problem("2027-01-05 08:00,fit,\" \",TC1,") == "line 2: this event needs a value under part"
+}
