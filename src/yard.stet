@@ -1,0 +1,118 @@
+// The yard's cranes and parts, as its records leave them. It's rebuilt from all the records on each
+// run, so one that arrives late lands where it belongs.
+import time
+import ./meter { Meter, Reading }
+import ./part { Conflict, OutsideUse, Part }
+import ./records { Record }
+import ./service_rules { Rules }
+import ./sheet { Refusal, refusal }
+import ./units { Hours, Minute, Name, hours_text, minute_text }
+
+pub type Yard {
+  pub readonly rules: Rules,
+  pub readonly parts: Map<Name, Part> = Map(),
+  meters: Map<Name, Meter> = Map(),
+}
+
+// Fails at the earliest record that can't be true.
+pub fn replay(rules: Rules, history: Set<Record>, today: time.Date) -> Yard {
+  var yard = Yard { rules }
+  for record in records.in_order(history) {
+    // A service that's dated ahead would clear a part before anyone had looked at it.
+    if units.date_of(record.at) > today { fail refusal("{record}: that's after today, {today}") }
+
+    yard.apply(record) catch e {
+      reason = match e {
+        Refusal(refused) => refused.message
+        Conflict(conflict) => explain(conflict)
+      }
+
+      fail refusal("{record}: {reason}")
+    }
+  }
+
+  yard
+}
+
+fn explain(conflict: Conflict) -> Text {
+  match conflict {
+    :still_fitted(stint) => "the part is on {stint.crane}, since {minute_text(stint.span.start)}"
+    :not_fitted => "the part isn't on a crane then"
+    :out_of_order => "the part's previous move isn't before that"
+  }
+}
+
+fn Yard.apply(edit self, record: Record) {
+  at = record.at
+  match record.event {
+    :reading(crane, hours) => @add_reading(crane, Reading { at, hours })
+    :new(name, kind) => @add_part(Part(name, kind, at))
+    :remove(name, crane) => in_use(edit @parts, name).remove(crane, at)
+    :service(name, service) => {
+      edit serviced = in_use(edit @parts, name)
+      done = @rules.done_with(serviced.kind, service)
+        else fail refusal("the rules have no such service for {serviced.kind}")
+      serviced.service(done, at)
+    }
+    :used(name, hours, assemblies) =>
+      in_use(edit @parts, name).add_outside_use(OutsideUse { at, hours, assemblies })
+    :fit(name, crane) => {
+      in_use(edit @parts, name).fit(crane, at)
+
+      // Without a reading to start from, nothing says how long the first interval was.
+      if not @meters.has(crane) {
+        fail refusal("{crane} needs a reading at or before that time")
+      }
+    }
+    :retire(name) => in_use(edit @parts, name).retire(at)
+  }
+}
+
+fn in_use(edit parts: Map<Name, Part>, name: Name) -> edit Part fails Refusal {
+  edit found = parts.get(name) else fail refusal("{name} has no \"new\" record by then")
+  if found.retired_at is some(at) { fail refusal("{name} was retired at {minute_text(at)}") }
+  found
+}
+
+fn Yard.add_part(edit self, take added: Part) {
+  if @parts.get(added.name) is some(known) {
+    fail refusal("{known.name} was already new at {minute_text(known.new_at)}")
+  }
+
+  if not @rules.has_kind(added.kind) { fail refusal("the rules have no kind named {added.kind}") }
+  @parts[added.name] = added
+}
+
+fn Yard.add_reading(edit self, crane: Name, reading: Reading) {
+  if not @meters.has(crane) {
+    @meters[crane] = Meter(reading)
+    return
+  }
+
+  edit crane_meter = @meters.get(crane) else panic("that was just tested")
+  if not crane_meter.add(reading) {
+    latest = crane_meter.latest()
+    fail refusal("the meter read {hours_text(latest.hours)} at {minute_text(latest.at)}")
+  }
+}
+
+pub fn Yard.meter_of(self, crane: Name) -> read Meter {
+  @meters.get(crane) else panic("a part is only fitted to a crane that has a reading")
+}
+
+// Returns the hours that a part is charged for its work from this time on, on every crane.
+pub fn Yard.hours_since(self, worker: Part, since: Minute) -> Hours {
+  cranes = Set.of(worker.stints.map(stint => stint.crane)).keys()
+  cranes.sum(crane => @meter_of(crane).charge(worker.spans_on(crane, since)))
+    + worker.outside_use.filter(use => use.at >= since).sum(use => use.hours)
+}
+
+// Returns the cranes on which a part has been since this time and since their latest reading. It
+// may have worked hours there that it hasn't been charged yet.
+pub fn Yard.unread_cranes(self, worker: Part, since: Minute) -> Set<Name> {
+  unread = worker.stints.filter(stint => {
+    stint.span.ends_after(max(since, @meter_of(stint.crane).latest().at))
+  })
+
+  Set.of(unread.map(stint => stint.crane))
+}
