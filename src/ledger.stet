@@ -1,0 +1,60 @@
+// The yard's folder: rules.csv, which the yard writes, and ledger.csv, which holds every record.
+import io
+import time
+import ./records { Record }
+import ./service_rules { Rules }
+import ./sheet { refusal }
+import ./yard { Yard }
+
+// Withdrawals come first, so a file can be withdrawn whole and sent again with one row mended.
+pub data Batch { withdrawn: Set<Record>, added: Set<Record> }
+
+// What a batch did. `before` is none if the ledger had stopped fitting the rules or the date, which
+// mustn't prevent the batch that mends it.
+pub data Receipt { before: Yard?, after: Yard, added: Int, known: Int, withdrawn: Int }
+
+pub data NotSaved { cause: io.Error }
+
+// Keeps all of the batch, or none of it.
+pub fn record(folder: Path, batch: Batch, today: time.Date) -> Receipt {
+  _lock = io.lock("{folder}/")
+  rules = read_rules(folder)
+  earlier = read_history(folder) catch io.Error { reason: :missing, .. } { Set<Record>() }
+  if batch.withdrawn.difference(earlier).keys().first() is some(absent) {
+    fail refusal("{absent}: that isn't in the ledger, so it can't be withdrawn")
+  }
+
+  kept = earlier.difference(batch.withdrawn)
+  history = kept.union(batch.added)
+  after = yard.replay(rules, history, today)
+  save(folder, history)
+
+  added = history.size - kept.size
+  Receipt {
+    before: replay_if_valid(rules, earlier, today),
+    after,
+    added,
+    known: batch.added.size - added,
+    withdrawn: batch.withdrawn.size,
+  }
+}
+
+fn replay_if_valid(rules: Rules, history: Set<Record>, today: time.Date) -> Yard? {
+  yard.replay(rules, history, today) catch _ { none }
+}
+
+fn save(folder: Path, history: Set<Record>) {
+  io.save("{folder}/ledger.csv", records.format(records.in_order(history))) catch cause {
+    fail NotSaved { cause }
+  }
+}
+
+fn read_rules(folder: Path) -> Rules {
+  text = io.read_text("{folder}/rules.csv")
+  service_rules.parse(text) catch e { fail refusal("rules.csv: {e.message}") }
+}
+
+fn read_history(folder: Path) -> Set<Record> {
+  text = io.read_text("{folder}/ledger.csv")
+  Set.of(records.parse(text) catch e { fail refusal("ledger.csv: {e.message}") })
+}
