@@ -15,6 +15,11 @@ pub data Receipt { before: Yard?, after: Yard, added: Int, known: Int, withdrawn
 
 pub data NotSaved { cause: io.Error }
 
+// A save replaces the ledger whole, so a reader needs no lock.
+pub fn load(folder: Path, today: time.Date) -> Yard {
+  yard.replay(read_rules(folder), read_history(folder), today)
+}
+
 // Keeps all of the batch, or none of it.
 pub fn record(folder: Path, batch: Batch, today: time.Date) -> Receipt {
   _lock = io.lock("{folder}/")

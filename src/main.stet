@@ -9,6 +9,7 @@ import ./ledger { Batch, NotSaved }
 import ./records { Record }
 import ./report
 import ./sheet { Refusal, refusal }
+import ./units { Name }
 
 // Keeps the service clocks of crane parts as they move between machines.
 data Options {
@@ -19,6 +20,7 @@ data Options {
 
 type Command =
   | record(files: List<cli.File>, RecordOptions)  // add the records in CSV files
+  | show(parts: List<Name>)                       // print the clocks of these parts, or of all
 
 data RecordOptions {
   withdraw: List<cli.File>,  // first take this file's records out of the ledger
@@ -43,6 +45,11 @@ fn run(options: Options) -> Answer {
       if files.is_empty() and withdraw.is_empty() { fail refusal("name a file of records") }
       batch = Batch { withdrawn: read_records(withdraw), added: read_records(files) }
       Answer { text: report.receipt(ledger.record(folder, batch, today)) }
+    }
+    :show(parts) => {
+      state = ledger.load(folder, today)
+      names = if parts.is_empty() { state.names_in_use() } else { parts }
+      Answer { text: report.parts(state, names, today) }
     }
   }
 }

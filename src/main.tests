@@ -108,10 +108,38 @@ test "a file that can't be read is named, and a damaged ledger is left alone" wi
   })
 }
 
+test "show prints each clock, and marks hours that await a reading" with scenarios {
+  with_yard(() => {
+    write_file(
+      "more.csv",
+      header + """
+        2026-01-01 08:00,used,W2,,250,1,,
+        2026-01-01 08:00,new,M2,,,,mast,
+        2026-01-02 08:00,retire,M2,,,,,
+        """,
+    )
+    expect craneclock("record more.csv").exit_code == 0
+    expect craneclock("show") == printed("""
+      PART  KIND   WHERE  SERVICE   HOURS      ASSEMBLIES  SINCE       DUE ON      STATUS
+      M1    mast   TC1    bolts     100+       1/2         2026-01-01  2027-01-01  -
+      W1    winch  TC1    oil       100+/250   1           2026-01-01  2026-07-01  -
+      W1    winch  TC1    overhaul  100+/1000  1           2026-01-01  2028-01-01  -
+      W2    winch  yard   oil       250/250    1           2026-01-01  2026-07-01  due
+      W2    winch  yard   overhaul  250/1000   1           2026-01-01  2028-01-01  -
+
+      + Hours aren't counted beyond a crane's last reading:
+        TC1 was last read at 2026-02-01 08:00
+      """)
+    expect craneclock("show M2").stdout.contains("M2    mast  retired")
+    expect craneclock("show W1 W9") == refused_with("there's no part named W9")
+  })
+}
+
 table Concurrent | arguments: Str {
   swap           | "record swap.csv"
   rival          | "record rival.csv"
   late           | "record late.csv"
+  show           | "show"
 }
 
 test "two commands at once act as if one ran after the other" (

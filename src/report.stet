@@ -1,7 +1,10 @@
 // The text that each command prints.
+import time
 import unicode
+import ./clock { ServiceClock, clocks_of }
 import ./ledger { Receipt }
-import ./units { Hours, Name, hours_text }
+import ./part { Part }
+import ./units { Hours, Name, hours_text, minute_text }
 import ./yard { Yard }
 
 // Says what a batch added, and how it changed the hours that parts are charged.
@@ -28,4 +31,71 @@ pub fn receipt(done: Receipt) -> Text {
 
 fn hours_since_new(state: Yard, name: Name) -> Hours {
   if state.parts.get(name) is some(found) { state.hours_since(found, found.new_at) } else { 0 }
+}
+
+// Lists every clock of these parts.
+pub fn parts(state: Yard, names: [Name], today: time.Date) -> Text {
+  var listing = ClockTable()
+  for name in names {
+    shown = state.part_named(name)
+    for each in clocks_of(state, shown) {
+      is_due = shown.retired_at is none and each.is_due(today)
+      listing.add(shown, each, if is_due { "due" } else { "-" })
+    }
+  }
+
+  listing.text(state)
+}
+
+type ClockTable { rows: List<List<Text>>, unread_cranes: Set<Name> = Set() }
+
+fn ClockTable.new() -> ClockTable {
+  ClockTable {
+    rows: [
+      ["PART", "KIND", "WHERE", "SERVICE", "HOURS", "ASSEMBLIES", "SINCE", "DUE ON", "STATUS"],
+    ],
+  }
+}
+
+fn ClockTable.add(edit self, owner: Part, shown: ServiceClock, status: Str) {
+  is_unread = shown.unread_cranes.size > 0
+  @unread_cranes.add_all(shown.unread_cranes)
+  @rows.push([
+    owner.name,
+    owner.kind,
+    location(owner),
+    shown.service,
+    out_of(
+      hours_text(shown.hours) + if is_unread { "+" } else { "" },
+      shown.limits.hours.map(limit => hours_text(limit)),
+    ),
+    out_of("{shown.assemblies}", shown.limits.assemblies.map(limit => "{limit}")),
+    "{shown.started}",
+    if shown.due_date() is some(date) { "{date}" } else { "-" },
+    status,
+  ])
+}
+
+fn ClockTable.text(self, state: Yard) -> Text {
+  unicode.format_table(@rows, []) + last_readings(state, @unread_cranes)
+}
+
+fn last_readings(state: Yard, cranes: Set<Name>) -> Text {
+  if cranes.is_empty() { return "" }
+
+  var text = "\n+ Hours aren't counted beyond a crane's last reading:\n"
+  for crane in cranes.keys().sorted() {
+    text += "  {crane} was last read at {minute_text(state.meter_of(crane).latest().at)}\n"
+  }
+
+  text
+}
+
+fn out_of(used: Str, limit: Text?) -> Text {
+  if limit is some(allowed) { "{used}/{allowed}" } else { used }
+}
+
+fn location(owner: Part) -> Text {
+  if owner.retired_at is not none { return "retired" }
+  owner.current_stint()?.crane else "yard"
 }

@@ -96,6 +96,15 @@ fn Yard.add_reading(edit self, crane: Name, reading: Reading) {
   }
 }
 
+pub fn Yard.part_named(self, name: Name) -> read Part fails Refusal {
+  @parts.get(name) else fail refusal("there's no part named {name}")
+}
+
+// Returns the names of the parts that haven't been retired, in order.
+pub fn Yard.names_in_use(self) -> List<Name> {
+  @parts.keys().filter(name => @parts.get(name)?.retired_at is none).sorted()
+}
+
 pub fn Yard.meter_of(self, crane: Name) -> read Meter {
   @meters.get(crane) else panic("a part is only fitted to a crane that has a reading")
 }

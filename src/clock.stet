@@ -1,0 +1,56 @@
+// One service's clock on one part, and when it runs out.
+import time
+import ./part { Part }
+import ./service_rules { Limits }
+import ./units { GivenCount, GivenHours, Hours, Name }
+import ./yard { Yard }
+
+// The use that a part has had since a service. Its hours on `unread_cranes` aren't all known yet.
+pub data ServiceClock {
+  service: Name,
+  limits: Limits,
+  started: time.Date,
+  hours: Hours,
+  assemblies: Int,
+  unread_cranes: Set<Name> = Set(),
+}
+
+// Returns a clock for each of the rules for this kind of part.
+pub fn clocks_of(state: Yard, worker: Part) -> List<ServiceClock> {
+  state.rules.for_kind(worker.kind).map(rule => {
+    since = worker.clock_start(rule.service)
+    ServiceClock {
+      service: rule.service,
+      limits: rule.limits,
+      started: units.date_of(since),
+      hours: state.hours_since(worker, since),
+      assemblies: worker.assemblies_since(since),
+      unread_cranes: state.unread_cranes(worker, since),
+    }
+  })
+}
+
+// Returns the first day on which the part is due by its age. It's none if there's no such limit, or
+// if that's beyond the calendar.
+pub fn ServiceClock.due_date(self) -> time.Date? { @started.plus_months(try @limits.months) }
+
+pub type Limit = hours | months | assemblies
+
+// Use that's still to come, by the end of `last_day`.
+pub data Outlook { last_day: time.Date, hours: GivenHours = 0, assemblies: GivenCount = 0 }
+
+// Returns the limits that this use would reach. Any one of them makes the part due.
+pub fn ServiceClock.limits_reached(self, outlook: Outlook) -> List<Limit> {
+  var reached = List<Limit>()
+  if @limits.hours is some(limit) and @hours >= limit - outlook.hours { reached.push(:hours) }
+  if @due_date() is some(date) and outlook.last_day >= date { reached.push(:months) }
+  if @limits.assemblies is some(limit) and @assemblies >= limit - outlook.assemblies {
+    reached.push(:assemblies)
+  }
+
+  reached
+}
+
+pub fn ServiceClock.is_due(self, today: time.Date) -> Bool {
+  not @limits_reached(Outlook { last_day: today }).is_empty()
+}
