@@ -5,11 +5,12 @@ import io
 import system
 import time
 import zone
+import ./clock { Outlook }
 import ./ledger { Batch, NotSaved }
 import ./records { Record }
 import ./report
 import ./sheet { Refusal, refusal }
-import ./units { Name }
+import ./units { GivenCount, GivenHours, Name }
 
 // Keeps the service clocks of crane parts as they move between machines.
 data Options {
@@ -20,6 +21,7 @@ data Options {
 
 type Command =
   | record(files: List<cli.File>, RecordOptions)  // add the records in CSV files
+  | due(DueOptions)                               // list the work that's due or coming due
   | show(parts: List<Name>)                       // print the clocks of these parts, or of all
 
 data RecordOptions {
@@ -31,6 +33,12 @@ Options is cli.Cli {
 }
 
 RecordOptions is cli.Cli { withdraw as "--withdraw FILE" }
+
+data DueOptions {
+  days: GivenCount = 30,       // look this many days ahead
+  hours: GivenHours = 50,      // look this many working hours ahead
+  assemblies: GivenCount = 1,  // look this many assemblies ahead
+}
 
 data Answer { text: Text, exit_code: u8 = 0 }
 
@@ -45,6 +53,11 @@ fn run(options: Options) -> Answer {
       if files.is_empty() and withdraw.is_empty() { fail refusal("name a file of records") }
       batch = Batch { withdrawn: read_records(withdraw), added: read_records(files) }
       Answer { text: report.receipt(ledger.record(folder, batch, today)) }
+    }
+    :due(DueOptions { days, hours, assemblies }) => {
+      last_day = today.plus_days(days) else fail refusal("--days goes beyond the year 9999")
+      outlook = Outlook { last_day, hours, assemblies }
+      Answer { text: report.work(ledger.load(folder, today), today, outlook) }
     }
     :show(parts) => {
       state = ledger.load(folder, today)

@@ -135,6 +135,48 @@ test "show prints each clock, and marks hours that await a reading" with scenari
   })
 }
 
+test "due lists what's due, then what's coming, with the limits that cause it" with scenarios {
+  with_yard(() => {
+    write_file("more.csv", header + "2026-01-01 08:00,used,W2,,250,1,,")
+    expect craneclock("record more.csv").exit_code == 0
+    expect craneclock("due") == printed("""
+      1 due, and 2 coming due by 2026-07-01 or within 50 hours or 1 assembly.
+
+      PART  KIND   WHERE  SERVICE  HOURS     ASSEMBLIES  SINCE       DUE ON      STATUS
+      W2    winch  yard   oil      250/250   1           2026-01-01  2026-07-01  due: hours
+      M1    mast   TC1    bolts    100+      1/2         2026-01-01  2027-01-01  soon: assemblies
+      W1    winch  TC1    oil      100+/250  1           2026-01-01  2026-07-01  soon: months
+
+      + Hours aren't counted beyond a crane's last reading:
+        TC1 was last read at 2026-02-01 08:00
+      """)
+    expect craneclock("due --days 0 --hours 150 --assemblies 0").stdout.contains("soon: hours\n")
+    expect craneclock("due --days 9999999") == refused_with("--days goes beyond the year 9999")
+  })
+}
+
+test "an empty list still warns of old readings, and leaves out retired parts" with scenarios {
+  with_yard(() => {
+    write_file(
+      "more.csv",
+      header + "2026-01-01 08:00,used,W2,,250,1,,\n2026-01-02 08:00,retire,W2,,,,,",
+    )
+    expect craneclock("record more.csv").exit_code == 0
+    expect craneclock("due --days 29 --hours 149.99 --assemblies 0") == printed("""
+      0 due, and 0 coming due by 2026-06-30 or within 149.99 hours or 0 assemblies.
+
+      + Hours aren't counted beyond a crane's last reading:
+        TC1 was last read at 2026-02-01 08:00
+      """)
+  })
+}
+
+test "a folder with no ledger doesn't pass for a yard with nothing due" with scenarios {
+  scenarios.run(main, autostart: false, files: [("rules.csv", samples.rules_csv)], () => {
+    expect craneclock("due") == refused_with("./ledger.csv: no such file or folder")
+  })
+}
+
 table Concurrent | arguments: Str {
   swap           | "record swap.csv"
   rival          | "record rival.csv"

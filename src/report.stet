@@ -1,7 +1,8 @@
 // The text that each command prints.
 import time
 import unicode
-import ./clock { ServiceClock, clocks_of }
+import ./clock { Limit, Outlook, ServiceClock, clocks_of }
+import ./due
 import ./ledger { Receipt }
 import ./part { Part }
 import ./units { Hours, Name, hours_text, minute_text }
@@ -45,6 +46,34 @@ pub fn parts(state: Yard, names: [Name], today: time.Date) -> Text {
   }
 
   listing.text(state)
+}
+
+// Lists the work that's due, and the work that the outlook would make due.
+pub fn work(state: Yard, today: time.Date, outlook: Outlook) -> Text {
+  jobs = due.jobs(state, today, outlook)
+  var listing = ClockTable()
+  for job in jobs {
+    urgency = if job.is_due { "due" } else { "soon" }
+    listing.add(state.part_named(job.part), job.clock, "{urgency}: {limit_names(job.reached)}")
+  }
+
+  // An old reading can keep a part off the list, so this covers the parts that aren't on it too.
+  var unread = Set<Name>()
+  for _, each in state.parts {
+    if each.retired_at is none { unread.add_all(state.unread_cranes(each, each.new_at)) }
+  }
+
+  due_count = jobs.count(job => job.is_due)
+  var text = "{due_count} due, and {jobs.size - due_count} coming due by {outlook_text(outlook)}.\n"
+  if not jobs.is_empty() { text += "\n" + unicode.format_table(listing.rows, []) }
+  text + last_readings(state, unread)
+}
+
+fn limit_names(limits: [Limit]) -> Text { limits.map(limit => limit.name).join(", ") }
+
+fn outlook_text(outlook: Outlook) -> Text {
+  assemblies = outlook.assemblies.with_noun("assembly", "assemblies")
+  "{outlook.last_day} or within {hours_text(outlook.hours)} hours or {assemblies}"
 }
 
 type ClockTable { rows: List<List<Text>>, unread_cranes: Set<Name> = Set() }
