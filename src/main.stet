@@ -6,11 +6,13 @@ import system
 import time
 import zone
 import ./clock { Outlook }
+import ./kit
 import ./ledger { Batch, NotSaved }
 import ./records { Record }
 import ./report
 import ./sheet { Refusal, refusal }
 import ./units { GivenCount, GivenHours, Name }
+import ./yard { Yard }
 
 // Keeps the service clocks of crane parts as they move between machines.
 data Options {
@@ -22,6 +24,7 @@ data Options {
 type Command =
   | record(files: List<cli.File>, RecordOptions)  // add the records in CSV files
   | due(DueOptions)                               // list the work that's due or coming due
+  | check(parts: Kit, CheckOptions)               // check that a kit of parts will last a rental
   | show(parts: List<Name>)                       // print the clocks of these parts, or of all
 
 data RecordOptions {
@@ -40,8 +43,19 @@ data DueOptions {
   assemblies: GivenCount = 1,  // look this many assemblies ahead
 }
 
+type Kit = List<Name>
+  where not it.is_empty(), "needs at least one part",
+    Set.of(it).size == it.size, "names a part twice"
+
+data CheckOptions {
+  until: time.Date,            // the rental's last day
+  hours: GivenHours,           // the hours that the crane is expected to work
+  assemblies: GivenCount = 1,  // how many times it will be put up
+}
+
 data Answer { text: Text, exit_code: u8 = 0 }
 
+const kit_fails: u8 = 1
 const refused: u8 = 2
 const write_failed: u8 = 3
 
@@ -59,12 +73,22 @@ fn run(options: Options) -> Answer {
       outlook = Outlook { last_day, hours, assemblies }
       Answer { text: report.work(ledger.load(folder, today), today, outlook) }
     }
+    :check(parts, CheckOptions { until, hours, assemblies }) => {
+      if until < today { fail refusal("--until is before today, {today}") }
+      check_kit(ledger.load(folder, today), parts, Outlook { last_day: until, hours, assemblies })
+    }
     :show(parts) => {
       state = ledger.load(folder, today)
       names = if parts.is_empty() { state.names_in_use() } else { parts }
       Answer { text: report.parts(state, names, today) }
     }
   }
+}
+
+fn check_kit(state: Yard, parts: [Name], rental: Outlook) -> Answer {
+  failing = kit.failing_parts(state, parts, rental)
+  text = report.kit_check(state, parts, failing, rental)
+  Answer { text, exit_code: if failing.is_empty() { 0 } else { kit_fails } }
 }
 
 fn read_records(files: [cli.File]) -> Set<Record> {

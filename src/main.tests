@@ -177,6 +177,48 @@ test "a folder with no ledger doesn't pass for a yard with nothing due" with sce
   })
 }
 
+test "check exits with 0 for a kit that lasts, and 1 for one that may not" with scenarios {
+  with_yard(() => {
+    expect craneclock("check W2 --until 2026-06-30 --hours 250") == printed("""
+      The kit passes. The rental is for 250 hours and 1 assembly, until 2026-06-30.
+
+      PART  KIND   WHERE  SERVICE   HOURS   ASSEMBLIES  SINCE       DUE ON      STATUS
+      W2    winch  yard   oil       0/250   0           2026-01-01  2026-07-01  lasts
+      W2    winch  yard   overhaul  0/1000  0           2026-01-01  2028-01-01  lasts
+      """)
+
+    write_file("more.csv", header + "2026-02-10 08:00,remove,W1,TC1,,,,")
+    expect craneclock("record more.csv").exit_code == 0
+    failed = craneclock("check W1 M1 --until 2026-07-01 --hours 151 --assemblies 2")
+    expect failed.exit_code == 1
+    expect failed.stdout == """
+      The kit fails on W1, M1. The rental is for 151 hours and 2 assemblies, until 2026-07-01.
+
+      PART  KIND   WHERE  SERVICE   HOURS      ASSEMBLIES  SINCE       DUE ON      STATUS
+      W1    winch  yard   oil       100+/250   1           2026-01-01  2026-07-01  runs out: hours, months
+      W1    winch  yard   overhaul  100+/1000  1           2026-01-01  2028-01-01  needs a reading
+      M1    mast   TC1    bolts     100+       1/2         2026-01-01  2027-01-01  still on TC1; runs out: assemblies
+
+      + Hours aren't counted beyond a crane's last reading:
+        TC1 was last read at 2026-02-01 08:00
+
+      """
+  })
+}
+
+test "a kit or a rental that makes no sense gets no verdict" with scenarios {
+  with_yard(() => {
+    expect craneclock("check W2 W9 --until 2026-06-30 --hours 1")
+      == refused_with("there's no part named W9")
+    expect craneclock("check W2 --until 2026-05-31 --hours 1")
+      == refused_with("--until is before today, 2026-06-01")
+    for arguments in ["--hours 1", "W2 W2 --hours 1", "W2 --hours=-1", "W2"] {
+      outcome = craneclock("check --until 2026-06-30 {arguments}")
+      expect outcome.exit_code == 2 and outcome.stdout == ""
+    }
+  })
+}
+
 table Concurrent | arguments: Str {
   swap           | "record swap.csv"
   rival          | "record rival.csv"

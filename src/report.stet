@@ -3,6 +3,7 @@ import time
 import unicode
 import ./clock { Limit, Outlook, ServiceClock, clocks_of }
 import ./due
+import ./kit
 import ./ledger { Receipt }
 import ./part { Part }
 import ./units { Hours, Name, hours_text, minute_text }
@@ -67,6 +68,42 @@ pub fn work(state: Yard, today: time.Date, outlook: Outlook) -> Text {
   var text = "{due_count} due, and {jobs.size - due_count} coming due by {outlook_text(outlook)}.\n"
   if not jobs.is_empty() { text += "\n" + unicode.format_table(listing.rows, []) }
   text + last_readings(state, unread)
+}
+
+// Says whether a kit passes, and gives the verdict on each of its clocks.
+pub fn kit_check(state: Yard, names: [Name], failing: [Name], rental: Outlook) -> Text {
+  var listing = ClockTable()
+  for name in names {
+    candidate = state.part_named(name)
+    for each in clocks_of(state, candidate) {
+      listing.add(candidate, each, kit_status(kit.obstacle(candidate), kit.verdict(each, rental)))
+    }
+  }
+
+  outcome = if failing.is_empty() {
+    "The kit passes."
+  } else {
+    "The kit fails on {failing.join(", ")}."
+  }
+
+  assemblies = rental.assemblies.with_noun("assembly", "assemblies")
+  use = "{hours_text(rental.hours)} hours and {assemblies}"
+  "{outcome} The rental is for {use}, until {rental.last_day}.\n\n{listing.text(state)}"
+}
+
+fn kit_status(obstacle: kit.Obstacle?, verdict: kit.Verdict) -> Text {
+  wear: Text = match verdict {
+    :lasts => "lasts"
+    :runs_out(limits) => "runs out: {limit_names(limits)}"
+    :needs_reading => "needs a reading"
+  }
+
+  match obstacle {
+    none => wear
+    some(:retired) => "retired"
+    some(:on_crane(crane)) => "still on {crane}"
+      + if verdict is :runs_out(_) { "; {wear}" } else { "" }
+  }
 }
 
 fn limit_names(limits: [Limit]) -> Text { limits.map(limit => limit.name).join(", ") }
