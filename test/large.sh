@@ -1,0 +1,40 @@
+#!/bin/sh
+# Runs each command on ten years of a large yard: 60 cranes that are read daily, and 3,000 parts
+# that each move to the next crane every 120 days.
+set -eu
+
+printf 'kind,service,hours,months,assemblies,includes\n' > rules.csv
+printf 'mast,bolts,1000,12,3,\nmast,overhaul,40000,240,,bolts\n' >> rules.csv
+
+awk 'BEGIN {
+  print "time,event,part,crane,hours,kind,service"
+  for (day = 0; day <= 3360; day++) {
+    date = sprintf("%d-%02d-%02d", 2010 + int(day / 336), int(day / 28) % 12 + 1, day % 28 + 1)
+    for (crane = 0; crane < 60; crane++) print date " 18:00,reading,,TC" crane "," day * 8 ",,"
+    if (day % 120 != 0) continue
+    move = day / 120
+    for (part = 0; part < 3000; part++) {
+      if (move == 0) print date " 18:00,new,M" part ",,,mast,"
+      if (move > 0) print date " 18:00,remove,M" part ",TC" (part + move - 1) % 60 ",,,"
+      if (part > 0) print date " 18:00,service,M" part ",,,,bolts"
+      if (day < 3360) print date " 18:00,fit,M" part ",TC" (part + move) % 60 ",,,"
+    }
+  }
+}' > history.csv
+
+"$PROGRAM" record history.csv > out
+[ "$(grep -c '+26880  *26880$' out)" = 3000 ]
+
+"$PROGRAM" record history.csv > out
+grep -q '^Records: 0 added' out
+
+# M0 alone was never serviced.
+"$PROGRAM" --today 2020-01-01 due > out
+grep -q '^1 due, and 0 coming due' out
+grep -q '^M0 .* due: hours, months, assemblies$' out
+
+"$PROGRAM" show > out
+[ "$(grep -c '26880/40000' out)" = 3000 ]
+
+"$PROGRAM" --today 2020-01-01 check --until 2020-12-31 --hours 1000 $(seq -f 'M%g' 1 2999) > out
+grep -q '^The kit passes' out
