@@ -52,5 +52,24 @@ pub fn ServiceClock.limits_reached(self, outlook: Outlook) -> List<Limit> {
 }
 
 pub fn ServiceClock.is_due(self, today: time.Date) -> Bool {
+  claim result
+    == ((@limits.hours is some(hours) and @hours >= hours)
+      or (@limits.assemblies is some(assemblies) and @assemblies >= assemblies)
+      or (@limits.months is some(months)
+        and @started.plus_months(months) is some(date)
+        and today >= date))
+
   not @limits_reached(Outlook { last_day: today }).is_empty()
+}
+
+// More use or more time never takes a part off the list.
+pub proof fn stays_due(
+  before: ServiceClock,
+  after: ServiceClock,
+  today: time.Date,
+  later: time.Date,
+) {
+  require after.limits == before.limits and after.started == before.started
+  require after.hours >= before.hours and after.assemblies >= before.assemblies and later >= today
+  claim if before.is_due(today) { after.is_due(later) }
 }

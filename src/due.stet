@@ -21,6 +21,8 @@ pub fn jobs(state: Yard, today: time.Date, outlook: Outlook) -> List<Job> {
 }
 
 fn job_for(name: Name, running: ServiceClock, today: time.Date, outlook: Outlook) -> Job? {
+  claim if running.is_due(today) { result is some(job) and job.is_due }
+
   is_due = running.is_due(today)
   reached = running.limits_reached(if is_due { Outlook { last_day: today } } else { outlook })
   if reached.is_empty() { return none }

@@ -22,6 +22,9 @@ pub fn load(folder: Path, today: time.Date) -> Yard {
 
 // Keeps all of the batch, or none of it.
 pub fn record(folder: Path, batch: Batch, today: time.Date) -> Receipt {
+  claim before save(_, saved) { yard.replay(history: saved) returned _ }
+  claim if succeeds { save returned _ }
+
   _lock = io.lock("{folder}/")
   rules = read_rules(folder)
   earlier = read_history(folder) catch io.Error { reason: :missing, .. } { Set<Record>() }

@@ -36,16 +36,96 @@ pub fn Meter.add(edit self, reading: Reading) -> Bool {
 // An interval between two readings is charged whole if the part was there for any of it, and only
 // once, however often the part came and went.
 pub fn Meter.charge(self, spans: [Span]) -> Hours {
+  proved require in_order(spans)
+  claim result.units == owed(@readings, spans, @readings.size - 1)
+
   var total: Hours = 0, charged_to = 0
-  for span in spans {
+  for done, span in spans {
+    invariant 0 <= charged_to < @readings.size
+    invariant total.units == owed(@readings, spans, charged_to)
+    invariant every i in charged_to + 1..@readings.size {
+      every k in 0..done { not overlaps(spans[k], @readings[i - 1], @readings[i]) }
+    }
+
     first = max(charged_to, @readings.partition_point(reading => reading.at <= span.start) - 1)
     last =
       min(@readings.size - 1, @readings.partition_point(reading => span.ends_after(reading.at)))
     if first < last {
+      proof missed_intervals(@readings, spans, charged_to, first)
+      proof shared_intervals(@readings, spans, first, last)
       total += @readings[last].hours - @readings[first].hours
       charged_to = last
     }
   }
 
+  proof missed_intervals(@readings, spans, charged_to, @readings.size - 1)
   total
+}
+
+pub spec fn in_order(spans: [Span]) -> Bool {
+  every i in 0..spans.size {
+    every j in i..spans.size { spans[i].start <= spans[j].start }
+  }
+}
+
+spec fn overlaps(span: Span, earlier: Reading, later: Reading) -> Bool {
+  span.start < later.at and if span.end is some(end) { earlier.at < end } else { true }
+}
+
+// Says whether the part was there for any of the interval that ends with reading `i`.
+spec fn was_there(readings: [Reading], spans: [Span], i: Int) -> Bool {
+  0 < i < readings.size
+    and any k in 0..spans.size { overlaps(spans[k], readings[i - 1], readings[i]) }
+}
+
+// The hundredths of an hour that are owed up to reading `last`, an interval at a time.
+spec fn owed(readings: [Reading], spans: [Span], last: Int) -> Int {
+  if last <= 0 { return 0 }
+  if not was_there(readings, spans, last) { return owed(readings, spans, last - 1) }
+  owed(readings, spans, last - 1) + readings[last].hours.units - readings[last - 1].hours.units
+}
+
+proof fn missed_intervals(readings: [Reading], spans: [Span], first: Int, last: Int) {
+  require 0 <= first <= last
+  require every i in first + 1..last + 1 { not was_there(readings, spans, i) }
+  claim owed(readings, spans, last) == owed(readings, spans, first)
+
+  if first < last { missed_intervals(readings, spans, first, last - 1) }
+}
+
+proof fn shared_intervals(readings: [Reading], spans: [Span], first: Int, last: Int) {
+  require 0 <= first <= last < readings.size
+  require every i in first + 1..last + 1 { was_there(readings, spans, i) }
+  claim owed(readings, spans, last) - owed(readings, spans, first)
+    == readings[last].hours.units - readings[first].hours.units
+
+  if first < last { shared_intervals(readings, spans, first, last - 1) }
+}
+
+// Whatever the meter really showed when a part went on and came off, the part is charged at least
+// the difference, once there are readings on both sides.
+pub proof fn never_undercharges(
+  meter: Meter,
+  start: Minute,
+  end: Minute,
+  on: GivenHours,
+  off: GivenHours,
+) {
+  require meter.readings[0].at <= start < end <= meter.latest().at
+  require every reading in meter.readings {
+    if reading.at <= start { reading.hours <= on }
+  }
+
+  require every reading in meter.readings {
+    if reading.at >= end { reading.hours >= off }
+  }
+
+  claim meter.charge([Span { start, end }]) >= off - on
+
+  spans = [Span { start, end }]
+  first = meter.readings.partition_point(reading => reading.at <= start) - 1
+  last = meter.readings.partition_point(reading => reading.at < end)
+  missed_intervals(meter.readings, spans, 0, first)
+  shared_intervals(meter.readings, spans, first, last)
+  missed_intervals(meter.readings, spans, last, meter.readings.size - 1)
 }

@@ -18,6 +18,23 @@ pub type Part {
   pub readonly serviced_at: Map<Name, Minute> = Map(),
   pub readonly retired_at: Minute? = none,
 }
+  claim every stint in @stints { stint.span.ends_after(stint.span.start) }
+  // Each stint is over before a later one starts.
+  claim every i in 0..@stints.size {
+    every j in i + 1..@stints.size { not @stints[i].span.ends_after(@stints[j].span.start) }
+  }
+
+spec fn is_during(at: Minute, span: Span) -> Bool {
+  span.start <= at and if span.end is some(end) { at < end } else { true }
+}
+
+pub proof fn never_on_two_cranes(part: Part, at: Minute) {
+  claim every one in part.stints {
+    every other in part.stints {
+      if is_during(at, one.span) and is_during(at, other.span) { one.crane == other.crane }
+    }
+  }
+}
 
 // Why a part can't be moved or retired.
 pub type Conflict = still_fitted(Stint) | not_fitted | out_of_order
@@ -31,6 +48,16 @@ pub fn Part.current_stint(self) -> Stint? {
 }
 
 pub fn Part.fit(edit self, crane: Name, at: Minute) {
+  claim succeeds == every stint in old @stints { not stint.span.ends_after(at) }
+
+  // A move adds to the history, and changes no service or earlier use.
+  claim identical(self, Part { ..old self, stints: @stints })
+  claim if fails {
+    @stints == old @stints
+  } else {
+    @stints == old @stints + [Stint { crane, span: Span { start: at, end: none } }]
+  }
+
   if @stints.last() is some(previous) {
     end = previous.span.end else fail Conflict.still_fitted(previous)
     if at < end { fail Conflict.out_of_order }
@@ -40,6 +67,17 @@ pub fn Part.fit(edit self, crane: Name, at: Minute) {
 }
 
 pub fn Part.remove(edit self, crane: Name, at: Minute) {
+  claim identical(self, Part { ..old self, stints: @stints })
+  claim @stints.size == old @stints.size
+  claim every i, was in old @stints {
+    @stints[i]
+      == if succeeds and was.span.end is none {
+        Stint { crane: was.crane, span: Span { start: was.span.start, end: at } }
+      } else {
+        was
+      }
+  }
+
   stint = @current_stint() else fail Conflict.not_fitted
   if stint.crane != crane { fail Conflict.still_fitted(stint) }
   if at <= stint.span.start { fail Conflict.out_of_order }
@@ -48,6 +86,11 @@ pub fn Part.remove(edit self, crane: Name, at: Minute) {
 
 // Restarts the clocks of these services, and of no others.
 pub fn Part.service(edit self, services: [Name], at: Minute) {
+  claim identical(self, Part { ..old self, serviced_at: @serviced_at })
+  claim every other: Name {
+    @clock_start(other) == if services.has(other) { at } else { (old self).clock_start(other) }
+  }
+
   for service in services { @serviced_at[service] = at }
 }
 
@@ -69,6 +112,14 @@ pub fn Part.assemblies_since(self, since: Minute) -> Int {
 
 // Returns what's left of the part's stints on one crane when the time before `since` is cut off.
 pub fn Part.spans_on(self, crane: Name, since: Minute) -> List<Span> {
+  claim meter.in_order(result)
+
+  // The spans cover just the minutes that the part spent on this crane from then on.
+  claim every at: Minute {
+    result.any(span => is_during(at, span))
+      == (at >= since and @stints.any(stint => stint.crane == crane and is_during(at, stint.span)))
+  }
+
   @stints
     .filter(stint => stint.crane == crane and stint.span.ends_after(since))
     .map(stint => Span { start: max(stint.span.start, since), end: stint.span.end })
