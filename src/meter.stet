@@ -58,6 +58,7 @@ pub fn Meter.charge(self, spans: [Span]) -> Hours {
     }
   }
 
+  // No span reaches the intervals that are left.
   proof missed_intervals(@readings, spans, charged_to, @readings.size - 1)
   total
 }
@@ -125,7 +126,5 @@ pub proof fn never_undercharges(
   spans = [Span { start, end }]
   first = meter.readings.partition_point(reading => reading.at <= start) - 1
   last = meter.readings.partition_point(reading => reading.at < end)
-  missed_intervals(meter.readings, spans, 0, first)
   shared_intervals(meter.readings, spans, first, last)
-  missed_intervals(meter.readings, spans, last, meter.readings.size - 1)
 }
