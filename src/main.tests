@@ -236,3 +236,32 @@ test "two commands at once act as if one ran after the other" (
 test "whatever fails, the ledger has all of a batch or none of it" with scenarios {
   with_yard(() => check_all_or_nothing(on_june_1("record swap.csv late.csv")))
 }
+
+table Input | name: Str    | text: Str {
+  rules     | "rules.csv"  | samples.rules_csv
+  ledger    | "ledger.csv" | samples.opening
+  batch     | "swap.csv"   | swap
+}
+
+// Changes one byte of a file, or cuts the file off there.
+test "damaged input is either read, or refused with the ledger left alone" (
+  input: Input,
+  position: u16,
+  new_byte: u8?,
+) with scenarios {
+  var damaged = copy input.text.bytes
+  index = Int(position) % damaged.size
+  if new_byte is some(byte) { damaged[index] = byte } else { damaged.truncate(index) }
+
+  with_yard(() => {
+    write_file(input.name, damaged)
+    before = scenarios.read_file_bytes("ledger.csv")
+    outcome = craneclock("record swap.csv")
+    if outcome.exit_code == 0 {
+      expect craneclock("due").exit_code == 0
+    } else {
+      expect outcome.exit_code == 2 and outcome.stderr.starts_with("craneclock: ")
+      expect scenarios.read_file_bytes("ledger.csv") == before
+    }
+  })
+}
