@@ -19,3 +19,27 @@
 5. A kit never passes if one of its parts would run out during the rental.
 6. A batch of records is kept whole or not at all, and sending a record twice or late changes
    nothing about what a part is charged.
+
+## Other rules
+- Within one minute, events take effect in the order reading, new, remove, service, used, fit,
+  retire. So a part can't be fitted and then removed in the same minute, and an assembly or outside
+  use in a service's minute counts toward the next service.
+- A service between two readings leaves that whole interval on the new clock, if the part spent any
+  of it on the crane after the service.
+- A part that leaves a crane and returns between two readings is charged that interval once.
+- Months run in the yard as well as on a crane. A limit that ends on a day that the month lacks ends
+  on the month's last day. A rental has to end before the day that a part is due.
+- A part that's already due fails a kit check, even for a rental with no hours.
+- A kit check looks at one kit's clocks. It reserves nothing, and doesn't know what a crane needs.
+- A record dated after today is refused, in a new file or in the ledger. So `--today` can't look
+  back before the ledger's last record.
+- A meter may not run backward. After one is replaced, add the old one's final hours to its readings.
+- A crane exists from its first reading, so a reading under a misspelled name starts a new crane.
+- Names are compared exactly, including their case. A retired part's name can't be used again.
+- The current rules apply to the whole history, so a new `includes` counts for past services too.
+  A kind or a service that the ledger names has to stay in rules.csv. A rule with no limits is
+  allowed for that, and is never due.
+- A column that isn't known, or a cell that the row's event doesn't use, is refused.
+- Withdrawing a record that isn't in the ledger is refused.
+- Hours have at most two decimal places. Hours and counts go up to 10,000,000, and months to 12,000.
+- `due`, `show` and `check` refuse a folder with no ledger. `due` exits with 0 even if work is due.
