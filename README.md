@@ -67,7 +67,7 @@ done along with this one, with semicolons between them.
 ## Records
 
 Each row has a `time` on the yard's clock, such as `2026-10-01 07:00`, and an `event`. A file needs
-only the other columns that its events use. example/autumn.csv has them all.
+only the other columns that its events use. See example/autumn.csv.
 
 | Event | Columns | Meaning |
 |-|-|-|
