@@ -43,7 +43,27 @@ table rank(event: Event) -> Int {
 }
 
 pub fn in_order(records: Set<Record>) -> List<Record> {
+  claim is_permutation(result, records.keys())
+  claim every i in 0..result.size {
+    every j in i + 1..result.size { may_precede(result[i], result[j]) }
+  }
+
   records.keys().sorted_by(record => (record.at, rank(record.event)))
+}
+
+// Time comes first. Within a minute, each event rules out the ones that belong before it.
+pub spec fn may_precede(first: Record, next: Record) -> Bool {
+  if first.at != next.at { return first.at < next.at }
+
+  match first.event {
+    :reading(_, _) => true
+    :new(_, _) => next.event is not :reading(_, _)
+    :remove(_, _) => next.event is not :reading(_, _) | :new(_, _)
+    :service(_, _) => next.event is :service(_, _) | :used(_, _, _) | :fit(_, _) | :retire(_)
+    :used(_, _, _) => next.event is :used(_, _, _) | :fit(_, _) | :retire(_)
+    :fit(_, _) => next.event is :fit(_, _) | :retire(_)
+    :retire(_) => next.event is :retire(_)
+  }
 }
 
 data Row {

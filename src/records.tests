@@ -35,6 +35,25 @@ test "within a minute, a removal comes before a service and a fitting" {
   expect in_order(Set.of([fit, service, remove, earlier])) == [earlier, remove, service, fit]
 }
 
+test "any two events of one minute take effect in the same order, whichever row is first" {
+  events: List<Event> = [
+    :reading("TC1", 0),
+    :new("W1", "winch"),
+    :remove("W1", "TC1"),
+    :service("W1", "oil"),
+    :used("W1", 1, 1),
+    :fit("W1", "TC1"),
+    :retire("W1"),
+  ]
+  minute = events.map(event => Record { at: 5, event })
+  for index, first in minute {
+    for next in minute[index + 1..] {
+      expect in_order(Set.of([first, next])) == [first, next]
+      expect in_order(Set.of([next, first])) == [first, next]
+    }
+  }
+}
+
 test "spaces around a name are dropped, even inside quotes" {
   expect parse("time,event,part\n1970-01-01 00:00,retire,\" W1 \"")[0].event == :retire("W1")
   expect problem("2027-01-05 08:00,fit,\" \",TC1,") == "line 2: this event needs a value under part"

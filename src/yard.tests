@@ -66,6 +66,19 @@ test "records that can't be true are refused" {
     .ends_with("W2 was retired at 2026-03-01 08:00")
 }
 
+test "a part may be retired in the minute of its last records, even if that row comes first" {
+  last = each("remove,W1,TC1,,,,", "service,W2,,,,,oil", "used,W2,,5,0,,", "new,W3,,,,winch,")
+  name = last.split(',').get(1) else panic("each row names a part")
+  expect problem("2026-03-01 08:00,retire,{name},,,,,\n2026-03-01 08:00,{last}") == "accepted"
+}
+
+test "a part can't be fitted, and then removed or retired, in the same minute" {
+  fitted = "2026-03-01 08:00,fit,W2,TC2,,,,\n"
+  expect problem(fitted + "2026-03-01 08:00,remove,W2,TC2,,,,")
+    .ends_with("the part isn't on a crane then")
+  expect problem(fitted + "2026-03-01 08:00,retire,W2,,,,,").contains("the part is on TC2")
+}
+
 test "a meter can't run backward, or show two values at once" {
   reading = each("2026-03-01 08:00,reading,,TC1,5099,,,", "2026-02-01 08:00,reading,,TC1,5101,,,")
   expect problem(reading).ends_with("the meter read 5100 at 2026-02-01 08:00")
