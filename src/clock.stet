@@ -41,6 +41,8 @@ pub data Outlook { last_day: time.Date, hours: GivenHours = 0, assemblies: Given
 
 // Returns the limits that this use would reach. Any one of them makes the part due.
 pub fn ServiceClock.limits_reached(self, outlook: Outlook) -> List<Limit> {
+  claim every limit: Limit { result.has(limit) == @reaches(limit, outlook) }
+
   var reached = List<Limit>()
   if @limits.hours is some(limit) and @hours >= limit - outlook.hours { reached.push(:hours) }
   if @due_date() is some(date) and outlook.last_day >= date { reached.push(:months) }
@@ -49,6 +51,17 @@ pub fn ServiceClock.limits_reached(self, outlook: Outlook) -> List<Limit> {
   }
 
   reached
+}
+
+pub spec fn ServiceClock.reaches(self, limit: Limit, outlook: Outlook) -> Bool {
+  match limit {
+    :hours => @limits.hours is some(hours) and @hours.units + outlook.hours.units >= hours.units
+    :months => @limits.months is some(months)
+      and @started.plus_months(months) is some(date)
+      and outlook.last_day >= date
+    :assemblies =>
+      @limits.assemblies is some(assemblies) and @assemblies + outlook.assemblies >= assemblies
+  }
 }
 
 pub fn ServiceClock.is_due(self, today: time.Date) -> Bool {

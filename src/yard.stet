@@ -102,6 +102,10 @@ pub fn Yard.part_named(self, name: Name) -> read Part fails Refusal {
 
 // Returns the names of the parts that haven't been retired, in order.
 pub fn Yard.names_in_use(self) -> List<Name> {
+  claim every name: Name {
+    result.has(name) == (@parts.get(name) is some(found) and found.retired_at is none)
+  }
+
   @parts.keys().filter(name => @parts.get(name)?.retired_at is none).sorted()
 }
 
