@@ -16,11 +16,22 @@ pub data Limits {
 
 pub data Rule { service: Name, limits: Limits, includes: List<Name> }
 
-pub type Rules { by_kind: Map<Name, List<Rule>> }
+pub type Rules { pub readonly by_kind: Map<Name, List<Rule>> }
+  // A kind with no rules would have no clocks, and so would pass any kit check.
+  claim every _, rules in @by_kind { not rules.is_empty() }
+  claim every _, rules in @by_kind { names_each_once(rules) }
+
+spec fn names_each_once(rules: [Rule]) -> Bool {
+  every i in 0..rules.size {
+    every j in 0..i { rules[i].service != rules[j].service }
+  }
+}
 
 pub fn Rules.has_kind(self, kind: Name) -> Bool { @by_kind.has(kind) }
 
 pub fn Rules.for_kind(self, kind: Name) -> [Rule] {
+  claim if @by_kind.get(kind) is some(rules) { result == rules } else { result.is_empty() }
+
   rules = @by_kind.get(kind) else return []
   rules
 }
@@ -28,18 +39,58 @@ pub fn Rules.for_kind(self, kind: Name) -> [Rule] {
 // Returns the services that count as done along with this one: itself, those that it includes,
 // those that they include, and so on. It's none if this kind of part has no such service.
 pub fn Rules.done_with(self, kind: Name, service: Name) -> List<Name>? {
+  claim (result is not none) == @for_kind(kind).any(rule => rule.service == service)
+  claim if result is some(done) { is_all_included(@for_kind(kind), service, done) }
+
   rules = @for_kind(kind)
   if not rules.any(rule => rule.service == service) { return none }
 
   var done: List<Name> = [service], next = 0
   while next < done.size {
+    invariant 0 <= next <= done.size and done.size > 0 and done[0] == service
+    invariant every i in 1..done.size {
+      any j in 0..i { includes(rules, done[j], done[i]) }
+    }
+
+    invariant every j in 0..next {
+      every smaller: Name {
+        if includes(rules, done[j], smaller) { done.has(smaller) }
+      }
+    }
+
     rule = rules.first_where(rule => rule.service == done[next])
       else panic("`parse` refuses a rule that includes an unknown service")
+    prove every smaller: Name {
+      includes(rules, done[next], smaller) == rule.includes.has(smaller)
+    }
+
+    spec before = done
     for smaller in rule.includes { done.push_unique(smaller) }
+    prove before.is_prefix_of(done)
+    prove every smaller in rule.includes { done.has(smaller) }
+    prove every smaller in before { done.has(smaller) }
     next += 1
   }
 
   done
+}
+
+// Says whether one service's own row names another under `includes`.
+pub spec fn includes(rules: [Rule], larger: Name, smaller: Name) -> Bool {
+  any rule in rules { rule.service == larger and rule.includes.has(smaller) }
+}
+
+// Says whether `done` has this service and all that it includes at any depth, and nothing else.
+pub spec fn is_all_included(rules: [Rule], service: Name, done: [Name]) -> Bool {
+  done.first() == service
+    and every i in 1..done.size {
+      any j in 0..i { includes(rules, done[j], done[i]) }
+    }
+    and every larger in done {
+      every smaller: Name {
+        if includes(rules, larger, smaller) { done.has(smaller) }
+      }
+    }
 }
 
 data Row is csv.Csv {

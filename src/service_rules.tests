@@ -53,3 +53,34 @@ test "a malformed file is refused" {
   )
   expect problem(header + row).contains("line 2")
 }
+
+type Service = Int where 0 <= it < 5
+
+test "rules are refused just when they make a circle, and else a service covers all below it" (
+  links: List<(Service, Service)>,
+  only_downward: Bool,
+) {
+  edges = links.filter(((larger, smaller)) => larger < smaller or not only_downward)
+  var text: Text = header, below = Set.of(edges)
+  for larger in 0..5 {
+    names = edges.filter(edge => edge.0 == larger).map(edge => "s{edge.1}")
+    text += "rope,s{larger},1,,,{names.join(";")}\n"
+  }
+
+  for middle in 0..5 {
+    for (larger, end) in below.keys() {
+      for (start, smaller) in below.keys() {
+        if end == middle and start == middle { below.add((larger, smaller)) }
+      }
+    }
+  }
+
+  if below.any(((larger, smaller)) => larger == smaller) {
+    expect problem(text).ends_with("includes itself, directly or through another service")
+    return
+  }
+
+  done = parse(text).done_with("rope", "s0") else panic("s0 has a rule")
+  expected = below.keys().filter(edge => edge.0 == 0).map(edge => "s{edge.1}")
+  expect done.map(name => "{name}").sorted() == ["s0"] + expected.sorted()
+}
