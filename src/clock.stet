@@ -1,7 +1,8 @@
 // One service's clock on one part, and when it runs out.
 import time
+import ./charges
 import ./part { Part }
-import ./service_rules { Limits }
+import ./service_rules { Limits, Rule }
 import ./units { GivenCount, GivenHours, Hours, Name }
 import ./yard { Yard }
 
@@ -17,6 +18,11 @@ pub data ServiceClock {
 
 // Returns a clock for each of the rules for this kind of part.
 pub fn clocks_of(state: Yard, worker: Part) -> List<ServiceClock> {
+  claim result.size == state.rules.for_kind(worker.kind).size
+  claim every i, rule in state.rules.for_kind(worker.kind) {
+    is_right(result[i], state, worker, rule)
+  }
+
   state.rules.for_kind(worker.kind).map(rule => {
     since = worker.clock_start(rule.service)
     ServiceClock {
@@ -28,6 +34,19 @@ pub fn clocks_of(state: Yard, worker: Part) -> List<ServiceClock> {
       unread_cranes: state.unread_cranes(worker, since),
     }
   })
+}
+
+// Says whether a clock has its rule's limits, and all of the part's use since that service.
+pub spec fn is_right(running: ServiceClock, state: Yard, worker: Part, rule: Rule) -> Bool {
+  since = worker.serviced_at.get(rule.service) else worker.new_at
+  running.service == rule.service
+    and running.limits == rule.limits
+    and running.started.day_number() == since.floor_div(24 * 60)
+    and running.hours.units == charges.hours_owed(state.meters, worker, since)
+    and running.assemblies == charges.assemblies_owed(worker, since)
+    and every crane: Name {
+      running.unread_cranes.has(crane) == charges.is_unread(state.meters, worker, crane, since)
+    }
 }
 
 // Returns the first day on which the part is due by its age. It's none if there's no such limit, or

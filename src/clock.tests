@@ -37,3 +37,17 @@ test "a moved part keeps all three clocks" {
     },
   ]
 }
+
+test "a part that has toured 200 cranes keeps the hours, assemblies and missing readings of all" {
+  var rows = ""
+  for index in 0..200 {
+    on = units.minute_text(day("2026-02-01").day_number() * 24 * 60 + index * 60)
+    off = units.minute_text(day("2026-02-01").day_number() * 24 * 60 + index * 60 + 30)
+    rows += "{on},reading,,C{index},7,,,\n{on},fit,W2,C{index},,,,\n{off},remove,W2,C{index},,,,\n"
+    if index > 0 { rows += "{off},reading,,C{index},7.5,,,\n" }
+  }
+
+  state = yard_after(rows)
+  oil = clocks_of(state, state.part_named("W2"))[0]
+  expect oil.hours == 99.5 and oil.assemblies == 200 and oil.unread_cranes == Set.of(["C0"])
+}

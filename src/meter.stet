@@ -69,18 +69,18 @@ pub spec fn in_order(spans: [Span]) -> Bool {
   }
 }
 
-spec fn overlaps(span: Span, earlier: Reading, later: Reading) -> Bool {
+pub spec fn overlaps(span: Span, earlier: Reading, later: Reading) -> Bool {
   span.start < later.at and if span.end is some(end) { earlier.at < end } else { true }
 }
 
 // Says whether the part was there for any of the interval that ends with reading `i`.
-spec fn was_there(readings: [Reading], spans: [Span], i: Int) -> Bool {
+pub spec fn was_there(readings: [Reading], spans: [Span], i: Int) -> Bool {
   0 < i < readings.size
     and any k in 0..spans.size { overlaps(spans[k], readings[i - 1], readings[i]) }
 }
 
 // The hundredths of an hour that are owed up to reading `last`, an interval at a time.
-spec fn owed(readings: [Reading], spans: [Span], last: Int) -> Int {
+pub spec fn owed(readings: [Reading], spans: [Span], last: Int) -> Int {
   if last <= 0 { return 0 }
   if not was_there(readings, spans, last) { return owed(readings, spans, last - 1) }
   owed(readings, spans, last - 1) + readings[last].hours.units - readings[last - 1].hours.units

@@ -1,5 +1,6 @@
 // A part's history. Its clocks aren't stored, but are worked out from this, so a move has no
 // counter to reset.
+import ./charges
 import ./meter { Span }
 import ./units { GivenCount, GivenHours, Minute, Name }
 
@@ -24,8 +25,12 @@ pub type Part {
     every j in i + 1..@stints.size { not @stints[i].span.ends_after(@stints[j].span.start) }
   }
 
-spec fn is_during(at: Minute, span: Span) -> Bool {
+pub spec fn is_during(at: Int, span: Span) -> Bool {
   span.start <= at and if span.end is some(end) { at < end } else { true }
+}
+
+pub spec fn Part.is_on(self, crane: Name, at: Int) -> Bool {
+  any stint in @stints { stint.crane == crane and is_during(at, stint.span) }
 }
 
 pub proof fn never_on_two_cranes(part: Part, at: Minute) {
@@ -106,6 +111,8 @@ pub fn Part.retire(edit self, at: Minute) {
 pub fn Part.clock_start(self, service: Name) -> Minute { @serviced_at.get(service) else @new_at }
 
 pub fn Part.assemblies_since(self, since: Minute) -> Int {
+  claim result == charges.assemblies_owed(self, since)
+
   @stints.count(stint => stint.span.start >= since)
     + @outside_use.sum(use => if use.at >= since { use.assemblies } else { 0 })
 }
@@ -113,11 +120,11 @@ pub fn Part.assemblies_since(self, since: Minute) -> Int {
 // Returns what's left of the part's stints on one crane when the time before `since` is cut off.
 pub fn Part.spans_on(self, crane: Name, since: Minute) -> List<Span> {
   claim meter.in_order(result)
+  claim every span in result { is_during(span.start, span) }
 
   // The spans cover just the minutes that the part spent on this crane from then on.
   claim every at: Minute {
-    result.any(span => is_during(at, span))
-      == (at >= since and @stints.any(stint => stint.crane == crane and is_during(at, stint.span)))
+    result.any(span => is_during(at, span)) == (at >= since and @is_on(crane, at))
   }
 
   @stints

@@ -1,6 +1,7 @@
 // The yard's cranes and parts, as its records leave them. It's rebuilt from all the records on each
 // run, so one that arrives late lands where it belongs.
 import time
+import ./charges
 import ./meter { Meter, Reading }
 import ./part { Conflict, OutsideUse, Part }
 import ./records { Record }
@@ -11,7 +12,7 @@ import ./units { Hours, Minute, Name, hours_text, minute_text }
 pub type Yard {
   pub readonly rules: Rules,
   pub readonly parts: Map<Name, Part> = Map(),
-  meters: Map<Name, Meter> = Map(),
+  pub readonly meters: Map<Name, Meter> = Map(),
 }
 
 // Fails at the earliest record that can't be true.
@@ -115,17 +116,53 @@ pub fn Yard.meter_of(self, crane: Name) -> read Meter {
 
 // Returns the hours that a part is charged for its work from this time on, on every crane.
 pub fn Yard.hours_since(self, worker: Part, since: Minute) -> Hours {
+  claim result.units == charges.hours_owed(@meters, worker, since)
+
   cranes = Set.of(worker.stints.map(stint => stint.crane)).keys()
-  cranes.sum(crane => @meter_of(crane).charge(worker.spans_on(crane, since)))
-    + worker.outside_use.filter(use => use.at >= since).sum(use => use.hours)
+  on_cranes = cranes.sum(crane => @hours_on(crane, worker, since))
+  prove every stint in worker.stints { cranes.has(stint.crane) }
+  proof charges.other_cranes_owe_nothing(
+    @meters,
+    worker,
+    since,
+    cranes,
+    crane => @hours_on(crane, worker, since).units,
+  )
+  on_cranes + worker.outside_use.filter(use => use.at >= since).sum(use => use.hours)
+}
+
+fn Yard.hours_on(self, crane: Name, worker: Part, since: Minute) -> Hours {
+  claim @meters.get(crane) is some(gauge)
+    and result.units == charges.owed_on(worker, crane, gauge, since)
+
+  spans = worker.spans_on(crane, since)
+  proof charges.spans_are_owed(worker, crane, @meter_of(crane), since, spans)
+  @meter_of(crane).charge(spans)
 }
 
 // Returns the cranes on which a part has been since this time and since their latest reading. It
 // may have worked hours there that it hasn't been charged yet.
 pub fn Yard.unread_cranes(self, worker: Part, since: Minute) -> Set<Name> {
-  unread = worker.stints.filter(stint => {
-    stint.span.ends_after(max(since, @meter_of(stint.crane).latest().at))
-  })
+  claim every crane: Name {
+    result.has(crane) == charges.is_unread(@meters, worker, crane, since)
+  }
 
-  Set.of(unread.map(stint => stint.crane))
+  var unread = Set<Name>()
+  for done, stint in worker.stints {
+    invariant every crane in unread { charges.is_unread(@meters, worker, crane, since) }
+    invariant every earlier in worker.stints[..done] {
+      @meters.get(earlier.crane) is some(gauge)
+        and (unread.has(earlier.crane)
+          or not earlier.span.ends_after(max(since, gauge.readings[gauge.readings.size - 1].at)))
+    }
+
+    from = max(since, @meter_of(stint.crane).latest().at)
+    if stint.span.ends_after(from) {
+      spec at: Minute = max(stint.span.start, from)
+      prove worker.is_on(stint.crane, at)
+      unread.add(stint.crane)
+    }
+  }
+
+  unread
 }

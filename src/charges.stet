@@ -1,0 +1,178 @@
+// What a part's clocks should show, said slowly and plainly for the claims. None of this runs.
+// Hours are in hundredths here.
+import ./meter { Meter, Reading, Span, owed, overlaps, was_there }
+import ./part { Part, is_during }
+import ./units { Minute, Name }
+
+// Every crane in the yard charges a part for each interval between two readings that it was there
+// for any of, from `since` on. Outside use from then on is added.
+pub spec fn hours_owed(meters: Map<Name, Meter>, worker: Part, since: Minute) -> Int {
+  meters.entry_list().sum(crane => owed_on(worker, crane.key, crane.value, since))
+    + outside_hours(worker, since)
+}
+
+pub spec fn outside_hours(worker: Part, since: Minute) -> Int {
+  worker.outside_use.sum(use => if use.at >= since { use.hours.units } else { 0 })
+}
+
+pub spec fn owed_on(worker: Part, crane: Name, gauge: Meter, since: Minute) -> Int {
+  owed_up_to(worker, crane, gauge.readings, since, gauge.readings.size - 1)
+}
+
+spec fn owed_up_to(
+  worker: Part,
+  crane: Name,
+  readings: [Reading],
+  since: Minute,
+  last: Int,
+) -> Int {
+  if last <= 0 or last >= readings.size { return 0 }
+  earlier = owed_up_to(worker, crane, readings, since, last - 1)
+  if not was_on(worker, crane, max(since, readings[last - 1].at), readings[last].at) {
+    return earlier
+  }
+
+  earlier + readings[last].hours.units - readings[last - 1].hours.units
+}
+
+spec fn was_on(worker: Part, crane: Name, from: Int, until: Int) -> Bool {
+  any at in from..until { worker.is_on(crane, at) }
+}
+
+// Each fitting from `since` on is an assembly, whichever crane it was on and however long it
+// lasted.
+pub spec fn assemblies_owed(worker: Part, since: Minute) -> Int {
+  worker.stints.filter(stint => stint.span.start >= since).size
+    + worker.outside_use.filter(use => use.at >= since).sum(use => use.assemblies)
+}
+
+// Says whether the part has been on this crane, from `since` on, after the crane's last reading.
+pub spec fn is_unread(meters: Map<Name, Meter>, worker: Part, crane: Name, since: Minute) -> Bool {
+  meters.get(crane) is some(gauge) and any at: Minute {
+    at >= since and at >= gauge.readings[gauge.readings.size - 1].at and worker.is_on(crane, at)
+  }
+}
+
+// Says whether these spans cover just the part's time on this crane, from `since` on.
+pub spec fn are_stays(spans: [Span], worker: Part, crane: Name, since: Minute) -> Bool {
+  (every span in spans { is_during(span.start, span) }) and every at: Minute {
+    spans.any(span => is_during(at, span)) == (at >= since and worker.is_on(crane, at))
+  }
+}
+
+pub proof fn spans_are_owed(worker: Part, crane: Name, gauge: Meter, since: Minute, spans: [Span]) {
+  require are_stays(spans, worker, crane, since)
+  claim owed(gauge.readings, spans, gauge.readings.size - 1) == owed_on(worker, crane, gauge, since)
+
+  spans_are_owed_up_to(worker, crane, gauge, since, spans, gauge.readings.size - 1)
+}
+
+proof fn spans_are_owed_up_to(
+  worker: Part,
+  crane: Name,
+  gauge: Meter,
+  since: Minute,
+  spans: [Span],
+  last: Int,
+) {
+  require are_stays(spans, worker, crane, since), 0 <= last < gauge.readings.size
+  claim owed(gauge.readings, spans, last) == owed_up_to(worker, crane, gauge.readings, since, last)
+
+  if last > 0 {
+    spans_are_owed_up_to(worker, crane, gauge, since, spans, last - 1)
+    earlier = gauge.readings[last - 1]
+    later = gauge.readings[last]
+    prove every span in spans {
+      if overlaps(span, earlier, later) { was_on(worker, crane, max(since, earlier.at), later.at) }
+    } by {
+      at: Minute = max(span.start, earlier.at)
+      prove is_during(at, span)
+      prove spans.any(each => is_during(at, each))
+      prove at >= since and worker.is_on(crane, at)
+    }
+
+    prove every at in max(since, earlier.at)..later.at {
+      if worker.is_on(crane, at) { was_there(gauge.readings, spans, last) }
+    } by {
+      prove spans.any(each => is_during(at, each))
+    }
+  }
+}
+
+// The cranes that a part has never been on charge it nothing, so a sum may leave them out.
+pub proof fn other_cranes_owe_nothing(
+  meters: Map<Name, Meter>,
+  worker: Part,
+  since: Minute,
+  cranes: [Name],
+  charge: fn(Name) -> Int,
+) {
+  require cranes.all_distinct(crane => crane)
+  require every stint in worker.stints { cranes.has(stint.crane) }
+  require every crane in cranes {
+    meters.get(crane) is some(gauge) and charge(crane) == owed_on(worker, crane, gauge, since)
+  }
+
+  claim cranes.sum(charge) + outside_hours(worker, since) == hours_owed(meters, worker, since)
+
+  entries = meters.entry_list()
+  prove every crane in cranes {
+    charge(crane) == entries.sum(entry => if entry.key == crane {
+      owed_on(worker, entry.key, entry.value, since)
+    } else {
+      0
+    })
+  } by {
+    if entries.find_where(entry => entry.key == crane) is some(at) {
+      sum_of_one(entries, at, entry => if entry.key == crane {
+        owed_on(worker, entry.key, entry.value, since)
+      } else {
+        0
+      })
+    }
+  }
+
+  prove every entry in entries {
+    owed_on(worker, entry.key, entry.value, since) == cranes.sum(crane => if entry.key == crane {
+      owed_on(worker, entry.key, entry.value, since)
+    } else {
+      0
+    })
+  } by {
+    if cranes.find_where(crane => crane == entry.key) is some(at) {
+      sum_of_one(cranes, at, crane => if entry.key == crane {
+        owed_on(worker, entry.key, entry.value, since)
+      } else {
+        0
+      })
+    } else {
+      never_there(worker, entry.key, entry.value.readings, since, entry.value.readings.size - 1)
+    }
+  }
+
+  sum_by_rows_or_columns(
+    cranes,
+    entries,
+    (crane, entry) => if entry.key == crane {
+      owed_on(worker, entry.key, entry.value, since)
+    } else {
+      0
+    },
+    charge,
+    entry => owed_on(worker, entry.key, entry.value, since),
+  )
+}
+
+proof fn never_there(worker: Part, crane: Name, readings: [Reading], since: Minute, last: Int) {
+  require every stint in worker.stints { stint.crane != crane }
+  claim owed_up_to(worker, crane, readings, since, last) == 0
+
+  if last > 0 { never_there(worker, crane, readings, since, last - 1) }
+}
+
+proof fn sum_of_one<T: Exact>(items: [T], at: Int, term: fn(T) -> Int) {
+  require 0 <= at < items.size, every i, item in items { i == at or term(item) == 0 }
+  claim items.sum(term) == term(items[at])
+
+  sum_differs_at(items, at, term, _ => 0)
+}
