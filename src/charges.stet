@@ -19,7 +19,7 @@ pub spec fn owed_on(worker: Part, crane: Name, gauge: Meter, since: Minute) -> I
   owed_up_to(worker, crane, gauge.readings, since, gauge.readings.size - 1)
 }
 
-spec fn owed_up_to(
+pub spec fn owed_up_to(
   worker: Part,
   crane: Name,
   readings: [Reading],
@@ -35,7 +35,7 @@ spec fn owed_up_to(
   earlier + readings[last].hours.units - readings[last - 1].hours.units
 }
 
-spec fn was_on(worker: Part, crane: Name, from: Int, until: Int) -> Bool {
+pub spec fn was_on(worker: Part, crane: Name, from: Int, until: Int) -> Bool {
   any at in from..until { worker.is_on(crane, at) }
 }
 
@@ -170,7 +170,7 @@ proof fn never_there(worker: Part, crane: Name, readings: [Reading], since: Minu
   if last > 0 { never_there(worker, crane, readings, since, last - 1) }
 }
 
-proof fn sum_of_one<T: Exact>(items: [T], at: Int, term: fn(T) -> Int) {
+pub proof fn sum_of_one<T: Exact>(items: [T], at: Int, term: fn(T) -> Int) {
   require 0 <= at < items.size, every i, item in items { i == at or term(item) == 0 }
   claim items.sum(term) == term(items[at])
 

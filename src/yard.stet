@@ -14,11 +14,28 @@ pub type Yard {
   pub readonly parts: Map<Name, Part> = Map(),
   pub readonly meters: Map<Name, Meter> = Map(),
 }
+  // No stay on a crane begins before that crane's first reading.
+  claim every _, worker in @parts { is_metered(@meters, worker) }
+
+pub spec fn is_metered(meters: Map<Name, Meter>, worker: Part) -> Bool {
+  every stint in worker.stints {
+    meters.get(stint.crane) is some(gauge) and gauge.readings[0].at <= stint.span.start
+  }
+}
+
+pub spec fn Yard.is_read_no_later_than(self, at: Minute) -> Bool {
+  every _, gauge in @meters {
+    every reading in gauge.readings { reading.at <= at }
+  }
+}
 
 // Fails at the earliest record that can't be true.
 pub fn replay(rules: Rules, history: Set<Record>, today: time.Date) -> Yard {
+  ordered = records.in_order(history)
   var yard = Yard { rules }
-  for record in records.in_order(history) {
+  for done, record in ordered {
+    invariant done == ordered.size or yard.is_read_no_later_than(ordered[done].at)
+
     // A service that's dated ahead would clear a part before anyone had looked at it.
     if units.date_of(record.at) > today { fail refusal("{record}: that's after today, {today}") }
 
@@ -44,6 +61,9 @@ fn explain(conflict: Conflict) -> Text {
 }
 
 fn Yard.apply(edit self, record: Record) {
+  proved require @is_read_no_later_than(record.at)
+  claim @is_read_no_later_than(record.at)
+
   at = record.at
   match record.event {
     :reading(crane, hours) => @add_reading(crane, Reading { at, hours })
@@ -58,12 +78,14 @@ fn Yard.apply(edit self, record: Record) {
     :used(name, hours, assemblies) =>
       in_use(edit @parts, name).add_outside_use(OutsideUse { at, hours, assemblies })
     :fit(name, crane) => {
-      in_use(edit @parts, name).fit(crane, at)
+      edit fitted = in_use(edit @parts, name)
 
       // Without a reading to start from, nothing says how long the first interval was.
       if not @meters.has(crane) {
         fail refusal("{crane} needs a reading at or before that time")
       }
+
+      fitted.fit(crane, at)
     }
     :retire(name) => in_use(edit @parts, name).retire(at)
   }
@@ -76,6 +98,8 @@ fn in_use(edit parts: Map<Name, Part>, name: Name) -> edit Part fails Refusal {
 }
 
 fn Yard.add_part(edit self, take added: Part) {
+  proved require added.stints.is_empty()
+
   if @parts.get(added.name) is some(known) {
     fail refusal("{known.name} was already new at {minute_text(known.new_at)}")
   }

@@ -1,0 +1,159 @@
+// Proofs that compare the clocks with the work that a part really did, which no record shows.
+import ./charges { hours_owed, is_unread, outside_hours, owed_on, owed_up_to, was_on }
+import ./clock { clocks_of }
+import ./meter { Meter }
+import ./part { Part }
+import ./units { GivenHours, Minute, Name }
+import ./yard { Yard }
+
+// Some work that a crane really did, in the minute that begins `at`.
+pub data Work { crane: Name, at: Minute, hours: GivenHours }
+
+// The work may be spread in any way at all, so long as the meters counted it.
+pub spec fn could_be_true(state: Yard, truth: [Work]) -> Bool {
+  every crane, gauge in state.meters { is_counted(crane, gauge, truth) }
+}
+
+spec fn is_counted(crane: Name, gauge: Meter, truth: [Work]) -> Bool {
+  every i in 1..gauge.readings.size {
+    ran(truth, crane, gauge.readings[i - 1].at, gauge.readings[i].at)
+      <= gauge.readings[i].hours.units - gauge.readings[i - 1].hours.units
+  }
+}
+
+spec fn ran(truth: [Work], crane: Name, from: Minute, until: Minute) -> Int {
+  truth.sum(work => if work.crane == crane and from <= work.at < until {
+    work.hours.units
+  } else {
+    0
+  })
+}
+
+// The hundredths of an hour that a part really worked from `since` on, on any crane or outside.
+pub spec fn hours_worked(worker: Part, since: Minute, truth: [Work]) -> Int {
+  truth.sum(work => share(worker, since, work)) + outside_hours(worker, since)
+}
+
+spec fn share(worker: Part, since: Minute, work: Work) -> Int {
+  if work.at >= since and worker.is_on(work.crane, work.at) { work.hours.units } else { 0 }
+}
+
+// A clock that isn't marked as waiting for a reading has at least the hours that the part really
+// worked since that service.
+pub proof fn never_undercharges(state: Yard, name: Name, truth: [Work]) {
+  require could_be_true(state, truth)
+  claim if state.parts.get(name) is some(worker) {
+    every running in clocks_of(state, worker) {
+      if running.unread_cranes.is_empty() {
+        running.hours.units >= hours_worked(worker, worker.clock_start(running.service), truth)
+      }
+    }
+  }
+
+  if state.parts.get(name) is some(worker) {
+    prove every since: Minute {
+      if every crane: Name { not is_unread(state.meters, worker, crane, since) } {
+        hours_owed(state.meters, worker, since) >= hours_worked(worker, since, truth)
+      }
+    } by {
+      covers_every_crane(state, worker, since, truth)
+    }
+  }
+}
+
+proof fn covers_every_crane(state: Yard, worker: Part, since: Minute, truth: [Work]) {
+  require could_be_true(state, truth), yard.is_metered(state.meters, worker)
+  require every crane: Name { not is_unread(state.meters, worker, crane, since) }
+  claim hours_owed(state.meters, worker, since) >= hours_worked(worker, since, truth)
+
+  entries = state.meters.entry_list()
+  prove every work in truth {
+    share(worker, since, work) == entries.sum(entry => share_on(worker, since, entry.key, work))
+  } by {
+    if entries.find_where(entry => entry.key == work.crane) is some(at) {
+      charges.sum_of_one(entries, at, entry => share_on(worker, since, entry.key, work))
+    }
+  }
+
+  sum_by_rows_or_columns(
+    truth,
+    entries,
+    (work, entry) => share_on(worker, since, entry.key, work),
+    work => share(worker, since, work),
+    entry => worked_on(worker, since, entry.key, truth),
+  )
+
+  prove every entry in entries {
+    worked_on(worker, since, entry.key, truth) <= owed_on(worker, entry.key, entry.value, since)
+  } by {
+    last = entry.value.readings.size - 1
+    prove state.meters.get(entry.key) == entry.value
+    prove not is_unread(state.meters, worker, entry.key, since)
+    covers_up_to(worker, since, entry.key, entry.value, truth, last)
+    prove worked_on(worker, since, entry.key, truth)
+      == worked_before(worker, since, entry.key, truth, entry.value.readings[last].at)
+  }
+
+  sum_le(
+    entries,
+    entry => worked_on(worker, since, entry.key, truth),
+    entry => owed_on(worker, entry.key, entry.value, since),
+  )
+}
+
+spec fn share_on(worker: Part, since: Minute, crane: Name, work: Work) -> Int {
+  if work.crane == crane { share(worker, since, work) } else { 0 }
+}
+
+spec fn worked_on(worker: Part, since: Minute, crane: Name, truth: [Work]) -> Int {
+  truth.sum(work => share_on(worker, since, crane, work))
+}
+
+spec fn worked_before(
+  worker: Part,
+  since: Minute,
+  crane: Name,
+  truth: [Work],
+  until: Minute,
+) -> Int {
+  truth.sum(work => if work.at < until { share_on(worker, since, crane, work) } else { 0 })
+}
+
+proof fn covers_up_to(
+  worker: Part,
+  since: Minute,
+  crane: Name,
+  gauge: Meter,
+  truth: [Work],
+  last: Int,
+) {
+  require is_counted(crane, gauge, truth), 0 <= last < gauge.readings.size
+  require every stint in worker.stints {
+    stint.crane != crane or gauge.readings[0].at <= stint.span.start
+  }
+
+  claim worked_before(worker, since, crane, truth, gauge.readings[last].at)
+    <= owed_up_to(worker, crane, gauge.readings, since, last)
+
+  if last > 0 {
+    covers_up_to(worker, since, crane, gauge, truth, last - 1)
+    one_interval(worker, since, crane, truth, gauge.readings[last - 1].at, gauge.readings[last].at)
+  }
+}
+
+// In any interval, a part works no more than its crane does, and not at all if it's away.
+proof fn one_interval(
+  worker: Part,
+  since: Minute,
+  crane: Name,
+  truth: [Work],
+  from: Minute,
+  until: Minute,
+) {
+  require from <= until
+
+  spec gain = worked_before(worker, since, crane, truth, until)
+    - worked_before(worker, since, crane, truth, from)
+  claim gain <= ran(truth, crane, from, until)
+  claim gain == 0 or was_on(worker, crane, max(since, from), until)
+}
