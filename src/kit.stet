@@ -80,6 +80,16 @@ pub fn part_passes(state: Yard, candidate: Part, rental: Outlook) -> Bool {
 
 // Returns the parts that hold the kit back, so it passes if there are none.
 pub fn failing_parts(state: Yard, names: [Name], rental: Outlook) -> List<Name> {
+  claim succeeds == every name in names { state.parts.has(name) }
+  claim if succeeds {
+    every name: Name {
+      result.has(name)
+        == (names.has(name)
+          and state.parts.get(name) is some(candidate)
+          and not part_passes(state, candidate, rental))
+    }
+  }
+
   claim if succeeds {
     result.is_empty() == every name in names {
       state.parts.get(name) is some(candidate) and part_passes(state, candidate, rental)

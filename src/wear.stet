@@ -1,8 +1,10 @@
 // Proofs that compare the clocks with the work that a part really did, which no record shows.
 import ./charges { hours_owed, is_unread, outside_hours, owed_on, owed_up_to, was_on }
-import ./clock { clocks_of }
+import ./clock { Outlook, clocks_of }
+import ./kit
 import ./meter { Meter }
 import ./part { Part }
+import ./service_rules { Rule }
 import ./units { GivenHours, Minute, Name }
 import ./yard { Yard }
 
@@ -59,6 +61,51 @@ pub proof fn never_undercharges(state: Yard, name: Name, truth: [Work]) {
       covers_every_crane(state, worker, since, truth)
     }
   }
+}
+
+// If a kit passes, each of its parts is in the yard, and ends the rental within every limit of
+// every rule for its kind, counting the hours that it really worked.
+pub proof fn no_part_runs_out(state: Yard, names: [Name], rental: Outlook, truth: [Work]) {
+  require could_be_true(state, truth)
+  claim if kit.failing_parts(state, names, rental) returns failing and failing.is_empty() {
+    every name in names {
+      state.parts.get(name) is some(worker)
+        and worker.retired_at is none
+        and worker.stints.all(stint => stint.span.end is not none)
+        and every rule in state.rules.for_kind(worker.kind) {
+          outlasts(worker, rule, rental, truth)
+        }
+    }
+  }
+
+  prove every name in names {
+    if state.parts.get(name) is some(worker) and kit.part_passes(state, worker, rental) {
+      every rule in state.rules.for_kind(worker.kind) { outlasts(worker, rule, rental, truth) }
+    }
+  } by {
+    if state.parts.get(name) is some(worker) {
+      prove every i, rule in state.rules.for_kind(worker.kind) {
+        outlasts(worker, rule, rental, truth)
+      } by {
+        running = clocks_of(state, worker)[i]
+        prove clock.is_right(running, state, worker, rule)
+        if rule.limits.hours is not none {
+          covers_every_crane(state, worker, worker.clock_start(rule.service), truth)
+        }
+      }
+    }
+  }
+}
+
+spec fn outlasts(worker: Part, rule: Rule, rental: Outlook, truth: [Work]) -> Bool {
+  since = worker.clock_start(rule.service)
+  (rule.limits.hours is not some(hours)
+      or hours_worked(worker, since, truth) + rental.hours.units <= hours.units)
+    and (rule.limits.assemblies is not some(assemblies)
+      or charges.assemblies_owed(worker, since) + rental.assemblies <= assemblies)
+    and (rule.limits.months is not some(months)
+      or units.date_of(since).plus_months(months) is not some(due_on)
+      or rental.last_day < due_on)
 }
 
 proof fn covers_every_crane(state: Yard, worker: Part, since: Minute, truth: [Work]) {
