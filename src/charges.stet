@@ -3,6 +3,7 @@
 import ./meter { Meter, Reading, Span, owed, overlaps, was_there }
 import ./part { Part, is_during }
 import ./units { Minute, Name }
+import ./yard { Yard }
 
 // Every crane in the yard charges a part for each interval between two readings that it was there
 // for any of, from `since` on. Outside use from then on is added.
@@ -168,6 +169,90 @@ proof fn never_there(worker: Part, crane: Name, readings: [Reading], since: Minu
   claim owed_up_to(worker, crane, readings, since, last) == 0
 
   if last > 0 { never_there(worker, crane, readings, since, last - 1) }
+}
+
+// Says whether a part has only been moved, and not before this time.
+pub spec fn has_same_past(was: Part, now: Part, at: Minute) -> Bool {
+  now.kind == was.kind
+    and now.new_at == was.new_at
+    and identical(now.serviced_at, was.serviced_at)
+    and now.outside_use == was.outside_use
+    and now.stints.size >= was.stints.size
+    and every i, stint in now.stints {
+      if i < was.stints.size {
+        stint == was.stints[i]
+          or (was.stints[i].span.end is none
+            and stint.crane == was.stints[i].crane
+            and stint.span == Span { start: was.stints[i].span.start, end: at })
+      } else {
+        stint.span.start >= at
+      }
+    }
+}
+
+pub spec fn owes_the_same(meters: Map<Name, Meter>, was: Part, now: Part) -> Bool {
+  every since: Minute {
+    hours_owed(meters, now, since) == hours_owed(meters, was, since)
+      and assemblies_owed(now, since) >= assemblies_owed(was, since)
+  }
+}
+
+pub proof fn same_past_owes_the_same(state: Yard, was: Part, now: Part, at: Minute) {
+  require state.is_read_no_later_than(at), has_same_past(was, now, at)
+  claim owes_the_same(state.meters, was, now)
+
+  prove every since: Minute {
+    hours_owed(state.meters, now, since) == hours_owed(state.meters, was, since)
+      and assemblies_owed(now, since) >= assemblies_owed(was, since)
+  } by {
+    same_past_since(state, was, now, at, since)
+  }
+}
+
+proof fn same_past_since(state: Yard, was: Part, now: Part, at: Minute, since: Minute) {
+  require state.is_read_no_later_than(at), has_same_past(was, now, at)
+  claim hours_owed(state.meters, now, since) == hours_owed(state.meters, was, since)
+  claim assemblies_owed(now, since) >= assemblies_owed(was, since)
+
+  prove every entry in state.meters.entry_list() {
+    owed_on(now, entry.key, entry.value, since) == owed_on(was, entry.key, entry.value, since)
+  } by {
+    same_past_on(
+      was,
+      now,
+      at,
+      entry.key,
+      entry.value.readings,
+      since,
+      entry.value.readings.size - 1,
+    )
+  }
+
+  prove was.stints.map(stint => stint.span.start)
+    == now.stints[..was.stints.size].map(stint => stint.span.start)
+  prove was.stints.count(stint => stint.span.start >= since)
+    == now.stints[..was.stints.size].count(stint => stint.span.start >= since)
+}
+
+proof fn same_past_on(
+  was: Part,
+  now: Part,
+  at: Minute,
+  crane: Name,
+  readings: [Reading],
+  since: Minute,
+  last: Int,
+) {
+  require has_same_past(was, now, at), every reading in readings { reading.at <= at }
+  claim owed_up_to(now, crane, readings, since, last)
+    == owed_up_to(was, crane, readings, since, last)
+
+  if 0 < last < readings.size {
+    same_past_on(was, now, at, crane, readings, since, last - 1)
+    prove every minute in max(since, readings[last - 1].at)..readings[last].at {
+      now.is_on(crane, minute) == was.is_on(crane, minute)
+    }
+  }
 }
 
 pub proof fn sum_of_one<T: Exact>(items: [T], at: Int, term: fn(T) -> Int) {

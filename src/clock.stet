@@ -49,6 +49,17 @@ pub spec fn is_right(running: ServiceClock, state: Yard, worker: Part, rule: Rul
     }
 }
 
+// Says whether each clock still has its start, its limits and its hours, and has lost no assembly.
+pub spec fn carries_over(before: [ServiceClock], after: [ServiceClock]) -> Bool {
+  after.size == before.size and every i, was in before {
+    after[i].service == was.service
+      and after[i].limits == was.limits
+      and after[i].started == was.started
+      and after[i].hours == was.hours
+      and after[i].assemblies >= was.assemblies
+  }
+}
+
 // Returns the first day on which the part is due by its age. It's none if there's no such limit, or
 // if that's beyond the calendar.
 pub fn ServiceClock.due_date(self) -> time.Date? { @started.plus_months(try @limits.months) }

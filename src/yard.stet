@@ -2,6 +2,7 @@
 // run, so one that arrives late lands where it belongs.
 import time
 import ./charges
+import ./clock { carries_over, clocks_of }
 import ./meter { Meter, Reading }
 import ./part { Conflict, OutsideUse, Part }
 import ./records { Record }
@@ -63,6 +64,31 @@ fn explain(conflict: Conflict) -> Text {
 fn Yard.apply(edit self, record: Record) {
   proved require @is_read_no_later_than(record.at)
   claim @is_read_no_later_than(record.at)
+
+  // Moving a part resets no clock, on that part or on any other.
+  claim if succeeds and record.event is :fit(_, _) | :remove(_, _) {
+    every name, was in old @parts {
+      @parts.get(name) is some(now) and charges.has_same_past(was, now, record.at)
+    }
+  }
+
+  claim if succeeds and record.event is :fit(_, _) | :remove(_, _) {
+    every name, was in old @parts {
+      if @parts.get(name) is some(now)
+          and clocks_of(old self, was) returns before
+          and clocks_of(self, now) returns after {
+        carries_over(before, after)
+      }
+    }
+  } by {
+    prove every name, was in old @parts {
+      @parts.get(name) is some(now) and charges.owes_the_same(@meters, was, now)
+    } by {
+      if @parts.get(name) is some(now) {
+        charges.same_past_owes_the_same(self, was, now, record.at)
+      }
+    }
+  }
 
   at = record.at
   match record.event {
