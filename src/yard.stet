@@ -6,6 +6,7 @@ import ./clock { carries_over, clocks_of }
 import ./meter { Meter, Reading }
 import ./part { Conflict, OutsideUse, Part }
 import ./records { Record }
+import ./replayed { shows }
 import ./service_rules { Rules }
 import ./sheet { Refusal, refusal }
 import ./units { Hours, Minute, Name, hours_text, minute_text }
@@ -17,6 +18,8 @@ pub type Yard {
 }
   // No stay on a crane begins before that crane's first reading.
   claim every _, worker in @parts { is_metered(@meters, worker) }
+  // Each part is filed under its own name, and has at least one clock.
+  claim every name, worker in @parts { worker.name == name and @rules.by_kind.has(worker.kind) }
 
 pub spec fn is_metered(meters: Map<Name, Meter>, worker: Part) -> Bool {
   every stint in worker.stints {
@@ -32,10 +35,29 @@ pub spec fn Yard.is_read_no_later_than(self, at: Minute) -> Bool {
 
 // Fails at the earliest record that can't be true.
 pub fn replay(rules: Rules, history: Set<Record>, today: time.Date) -> Yard {
+  claim if succeeds { identical(result.rules, rules) }
+
+  // The yard has each reading, part, move, outside use and retirement in the records, and no other.
+  claim if succeeds {
+    every record: Record {
+      record.event is :service(_, _) or shows(result, record) == history.has(record)
+    }
+  }
+
+  claim if succeeds {
+    every _, worker in result.parts { worker.outside_use.all_distinct(use => use) }
+  }
+
   ordered = records.in_order(history)
   var yard = Yard { rules }
   for done, record in ordered {
     invariant done == ordered.size or yard.is_read_no_later_than(ordered[done].at)
+    invariant identical(yard.rules, rules)
+    invariant every each: Record {
+      each.event is :service(_, _) or shows(yard, each) == ordered[..done].has(each)
+    }
+
+    invariant every _, worker in yard.parts { worker.outside_use.all_distinct(use => use) }
 
     // A service that's dated ahead would clear a part before anyone had looked at it.
     if units.date_of(record.at) > today { fail refusal("{record}: that's after today, {today}") }
@@ -64,6 +86,19 @@ fn explain(conflict: Conflict) -> Text {
 fn Yard.apply(edit self, record: Record) {
   proved require @is_read_no_later_than(record.at)
   claim @is_read_no_later_than(record.at)
+  claim identical(@rules, old @rules)
+  claim if succeeds {
+    every each: Record {
+      each.event is :service(_, _) or shows(self, each) == (each == record or shows(old self, each))
+    }
+  }
+
+  claim if succeeds and not shows(old self, record) {
+    every name, now in @parts {
+      now.outside_use.all_distinct(use => use)
+        or ((old @parts).get(name) is some(was) and not was.outside_use.all_distinct(use => use))
+    }
+  }
 
   // Moving a part resets no clock, on that part or on any other.
   claim if succeeds and record.event is :fit(_, _) | :remove(_, _) {
