@@ -96,6 +96,11 @@ pub fn Part.service(edit self, services: [Name], at: Minute) {
     @clock_start(other) == if services.has(other) { at } else { (old self).clock_start(other) }
   }
 
+  claim every other: Name {
+    @serviced_at.get(other)
+      == if services.has(other) { some(at) } else { (old @serviced_at).get(other) }
+  }
+
   for service in services { @serviced_at[service] = at }
 }
 

@@ -2,6 +2,7 @@
 import ./meter { Meter, Reading }
 import ./part { OutsideUse, Part }
 import ./records { Event, Record }
+import ./service_rules { Rules, restarts }
 import ./units { Minute, Name }
 import ./yard { Yard }
 
@@ -28,4 +29,59 @@ spec fn part_shows(worker: Part, event: Event, at: Minute) -> Bool {
     :retire(_) => worker.retired_at == at
     :reading(_, _) | :service(_, _) => false
   }
+}
+
+// Says whether this record is of a service that restarts this clock on this part.
+pub spec fn is_restart(record: Record, rules: Rules, worker: Part, service: Name) -> Bool {
+  record.event is :service(name, done)
+    and name == worker.name
+    and restarts(rules.for_kind(worker.kind), done, service)
+}
+
+// Says whether each of the part's clocks dates from the latest record that restarts it, if any.
+pub spec fn has_latest_services(worker: Part, rules: Rules, history: [Record]) -> Bool {
+  (every service, at in worker.serviced_at {
+    any record in history {
+      record.at == at and is_restart(record, rules, worker, service)
+    }
+  })
+    and every record in history {
+      every service: Name {
+        if is_restart(record, rules, worker, service) {
+          worker.serviced_at.get(service) is some(at) and at >= record.at
+        }
+      }
+    }
+}
+
+// Says whether a record has restarted just the clocks that it should have.
+pub spec fn restarts_rightly(before: Yard, record: Record, after: Yard) -> Bool {
+  (every name, _ in before.parts { after.parts.has(name) })
+    and (record.event is not :service(name, _) or before.parts.has(name))
+    and every name, now in after.parts {
+      if before.parts.get(name) is some(was) {
+        now.kind == was.kind and every service: Name {
+          now.serviced_at.get(service)
+            == if is_restart(record, before.rules, was, service) {
+              some(record.at)
+            } else {
+              was.serviced_at.get(service)
+            }
+        }
+      } else {
+        now.serviced_at.is_empty()
+      }
+    }
+}
+
+pub spec fn has_services(state: Yard, history: [Record]) -> Bool {
+  (every record in history {
+    record.event is not :service(name, _) or state.parts.has(name)
+  }) and every _, worker in state.parts { has_latest_services(worker, state.rules, history) }
+}
+
+pub proof fn one_more_record(before: Yard, history: [Record], record: Record, after: Yard) {
+  require has_services(before, history), every earlier in history { earlier.at <= record.at }
+  require restarts_rightly(before, record, after), identical(after.rules, before.rules)
+  claim has_services(after, history + [record])
 }

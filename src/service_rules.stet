@@ -93,6 +93,34 @@ pub spec fn is_all_included(rules: [Rule], service: Name, done: [Name]) -> Bool 
     }
 }
 
+// Says whether doing one service counts as doing another.
+pub spec fn restarts(rules: [Rule], larger: Name, service: Name) -> Bool {
+  opaque
+
+  any done: List<Name> { is_all_included(rules, larger, done) and done.has(service) }
+}
+
+pub proof fn restarts_just(rules: [Rule], larger: Name, done: List<Name>) {
+  require is_all_included(rules, larger, done)
+  claim every service: Name { restarts(rules, larger, service) == done.has(service) }
+
+  prove every other: List<Name> {
+    if is_all_included(rules, larger, other) {
+      every service in other { done.has(service) }
+    }
+  } by {
+    has_no_more(rules, larger, done, other, other.size)
+  }
+}
+
+proof fn has_no_more(rules: [Rule], larger: Name, done: [Name], other: [Name], count: Int) {
+  require is_all_included(rules, larger, done), is_all_included(rules, larger, other)
+  require 0 <= count <= other.size
+  claim every i in 0..count { done.has(other[i]) }
+
+  if count > 0 { has_no_more(rules, larger, done, other, count - 1) }
+}
+
 data Row is csv.Csv {
   kind: Name,
   service: Name,

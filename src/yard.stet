@@ -6,7 +6,7 @@ import ./clock { carries_over, clocks_of }
 import ./meter { Meter, Reading }
 import ./part { Conflict, OutsideUse, Part }
 import ./records { Record }
-import ./replayed { shows }
+import ./replayed { has_services, restarts_rightly, shows }
 import ./service_rules { Rules }
 import ./sheet { Refusal, refusal }
 import ./units { Hours, Minute, Name, hours_text, minute_text }
@@ -48,20 +48,30 @@ pub fn replay(rules: Rules, history: Set<Record>, today: time.Date) -> Yard {
     every _, worker in result.parts { worker.outside_use.all_distinct(use => use) }
   }
 
+  // A clock is restarted by its own service or one that includes it, and by nothing else.
+  claim if succeeds { has_services(result, history.keys()) }
+
+  claim if succeeds {
+    every record in history { units.date_of(record.at) <= today }
+  }
+
   ordered = records.in_order(history)
   var yard = Yard { rules }
   for done, record in ordered {
     invariant done == ordered.size or yard.is_read_no_later_than(ordered[done].at)
-    invariant identical(yard.rules, rules)
+    invariant identical(yard.rules, rules) and has_services(yard, ordered[..done])
     invariant every each: Record {
       each.event is :service(_, _) or shows(yard, each) == ordered[..done].has(each)
     }
 
     invariant every _, worker in yard.parts { worker.outside_use.all_distinct(use => use) }
 
+    invariant every earlier in ordered[..done] { units.date_of(earlier.at) <= today }
+
     // A service that's dated ahead would clear a part before anyone had looked at it.
     if units.date_of(record.at) > today { fail refusal("{record}: that's after today, {today}") }
 
+    spec before = yard
     yard.apply(record) catch e {
       reason = match e {
         Refusal(refused) => refused.message
@@ -70,6 +80,8 @@ pub fn replay(rules: Rules, history: Set<Record>, today: time.Date) -> Yard {
 
       fail refusal("{record}: {reason}")
     }
+
+    proof replayed.one_more_record(before, ordered[..done], record, yard)
   }
 
   yard
@@ -87,6 +99,7 @@ fn Yard.apply(edit self, record: Record) {
   proved require @is_read_no_later_than(record.at)
   claim @is_read_no_later_than(record.at)
   claim identical(@rules, old @rules)
+  claim if succeeds { restarts_rightly(old self, record, self) }
   claim if succeeds {
     every each: Record {
       each.event is :service(_, _) or shows(self, each) == (each == record or shows(old self, each))
@@ -134,6 +147,7 @@ fn Yard.apply(edit self, record: Record) {
       edit serviced = in_use(edit @parts, name)
       done = @rules.done_with(serviced.kind, service)
         else fail refusal("the rules have no such service for {serviced.kind}")
+      proof service_rules.restarts_just(@rules.for_kind(serviced.kind), service, done)
       serviced.service(done, at)
     }
     :used(name, hours, assemblies) =>
