@@ -25,6 +25,15 @@ pub fn record(folder: Path, batch: Batch, today: time.Date) -> Receipt {
   claim before save(_, saved) { yard.replay(history: saved) returned _ }
   claim if succeeds { save returned _ }
 
+  // One write holds the whole change, and no record is lost but those that are withdrawn.
+  claim never uses files except [files.read, io.lock, save]
+  claim save.calls.size <= 1
+  claim before read_history(_) { io.lock returned _ }
+  claim before save(_, saved) {
+    (any read_history(_) returned earlier { is_merged(saved, earlier, batch) })
+      or (read_history failed io.Error { reason: :missing, .. } and saved == batch.added)
+  }
+
   _lock = io.lock("{folder}/")
   rules = read_rules(folder)
   earlier = read_history(folder) catch io.Error { reason: :missing, .. } { Set<Record>() }
@@ -47,11 +56,22 @@ pub fn record(folder: Path, batch: Batch, today: time.Date) -> Receipt {
   }
 }
 
+spec fn is_merged(saved: Set<Record>, earlier: Set<Record>, batch: Batch) -> Bool {
+  every each: Record {
+    saved.has(each)
+      == (batch.added.has(each) or (earlier.has(each) and not batch.withdrawn.has(each)))
+  }
+}
+
 fn replay_if_valid(rules: Rules, history: Set<Record>, today: time.Date) -> Yard? {
   yard.replay(rules, history, today) catch _ { none }
 }
 
 fn save(folder: Path, history: Set<Record>) {
+  claim never uses files except [io.save]
+  claim io.save.calls.size <= 1
+  claim if succeeds { io.save returned _ }
+
   io.save("{folder}/ledger.csv", records.format(records.in_order(history))) catch cause {
     fail NotSaved { cause }
   }

@@ -14,6 +14,9 @@ import ./sheet { Refusal, refusal }
 import ./units { GivenCount, GivenHours, Name }
 import ./yard { Yard }
 
+// Only `ledger.record` changes a file.
+claim never uses files except [files.read, ledger.record]
+
 // Keeps the service clocks of crane parts as they move between machines.
 data Options {
   yard: cli.File?,    // the folder with rules.csv and ledger.csv, if not the current one
@@ -60,6 +63,29 @@ const refused: u8 = 2
 const write_failed: u8 = 3
 
 fn run(options: Options) -> Answer {
+  claim ledger.record.calls.size <= 1
+  claim if options.command is not :record(_, _) { ledger.record never called }
+
+  // The list and the kit check get the very amounts that were asked for.
+  claim before report.work(_, today, outlook) {
+    options.command is :due(asked)
+      and (options.today is none or options.today == today)
+      and outlook.last_day.day_number() == today.day_number() + asked.days
+      and outlook.hours == asked.hours
+      and outlook.assemblies == asked.assemblies
+  }
+
+  claim before check_kit(_, names, rental) {
+    options.command is :check(parts, asked)
+      and names == parts
+      and rental
+        == Outlook { last_day: asked.until, hours: asked.hours, assemblies: asked.assemblies }
+  }
+
+  claim if succeeds and options.command is :check(_, _) {
+    any check_kit(_, _, _) returned answer { answer == result }
+  }
+
   folder: Path = options.yard?.path() else "."
   today = options.today else zone.local(system.time_zone()).to_local(Clock.now()).date
   match options.command {
@@ -86,6 +112,10 @@ fn run(options: Options) -> Answer {
 }
 
 fn check_kit(state: Yard, parts: [Name], rental: Outlook) -> Answer {
+  claim if succeeds {
+    result.exit_code == if kit.failing_parts(state, parts, rental).is_empty() { 0 } else { 1 }
+  }
+
   failing = kit.failing_parts(state, parts, rental)
   text = report.kit_check(state, parts, failing, rental)
   Answer { text, exit_code: if failing.is_empty() { 0 } else { kit_fails } }
