@@ -219,6 +219,129 @@ test "a kit or a rental that makes no sense gets no verdict" with scenarios {
   })
 }
 
+test "due and check look ahead by just the number of assemblies that's given" with scenarios {
+  with_yard(() => {
+    write_file("rules.csv", "kind,service,assemblies\nwinch,pins,\nmast,bolts,4\n")
+    write_file("more.csv", header + "2026-02-10 08:00,remove,M1,TC1,,,,")
+    expect craneclock("record more.csv").exit_code == 0
+
+    // M1 has had one assembly of its four, and the winches have no limits.
+    for count in 0..=5 {
+      expect craneclock("due --assemblies {count}").stdout
+        .starts_with("0 due, and {if count >= 3 { 1 } else { 0 }} coming due")
+      expect craneclock(
+        "check M1 W2 --until 2099-01-01 --hours 9999 --assemblies {count}"
+      ).exit_code == if count <= 3 { 0 } else { 1 }
+    }
+  })
+}
+
+test "a rental may end today" with scenarios {
+  with_yard(() => {
+    expect craneclock("check W2 --until 2026-06-01 --hours 8").stdout
+      .starts_with("The kit passes. The rental is for 8 hours and 1 assembly, until 2026-06-01.")
+    expect run_command("--today 2026-07-01 check W2 --until 2026-07-01 --hours 0").exit_code == 1
+  })
+}
+
+test "a retired part fails a kit, is never due, and keeps its name" with scenarios {
+  with_yard(() => {
+    write_file(
+      "more.csv",
+      header + "2026-01-01 08:00,used,W2,,250,1,,\n2026-01-02 08:00,retire,W2,,,,,",
+    )
+    expect craneclock("record more.csv").exit_code == 0
+    expect craneclock("check W2 --until 2026-06-01 --hours 0") == CommandResult {
+      exit_code: 1,
+      stdout: """
+        The kit fails on W2. The rental is for 0 hours and 1 assembly, until 2026-06-01.
+
+        PART  KIND   WHERE    SERVICE   HOURS     ASSEMBLIES  SINCE       DUE ON      STATUS
+        W2    winch  retired  oil       250/250   1           2026-01-01  2026-07-01  retired
+        W2    winch  retired  overhaul  250/1000  1           2026-01-01  2028-01-01  retired
+
+        """,
+    }
+
+    expect not craneclock("show W2").stdout.contains("due")
+
+    write_file("again.csv", header + "2026-03-01 08:00,new,W2,,,,winch,")
+    expect craneclock("record again.csv")
+      == refused_with("2026-03-01 08:00 new winch W2: W2 was already new at 2026-01-01 08:00")
+  })
+}
+
+test "names that differ in case are different parts" with scenarios {
+  with_yard(() => {
+    expect craneclock("show w1") == refused_with("there's no part named w1")
+    write_file("more.csv", header + "2026-03-01 08:00,new,w1,,,,mast,")
+    expect craneclock("record more.csv").exit_code == 0
+    expect craneclock("show w1").stdout.contains("w1    mast  yard")
+  })
+}
+
+test "the current rules apply to the whole history" with scenarios {
+  with_yard(() => {
+    write_file("more.csv", header + "2026-03-01 08:00,service,W2,,,,,overhaul")
+    expect craneclock("record more.csv").exit_code == 0
+    columns = "kind,service,months,includes\n"
+    others = "winch,oil,,\nmast,bolts,,\n"
+
+    write_file("rules.csv", columns + others + "winch,overhaul,1,")
+    expect craneclock("show W2").stdout.contains("oil       0      0           2026-01-01  -  ")
+    write_file("rules.csv", columns + others + "winch,overhaul,1,oil")
+    expect craneclock("show W2").stdout.contains("oil       0      0           2026-03-01  -  ")
+
+    write_file("rules.csv", columns + others)
+    expect craneclock("due") == refused_with(
+      "2026-03-01 08:00 service overhaul on W2: the rules have no such service for winch"
+    )
+    write_file("rules.csv", columns + "winch,overhaul,1,")
+    expect craneclock("due")
+      == refused_with("2026-01-01 08:00 new mast M1: the rules have no kind named mast")
+  })
+}
+
+test "no command answers for a day before the ledger's last record, or with no ledger"
+    with scenarios {
+  command = each("due", "show", "check W2 --until 2026-06-30 --hours 1")
+  with_yard(() => {
+    expect run_command("--today 2026-02-01 {command}").exit_code == 0
+    expect run_command("--today 2026-01-31 {command}")
+      == refused_with("2026-02-01 08:00 reading of 5100 on TC1: that's after today, 2026-01-31")
+    write_file("other/rules.csv", samples.rules_csv)
+    expect craneclock("--yard other {command}")
+      == refused_with("other/ledger.csv: no such file or folder")
+  })
+}
+
+// The simulated clock starts on 2027-03-01, just after 09:00 UTC.
+test "today is the date in the computer's own time zone" with scenarios {
+  (rule, today) = each(("UTC", "2027-03-01"), ("HST10", "2027-02-28"), ("XYZ-15", "2027-03-02"))
+  scenarios.run(main, autostart: false, settings: ["TZ={rule}"], () => {
+    write_file("rules.csv", samples.rules_csv)
+    write_file("ledger.csv", header)
+    expect run_command("due --days 0").stdout.starts_with("0 due, and 0 coming due by {today} ")
+  })
+}
+
+test "several files are withdrawn at once, and a record that's also sent again stays"
+    with scenarios {
+  with_yard(() => {
+    expect craneclock("record late.csv").exit_code == 0
+    before = read_file("ledger.csv")
+    expect craneclock("record swap.csv").exit_code == 0
+    expect craneclock("record --withdraw swap.csv --withdraw late.csv late.csv") == printed("""
+      Records: 1 added, 0 already known, 4 withdrawn.
+
+      PART  HOURS CREDITED  HOURS SINCE NEW
+      M1               -50              130
+      W2               -50                0
+      """)
+    expect read_file("ledger.csv") == before
+  })
+}
+
 table Concurrent | arguments: Str {
   swap           | "record swap.csv"
   rival          | "record rival.csv"
@@ -235,6 +358,17 @@ test "two commands at once act as if one ran after the other" (
 
 test "whatever fails, the ledger has all of a batch or none of it" with scenarios {
   with_yard(() => check_all_or_nothing(on_june_1("record swap.csv late.csv")))
+}
+
+test "a full disk exits with 3, and leaves the ledger alone" with scenarios {
+  with_yard(() => {
+    before = read_file("ledger.csv")
+    scenarios.main_host().edit_disk((edit disk) => disk.free_bytes = 0)
+    outcome = craneclock("record swap.csv")
+    expect outcome.exit_code == 3 and outcome.stdout == ""
+    expect outcome.stderr.starts_with("craneclock: the records may not have been saved: ")
+    expect read_file("ledger.csv") == before
+  })
 }
 
 table Input | name: Str    | text: Str {

@@ -27,6 +27,12 @@ test "a row with a missing, spare or bad cell is refused" {
   expect problem("2027-01-05 08:00,fit,W\u{1b}1,TC1,").starts_with("part: ")
 }
 
+test "hours and counts go up to ten million" {
+  used = "time,event,part,hours,assemblies\n1970-01-01 00:00,used,W1,"
+  expect parse(used + "10000000,10000000")[0].event == :used("W1", 10_000_000, 10_000_000)
+  expect parse(used + each("0,10000001", "0,-1", "0,1.5", "0,", ",0")) fails Refusal { .. }
+}
+
 test "within a minute, a removal comes before a service and a fitting" {
   fit = Record { at: 5, event: :fit("W1", "TC2") }
   service = Record { at: 5, event: :service("W1", "oil") }

@@ -14,6 +14,13 @@ test "a rule has any of the three limits" {
   expect rules.has_kind("rope") and not rules.has_kind("mast")
 }
 
+test "each limit is read from its own column, up to its largest value" {
+  expect parse(header + "rope,a,10000000,12000,9999999,").for_kind("rope")[0].limits
+    == Limits { hours: 10_000_000, months: 12_000, assemblies: 9_999_999 }
+  expect problem(header + each("rope,a,10000000.01,,,", "rope,a,,12001,,", "rope,a,,,10000001,"))
+    .contains("line 2")
+}
+
 test "a service includes the smaller ones at any depth, for its own kind alone" {
   rules = parse(
     header + """

@@ -40,5 +40,11 @@ expect_text err "that's after today"
 expect_exit 2 "$PROGRAM" record january.csv
 expect_text err 'rules.csv: no such file or folder'
 
+# An answer that couldn't be printed mustn't pass for one that was.
+if [ -w /dev/full ]; then
+  expect_exit 3 sh -c '"$PROGRAM" --yard yard due > /dev/full'
+  expect_text err 'the output is incomplete'
+fi
+
 expect_exit 0 "$PROGRAM" --help
 expect_text out usage
