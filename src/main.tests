@@ -2,6 +2,8 @@
 import server/scenarios {
   CommandResult, check_all_or_nothing, check_concurrent, read_file, run_command, write_file,
 }
+import ./model { Amount, Step, World }
+import ./printouts { Use }
 import ./samples { header }
 
 const swap = header + """
@@ -339,6 +341,53 @@ test "several files are withdrawn at once, and a record that's also sent again s
       W2               -50                0
       """)
     expect read_file("ledger.csv") == before
+  })
+}
+
+type Steps = List<Step> where it.size <= 30
+type Days = Int where 0 <= it <= 70
+type Count = Int where 0 <= it <= 5
+
+fn summarized(outcome: CommandResult) -> (Int, List<Text>) {
+  expect outcome.stderr == ""
+  lines = outcome.stdout.lines().filter(line => not line.is_blank())
+  (outcome.exit_code, lines.map(line => line.words().list().join(" ")))
+}
+
+test "each command prints what the model does, after records that came late and twice" (
+  steps: Steps,
+  days: Days,
+  hours: Amount,
+  assemblies: Count,
+) with scenarios {
+  var world = World()
+  opening_size = world.rows.size
+  for step in steps { world.step(step) }
+
+  // The services and the later readings are left for the second batch, which is sent backward.
+  early = world.rows[..opening_size] + world.rows[opening_size..].filter(
+    row => not row.contains("reading") and not row.contains("service")
+  )
+  scenarios.run(main, autostart: false, () => {
+    write_file("rules.csv", printouts.rules_csv)
+    write_file("early.csv", header + early.join("\n"))
+    write_file("all.csv", header + world.rows.reversed().join("\n"))
+    today = time.date(world.now)
+    expect run_command("--today {today} record early.csv").exit_code == 0
+    expect run_command("--today {today} record all.csv").exit_code == 0
+
+    last_day = today.plus_days(days) else panic("that's within the calendar")
+    use = Use { last_day, hours, assemblies }
+    amounts = "--hours {hours} --assemblies {assemblies}"
+    expect summarized(run_command("--today {today} show")) == (0, printouts.show(world, today))
+    expect summarized(run_command("--today {today} due --days {days} {amounts}"))
+      == (0, printouts.due(world, today, use))
+    kits: List<List<Int>> = [[0], [1], [1, 0]]
+    for winches in kits {
+      names = winches.map(winch => "W{winch}").join(" ")
+      expect summarized(run_command("--today {today} check {names} --until {last_day} {amounts}"))
+        == printouts.check(world, winches, use)
+    }
   })
 }
 

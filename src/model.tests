@@ -8,12 +8,12 @@ import ./samples
 import ./service_rules
 import ./yard
 
-type Crane = Int where 0 <= it < 2
-type Winch = Int where 0 <= it < 2
-type Amount = Int where 0 <= it <= 200
-type Service = oil | overhaul
+pub type Crane = Int where 0 <= it < 2
+pub type Winch = Int where 0 <= it < 2
+pub type Amount = Int where 0 <= it <= 200
+pub type Service = oil | overhaul
 
-type Step =
+pub type Step =
   | work(first: Amount, second: Amount)
   | read_meter(Crane)
   | move(Winch, Crane?)
@@ -21,7 +21,7 @@ type Step =
   | lend(Winch, Amount)
 
 // `intervals` has each crane and reading after which the part spent any time on that crane.
-data Counter {
+pub data Counter {
   started: Moment,
   worked: Int = 0,
   lent: Int = 0,
@@ -29,13 +29,14 @@ data Counter {
   intervals: Set<(Int, Int)> = Set(),
 }
 
-data World {
+pub data World {
   now: Moment,
   rows: List<Text> = [],
   meters: List<Int> = [70, 0],
   readings: List<List<Int>> = [[], []],
   places: List<Crane?> = [none, none],
   counters: Map<(Int, Service), Counter> = Map(),
+  unread_since_new: Set<Int> = Set(),  // The cranes that have had a winch since their last reading.
   stages: List<Int> = [0, 0],  // How far each winch is through the order of events in this minute.
 }
 
@@ -48,6 +49,7 @@ fn World.pass(edit self, length: Duration, hours: [Int]) {
   for crane in 0..2 { @meters[crane] += hours[crane] }
   for winch in 0..2 {
     crane = @places[winch] else continue
+    @unread_since_new.add(crane)
     for service in Service.all {
       edit counter = @counters.get((winch, service)) else panic("each has a counter")
       counter.worked += hours[crane]
@@ -73,11 +75,12 @@ fn World.add_use(edit self, winch: Winch, hours: Int) {
   }
 }
 
-fn World.step(edit self, step: Step) {
+pub fn World.step(edit self, step: Step) {
   match step {
     :work(first, second) => @pass(24h * 20, [first, second])
     :read_meter(crane) => {
       @readings[crane].push(@meters[crane])
+      @unread_since_new.swap_remove(crane)
       @write("reading,,TC{crane},{@meters[crane]},,,")
     }
     :move(winch, place) => {
@@ -107,7 +110,7 @@ fn World.step(edit self, step: Step) {
   }
 }
 
-fn World.new() -> World {
+pub fn World.new() -> World {
   var world = World { now: samples.day("2026-01-31").start_of_day() }
   for index in 0..2 {
     world.write("new,W{index},,,,winch,")
@@ -121,6 +124,21 @@ fn World.new() -> World {
   world
 }
 
+// Returns the hours that a counter is charged, and the cranes whose readings it's waiting for.
+pub fn World.charged(self, winch: Int, counter: Counter) -> (Int, Set<Text>) {
+  var charged = counter.lent, unread = Set<Text>()
+  if @places[winch] is some(crane) { unread.add("TC{crane}") }
+  for (crane, index) in counter.intervals {
+    if @readings[crane].get(index + 1) is some(next) {
+      charged += next - @readings[crane][index]
+    } else {
+      unread.add("TC{crane}")
+    }
+  }
+
+  (charged, unread)
+}
+
 fn World.expect_same_clocks(self, seed: u64) {
   var shuffled = @rows + @rows[..@rows.size / 2], rng = random.new(seed)
   rng.shuffle(edit shuffled)
@@ -129,16 +147,7 @@ fn World.expect_same_clocks(self, seed: u64) {
   state = yard.replay(service_rules.parse(samples.rules_csv), history, today)
 
   for (winch, service), counter in @counters {
-    var charged = counter.lent, unread = Set<Text>()
-    if @places[winch] is some(crane) { unread.add("TC{crane}") }
-    for (crane, index) in counter.intervals {
-      if @readings[crane].get(index + 1) is some(next) {
-        charged += next - @readings[crane][index]
-      } else {
-        unread.add("TC{crane}")
-      }
-    }
-
+    (charged, unread) = @charged(winch, counter)
     clocks = clock.clocks_of(state, state.part_named(if winch == 0 { "W0" } else { "W1" }))
     actual = clocks[Int(service)]
     expect actual.hours.units == charged * 100 and actual.assemblies == counter.assemblies
