@@ -85,17 +85,6 @@ proof fn spans_are_owed_up_to(
     later = gauge.readings[last]
     prove every span in spans {
       if overlaps(span, earlier, later) { was_on(worker, crane, max(since, earlier.at), later.at) }
-    } by {
-      at: Minute = max(span.start, earlier.at)
-      prove is_during(at, span)
-      prove spans.any(each => is_during(at, each))
-      prove at >= since and worker.is_on(crane, at)
-    }
-
-    prove every at in max(since, earlier.at)..later.at {
-      if worker.is_on(crane, at) { was_there(gauge.readings, spans, last) }
-    } by {
-      prove spans.any(each => is_during(at, each))
     }
   }
 }
@@ -117,39 +106,6 @@ pub proof fn other_cranes_owe_nothing(
   claim cranes.sum(charge) + outside_hours(worker, since) == hours_owed(meters, worker, since)
 
   entries = meters.entry_list()
-  prove every crane in cranes {
-    charge(crane) == entries.sum(entry => if entry.key == crane {
-      owed_on(worker, entry.key, entry.value, since)
-    } else {
-      0
-    })
-  } by {
-    if entries.find_where(entry => entry.key == crane) is some(at) {
-      sum_of_one(entries, at, entry => if entry.key == crane {
-        owed_on(worker, entry.key, entry.value, since)
-      } else {
-        0
-      })
-    }
-  }
-
-  prove every entry in entries {
-    owed_on(worker, entry.key, entry.value, since) == cranes.sum(crane => if entry.key == crane {
-      owed_on(worker, entry.key, entry.value, since)
-    } else {
-      0
-    })
-  } by {
-    if cranes.find_where(crane => crane == entry.key) is some(at) {
-      sum_of_one(cranes, at, crane => if entry.key == crane {
-        owed_on(worker, entry.key, entry.value, since)
-      } else {
-        0
-      })
-    } else {
-      never_there(worker, entry.key, entry.value.readings, since, entry.value.readings.size - 1)
-    }
-  }
 
   sum_by_rows_or_columns(
     cranes,
@@ -162,13 +118,6 @@ pub proof fn other_cranes_owe_nothing(
     charge,
     entry => owed_on(worker, entry.key, entry.value, since),
   )
-}
-
-proof fn never_there(worker: Part, crane: Name, readings: [Reading], since: Minute, last: Int) {
-  require every stint in worker.stints { stint.crane != crane }
-  claim owed_up_to(worker, crane, readings, since, last) == 0
-
-  if last > 0 { never_there(worker, crane, readings, since, last - 1) }
 }
 
 // Says whether a part has only been moved, and not before this time.
@@ -216,48 +165,8 @@ proof fn same_past_since(state: Yard, was: Part, now: Part, at: Minute, since: M
 
   prove every entry in state.meters.entry_list() {
     owed_on(now, entry.key, entry.value, since) == owed_on(was, entry.key, entry.value, since)
-  } by {
-    same_past_on(
-      was,
-      now,
-      at,
-      entry.key,
-      entry.value.readings,
-      since,
-      entry.value.readings.size - 1,
-    )
   }
 
-  prove was.stints.map(stint => stint.span.start)
-    == now.stints[..was.stints.size].map(stint => stint.span.start)
   prove was.stints.count(stint => stint.span.start >= since)
     == now.stints[..was.stints.size].count(stint => stint.span.start >= since)
-}
-
-proof fn same_past_on(
-  was: Part,
-  now: Part,
-  at: Minute,
-  crane: Name,
-  readings: [Reading],
-  since: Minute,
-  last: Int,
-) {
-  require has_same_past(was, now, at), every reading in readings { reading.at <= at }
-  claim owed_up_to(now, crane, readings, since, last)
-    == owed_up_to(was, crane, readings, since, last)
-
-  if 0 < last < readings.size {
-    same_past_on(was, now, at, crane, readings, since, last - 1)
-    prove every minute in max(since, readings[last - 1].at)..readings[last].at {
-      now.is_on(crane, minute) == was.is_on(crane, minute)
-    }
-  }
-}
-
-pub proof fn sum_of_one<T: Exact>(items: [T], at: Int, term: fn(T) -> Int) {
-  require 0 <= at < items.size, every i, item in items { i == at or term(item) == 0 }
-  claim items.sum(term) == term(items[at])
-
-  sum_differs_at(items, at, term, _ => 0)
 }

@@ -46,6 +46,13 @@ pub fn jobs(state: Yard, today: time.Date, outlook: Outlook) -> List<Job> {
     found.append(jobs_for(name, clocks_of(state, state.part_named(name)), today, outlook))
   }
 
+  // The loop has listed everything, and the sort only moves the jobs about.
+  prove every name, worker in state.parts {
+    if worker.retired_at is none {
+      names.has(name) and lists_all(found, name, clocks_of(state, worker), today, outlook)
+    }
+  }
+
   found.sort_by(job => not job.is_due)
   found
 }

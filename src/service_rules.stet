@@ -64,11 +64,8 @@ pub fn Rules.done_with(self, kind: Name, service: Name) -> List<Name>? {
       includes(rules, done[next], smaller) == rule.includes.has(smaller)
     }
 
-    spec before = done
     for smaller in rule.includes { done.push_unique(smaller) }
-    prove before.is_prefix_of(done)
     prove every smaller in rule.includes { done.has(smaller) }
-    prove every smaller in before { done.has(smaller) }
     next += 1
   }
 

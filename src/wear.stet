@@ -114,13 +114,6 @@ proof fn covers_every_crane(state: Yard, worker: Part, since: Minute, truth: [Wo
   claim hours_owed(state.meters, worker, since) >= hours_worked(worker, since, truth)
 
   entries = state.meters.entry_list()
-  prove every work in truth {
-    share(worker, since, work) == entries.sum(entry => share_on(worker, since, entry.key, work))
-  } by {
-    if entries.find_where(entry => entry.key == work.crane) is some(at) {
-      charges.sum_of_one(entries, at, entry => share_on(worker, since, entry.key, work))
-    }
-  }
 
   sum_by_rows_or_columns(
     truth,
@@ -134,11 +127,7 @@ proof fn covers_every_crane(state: Yard, worker: Part, since: Minute, truth: [Wo
     worked_on(worker, since, entry.key, truth) <= owed_on(worker, entry.key, entry.value, since)
   } by {
     last = entry.value.readings.size - 1
-    prove state.meters.get(entry.key) == entry.value
-    prove not is_unread(state.meters, worker, entry.key, since)
     covers_up_to(worker, since, entry.key, entry.value, truth, last)
-    prove worked_on(worker, since, entry.key, truth)
-      == worked_before(worker, since, entry.key, truth, entry.value.readings[last].at)
   }
 
   sum_le(
