@@ -33,8 +33,22 @@ grep -q '^Records: 0 added' out
 grep -q '^1 due, and 0 coming due' out
 grep -q '^M0 .* due: hours, months, assemblies$' out
 
+# Looking far enough ahead lists both services of every part, each once.
+"$PROGRAM" --today 2020-01-01 due --hours 20000 > out
+grep -q '^1 due, and 5999 coming due' out
+[ "$(grep -c '^M' out)" = 6000 ]
+[ "$(awk '/^M/ { print $1, $4 }' out | sort -u | wc -l)" -eq 6000 ]
+
 "$PROGRAM" show > out
 [ "$(grep -c '26880/40000' out)" = 3000 ]
 
 "$PROGRAM" --today 2020-01-01 check --until 2020-12-31 --hours 1000 $(seq -f 'M%g' 1 2999) > out
 grep -q '^The kit passes' out
+[ "$(grep -c ' lasts$' out)" = 5998 ]
+
+# One worn part at the end of a long kit is enough to fail it.
+code=0
+"$PROGRAM" --today 2020-01-01 check --until 2020-12-31 --hours 1000 $(seq -f 'M%g' 2999 -1 0) > out ||
+  code=$?
+[ "$code" = 1 ]
+grep -q '^The kit fails on M0\. ' out
