@@ -85,25 +85,63 @@ for the use that followed.
 
 ## What's proved
 
-- A part's history never has it on two cranes at once.
-- Fitting or removing a part changes none of its service dates and none of its finished stays on
-  cranes. A service restarts the clocks that it's given, and no others. Working out which smaller
-  services those include is only tested.
-- On one crane, a part is charged exactly the intervals between readings that it was there for any
-  of, each whole and once. For a stay with readings on both sides, that's never less than the meter
-  really ran. Adding up the cranes and outside use, counting assemblies and noticing that a reading
-  is missing are only tested.
-- Given a clock's hours, assemblies and start, it's due exactly when one of its limits is reached,
-  and more use or time never makes it less so.
-- Given those clocks, a kit that gets a verdict passes exactly when no part is retired, on a crane,
-  due by the rental's last day, short of the hours or assemblies that the rental needs, or waiting
-  for a reading that an hour limit depends on.
+The proofs start from the rules and records as they were read. They end at the clocks, the list of
+work and a kit's verdict, before those are printed.
 
-## What's checked on every run, or only tested
+**From records to each part's history** (src/yard.stet, src/replayed.stet)
+- Records take effect in order of time, and within a minute in the order that NOTES.md gives.
+- If the records are accepted, the yard has each of their readings, parts, moves, outside uses and
+  retirements, once, and no others. None of them is dated after today.
+- A part is never on two cranes at once.
+- Each clock dates from the latest service that is that one, or includes it at any depth. If there
+  has been none, it dates from when the part was new. Nothing else restarts it.
+
+**The clocks** (src/clock.stet, src/charges.stet, src/wear.stet)
+- A part has a clock for each rule of its kind, with that rule's limits.
+- A clock's hours are exactly the intervals between readings that the part was there for any of
+  since the clock started, each whole and once, on all cranes, plus its outside use since then. Its
+  assemblies are all of its fittings and outside assemblies since then.
+- A clock waits for a reading from exactly those cranes that the part has been on since both the
+  clock's start and the crane's last reading.
+- A clock that isn't waiting never shows fewer hours than the part really worked, however the work
+  was spread between the readings. This supposes that the records are true, and that the meters
+  counted all the work. A clock that is waiting, which is printed with a `+`, may be short.
+- When a fitting or a removal takes effect, every clock keeps its start and its hours, and loses no
+  assembly. A removal that's sent late can still take back hours from after the part came off.
+
+**Work and kits** (src/due.stet, src/kit.stet, src/wear.stet)
+- A clock is due exactly when one of its limits is reached, and more use or time never makes it
+  less so. The date that's some months after another comes from Stet's library.
+- The list of work has every clock, of every part that isn't retired, that's due or that the days,
+  hours or assemblies ahead would make due, and no others. Each has the right urgency and limits,
+  and those that are due come first.
+- A kit of known parts passes exactly when none is retired, on a crane, due by the rental's last
+  day, short of the hours or assemblies that the rental needs, or waiting for a reading that an hour
+  limit depends on. So in a kit that passes, the hours that each part really worked, as above, plus
+  the rental's, are within all its limits.
+- `due` and `check` pass on just the amounts that their options were read as.
+
+**The ledger** (src/ledger.stet, src/main.stet)
+- Only `record` changes a file. It saves at most once, and doesn't succeed without saving.
+- What it saves has been accepted as a whole, and is the records that it read from the ledger, less
+  those withdrawn, plus those added.
+
+## What's checked on every run
 
 The whole ledger is checked for impossible records each time that it's read, and before each save.
+rules.csv is checked for services that are unknown or include themselves.
 
-Tests cover reading the files, the list of work, the printed text and the exit codes. They compare
-the clocks with a separate model on generated, shuffled and repeated records, run two commands at
-once, and try a kill, a power cut and a failing disk at each step of a save. A script runs each
-command on 460,000 records, which takes each about a second or less.
+## What's only tested
+
+- Reading the command line, rules.csv and the records, and writing the ledger as CSV.
+- Which records, rules and options are accepted, and the reason for a refusal. The proofs would
+  allow a program that refused too much.
+- That the order in which records arrive makes no difference. The clocks are compared with a
+  separate model on generated, shuffled and repeated records.
+- The printed text, the exit codes, today's date, and that no job is listed twice. Every line of
+  `show`, `due` and `check` is compared with the model's, on generated yards of two parts and two
+  cranes. The hours that `record` says it credited are tested on examples.
+- That two commands at once take turns, and that a save is all or nothing. Tests try a kill, a power
+  cut and a failing disk at each step of one.
+- Size and speed. A script runs each command on 460,000 records, which takes each about a second or
+  less.
