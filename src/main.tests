@@ -282,6 +282,34 @@ test "names that differ in case are different parts" with scenarios {
   })
 }
 
+test "a rule under a second spelling of a kind isn't left out of a kit check" with scenarios {
+  (kind, shown) = each(("winch\u{a0}", "winch<U+00A0>"), ("Winch", "Winch"))
+  with_yard(() => {
+    write_file("rules.csv", samples.rules_csv + "\n{kind},brakes,80,,,")
+    expect craneclock("check W2 --until 2026-06-30 --hours 100")
+      == refused_with("rules.csv: the kinds \"winch\" and \"{shown}\" are too alike to tell apart")
+  })
+}
+
+test "a hidden character doesn't give a part new clocks and a second crane" with scenarios {
+  with_yard(() => {
+    write_file(
+      "more.csv",
+      header + "2026-03-01 08:00,new,W1\u{a0},,,,winch,\n2026-03-01 08:00,fit,W1\u{a0},TC2,,,,",
+    )
+    expect craneclock("record more.csv")
+      == refused_with(`the parts "W1" and "W1<U+00A0>" are too alike to tell apart`)
+  })
+}
+
+test "a hidden character doesn't keep a reading from its crane's parts" with scenarios {
+  with_yard(() => {
+    write_file("more.csv", header + "2026-03-01 08:00,reading,,\u{feff}TC1,5400,,,")
+    expect craneclock("record more.csv")
+      == refused_with(`the cranes "TC1" and "<U+FEFF>TC1" are too alike to tell apart`)
+  })
+}
+
 test "the current rules apply to the whole history" with scenarios {
   with_yard(() => {
     write_file("more.csv", header + "2026-03-01 08:00,service,W2,,,,,overhaul")
