@@ -36,6 +36,9 @@
 - A meter may not run backward. After one is replaced, add the old one's final hours to its readings.
 - A crane exists from its first reading, so a reading under a misspelled name starts a new crane.
 - Names are compared exactly, including their case. A retired part's name can't be used again.
+- Two parts, cranes, kinds, or services of one kind are refused if their names differ only in
+  characters that aren't shown, in the sort or number of spaces in a gap or at an end, or in how an
+  accent is encoded. So are two kinds that differ only in case.
 - The current rules apply to the whole history, so a new `includes` counts for past services too.
   A kind or a service that the ledger names has to stay in rules.csv. A rule with no limits is
   allowed for that, and is never due.

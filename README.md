@@ -129,7 +129,8 @@ work and a kit's verdict, before those are printed.
 ## What's checked on every run
 
 The whole ledger is checked for impossible records each time that it's read, and before each save.
-rules.csv is checked for services that are unknown or include themselves.
+rules.csv is checked for services that are unknown or include themselves. Both are checked for two
+names that look the same, such as `W1` with and without a no-break space after it.
 
 ## What's only tested
 

@@ -310,6 +310,19 @@ test "a hidden character doesn't keep a reading from its crane's parts" with sce
   })
 }
 
+test "a ledger that has two names that look the same is mended by a withdrawal" with scenarios {
+  with_yard(() => {
+    twin = "2026-03-01 08:00,reading,,TC1\u{a0},5400,,,"
+    write_file("ledger.csv", samples.opening + twin)
+    expect craneclock("due")
+      == refused_with(`the cranes "TC1" and "TC1<U+00A0>" are too alike to tell apart`)
+    write_file("wrong.csv", header + twin)
+    write_file("right.csv", header + "2026-03-01 08:00,reading,,TC1,5400,,,")
+    expect craneclock("record --withdraw wrong.csv right.csv").exit_code == 0
+    expect craneclock("show W1").stdout.contains("400+/250")
+  })
+}
+
 test "the current rules apply to the whole history" with scenarios {
   with_yard(() => {
     write_file("more.csv", header + "2026-03-01 08:00,service,W2,,,,,overhaul")

@@ -1,6 +1,7 @@
 // The yard's own service rules, as it writes them in rules.csv.
 import csv
 import ./sheet { refusal }
+import ./spelling { refuse_look_alikes }
 import ./units { GivenCount, GivenHours, Name }
 
 pub type HourLimit = GivenHours where it > 0, "must be more than 0"
@@ -141,6 +142,12 @@ pub fn parse(text: Str) -> Rules {
       else fail refusal("line {line}: includes must be names with semicolons between them")
     limits = Limits { hours: row.hours, months: row.months, assemblies: row.assemblies }
     siblings.push(Rule { service: row.service, limits, includes })
+  }
+
+  // A rule under "Rope" would apply to no "rope", and nothing else would ever say so.
+  refuse_look_alikes("kinds", by_kind.keys(), ignore_case: true)
+  for kind, siblings in by_kind {
+    refuse_look_alikes("{kind} services", siblings.map(rule => rule.service))
   }
 
   rules = Rules { by_kind }

@@ -9,6 +9,7 @@ import ./records { Record }
 import ./replayed { has_services, restarts_rightly, shows }
 import ./service_rules { Rules }
 import ./sheet { Refusal, refusal }
+import ./spelling { refuse_look_alikes }
 import ./units { Hours, Minute, Name, hours_text, minute_text }
 
 pub type Yard {
@@ -33,7 +34,7 @@ pub spec fn Yard.is_read_no_later_than(self, at: Minute) -> Bool {
   }
 }
 
-// Fails at the earliest record that can't be true.
+// Fails at the earliest record that can't be true, or if two parts or cranes can't be told apart.
 pub fn replay(rules: Rules, history: Set<Record>, today: time.Date) -> Yard {
   claim if succeeds { identical(result.rules, rules) }
 
@@ -84,6 +85,8 @@ pub fn replay(rules: Rules, history: Set<Record>, today: time.Date) -> Yard {
     proof replayed.one_more_record(before, ordered[..done], record, yard)
   }
 
+  refuse_look_alikes("parts", yard.parts.keys())
+  refuse_look_alikes("cranes", yard.meters.keys())
   yard
 }
 

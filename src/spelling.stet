@@ -1,0 +1,35 @@
+// Names are compared exactly, so two that look the same would split one thing's rules or records
+// between them, and nobody could see why.
+import unicode
+import ./sheet { refusal }
+import ./units { Name }
+
+// Fails if two of these different names look the same. `things` says what they're the names of.
+pub fn refuse_look_alikes(things: Str, names: [Name], ignore_case: Bool = false) {
+  var by_look = Map<Text, Name>()
+  for name in names {
+    look = if ignore_case { unicode.name_key(look_of(name)) } else { look_of(name) }
+    if by_look.get(look) is some(first) {
+      pair = "\"{spelled_out(first)}\" and \"{spelled_out(name)}\""
+      fail refusal("the {things} {pair} are too alike to tell apart")
+    }
+
+    by_look[look] = name
+  }
+}
+
+// Leaves out what can't be seen, and has one way to write each gap and each accented letter.
+fn look_of(name: Name) -> Text {
+  var visible = ""
+  for char in name.chars {
+    if not unicode.is_default_ignorable(char) { visible.push_char(char) }
+  }
+
+  unicode.words(unicode.nfc(visible)).join(" ")
+}
+
+fn spelled_out(name: Name) -> Text {
+  name.char_list()
+    .map(char => if Int(char) < 128 { "{char}" } else { "<U+{Int(char).hex(4).upper_ascii()}>" })
+    .join("")
+}
