@@ -17,12 +17,26 @@ pub data NotSaved { cause: io.Error }
 
 // A save replaces the ledger whole, so a reader needs no lock.
 pub fn load(folder: Path, today: time.Date) -> Yard {
+  // The answer is for the rules and all the records that were read.
+  claim if succeeds {
+    any yard.replay(_, _, _) returned state { identical(state, result) }
+  }
+
+  claim before yard.replay(rules, history, day) {
+    (any read_rules(_) returned found { identical(found, rules) })
+      and (any read_history(_) returned found { found == history })
+      and day == today
+  }
+
   yard.replay(read_rules(folder), read_history(folder), today)
 }
 
 // Keeps all of the batch, or none of it.
 pub fn record(folder: Path, batch: Batch, today: time.Date) -> Receipt {
-  claim before save(_, saved) { yard.replay(history: saved) returned _ }
+  claim before save(_, saved) {
+    any read_rules(_) returned rules { yard.replay(rules, saved, today) returned _ }
+  }
+
   claim if succeeds { save returned _ }
 
   // One write holds the whole change, and no record is lost but those that are withdrawn.
@@ -71,6 +85,7 @@ fn save(folder: Path, history: Set<Record>) {
   claim never uses files except [io.save]
   claim io.save.calls.size <= 1
   claim if succeeds { io.save returned _ }
+  claim before io.save(_, contents) { contents == records.format(records.in_order(history)).bytes }
 
   io.save("{folder}/ledger.csv", records.format(records.in_order(history))) catch cause {
     fail NotSaved { cause }
@@ -83,6 +98,13 @@ fn read_rules(folder: Path) -> Rules {
 }
 
 fn read_history(folder: Path) -> Set<Record> {
+  // A ledger that can't be read never passes for a shorter one, which `record` would then save.
+  claim if succeeds {
+    any io.read_text(_) returned text {
+      any records.parse(parsed) returned rows { parsed == text and result == Set.of(rows) }
+    }
+  }
+
   text = io.read_text("{folder}/ledger.csv")
   Set.of(records.parse(text) catch e { fail refusal("ledger.csv: {e.message}") })
 }

@@ -110,6 +110,20 @@ test "a file that can't be read is named, and a damaged ledger is left alone" wi
   })
 }
 
+test "a ledger that isn't UTF-8 is refused, even by a batch that could start a new one"
+    with scenarios {
+  command = each("record opening.csv", "due")
+  with_yard(() => {
+    // This is how a spreadsheet on Windows may save an accented letter.
+    resaved =
+      concat([samples.opening.bytes, "2026-03-01 08:00,new,W".bytes, [0xe9], ",,,,winch,".bytes])
+    write_file("ledger.csv", resaved)
+    outcome = craneclock(command)
+    expect outcome.exit_code == 2 and outcome.stderr.starts_with("craneclock: ./ledger.csv: ")
+    expect scenarios.read_file_bytes("ledger.csv") == resaved
+  })
+}
+
 test "show prints each clock, and marks hours that await a reading" with scenarios {
   with_yard(() => {
     write_file(
