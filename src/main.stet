@@ -66,6 +66,18 @@ fn run(options: Options) -> Answer {
   claim ledger.record.calls.size <= 1
   claim if options.command is not :record(_, _) { ledger.record never called }
 
+  // `record` doesn't succeed without passing on all that it read from its files.
+  claim if succeeds and options.command is :record(_, _) { ledger.record returned _ }
+  claim before ledger.record(_, batch, _) {
+    options.command is :record(files, asked)
+      and (any read_records(named) returned found {
+        identical(named, files) and found == batch.added
+      })
+      and any read_records(named) returned found {
+        identical(named, asked.withdraw) and found == batch.withdrawn
+      }
+  }
+
   // The list and the kit check get the very amounts that were asked for.
   claim before report.work(_, today, outlook) {
     options.command is :due(asked)
@@ -122,6 +134,13 @@ fn check_kit(state: Yard, parts: [Name], rental: Outlook) -> Answer {
 }
 
 fn read_records(files: [cli.File]) -> Set<Record> {
+  claim if succeeds { records.parse.calls.size == files.size }
+  claim if succeeds {
+    every records.parse(_) returned rows {
+      every row in rows { result.has(row) }
+    }
+  }
+
   var found = Set<Record>()
   for file in files {
     text = io.read_text(file.path())

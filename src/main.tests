@@ -66,6 +66,23 @@ test "records that are sent twice count once" with scenarios {
   })
 }
 
+type FileCount = Int where 1 <= it <= 12
+
+test "every file of a batch is added, or withdrawn" (count: FileCount) with scenarios {
+  with_yard(() => {
+    before = read_file("ledger.csv")
+    names = List.filled_by(count, index => "use{index}.csv")
+    for index, name in names {
+      write_file(name, header + "2026-03-01 08:{index.zero_pad(2)},used,W2,,10,0,,")
+    }
+
+    expect craneclock("record {names.join(" ")}").exit_code == 0
+    expect craneclock("show W2").stdout.contains(" {count * 10}/250 ")
+    expect craneclock("record --withdraw {names.join(" --withdraw ")}").exit_code == 0
+    expect read_file("ledger.csv") == before
+  })
+}
+
 test "one impossible record keeps the whole batch out" with scenarios {
   with_yard(() => {
     before = read_file("ledger.csv")

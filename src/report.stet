@@ -51,6 +51,9 @@ pub fn parts(state: Yard, names: [Name], today: time.Date) -> Text {
 
 // Lists the work that's due, and the work that the outlook would make due.
 pub fn work(state: Yard, today: time.Date, outlook: Outlook) -> Text {
+  claim if succeeds { due.jobs(state, today, outlook) returned _ }
+  claim due.jobs.calls.size <= 1
+
   jobs = due.jobs(state, today, outlook)
   var listing = ClockTable()
   for job in jobs {
