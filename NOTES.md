@@ -3,7 +3,25 @@
 ## Open questions
 - **Is a limit the last use that's allowed, or the first that isn't?** The program takes it as an
   allowance. A part is due once it has used all of it, and a rental may use it up exactly. So a
-  tenth assembly of ten passes the kit check, and the part is listed as due once it's fitted.
+  tenth assembly of ten passes the kit check, and the part is listed as due once it's fitted, on
+  that rental's first day. The alternative is to fail a kit that would reach a limit.
+- **Should a kind that no part has be reported?** A rule under `winches` applies to no `winch`, so a
+  kit passes without it, and nothing says so. It's accepted, since rules may be written before the
+  parts are bought. The alternative is for `due` and `check` to name such kinds.
+- **Should `due` list a part whose hours are out of date?** It counts hours only up to a crane's
+  last reading, and gives that reading's date under the list. So a part on a crane that nobody reads
+  can pass its hour limit and not be listed. The alternative is to list it once the reading is older
+  than some number of days.
+- **Should cranes be declared, and are `TC1` and `tc1` the same?** A reading under a misspelled name
+  starts a new crane and credits nobody, and a `new` row for `w1` starts a second part beside `W1`.
+  The alternatives are a list of cranes, and refusing names that differ only in case.
+- **May a record be dated later today?** It's accepted, as the yard's clock may be ahead of the
+  computer's. So a service that's planned for this evening clears a part this morning. The
+  alternative is to refuse a time that's more than a few minutes ahead.
+- **Should a new `includes` count for past services?** It does, so adding one can take a part off
+  the list though the smaller service was never done. The alternative is to date each rule.
+- **Are two `used` rows with the same part, minute and amounts one use or two?** They count as one
+  that was sent twice, even in the same file. The alternative is a job number on each row.
 - **Can a part that's still on a crane be promised to the next rental?** Nobody knows how many more
   hours it will work, so the kit check doesn't pass it. It still shows what the part has left.
 - **Would the yard rather give dates without times?** Every record needs a time of day, since the
@@ -13,12 +31,13 @@
 1. A part is never on two cranes at once.
 2. Moving a part never resets its clocks. Only a service does, and only its own clock and those of
    the smaller services that it includes.
-3. A part is never charged fewer hours than it worked. When a swap falls between two readings, both
-   parts are charged the whole interval.
+3. Once readings cover its work, a part is never charged fewer hours than it worked. Until then its
+   hours are marked, and it can't pass a kit check on an hour limit. When a swap falls between two
+   readings, both parts are charged the whole interval.
 4. Whichever limit comes first makes a part due.
 5. A kit never passes if one of its parts would run out during the rental.
-6. A batch of records is kept whole or not at all, and sending a record twice or late changes
-   nothing about what a part is charged.
+6. A batch of records is kept whole or not at all. What a part is charged depends only on which
+   records the ledger has, and not on their order or how often they were sent.
 
 ## Other rules
 - Within one minute, events take effect in the order reading, new, remove, service, used, fit,
@@ -43,6 +62,8 @@
   A kind or a service that the ledger names has to stay in rules.csv. A rule with no limits is
   allowed for that, and is never due.
 - A column that isn't known, or a cell that the row's event doesn't use, is refused.
-- Withdrawing a record that isn't in the ledger is refused.
+- Withdrawing a record that isn't in the ledger is refused. A withdrawn record comes back if an old
+  file that has it is sent again.
+- A batch that mends a refused ledger prints its counts, but not the hours that it credited.
 - Hours have at most two decimal places. Hours and counts go up to 10,000,000, and months to 12,000.
 - `due`, `show` and `check` refuse a folder with no ledger. `due` exits with 0 even if work is due.

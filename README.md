@@ -123,8 +123,11 @@ work and a kit's verdict, before those are printed.
 
 **The ledger** (src/ledger.stet, src/main.stet)
 - Only `record` changes a file. It saves at most once, and doesn't succeed without saving.
-- What it saves has been accepted as a whole, and is the records that it read from the ledger, less
-  those withdrawn, plus those added.
+- What it saves has been accepted as a whole, under the rules that it read. It's the records that it
+  read from the ledger, less those withdrawn, plus those added. No row that was read from a batch's
+  files is left out of the batch.
+- `due`, `check` and `show` load the yard from the rules and all the records that they read. A
+  ledger that can't be read is never taken for a shorter one.
 
 ## What's checked on every run
 
@@ -134,7 +137,8 @@ names that look the same, such as `W1` with and without a no-break space after i
 
 ## What's only tested
 
-- Reading the command line, rules.csv and the records, and writing the ledger as CSV.
+- Reading the command line, rules.csv and the records, and writing the ledger as CSV. That includes
+  opening the right files.
 - Which records, rules and options are accepted, and the reason for a refusal. The proofs would
   allow a program that refused too much.
 - That the order in which records arrive makes no difference. The clocks are compared with a
