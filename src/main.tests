@@ -37,6 +37,15 @@ fn with_yard(scene: fn()) {
   })
 }
 
+// Runs a scene in a yard that has these rows in its rules and its ledger.
+fn with_ledger(rules: Str, rows: Str, scene: fn()) {
+  scenarios.run(main, autostart: false, () => {
+    write_file("rules.csv", "kind,service,hours,months,assemblies,includes\n{rules}")
+    write_file("ledger.csv", header + rows)
+    scene()
+  })
+}
+
 test "each run credits the new hours, and a late reading corrects them" with scenarios {
   with_yard(() => {
     expect craneclock("record swap.csv") == printed("""
@@ -200,6 +209,39 @@ test "an empty list still warns of old readings, and leaves out retired parts" w
 
       + Hours aren't counted beyond a crane's last reading:
         TC1 was last read at 2026-02-01 08:00
+      """)
+  })
+}
+
+const rope_rule = "rope,inspect,200,6,,\n"
+
+// R1 has 56 hours, and is on a crane that was last read on 9 October.
+const unread_rope = """
+  2026-09-01 08:00,new,R1,,,,rope,
+  2026-10-01 07:00,reading,,TC1,5000,,,
+  2026-10-01 07:00,fit,R1,TC1,,,,
+  2026-10-09 17:00,reading,,TC1,5056,,,
+
+  """
+
+test "a part on an unread crane is listed once 12 hours a day would reach its limit"
+    with scenarios {
+  with_ledger(rope_rule, unread_rope, () => {
+    expect run_command("--today 2026-12-01 due").stdout.contains(" may be due: hours\n")
+    expect run_command("--today 2026-10-20 due") == printed("""
+      0 due, 1 may be due, and 0 coming due by 2026-11-19 or within 50 hours or 1 assembly.
+
+      PART  KIND  WHERE  SERVICE  HOURS    ASSEMBLIES  SINCE       DUE ON      STATUS
+      R1    rope  TC1    inspect  56+/200  1           2026-09-01  2027-03-01  may be due: hours
+
+      + Hours aren't counted beyond a crane's last reading:
+        TC1 was last read at 2026-10-09 17:00
+      """)
+    expect run_command("--today 2026-10-19 due") == printed("""
+      0 due, and 0 coming due by 2026-11-18 or within 50 hours or 1 assembly.
+
+      + Hours aren't counted beyond a crane's last reading:
+        TC1 was last read at 2026-10-09 17:00
       """)
   })
 }
