@@ -1,6 +1,8 @@
 // Proofs that compare the clocks with the work that a part really did, which no record shows.
+import time
 import ./charges { hours_owed, is_unread, outside_hours, owed_on, owed_up_to, was_on }
 import ./clock { Outlook, clocks_of }
+import ./due
 import ./kit
 import ./meter { Meter }
 import ./part { Part }
@@ -30,6 +32,31 @@ spec fn ran(truth: [Work], crane: Name, from: Minute, until: Minute) -> Int {
     0
   })
 }
+
+// Says whether no reading and no work is from after today.
+pub spec fn is_all_past(state: Yard, truth: [Work], today: time.Date) -> Bool {
+  (every work in truth { day_of(work.at) <= today.day_number() })
+    and every _, gauge in state.meters {
+      every reading in gauge.readings { day_of(reading.at) <= today.day_number() }
+    }
+}
+
+// Says whether no crane works more than these hours on any day.
+pub spec fn works_at_most(truth: [Work], daily: GivenHours) -> Bool {
+  every crane: Name {
+    every day: Int { ran_on(truth, crane, day) <= daily.units }
+  }
+}
+
+spec fn ran_on(truth: [Work], crane: Name, day: Int) -> Int {
+  truth.sum(work => if work.crane == crane and day_of(work.at) == day {
+    work.hours.units
+  } else {
+    0
+  })
+}
+
+spec fn day_of(at: Minute) -> Int { at.floor_div(24 * 60) }
 
 // The hundredths of an hour that a part really worked from `since` on, on any crane or outside.
 pub spec fn hours_worked(worker: Part, since: Minute, truth: [Work]) -> Int {
@@ -61,6 +88,32 @@ pub proof fn never_undercharges(state: Yard, name: Name, truth: [Work]) {
       covers_every_crane(state, worker, since, truth)
     }
   }
+}
+
+// The list of work has every service whose hour limit a part in use has really reached, however
+// long ago its cranes were read.
+pub proof fn no_worn_part_is_missed(
+  state: Yard,
+  today: time.Date,
+  outlook: Outlook,
+  daily: GivenHours,
+  truth: [Work],
+) {
+  require could_be_true(state, truth), is_all_past(state, truth, today), works_at_most(truth, daily)
+  claim if due.jobs(state, today, outlook) returns listed {
+    every name, worker in state.parts {
+      every rule in state.rules.for_kind(worker.kind) {
+        if worker.retired_at is none and is_worn(worker, rule, truth) {
+          any job in listed { job.part == name and job.clock.service == rule.service }
+        }
+      }
+    }
+  }
+}
+
+spec fn is_worn(worker: Part, rule: Rule, truth: [Work]) -> Bool {
+  rule.limits.hours is some(limit)
+    and hours_worked(worker, worker.clock_start(rule.service), truth) >= limit.units
 }
 
 // If a kit passes, each of its parts is in the yard, and ends the rental within every limit of
