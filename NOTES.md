@@ -8,10 +8,6 @@
 - **Should a kind that no part has be reported?** A rule under `winches` applies to no `winch`, so a
   kit passes without it, and nothing says so. It's accepted, since rules may be written before the
   parts are bought. The alternative is for `due` and `check` to name such kinds.
-- **Should `due` list a part whose hours are out of date?** It counts hours only up to a crane's
-  last reading, and gives that reading's date under the list. So a part on a crane that nobody reads
-  can pass its hour limit and not be listed. The alternative is to list it once the reading is older
-  than some number of days.
 - **Should cranes be declared, and are `TC1` and `tc1` the same?** A reading under a misspelled name
   starts a new crane and credits nobody, and a `new` row for `w1` starts a second part beside `W1`.
   The alternatives are a list of cranes, and refusing names that differ only in case.
@@ -38,6 +34,9 @@
 5. A kit never passes if one of its parts would run out during the rental.
 6. A batch of records is kept whole or not at all. What a part is charged depends only on which
    records the ledger has, and not on their order or how often they were sent.
+7. If the records are true and no crane works more than `--daily` hours on any day, `due` lists every
+   part in use that has really reached an hour limit.
+8. `--daily` never changes the hours that a part is charged, or a kit's verdict.
 
 ## Other rules
 - Within one minute, events take effect in the order reading, new, remove, service, used, fit,
@@ -48,6 +47,8 @@
 - A part that leaves a crane and returns between two readings is charged that interval once.
 - Months run in the yard as well as on a crane. A limit that ends on a day that the month lacks ends
   on the month's last day. A rental has to end before the day that a part is due.
+- `--daily` may be 0. Its days count from a crane's last reading even if the part went on later or
+  has since come off, so a crane that's been taken down needs a final reading.
 - A part that's already due fails a kit check, even for a rental with no hours.
 - A kit check looks at one kit's clocks. It reserves nothing, and doesn't know what a crane needs.
 - A record dated after today is refused, in a new file or in the ledger. So `--today` can't look

@@ -44,7 +44,7 @@ has been on a crane since that crane's last reading, so it may have worked more.
 |-|-|
 | `record FILE...` | Adds the files' records to the ledger: all of them, or none if one is refused. A record may come late, and one that's sent twice counts once. |
 | `record --withdraw WRONG [FILE...]` | First takes the records in the file WRONG out of the ledger. This is how to correct a mistake. |
-| `due [--days 30] [--hours 50] [--assemblies 1]` | Lists the services that are due, and then those that this much more time or use would make due. |
+| `due [--days 30] [--hours 50] [--assemblies 1] [--daily 12]` | Lists the services that are due, then those that may be due, and then those that this much more time or use would make due. |
 | `check PART... --until DATE --hours N [--assemblies 1]` | Passes a kit if each part is in the yard and will stay within all its limits until the rental's last day. A part with an hour limit also needs readings that cover its work. |
 | `show [PART...]` | Prints every clock of these parts, or of all that aren't retired. |
 
@@ -53,6 +53,15 @@ current folder unless you give `--yard DIR`. `--today DATE` stands in for the co
 
 The exit code is 0 on success, 1 for a kit that fails, 2 for input that's refused or can't be read,
 and 3 if the ledger or the output couldn't be written.
+
+## Cranes that haven't been read
+
+`--daily N` is the most hours that a crane works in a day, up to 24. For each crane that a clock
+with a `+` is waiting for, `due` counts the days from the last reading to today, both included. If N
+hours for each of those days would take the clock to its hour limit, it's listed as
+`may be due: hours`. Read the crane to settle it. The hours that are printed don't include this guess.
+
+**`due` can miss a part whose crane works more than N hours a day.**
 
 ## Rules
 
@@ -112,9 +121,13 @@ work and a kit's verdict, before those are printed.
 **Work and kits** (src/due.stet, src/kit.stet, src/wear.stet)
 - A clock is due exactly when one of its limits is reached, and more use or time never makes it
   less so. The date that's some months after another comes from Stet's library.
-- The list of work has every clock, of every part that isn't retired, that's due or that the days,
-  hours or assemblies ahead would make due, and no others. Each has the right urgency and limits,
-  and those that are due come first.
+- The list of work has every clock, of every part that isn't retired, that's due, that may be due,
+  or that the days, hours or assemblies ahead would make due, and no others. Each has the right
+  urgency and limits, and they come in that order.
+- If the records are true, the meters counted all the work, and no crane works more than `--daily`
+  hours on any day, every hour limit that a part in use has really reached is on the list, as due or
+  as may be due.
+- `--daily` changes no clock on the list, and the kit check isn't given it.
 - A kit of known parts passes exactly when none is retired, on a crane, due by the rental's last
   day, short of the hours or assemblies that the rental needs, or waiting for a reading that an hour
   limit depends on. So in a kit that passes, the hours that each part really worked, as above, plus

@@ -1,31 +1,44 @@
-// The list of work that's due or coming due.
+// The list of work that's due, may be due or is coming due.
 import time
 import ./clock { Limit, Outlook, ServiceClock, clocks_of }
-import ./units { Name }
+import ./units { DailyHours, Name }
 import ./yard { Yard }
 
-// A service that's due now, or else soon. `reached` has the limits that make it so.
-pub data Job { part: Name, clock: ServiceClock, is_due: Bool, reached: List<Limit> }
+// These are in the order of the list.
+pub table Urgency | label: Str {
+  due             | "due"
+  may_be_due      | "may be due"
+  soon            | "soon"
+}
 
-// Returns the jobs that are due today, and then those that the outlook would make due.
-pub fn jobs(state: Yard, today: time.Date, outlook: Outlook) -> List<Job> {
+// A service that needs attention. `reached` has the limits that make it so.
+pub data Job { part: Name, clock: ServiceClock, urgency: Urgency, reached: List<Limit> }
+
+// Returns the jobs that are due today, then those that would be if each crane had worked `daily`
+// hours a day since its last reading, and then those that the outlook would make due.
+pub fn jobs(state: Yard, today: time.Date, outlook: Outlook, daily: DailyHours) -> List<Job> {
   // No work is left out.
   claim succeeds and every name, worker in state.parts {
     if worker.retired_at is none {
-      lists_all(result, name, clocks_of(state, worker), today, outlook)
+      clocks_of(state, worker) returns _
+        and lists_all(result, name, clocks_of(state, worker), state, today, outlook, daily)
     }
   }
 
   // None is made up, or given the wrong urgency.
   claim succeeds and every job in result {
-    is_warranted(job, today, outlook)
+    is_warranted(job, state, today, outlook, daily)
       and state.parts.get(job.part) is some(worker)
       and worker.retired_at is none
       and any running in clocks_of(state, worker) { identical(running, job.clock) }
   }
 
   claim succeeds and every i in 0..result.size {
-    every j in i + 1..result.size { result[i].is_due or not result[j].is_due }
+    every j in i + 1..result.size {
+      result[i].urgency == result[j].urgency
+        or result[i].urgency is :due
+        or result[j].urgency is :soon
+    }
   }
 
   names = state.names_in_use()
@@ -33,56 +46,125 @@ pub fn jobs(state: Yard, today: time.Date, outlook: Outlook) -> List<Job> {
   for done, name in names {
     invariant every earlier in names[..done] {
       state.parts.get(earlier) is some(worker)
-        and lists_all(found, earlier, clocks_of(state, worker), today, outlook)
+        and clocks_of(state, worker) returns _
+        and lists_all(found, earlier, clocks_of(state, worker), state, today, outlook, daily)
     }
 
     invariant every job in found {
-      is_warranted(job, today, outlook)
+      is_warranted(job, state, today, outlook, daily)
         and state.parts.get(job.part) is some(worker)
         and worker.retired_at is none
         and any running in clocks_of(state, worker) { identical(running, job.clock) }
     }
 
-    found.append(jobs_for(name, clocks_of(state, state.part_named(name)), today, outlook))
+    clocks = clocks_of(state, state.part_named(name))
+    found.append(jobs_for(name, clocks, state, today, outlook, daily))
   }
 
   // The loop has listed everything, and the sort only moves the jobs about.
   prove every name, worker in state.parts {
     if worker.retired_at is none {
-      names.has(name) and lists_all(found, name, clocks_of(state, worker), today, outlook)
+      names.has(name)
+        and clocks_of(state, worker) returns _
+        and lists_all(found, name, clocks_of(state, worker), state, today, outlook, daily)
     }
   }
 
-  found.sort_by(job => not job.is_due)
+  found.sort_by(job => Int(job.urgency))
   found
 }
 
-fn jobs_for(name: Name, clocks: [ServiceClock], today: time.Date, outlook: Outlook) -> List<Job> {
-  claim lists_all(result, name, clocks, today, outlook)
+fn jobs_for(
+  name: Name,
+  clocks: [ServiceClock],
+  state: Yard,
+  today: time.Date,
+  outlook: Outlook,
+  daily: DailyHours,
+) -> List<Job> {
+  claim lists_all(result, name, clocks, state, today, outlook, daily)
   claim every job in result {
     job.part == name
-      and is_warranted(job, today, outlook)
+      and is_warranted(job, state, today, outlook, daily)
       and any running in clocks { identical(running, job.clock) }
   }
 
-  clocks.filter_map(running => job_for(name, running, today, outlook))
+  clocks.filter_map(running => job_for(name, running, state, today, outlook, daily))
 }
 
-fn job_for(name: Name, running: ServiceClock, today: time.Date, outlook: Outlook) -> Job? {
-  claim if running.is_due(today) { result is some(job) and job.is_due }
-  claim (result is not none) == needs_work(running, today, outlook)
+fn job_for(
+  name: Name,
+  running: ServiceClock,
+  state: Yard,
+  today: time.Date,
+  outlook: Outlook,
+  daily: DailyHours,
+) -> Job? {
+  claim if running.is_due(today) { result is some(job) and job.urgency is :due }
+  claim (result is not none) == needs_work(running, state, today, outlook, daily)
   claim if result is some(job) {
-    job.part == name and identical(job.clock, running) and is_warranted(job, today, outlook)
+    job.part == name
+      and identical(job.clock, running)
+      and is_warranted(job, state, today, outlook, daily)
   }
 
-  is_due = running.is_due(today)
-  reached = running.limits_reached(if is_due { Outlook { last_day: today } } else { outlook })
+  if running.is_due(today) {
+    reached = running.limits_reached(Outlook { last_day: today })
+    return Job { part: name, clock: running, urgency: :due, reached }
+  }
+
+  if running.limits.hours is some(limit)
+      and running.hours + daily * unread_days(running, state, today) >= limit {
+    return Job { part: name, clock: running, urgency: :may_be_due, reached: [:hours] }
+  }
+
+  reached = running.limits_reached(outlook)
   if reached.is_empty() { return none }
-  Job { part: name, clock: running, is_due, reached }
+  Job { part: name, clock: running, urgency: :soon, reached }
 }
 
-spec fn needs_work(running: ServiceClock, today: time.Date, outlook: Outlook) -> Bool {
+// Counts the days from the last reading to today, both included, for each crane that a clock waits
+// for.
+fn unread_days(running: ServiceClock, state: Yard, today: time.Date) -> Int {
+  claim result == running.unread_cranes.keys().sum(crane => days_unread(state, crane, today))
+
+  var days = 0
+  for crane in running.unread_cranes.keys() {
+    last_read = units.date_of(state.meter_of(crane).latest().at)
+    days += today.day_number() - last_read.day_number() + 1
+  }
+
+  days
+}
+
+// Says whether the work that no reading covers could have taken a clock to its hour limit.
+pub spec fn may_have_run_out(
+  running: ServiceClock,
+  state: Yard,
+  today: time.Date,
+  daily: DailyHours,
+) -> Bool {
+  running.limits.hours is some(limit)
+    and not running.unread_cranes.is_empty()
+    and running.hours.units
+        + daily.units * running.unread_cranes.keys().sum(crane => days_unread(state, crane, today))
+      >= limit.units
+}
+
+pub spec fn days_unread(state: Yard, crane: Name, today: time.Date) -> Int {
+  gauge = state.meters.get(crane) else return 0
+  today.day_number() + 1 - gauge.readings[gauge.readings.size - 1].at.floor_div(24 * 60)
+}
+
+spec fn needs_work(
+  running: ServiceClock,
+  state: Yard,
+  today: time.Date,
+  outlook: Outlook,
+  daily: DailyHours,
+) -> Bool {
   running.is_due(today)
+    or may_have_run_out(running, state, today, daily)
     or running.reaches(:hours, outlook)
     or running.reaches(:months, outlook)
     or running.reaches(:assemblies, outlook)
@@ -92,21 +174,34 @@ spec fn lists_all(
   listed: [Job],
   name: Name,
   clocks: [ServiceClock],
+  state: Yard,
   today: time.Date,
   outlook: Outlook,
+  daily: DailyHours,
 ) -> Bool {
   every running in clocks {
-    if needs_work(running, today, outlook) {
+    if needs_work(running, state, today, outlook, daily) {
       any job in listed { job.part == name and identical(job.clock, running) }
     }
   }
 }
 
-spec fn is_warranted(job: Job, today: time.Date, outlook: Outlook) -> Bool {
-  needs_work(job.clock, today, outlook)
-    and job.is_due == job.clock.is_due(today)
+spec fn is_warranted(
+  job: Job,
+  state: Yard,
+  today: time.Date,
+  outlook: Outlook,
+  daily: DailyHours,
+) -> Bool {
+  needs_work(job.clock, state, today, outlook, daily)
+    and (job.urgency is :due) == job.clock.is_due(today)
+    and (job.urgency is :due
+      or (job.urgency is :may_be_due) == may_have_run_out(job.clock, state, today, daily))
     and every limit: Limit {
-      job.reached.has(limit)
-        == job.clock.reaches(limit, if job.is_due { Outlook { last_day: today } } else { outlook })
+      job.reached.has(limit) == match job.urgency {
+        :due => job.clock.reaches(limit, Outlook { last_day: today })
+        :may_be_due => limit is :hours
+        :soon => job.clock.reaches(limit, outlook)
+      }
     }
 }

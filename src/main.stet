@@ -11,7 +11,7 @@ import ./ledger { Batch, NotSaved }
 import ./records { Record }
 import ./report
 import ./sheet { Refusal, refusal }
-import ./units { GivenCount, GivenHours, Name }
+import ./units { DailyHours, GivenCount, GivenHours, Name }
 import ./yard { Yard }
 
 // Only `ledger.record` changes a file.
@@ -44,6 +44,7 @@ data DueOptions {
   days: GivenCount = 30,       // look this many days ahead
   hours: GivenHours = 50,      // look this many working hours ahead
   assemblies: GivenCount = 1,  // look this many assemblies ahead
+  daily: DailyHours = 12,      // the most hours that a crane works in a day
 }
 
 type Kit = List<Name>
@@ -79,12 +80,13 @@ fn run(options: Options) -> Answer {
   }
 
   // The list and the kit check get the very amounts that were asked for.
-  claim before report.work(_, today, outlook) {
+  claim before report.work(_, today, outlook, daily) {
     options.command is :due(asked)
       and (options.today is none or options.today == today)
       and outlook.last_day.day_number() == today.day_number() + asked.days
       and outlook.hours == asked.hours
       and outlook.assemblies == asked.assemblies
+      and daily == asked.daily
   }
 
   claim before check_kit(_, names, rental) {
@@ -106,10 +108,10 @@ fn run(options: Options) -> Answer {
       batch = Batch { withdrawn: read_records(withdraw), added: read_records(files) }
       Answer { text: report.receipt(ledger.record(folder, batch, today)) }
     }
-    :due(DueOptions { days, hours, assemblies }) => {
+    :due(DueOptions { days, hours, assemblies, daily }) => {
       last_day = today.plus_days(days) else fail refusal("--days goes beyond the year 9999")
       outlook = Outlook { last_day, hours, assemblies }
-      Answer { text: report.work(ledger.load(folder, today), today, outlook) }
+      Answer { text: report.work(ledger.load(folder, today), today, outlook, daily) }
     }
     :check(parts, CheckOptions { until, hours, assemblies }) => {
       if until < today { fail refusal("--until is before today, {today}") }

@@ -182,6 +182,18 @@ test "due lists what's due, then what's coming, with the limits that cause it" w
     write_file("more.csv", header + "2026-01-01 08:00,used,W2,,250,1,,")
     expect craneclock("record more.csv").exit_code == 0
     expect craneclock("due") == printed("""
+      1 due, 2 may be due, and 1 coming due by 2026-07-01 or within 50 hours or 1 assembly.
+
+      PART  KIND   WHERE  SERVICE   HOURS      ASSEMBLIES  SINCE       DUE ON      STATUS
+      W2    winch  yard   oil       250/250    1           2026-01-01  2026-07-01  due: hours
+      W1    winch  TC1    oil       100+/250   1           2026-01-01  2026-07-01  may be due: hours
+      W1    winch  TC1    overhaul  100+/1000  1           2026-01-01  2028-01-01  may be due: hours
+      M1    mast   TC1    bolts     100+       1/2         2026-01-01  2027-01-01  soon: assemblies
+
+      + Hours aren't counted beyond a crane's last reading:
+        TC1 was last read at 2026-02-01 08:00
+      """)
+    expect craneclock("due --daily 1") == printed("""
       1 due, and 2 coming due by 2026-07-01 or within 50 hours or 1 assembly.
 
       PART  KIND   WHERE  SERVICE  HOURS     ASSEMBLIES  SINCE       DUE ON      STATUS
@@ -192,7 +204,8 @@ test "due lists what's due, then what's coming, with the limits that cause it" w
       + Hours aren't counted beyond a crane's last reading:
         TC1 was last read at 2026-02-01 08:00
       """)
-    expect craneclock("due --days 0 --hours 150 --assemblies 0").stdout.contains("soon: hours\n")
+    expect craneclock("due --days 0 --hours 150 --assemblies 0 --daily 1").stdout
+      .contains("soon: hours\n")
     expect craneclock("due --days 9999999") == refused_with("--days goes beyond the year 9999")
   })
 }
@@ -204,7 +217,7 @@ test "an empty list still warns of old readings, and leaves out retired parts" w
       header + "2026-01-01 08:00,used,W2,,250,1,,\n2026-01-02 08:00,retire,W2,,,,,",
     )
     expect craneclock("record more.csv").exit_code == 0
-    expect craneclock("due --days 29 --hours 149.99 --assemblies 0") == printed("""
+    expect craneclock("due --days 29 --hours 149.99 --assemblies 0 --daily 1") == printed("""
       0 due, and 0 coming due by 2026-06-30 or within 149.99 hours or 0 assemblies.
 
       + Hours aren't counted beyond a crane's last reading:
@@ -243,6 +256,48 @@ test "a part on an unread crane is listed once 12 hours a day would reach its li
       + Hours aren't counted beyond a crane's last reading:
         TC1 was last read at 2026-10-09 17:00
       """)
+  })
+}
+
+test "the unread days of every crane that a part waits for are added up" with scenarios {
+  moves = """
+    2026-10-10 12:00,remove,R1,TC1,,,,
+    2026-10-14 07:00,reading,,TC2,900,,,
+    2026-10-14 07:00,fit,R1,TC2,,,,
+    """
+  with_ledger(rope_rule, unread_rope + moves, () => {
+    expect run_command("--today 2026-10-17 due --daily 11.5 --hours 150") == printed("""
+      0 due, 1 may be due, and 0 coming due by 2026-11-16 or within 150 hours or 1 assembly.
+
+      PART  KIND  WHERE  SERVICE  HOURS    ASSEMBLIES  SINCE       DUE ON      STATUS
+      R1    rope  TC2    inspect  56+/200  2           2026-09-01  2027-03-01  may be due: hours
+
+      + Hours aren't counted beyond a crane's last reading:
+        TC1 was last read at 2026-10-09 17:00
+        TC2 was last read at 2026-10-14 07:00
+      """)
+    expect run_command("--today 2026-10-17 due --daily 11 --hours 150").stdout
+      .contains(" soon: hours\n")
+  })
+}
+
+test "--daily is from 0 to 24 with two decimals, and only due takes it" with scenarios {
+  with_ledger(rope_rule, unread_rope, () => {
+    for hours in ["0", "0.01", "23.99", "24"] {
+      expect run_command("--today 2026-10-20 due --daily {hours}").exit_code == 0
+    }
+
+    for arguments in [
+      "due --daily 24.01",
+      "due --daily=-0.01",
+      "due --daily 11.125",
+      "due --daily many",
+      "show --daily 8",
+      "check R1 --until 2026-10-21 --hours 1 --daily 8",
+    ] {
+      outcome = run_command("--today 2026-10-20 {arguments}")
+      expect outcome.exit_code == 2 and outcome.stdout == "" and outcome.stderr.contains("--daily")
+    }
   })
 }
 
@@ -473,6 +528,7 @@ test "each command prints what the model does, after records that came late and 
   days: Days,
   hours: Amount,
   assemblies: Count,
+  daily: DailyHours,
 ) with scenarios {
   var world = World()
   opening_size = world.rows.size
@@ -494,8 +550,8 @@ test "each command prints what the model does, after records that came late and 
     use = Use { last_day, hours, assemblies }
     amounts = "--hours {hours} --assemblies {assemblies}"
     expect summarized(run_command("--today {today} show")) == (0, printouts.show(world, today))
-    expect summarized(run_command("--today {today} due --days {days} {amounts}"))
-      == (0, printouts.due(world, today, use))
+    expect summarized(run_command("--today {today} due --days {days} {amounts} --daily {daily}"))
+      == (0, printouts.due(world, today, use, daily))
     kits: List<List<Int>> = [[0], [1], [1, 0]]
     for winches in kits {
       names = winches.map(winch => "W{winch}").join(" ")

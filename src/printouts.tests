@@ -2,6 +2,8 @@
 // spaces between its words, and blank lines are left out.
 import time
 import ./model { Service, World }
+import ./samples
+import ./units { Hours }
 
 pub const rules_csv = """
   kind,service,hours,months,assemblies,includes
@@ -59,15 +61,35 @@ fn assemblies_text(count: Int) -> Text {
   if count == 1 { "1 assembly" } else { "{count} assemblies" }
 }
 
+// Returns the date and the time of day.
+fn last_read(world: World, crane: Str) -> (Text, Text) {
+  reading = world.rows.last_where(row => row.contains("reading,,{crane},"))
+    else panic("each crane starts with a reading")
+  (date, some(clock)) = reading.cut(',').0.cut(' ') else panic("a time has two parts")
+  (date, clock.pad_start(5, '0'))
+}
+
+// Lives through each day that a crane has gone unread, working all of that day's hours.
+fn Row.may_be_due(self, world: World, today: time.Date, daily: Hours) -> Bool {
+  var worked: Hours = 0
+  for crane in @unread {
+    var day = samples.day(last_read(world, crane).0)
+    while day <= today {
+      worked += daily
+      day = day.plus_days(1) else panic("that's within the calendar")
+    }
+  }
+
+  not @unread.is_empty() and worked.units >= @hours_left * 100
+}
+
 fn warning(world: World, cranes: [Text]) -> List<Text> {
   if cranes.is_empty() { return [] }
 
   var lines: List<Text> = ["+ Hours aren't counted beyond a crane's last reading:"]
   for crane in Set.of(cranes).keys().sorted() {
-    reading = world.rows.last_where(row => row.contains("reading,,{crane},"))
-      else panic("each crane starts with a reading")
-    (date, some(clock)) = reading.cut(',').0.cut(' ') else panic("a time has two parts")
-    lines.push("{crane} was last read at {date} {clock.pad_start(5, '0')}")
+    (date, clock) = last_read(world, crane)
+    lines.push("{crane} was last read at {date} {clock}")
   }
 
   lines
@@ -84,23 +106,26 @@ pub fn show(world: World, today: time.Date) -> List<Text> {
   lines + warning(world, rows.flat_map(row => row.unread.keys()))
 }
 
-pub fn due(world: World, today: time.Date, ahead: Use) -> List<Text> {
-  var now = List<Text>(), soon = List<Text>()
+pub fn due(world: World, today: time.Date, ahead: Use, daily: Hours) -> List<Text> {
+  var now = List<Text>(), maybe = List<Text>(), soon = List<Text>()
   for row in rows_of(world, [0, 1]) {
     reached = row.reached(Use { last_day: today })
     if not reached.is_empty() {
       now.push("{row.cells} due: {reached}")
+    } else if row.may_be_due(world, today, daily) {
+      maybe.push("{row.cells} may be due: hours")
     } else if not row.reached(ahead).is_empty() {
       soon.push("{row.cells} soon: {row.reached(ahead)}")
     }
   }
 
   within = "{ahead.last_day} or within {ahead.hours} hours or {assemblies_text(ahead.assemblies)}"
-  var lines: List<Text> = ["{now.size} due, and {soon.size} coming due by {within}."]
-  if now.size + soon.size > 0 { lines.push(heading) }
+  unsure: Text = if maybe.is_empty() { "" } else { " {maybe.size} may be due," }
+  var lines: List<Text> = ["{now.size} due,{unsure} and {soon.size} coming due by {within}."]
+  if now.size + maybe.size + soon.size > 0 { lines.push(heading) }
   unread =
     world.unread_since_new.keys() + world.places.filter_map(place => place.map(crane => Int(crane)))
-  lines + now + soon + warning(world, unread.map(crane => "TC{crane}"))
+  lines + now + maybe + soon + warning(world, unread.map(crane => "TC{crane}"))
 }
 
 // Returns the exit code too.

@@ -6,7 +6,7 @@ import ./due
 import ./kit
 import ./ledger { Receipt }
 import ./part { Part }
-import ./units { Hours, Name, hours_text, minute_text }
+import ./units { DailyHours, Hours, Name, hours_text, minute_text }
 import ./yard { Yard }
 
 // Says what a batch added, and how it changed the hours that parts are charged.
@@ -49,16 +49,16 @@ pub fn parts(state: Yard, names: [Name], today: time.Date) -> Text {
   listing.text(state)
 }
 
-// Lists the work that's due, and the work that the outlook would make due.
-pub fn work(state: Yard, today: time.Date, outlook: Outlook) -> Text {
-  claim if succeeds { due.jobs(state, today, outlook) returned _ }
+// Lists the work that's due or may be, and the work that the outlook would make due.
+pub fn work(state: Yard, today: time.Date, outlook: Outlook, daily: DailyHours) -> Text {
+  claim if succeeds { due.jobs(state, today, outlook, daily) returned _ }
   claim due.jobs.calls.size <= 1
 
-  jobs = due.jobs(state, today, outlook)
+  jobs = due.jobs(state, today, outlook, daily)
   var listing = ClockTable()
   for job in jobs {
-    urgency = if job.is_due { "due" } else { "soon" }
-    listing.add(state.part_named(job.part), job.clock, "{urgency}: {limit_names(job.reached)}")
+    status = "{job.urgency.label}: {limit_names(job.reached)}"
+    listing.add(state.part_named(job.part), job.clock, status)
   }
 
   // An old reading can keep a part off the list, so this covers the parts that aren't on it too.
@@ -67,10 +67,17 @@ pub fn work(state: Yard, today: time.Date, outlook: Outlook) -> Text {
     if each.retired_at is none { unread.add_all(state.unread_cranes(each, each.new_at)) }
   }
 
-  due_count = jobs.count(job => job.is_due)
-  var text = "{due_count} due, and {jobs.size - due_count} coming due by {outlook_text(outlook)}.\n"
+  var text = "{job_counts(jobs)} by {outlook_text(outlook)}.\n"
   if not jobs.is_empty() { text += "\n" + unicode.format_table(listing.rows, []) }
   text + last_readings(state, unread)
+}
+
+fn job_counts(jobs: [due.Job]) -> Text {
+  now = jobs.count(job => job.urgency is :due)
+  maybe = jobs.count(job => job.urgency is :may_be_due)
+  soon = jobs.count(job => job.urgency is :soon)
+  if maybe == 0 { return "{now} due, and {soon} coming due" }
+  "{now} due, {maybe} may be due, and {soon} coming due"
 }
 
 // Says whether a kit passes, and gives the verdict on each of its clocks.

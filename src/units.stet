@@ -14,6 +14,9 @@ pub type Hours = Decimal(2)
 pub type GivenHours = Hours where 0 <= it <= 10_000_000
 pub type GivenCount = Int where 0 <= it <= 10_000_000
 
+// The most hours that a crane works in a day.
+pub type DailyHours = Hours where 0 <= it <= 24
+
 const minutes_per_day = 24 * 60
 
 // A time on the yard's own clock, in minutes from 1970. It covers the years 0 to 9999.

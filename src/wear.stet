@@ -1,13 +1,13 @@
 // Proofs that compare the clocks with the work that a part really did, which no record shows.
 import time
 import ./charges { hours_owed, is_unread, outside_hours, owed_on, owed_up_to, was_on }
-import ./clock { Outlook, clocks_of }
+import ./clock { Outlook, ServiceClock, clocks_of }
 import ./due
 import ./kit
 import ./meter { Meter }
 import ./part { Part }
 import ./service_rules { Rule }
-import ./units { GivenHours, Minute, Name }
+import ./units { DailyHours, GivenHours, Minute, Name }
 import ./yard { Yard }
 
 // Some work that a crane really did, in the minute that begins `at`.
@@ -42,7 +42,7 @@ pub spec fn is_all_past(state: Yard, truth: [Work], today: time.Date) -> Bool {
 }
 
 // Says whether no crane works more than these hours on any day.
-pub spec fn works_at_most(truth: [Work], daily: GivenHours) -> Bool {
+pub spec fn works_at_most(truth: [Work], daily: DailyHours) -> Bool {
   every crane: Name {
     every day: Int { ran_on(truth, crane, day) <= daily.units }
   }
@@ -96,19 +96,64 @@ pub proof fn no_worn_part_is_missed(
   state: Yard,
   today: time.Date,
   outlook: Outlook,
-  daily: GivenHours,
+  daily: DailyHours,
   truth: [Work],
 ) {
   require could_be_true(state, truth), is_all_past(state, truth, today), works_at_most(truth, daily)
-  claim if due.jobs(state, today, outlook) returns listed {
+  claim if due.jobs(state, today, outlook, daily) returns listed {
     every name, worker in state.parts {
       every rule in state.rules.for_kind(worker.kind) {
         if worker.retired_at is none and is_worn(worker, rule, truth) {
-          any job in listed { job.part == name and job.clock.service == rule.service }
+          any job in listed {
+            job.part == name and job.clock.service == rule.service and job.urgency is not :soon
+          }
         }
       }
     }
   }
+
+  prove every _, worker in state.parts {
+    every i, rule in state.rules.for_kind(worker.kind) {
+      if clocks_of(state, worker) returns clocks {
+        shows_wear(clocks[i], state, worker, rule, today, daily, truth)
+      }
+    }
+  } by {
+    if clocks_of(state, worker) returns clocks {
+      clock_shows_wear(clocks[i], state, worker, rule, today, daily, truth)
+    }
+  }
+}
+
+spec fn shows_wear(
+  running: ServiceClock,
+  state: Yard,
+  worker: Part,
+  rule: Rule,
+  today: time.Date,
+  daily: DailyHours,
+  truth: [Work],
+) -> Bool {
+  not is_worn(worker, rule, truth)
+    or running.is_due(today)
+    or due.may_have_run_out(running, state, today, daily)
+}
+
+proof fn clock_shows_wear(
+  running: ServiceClock,
+  state: Yard,
+  worker: Part,
+  rule: Rule,
+  today: time.Date,
+  daily: DailyHours,
+  truth: [Work],
+) {
+  require could_be_true(state, truth), is_all_past(state, truth, today), works_at_most(truth, daily)
+  require yard.is_metered(state.meters, worker), clock.is_right(running, state, worker, rule)
+  claim shows_wear(running, state, worker, rule, today, daily, truth)
+
+  since = worker.clock_start(rule.service)
+  covers_unread_days(state, worker, since, running.unread_cranes.keys(), today, daily, truth)
 }
 
 spec fn is_worn(worker: Part, rule: Rule, truth: [Work]) -> Bool {
@@ -166,6 +211,122 @@ proof fn covers_every_crane(state: Yard, worker: Part, since: Minute, truth: [Wo
   require every crane: Name { not is_unread(state.meters, worker, crane, since) }
   claim hours_owed(state.meters, worker, since) >= hours_worked(worker, since, truth)
 
+  covers_all_but(state, worker, since, truth, _ => 0)
+}
+
+// A part has worked no more than it's charged, plus `daily` hours for each day that's unread.
+proof fn covers_unread_days(
+  state: Yard,
+  worker: Part,
+  since: Minute,
+  unread: [Name],
+  today: time.Date,
+  daily: DailyHours,
+  truth: [Work],
+) {
+  require could_be_true(state, truth), is_all_past(state, truth, today), works_at_most(truth, daily)
+  require yard.is_metered(state.meters, worker), unread.all_distinct(crane => crane)
+  require every crane: Name {
+    unread.has(crane) == is_unread(state.meters, worker, crane, since)
+  }
+
+  claim hours_owed(state.meters, worker, since)
+      + daily.units * unread.sum(crane => due.days_unread(state, crane, today))
+    >= hours_worked(worker, since, truth)
+
+  prove every crane, gauge in state.meters {
+    worked_unread(worker, since, crane, gauge, truth)
+      <= if unread.has(crane) { most_unread(state, crane, today, daily) } else { 0 }
+  } by {
+    if unread.has(crane) {
+      first = day_of(gauge.readings[gauge.readings.size - 1].at)
+      ran_at_most(truth, crane, first, today.day_number(), daily)
+      prove worked_unread(worker, since, crane, gauge, truth)
+        <= ran_between(truth, crane, first, today.day_number())
+    }
+  }
+
+  covers_all_but(state, worker, since, truth, crane => if unread.has(crane) {
+    most_unread(state, crane, today, daily)
+  } else {
+    0
+  })
+
+  sum_of_some_cranes(state.meters, unread, crane => most_unread(state, crane, today, daily))
+  sum_scaled(
+    unread,
+    daily.units,
+    crane => due.days_unread(state, crane, today),
+    crane => most_unread(state, crane, today, daily),
+  )
+}
+
+// A sum over some of the cranes is a sum over them all, in which the others count for nothing.
+proof fn sum_of_some_cranes(meters: Map<Name, Meter>, cranes: [Name], amount: fn(Name) -> Int) {
+  require cranes.all_distinct(crane => crane), every crane in cranes { meters.has(crane) }
+  claim cranes.sum(amount)
+    == meters.entry_list().sum(entry => if cranes.has(entry.key) { amount(entry.key) } else { 0 })
+
+  if cranes.last() is some(last) {
+    sum_of_some_cranes(meters, cranes[..cranes.size - 1], amount)
+    prove meters.entry_list().sum(entry => if entry.key == last { amount(entry.key) } else { 0 })
+      == amount(last)
+  }
+}
+
+spec fn most_unread(state: Yard, crane: Name, today: time.Date, daily: DailyHours) -> Int {
+  daily.units * due.days_unread(state, crane, today)
+}
+
+spec fn ran_between(truth: [Work], crane: Name, first_day: Int, last_day: Int) -> Int {
+  truth.sum(work => if work.crane == crane and first_day <= day_of(work.at) <= last_day {
+    work.hours.units
+  } else {
+    0
+  })
+}
+
+proof fn ran_at_most(truth: [Work], crane: Name, first_day: Int, last_day: Int, daily: DailyHours) {
+  require works_at_most(truth, daily), first_day <= last_day + 1
+  claim ran_between(truth, crane, first_day, last_day) <= daily.units * (last_day + 1 - first_day)
+  decreases last_day + 1 - first_day
+
+  if first_day <= last_day {
+    ran_at_most(truth, crane, first_day, last_day - 1, daily)
+    prove ran_between(truth, crane, first_day, last_day)
+      == ran_between(truth, crane, first_day, last_day - 1) + ran_on(truth, crane, last_day)
+  }
+}
+
+// The work that a part has done on a crane since that crane's last reading.
+spec fn worked_unread(
+  worker: Part,
+  since: Minute,
+  crane: Name,
+  gauge: Meter,
+  truth: [Work],
+) -> Int {
+  worked_on(worker, since, crane, truth)
+    - worked_before(worker, since, crane, truth, gauge.readings[gauge.readings.size - 1].at)
+}
+
+// A part is charged for all of its work, but for what each crane's readings don't cover yet.
+proof fn covers_all_but(
+  state: Yard,
+  worker: Part,
+  since: Minute,
+  truth: [Work],
+  uncovered: fn(Name) -> Int,
+) {
+  require could_be_true(state, truth), yard.is_metered(state.meters, worker)
+  require every crane, gauge in state.meters {
+    worked_unread(worker, since, crane, gauge, truth) <= uncovered(crane)
+  }
+
+  claim hours_owed(state.meters, worker, since)
+      + state.meters.entry_list().sum(entry => uncovered(entry.key))
+    >= hours_worked(worker, since, truth)
+
   entries = state.meters.entry_list()
 
   sum_by_rows_or_columns(
@@ -177,7 +338,8 @@ proof fn covers_every_crane(state: Yard, worker: Part, since: Minute, truth: [Wo
   )
 
   prove every entry in entries {
-    worked_on(worker, since, entry.key, truth) <= owed_on(worker, entry.key, entry.value, since)
+    worked_on(worker, since, entry.key, truth)
+      <= owed_on(worker, entry.key, entry.value, since) + uncovered(entry.key)
   } by {
     last = entry.value.readings.size - 1
     covers_up_to(worker, since, entry.key, entry.value, truth, last)
@@ -186,7 +348,7 @@ proof fn covers_every_crane(state: Yard, worker: Part, since: Minute, truth: [Wo
   sum_le(
     entries,
     entry => worked_on(worker, since, entry.key, truth),
-    entry => owed_on(worker, entry.key, entry.value, since),
+    entry => owed_on(worker, entry.key, entry.value, since) + uncovered(entry.key),
   )
 }
 
