@@ -419,6 +419,59 @@ test "a rule under a second spelling of a kind isn't left out of a kit check" wi
   })
 }
 
+test "a kit check names the kinds whose rules apply to no part" with scenarios {
+  rules = "winch,oil,250,6,,\nwinches,overhaul,2000,36,,\nrope,inspect,200,6,,\njib,pins,,12,,\n"
+  rows = """
+    2025-01-06 08:00,new,R0,,,,rope,
+    2025-01-06 08:00,new,W1,,,,winch,
+    2026-01-05 08:00,retire,R0,,,,,
+    2026-10-01 08:00,used,W1,,2100,5,,
+    2026-10-02 08:00,service,W1,,,,,oil
+    """
+  with_ledger(rules, rows, () => {
+    expect run_command("--today 2026-12-01 check W1 --until 2027-02-15 --hours 180") == printed("""
+      The kit passes. The rental is for 180 hours and 1 assembly, until 2027-02-15.
+
+      PART  KIND   WHERE  SERVICE  HOURS  ASSEMBLIES  SINCE       DUE ON      STATUS
+      W1    winch  yard   oil      0/250  0           2026-10-02  2027-04-02  lasts
+
+      No part is of these kinds in rules.csv: jib, winches
+      """)
+  })
+}
+
+test "due names such kinds too, after its last readings" with scenarios {
+  rules = """
+    mast,bolts,,12,4,
+    rope,inspect,200,6,,
+    winch,oil,250,3,,
+    winch,overhaul,2000,36,,oil
+    jib,pins,,12,,
+    """
+  others = """
+    2026-09-01 08:00,new,M1,,,,mast,
+    2026-09-01 08:00,new,W1,,,,winch,
+    2026-09-01 08:00,used,M1,,0,2,,
+    2026-10-01 07:00,fit,M1,TC1,,,,
+    2026-10-01 07:00,fit,W1,TC1,,,,
+    """
+  with_ledger(rules, unread_rope + others, () => {
+    expect run_command("--today 2026-12-01 due") == printed("""
+      1 due, 1 may be due, and 1 coming due by 2026-12-31 or within 50 hours or 1 assembly.
+
+      PART  KIND   WHERE  SERVICE  HOURS    ASSEMBLIES  SINCE       DUE ON      STATUS
+      W1    winch  TC1    oil      56+/250  1           2026-09-01  2026-12-01  due: months
+      R1    rope   TC1    inspect  56+/200  1           2026-09-01  2027-03-01  may be due: hours
+      M1    mast   TC1    bolts    56+      3/4         2026-09-01  2027-09-01  soon: assemblies
+
+      + Hours aren't counted beyond a crane's last reading:
+        TC1 was last read at 2026-10-09 17:00
+
+      No part is of these kinds in rules.csv: jib
+      """)
+  })
+}
+
 test "a hidden character doesn't give a part new clocks and a second crane" with scenarios {
   with_yard(() => {
     write_file(
