@@ -37,10 +37,12 @@ fn with_yard(scene: fn()) {
   })
 }
 
+const rules_header = "kind,service,hours,months,assemblies,includes\n"
+
 // Runs a scene in a yard that has these rows in its rules and its ledger.
 fn with_ledger(rules: Str, rows: Str, scene: fn()) {
   scenarios.run(main, autostart: false, () => {
-    write_file("rules.csv", "kind,service,hours,months,assemblies,includes\n{rules}")
+    write_file("rules.csv", rules_header + rules)
     write_file("ledger.csv", header + rows)
     scene()
   })
@@ -470,6 +472,67 @@ test "due names such kinds too, after its last readings" with scenarios {
       No part is of these kinds in rules.csv: jib
       """)
   })
+}
+
+// These are in the order in which names are sorted.
+table Kind | written: Str {
+  capital  | "Mast"
+  jib      | "jib"
+  tenth    | "rope 10"
+  second   | "rope 2"
+  winch    | "winch"
+  plural   | "winches"
+}
+
+// A kind in rules.csv, and whether each of its parts is retired.
+data Stock { kind: Kind, retired: List<Bool> } where retired.size <= 2
+
+type Stocks = List<Stock> where it.size <= 6
+
+test "due and check end by naming each kind whose rules reach no part, and change nothing else" (
+  stocks: Stocks,
+) with scenarios {
+  var rows: Text = unread_rope + "2026-09-01 08:00,new,R2,,,,rope,\n", owned = List<Kind>()
+  for stock in stocks {
+    for is_retired in stock.retired {
+      name = "P{owned.size}"
+      owned.push(stock.kind)
+      rows += "2026-09-01 08:00,new,{name},,,,{stock.kind.written},\n"
+      if is_retired { rows += "2026-09-02 08:00,retire,{name},,,,,\n" }
+    }
+  }
+
+  ruled = Set.of(stocks.map(stock => stock.kind)).keys()
+  idle = Kind.all.filter(kind => ruled.has(kind) and not owned.has(kind))
+  names = idle.map(kind => kind.written).join(", ")
+  notice: Text = if idle.is_empty() {
+    ""
+  } else {
+    "\nNo part is of these kinds in rules.csv: {names}\n"
+  }
+
+  // The list is empty or not, and the kit passes or fails.
+  commands = [
+    "--today 2026-10-10 due",
+    "--today 2026-12-01 due",
+    "--today 2026-12-01 check R2 --until 2026-12-02 --hours 8",
+    "--today 2026-12-01 check R1 --until 2026-12-02 --hours 8",
+  ]
+  with_ledger(rules_for(ruled.filter(kind => owned.has(kind))), rows, () => {
+    without = commands.map(command => run_command(command))
+    expect without.map(outcome => outcome.exit_code) == [0, 0, 0, 1]
+    expect not without.any(outcome => outcome.stdout.contains("rules.csv"))
+
+    write_file("rules.csv", rules_header + rules_for(ruled))
+    for index, command in commands {
+      expect run_command(command)
+        == CommandResult { ..without[index], stdout: without[index].stdout + notice }
+    }
+  })
+}
+
+fn rules_for(kinds: [Kind]) -> Text {
+  rope_rule + kinds.map(kind => "{kind.written},oil,250,,,\n{kind.written},pins,,12,,\n").join("")
 }
 
 test "a hidden character doesn't give a part new clocks and a second crane" with scenarios {
