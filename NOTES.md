@@ -5,9 +5,6 @@
   allowance. A part is due once it has used all of it, and a rental may use it up exactly. So a
   tenth assembly of ten passes the kit check, and the part is listed as due once it's fitted, on
   that rental's first day. The alternative is to fail a kit that would reach a limit.
-- **Should a kind that no part has be reported?** A rule under `winches` applies to no `winch`, so a
-  kit passes without it, and nothing says so. It's accepted, since rules may be written before the
-  parts are bought. The alternative is for `due` and `check` to name such kinds.
 - **Should cranes be declared, and are `TC1` and `tc1` the same?** A reading under a misspelled name
   starts a new crane and credits nobody, and a `new` row for `w1` starts a second part beside `W1`.
   The alternatives are a list of cranes, and refusing names that differ only in case.

@@ -73,6 +73,14 @@ done along with this one, with semicolons between them.
     winch,oil,250,6,,
     winch,overhaul,2000,36,,oil
 
+Rules may be written before their parts are bought. But a rule under a misspelled kind applies to
+nothing, so `due` and `check` end by naming the kinds that no part has, counting retired parts too:
+
+    No part is of these kinds in rules.csv: jib, winches
+
+This changes no verdict or exit code. **A misspelled kind is noticed only if no part has that
+spelling.**
+
 ## Records
 
 Each row has a `time` on the yard's clock, such as `2026-10-01 07:00`, and an `event`. A file needs
@@ -118,7 +126,7 @@ work and a kit's verdict, before those are printed.
 - When a fitting or a removal takes effect, every clock keeps its start and its hours, and loses no
   assembly. A removal that's sent late can still take back hours from after the part came off.
 
-**Work and kits** (src/due.stet, src/kit.stet, src/wear.stet)
+**Work and kits** (src/due.stet, src/kit.stet, src/wear.stet, src/yard.stet)
 - A clock is due exactly when one of its limits is reached, and more use or time never makes it
   less so. The date that's some months after another comes from Stet's library.
 - The list of work has every clock, of every part that isn't retired, that's due, that may be due,
@@ -132,6 +140,8 @@ work and a kit's verdict, before those are printed.
   day, short of the hours or assemblies that the rental needs, or waiting for a reading that an hour
   limit depends on. So in a kit that passes, the hours that each part really worked, as above, plus
   the rental's, are within all its limits.
+- The kinds that are found to have no part are exactly those in the rules that no part has, retired
+  or not. That `due` and `check` print them is only tested.
 - `due` and `check` pass on just the amounts that their options were read as.
 
 **The ledger** (src/ledger.stet, src/main.stet)

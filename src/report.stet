@@ -69,7 +69,7 @@ pub fn work(state: Yard, today: time.Date, outlook: Outlook, daily: DailyHours) 
 
   var text = "{job_counts(jobs)} by {outlook_text(outlook)}.\n"
   if not jobs.is_empty() { text += "\n" + unicode.format_table(listing.rows, []) }
-  text + last_readings(state, unread)
+  text + last_readings(state, unread) + idle_rules(state)
 }
 
 fn job_counts(jobs: [due.Job]) -> Text {
@@ -99,6 +99,7 @@ pub fn kit_check(state: Yard, names: [Name], failing: [Name], rental: Outlook) -
   assemblies = rental.assemblies.with_noun("assembly", "assemblies")
   use = "{hours_text(rental.hours)} hours and {assemblies}"
   "{outcome} The rental is for {use}, until {rental.last_day}.\n\n{listing.text(state)}"
+    + idle_rules(state)
 }
 
 fn kit_status(obstacle: kit.Obstacle?, verdict: kit.Verdict) -> Text {
@@ -165,6 +166,14 @@ fn last_readings(state: Yard, cranes: Set<Name>) -> Text {
   }
 
   text
+}
+
+// A kind that no part has may be misspelled, and then the parts that it was meant for lack its
+// rules.
+fn idle_rules(state: Yard) -> Text {
+  kinds = state.kinds_without_parts()
+  if kinds.is_empty() { return "" }
+  "\nNo part is of these kinds in rules.csv: {kinds.join(", ")}\n"
 }
 
 fn out_of(used: Str, limit: Text?) -> Text {

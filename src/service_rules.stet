@@ -144,7 +144,7 @@ pub fn parse(text: Str) -> Rules {
     siblings.push(Rule { service: row.service, limits, includes })
   }
 
-  // A rule under "Rope" would apply to no "rope", and nothing else would ever say so.
+  // A rule under "Rope" would apply to no "rope".
   refuse_look_alikes("kinds", by_kind.keys(), ignore_case: true)
   for kind, siblings in by_kind {
     refuse_look_alikes("{kind} services", siblings.map(rule => rule.service))

@@ -212,6 +212,17 @@ pub fn Yard.names_in_use(self) -> List<Name> {
   @parts.keys().filter(name => @parts.get(name)?.retired_at is none).sorted()
 }
 
+// Returns the kinds whose rules apply to no part, retired or not, in order.
+pub fn Yard.kinds_without_parts(self) -> List<Name> {
+  claim every kind: Name {
+    result.has(kind)
+      == (@rules.by_kind.has(kind) and every _, worker in @parts { worker.kind != kind })
+  }
+
+  owned = Set.of(@parts.map((_, worker) => worker.kind))
+  @rules.by_kind.keys().filter(kind => not owned.has(kind)).sorted()
+}
+
 pub fn Yard.meter_of(self, crane: Name) -> read Meter {
   @meters.get(crane) else panic("a part is only fitted to a crane that has a reading")
 }
