@@ -77,6 +77,23 @@ test "records that are sent twice count once" with scenarios {
   })
 }
 
+const new_rope = "2026-09-01 08:00,new,R1,,,,rope,\n"
+const hire = "2026-11-01 08:00,used,R1,,100,1,,\n"
+
+fn repeated_use(file: Str, line: Int) -> CommandResult {
+  refused_with(
+    "{file}: line {line}: this \"used\" record is in the file twice, so give each use its own minute"
+  )
+}
+
+test "two hires with the same row aren't credited as one" with scenarios {
+  with_ledger(rope_rule, new_rope, () => {
+    write_file("hire.csv", header + hire + hire)
+    expect run_command("--today 2026-12-01 record hire.csv") == repeated_use("hire.csv", 3)
+    expect read_file("ledger.csv") == header + new_rope
+  })
+}
+
 type FileCount = Int where 1 <= it <= 12
 
 test "every file of a batch is added, or withdrawn" (count: FileCount) with scenarios {
