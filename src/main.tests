@@ -94,6 +94,64 @@ test "two hires with the same row aren't credited as one" with scenarios {
   })
 }
 
+// Two rows can spell the same hire differently, and other lines can come between them.
+data Hire { is_later: Bool, is_longer: Bool }
+type Line = hire(Hire, is_respelled: Bool) | reading | blank
+type Lines = List<Line> where it.size <= 5
+type Files = List<Lines> where 1 <= it.size <= 3
+
+fn Hire.hours(self) -> Int {
+  if @is_longer { 100 } else { 7 }
+}
+
+fn Line.row(self) -> Text {
+  match self {
+    :hire(job, is_respelled) => {
+      minute = if job.is_later { "01" } else { "00" }
+      if is_respelled {
+        return "2026-11-01 8:{minute},used,\"R1\",, {job.hours()}.00,1,,\n"
+      }
+
+      "2026-11-01 08:{minute},used,R1,,{job.hours()},1,,\n"
+    }
+    :reading => "2026-11-01 08:00,reading,,TC1,40,,,\n"
+    :blank => "\n"
+  }
+}
+
+test "a batch credits every use in each of its files, or else is refused at the one it would lose" (
+  files: Files,
+) with scenarios {
+  // One hire is in the ledger already, from an earlier run.
+  var hires = Set.of([Hire { is_later: false, is_longer: true }]), lost = List<CommandResult>()
+  for number, lines in files {
+    var in_file = Set<Hire>()
+    for index, line in lines {
+      :hire(job, _) = line else continue
+      if in_file.has(job) { lost.push(repeated_use("{number}.csv", index + 2)) }
+      in_file.add(job)
+    }
+
+    hires.add_all(in_file)
+  }
+
+  with_ledger(rope_rule, new_rope + hire, () => {
+    for number, lines in files {
+      write_file("{number}.csv", header + lines.map(line => line.row()).join(""))
+    }
+
+    names = List.filled_by(files.size, number => "{number}.csv").join(" ")
+    outcome = run_command("--today 2026-12-01 record {names}")
+    if lost.first() is some(complaint) {
+      expect outcome == complaint and read_file("ledger.csv") == header + new_rope + hire
+    } else {
+      expect outcome.exit_code == 0
+      shown = run_command("--today 2026-12-01 show").stdout.words().list().join(" ")
+      expect shown.contains(" {hires.keys().sum(job => job.hours())}/200 {hires.size} ")
+    }
+  })
+}
+
 type FileCount = Int where 1 <= it <= 12
 
 test "every file of a batch is added, or withdrawn" (count: FileCount) with scenarios {
