@@ -13,8 +13,6 @@
   alternative is to refuse a time that's more than a few minutes ahead.
 - **Should a new `includes` count for past services?** It does, so adding one can take a part off
   the list though the smaller service was never done. The alternative is to date each rule.
-- **Are two `used` rows with the same part, minute and amounts one use or two?** They count as one
-  that was sent twice, even in the same file. The alternative is a job number on each row.
 - **Can a part that's still on a crane be promised to the next rental?** Nobody knows how many more
   hours it will work, so the kit check doesn't pass it. It still shows what the part has left.
 - **Would the yard rather give dates without times?** Every record needs a time of day, since the
@@ -60,6 +58,8 @@
   A kind or a service that the ledger names has to stay in rules.csv. A rule with no limits is
   allowed for that, and is never due.
 - A column that isn't known, or a cell that the row's event doesn't use, is refused.
+- Two `used` rows are the same record if their minute, part and amounts are equal, however they're
+  written. The ledger and a file to withdraw may repeat one, and it counts once.
 - Withdrawing a record that isn't in the ledger is refused. A withdrawn record comes back if an old
   file that has it is sent again.
 - A batch that mends a refused ledger prints its counts, but not the hours that it credited.

@@ -100,6 +100,9 @@ To split the hours exactly at a swap or a service, give a reading with the same 
 with a past, give `new` its real date, and then its latest services, with a `used` row after each
 for the use that followed.
 
+A file to add is refused if it has the same `used` record twice, so give each use its own minute. In
+different files or runs, the same record counts once, as does any other row that's repeated.
+
 ## What's proved
 
 The proofs start from the rules and records as they were read. They end at the clocks, the list of
@@ -156,7 +159,8 @@ work and a kit's verdict, before those are printed.
 
 The whole ledger is checked for impossible records each time that it's read, and before each save.
 rules.csv is checked for services that are unknown or include themselves. Both are checked for two
-names that look the same, such as `W1` with and without a no-break space after it.
+names that look the same, such as `W1` with and without a no-break space after it. Each file to add
+is checked for a repeated `used` record, and it's proved that no batch skips that check.
 
 ## What's only tested
 

@@ -101,7 +101,7 @@ fn read_history(folder: Path) -> Set<Record> {
   // A ledger that can't be read never passes for a shorter one, which `record` would then save.
   claim if succeeds {
     any io.read_text(_) returned text {
-      any records.parse(parsed) returned rows { parsed == text and result == Set.of(rows) }
+      any records.parse(parsed, _) returned rows { parsed == text and result == Set.of(rows) }
     }
   }
 

@@ -71,10 +71,10 @@ fn run(options: Options) -> Answer {
   claim if succeeds and options.command is :record(_, _) { ledger.record returned _ }
   claim before ledger.record(_, batch, _) {
     options.command is :record(files, asked)
-      and (any read_records(named) returned found {
-        identical(named, files) and found == batch.added
+      and (any read_records(named, is_to_add) returned found {
+        is_to_add and identical(named, files) and found == batch.added
       })
-      and any read_records(named) returned found {
+      and any read_records(named, _) returned found {
         identical(named, asked.withdraw) and found == batch.withdrawn
       }
   }
@@ -105,7 +105,11 @@ fn run(options: Options) -> Answer {
   match options.command {
     :record(files, RecordOptions { withdraw }) => {
       if files.is_empty() and withdraw.is_empty() { fail refusal("name a file of records") }
-      batch = Batch { withdrawn: read_records(withdraw), added: read_records(files) }
+      batch = Batch {
+        withdrawn: read_records(withdraw, is_to_add: false),
+        added: read_records(files, is_to_add: true),
+      }
+
       Answer { text: report.receipt(ledger.record(folder, batch, today)) }
     }
     :due(DueOptions { days, hours, assemblies, daily }) => {
@@ -135,10 +139,11 @@ fn check_kit(state: Yard, parts: [Name], rental: Outlook) -> Answer {
   Answer { text, exit_code: if failing.is_empty() { 0 } else { kit_fails } }
 }
 
-fn read_records(files: [cli.File]) -> Set<Record> {
+fn read_records(files: [cli.File], is_to_add: Bool) -> Set<Record> {
+  claim before records.parse(_, refuses_repeats) { refuses_repeats == is_to_add }
   claim if succeeds { records.parse.calls.size == files.size }
   claim if succeeds {
-    every records.parse(_) returned rows {
+    every records.parse(_, _) returned rows {
       every row in rows { result.has(row) }
     }
   }
@@ -146,7 +151,8 @@ fn read_records(files: [cli.File]) -> Set<Record> {
   var found = Set<Record>()
   for file in files {
     text = io.read_text(file.path())
-    found.extend(records.parse(text) catch e { fail refusal("{file.text()}: {e.message}") })
+    rows = records.parse(text, is_to_add) catch e { fail refusal("{file.text()}: {e.message}") }
+    found.extend(rows)
   }
 
   found

@@ -94,6 +94,26 @@ test "two hires with the same row aren't credited as one" with scenarios {
   })
 }
 
+test "a use that's twice in the ledger or in a file to withdraw counts once" with scenarios {
+  with_ledger(rope_rule, new_rope + hire + hire, () => {
+    expect run_command("--today 2026-12-01 show").stdout.contains(" 100/200 ")
+    write_file("wrong.csv", header + hire + hire)
+    write_file("right.csv", header + hire + "2026-11-01 08:01,used,R1,,100,1,,")
+    expect run_command("--today 2026-12-01 record --withdraw wrong.csv right.csv right.csv").stdout
+      .starts_with("Records: 2 added, 0 already known, 1 withdrawn.")
+    expect run_command("--today 2026-12-01 due").stdout.contains(" 200/200 ")
+  })
+}
+
+test "uses of one minute that differ in their part or amounts all count" with scenarios {
+  with_ledger(rope_rule, new_rope + "2026-09-01 08:00,new,R2,,,,rope,", () => {
+    others =
+      ["R2,,100,1", "R1,,100,2", "R1,,100.01,1"].map(use => "2026-11-01 08:00,used,{use},,\n")
+    write_file("hires.csv", header + hire + others.join(""))
+    expect run_command("--today 2026-12-01 record hires.csv").stdout.starts_with("Records: 4 added")
+  })
+}
+
 // Two rows can spell the same hire differently, and other lines can come between them.
 data Hire { is_later: Bool, is_longer: Bool }
 type Line = hire(Hire, is_respelled: Bool) | reading | blank

@@ -79,11 +79,38 @@ data Row {
 
 Row is csv.Csv { is_saved = true }
 
-pub fn parse(text: Str) -> List<Record> {
+// Equal records count once. That would lose hours if a file to add meant two uses by them, so there
+// they're refused.
+pub fn parse(text: Str, is_to_add: Bool = false) -> List<Record> {
+  claim if succeeds and is_to_add { has_each_use_once(result) }
+
   optional = ["part", "crane", "hours", "assemblies", "kind", "service"]
-  sheet.rows<Row>(text, optional).map(((line, row)) => {
-    row.record() catch e { fail refusal("line {line}: {e.message}") }
-  })
+  var found = List<Record>(), uses = Set<Record>()
+  for (line, row) in sheet.rows<Row>(text, optional) {
+    invariant if is_to_add {
+      has_each_use_once(found)
+        and every earlier in found { earlier.event is not :used(_, _, _) or uses.has(earlier) }
+    }
+
+    record = row.record() catch e { fail refusal("line {line}: {e.message}") }
+    if is_to_add and record.event is :used(_, _, _) and not uses.add(record) {
+      fail refusal(
+        "line {line}: this \"used\" record is in the file twice, so give each use its own minute"
+      )
+    }
+
+    found.push(record)
+  }
+
+  found
+}
+
+spec fn has_each_use_once(records: [Record]) -> Bool {
+  every i in 0..records.size {
+    every j in 0..i {
+      records[i].event is not :used(_, _, _) or records[i] != records[j]
+    }
+  }
 }
 
 pub fn format(records: [Record]) -> Text {
