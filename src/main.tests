@@ -641,6 +641,14 @@ test "a hidden character doesn't give a part new clocks and a second crane" with
   })
 }
 
+test "a hidden character doesn't bring a scrapped part back with new clocks" with scenarios {
+  with_ledger(rope_rule, new_rope + "2026-11-01 08:00,retire,R1,,,,,", () => {
+    write_file("new.csv", header + "2026-11-02 08:00,new,R1\u{a0},,,,rope,")
+    expect run_command("--today 2026-12-01 record new.csv")
+      == refused_with(`the parts "R1" and "R1<U+00A0>" are too alike to tell apart`)
+  })
+}
+
 test "a hidden character doesn't keep a reading from its crane's parts" with scenarios {
   with_yard(() => {
     write_file("more.csv", header + "2026-03-01 08:00,reading,,\u{feff}TC1,5400,,,")

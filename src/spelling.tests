@@ -31,6 +31,7 @@ type Disguise =
 
 type Place = start | middle | end
 type Role = kind | service | part | crane
+type Few = Int where 0 <= it <= 4
 type Written = List<(Seen, Disguise)> where 1 <= it.size <= 4
 
 fn spell(seen: Seen, disguise: Disguise) -> Text {
@@ -50,8 +51,8 @@ fn spell(seen: Seen, disguise: Disguise) -> Text {
   }
 }
 
-// Reads a yard that has one thing in this role under each name.
-fn problem(role: Role, names: [Text]) -> Text? {
+// Reads a yard that has one thing in this role under each name. The first few parts are retired.
+fn problem(role: Role, names: [Text], retired: Few) -> Text? {
   var rules = "kind,service\nwinch,oil\n", rows: Text = samples.header
   for name in names {
     match role {
@@ -62,6 +63,10 @@ fn problem(role: Role, names: [Text]) -> Text? {
     }
   }
 
+  if role is :part {
+    for name in names.first_items(retired) { rows += "2026-02-01 08:00,retire,{name},,,,,\n" }
+  }
+
   today = samples.day("2026-06-01")
   _ = yard.replay(service_rules.parse(rules), Set.of(records.parse(rows)), today) catch Refusal(e) {
     return e.message
@@ -70,7 +75,10 @@ fn problem(role: Role, names: [Text]) -> Text? {
   none
 }
 
-test "a yard is accepted just when a reader can tell its names apart" (written: Written) {
+test "a yard is accepted just when a reader can tell its names apart" (
+  written: Written,
+  retired: Few,
+) {
   role = each(Role.all)
   names = Set.of(written.map(((seen, disguise)) => spell(seen, disguise)))
 
@@ -81,8 +89,9 @@ test "a yard is accepted just when a reader can tell its names apart" (written: 
   }))
 
   if names.size == sights.size {
-    expect problem(role, names.keys()) is none
+    expect problem(role, names.keys(), retired) is none
   } else {
-    expect problem(role, names.keys()) is some(why) and why.ends_with("too alike to tell apart")
+    expect problem(role, names.keys(), retired) is some(why)
+      and why.ends_with("too alike to tell apart")
   }
 }
