@@ -52,3 +52,28 @@ code=0
   code=$?
 [ "$code" = 1 ]
 grep -q '^The kit fails on M0\. ' out
+
+# Every part goes back on a crane that's then left unread. At 12 hours a day, the 1,000 hours of
+# the bolts are reached on the 84th day.
+printf 'jib,pins,,12,,\n' >> rules.csv
+awk 'BEGIN {
+  print "time,event,part,crane"
+  for (part = 0; part < 3000; part++) print "2020-01-01 18:00,fit,M" part ",TC" part % 60
+}' > fitted.csv
+"$PROGRAM" record fitted.csv > out
+"$PROGRAM" --today 2020-03-23 due > out
+grep -q '^1 due, and 0 coming due' out
+"$PROGRAM" --today 2020-03-24 due > out
+grep -q '^1 due, 2999 may be due, and 0 coming due' out
+[ "$(grep -c ' bolts .* may be due: hours$' out)" = 2999 ]
+[ "$(tail -n 1 out)" = 'No part is of these kinds in rules.csv: jib' ]
+
+# A use that's repeated at the far end of a long file is found.
+awk 'BEGIN {
+  print "time,event,part,hours,assemblies"
+  for (use = 0; use <= 300000; use++) print "2020-01-01 18:00,used,M1," use % 300000 ",0"
+}' > hires.csv
+code=0
+"$PROGRAM" record hires.csv 2> err || code=$?
+[ "$code" = 2 ]
+grep -q 'hires.csv: line 300002: ' err
