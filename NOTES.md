@@ -1,22 +1,7 @@
 # Notes
 
 ## Open questions
-- **Is a limit the last use that's allowed, or the first that isn't?** The program takes it as an
-  allowance. A part is due once it has used all of it, and a rental may use it up exactly. So a
-  tenth assembly of ten passes the kit check, and the part is listed as due once it's fitted, on
-  that rental's first day. The alternative is to fail a kit that would reach a limit.
-- **Should cranes be declared, and are `TC1` and `tc1` the same?** A reading under a misspelled name
-  starts a new crane and credits nobody, and a `new` row for `w1` starts a second part beside `W1`.
-  The alternatives are a list of cranes, and refusing names that differ only in case.
-- **May a record be dated later today?** It's accepted, as the yard's clock may be ahead of the
-  computer's. So a service that's planned for this evening clears a part this morning. The
-  alternative is to refuse a time that's more than a few minutes ahead.
-- **Should a new `includes` count for past services?** It does, so adding one can take a part off
-  the list though the smaller service was never done. The alternative is to date each rule.
-- **Can a part that's still on a crane be promised to the next rental?** Nobody knows how many more
-  hours it will work, so the kit check doesn't pass it. It still shows what the part has left.
-- **Would the yard rather give dates without times?** Every record needs a time of day, since the
-  order of a swap and a reading within one day decides which part is charged.
+None.
 
 ## Rules that must always hold
 1. A part is never on two cranes at once.
@@ -34,6 +19,8 @@
 8. `--daily` never changes the hours that a part is charged, or a kit's verdict.
 
 ## Other rules
+- Every record needs a time of day, since the order of a swap and a reading within one day decides
+  which part is charged.
 - Within one minute, events take effect in the order reading, new, remove, service, used, fit,
   retire. So a part can't be fitted and then removed in the same minute, and an assembly or outside
   use in a service's minute counts toward the next service.
@@ -44,13 +31,19 @@
   on the month's last day. A rental has to end before the day that a part is due.
 - `--daily` may be 0. Its days count from a crane's last reading even if the part went on later or
   has since come off, so a crane that's been taken down needs a final reading.
+- A limit is an allowance. A part is due once it has used all of it, and a rental may use it up
+  exactly. So a tenth assembly of ten passes a kit check, and the part is due once it's fitted.
+- A part that's on a crane fails a kit check, which still shows what the part has left.
 - A part that's already due fails a kit check, even for a rental with no hours.
 - A kit check looks at one kit's clocks. It reserves nothing, and doesn't know what a crane needs.
 - A record dated after today is refused, in a new file or in the ledger. So `--today` can't look
-  back before the ledger's last record.
+  back before the ledger's last record. One may be dated later today, and counts at once, so a
+  service that's dated this evening clears a part this morning.
 - A meter may not run backward. After one is replaced, add the old one's final hours to its readings.
-- A crane exists from its first reading, so a reading under a misspelled name starts a new crane.
-- Names are compared exactly, including their case. A retired part's name can't be used again.
+- Cranes aren't declared. One exists from its first reading, so a reading under a misspelled name
+  starts a new crane.
+- Names are compared exactly, so case matters in part and crane names. A retired part's name can't
+  be used again, and nor can one that looks the same.
 - Two parts, cranes, kinds, or services of one kind are refused if their names differ only in
   characters that aren't shown, in the sort or number of spaces in a gap or at an end, or in how an
   accent is encoded. So are two kinds that differ only in case.

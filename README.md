@@ -135,9 +135,9 @@ work and a kit's verdict, before those are printed.
 - The list of work has every clock, of every part that isn't retired, that's due, that may be due,
   or that the days, hours or assemblies ahead would make due, and no others. Each has the right
   urgency and limits, and they come in that order.
-- If the records are true, the meters counted all the work, and no crane works more than `--daily`
-  hours on any day, every hour limit that a part in use has really reached is on the list, as due or
-  as may be due.
+- If the records are true and complete, the meters counted all the work, and no crane works more
+  than `--daily` hours on any day, then every hour limit that a part in use has really reached by
+  the end of today is on the list, as due or as may be due.
 - `--daily` changes no clock on the list, and the kit check isn't given it.
 - A kit of known parts passes exactly when none is retired, on a crane, due by the rental's last
   day, short of the hours or assemblies that the rental needs, or waiting for a reading that an hour
