@@ -344,12 +344,6 @@ proof fn covers_all_but(
     last = entry.value.readings.size - 1
     covers_up_to(worker, since, entry.key, entry.value, truth, last)
   }
-
-  sum_le(
-    entries,
-    entry => worked_on(worker, since, entry.key, truth),
-    entry => owed_on(worker, entry.key, entry.value, since) + uncovered(entry.key),
-  )
 }
 
 spec fn share_on(worker: Part, since: Minute, crane: Name, work: Work) -> Int {
