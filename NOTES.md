@@ -8,15 +8,21 @@ None.
 2. Moving a part never resets its clocks. Only a service does, and only its own clock and those of
    the smaller services that it includes.
 3. Once readings cover its work, a part is never charged fewer hours than it worked. Until then its
-   hours are marked, and it can't pass a kit check on an hour limit. When a swap falls between two
-   readings, both parts are charged the whole interval.
+   hours are marked, and it can't pass a kit check on an hour limit, unless a plan restarts that
+   clock in the yard. When a swap falls between two readings, both parts are charged the whole
+   interval.
 4. Whichever limit comes first makes a part due.
-5. A kit never passes if one of its parts would run out during the rental.
+5. A kit never passes `check` if one of its parts would run out during the rental. If it passes
+   `plan`, the crane works as planned and each job is done on its morning, no part works beyond any
+   limit.
 6. A batch of records is kept whole or not at all. What a part is charged depends only on which
    records the ledger has, and not on their order or how often they were sent.
 7. If the records are true and no crane works more than `--daily` hours on any day, `due` lists every
    part in use that has really reached an hour limit.
 8. `--daily` never changes the hours that a part is charged, or a kit's verdict.
+9. No plan that keeps every part within its limits has fewer site visits than the one `plan` prints.
+10. Unless it's refused, `plan` passes with no jobs exactly when `check` passes.
+11. A workshop service is never planned, and a site service never includes one.
 
 ## Other rules
 - Every record needs a time of day, since the order of a swap and a reading within one day decides
@@ -36,6 +42,11 @@ None.
 - A part that's on a crane fails a kit check, which still shows what the part has left.
 - A part that's already due fails a kit check, even for a rental with no hours.
 - A kit check looks at one kit's clocks. It reserves nothing, and doesn't know what a crane needs.
+- A rental's days include its first and its last. A plan supposes that the parts stay unused in the
+  yard until the first.
+- A plan doesn't know when the assemblies happen, so it counts all of them against a clock, both
+  before and after each job.
+- A `place` is written in lower case, so `Site` is refused.
 - A record dated after today is refused, in a new file or in the ledger. So `--today` can't look
   back before the ledger's last record. One may be dated later today, and counts at once, so a
   service that's dated this evening clears a part this morning.
@@ -57,4 +68,4 @@ None.
   file that has it is sent again.
 - A batch that mends a refused ledger prints its counts, but not the hours that it credited.
 - Hours have at most two decimal places. Hours and counts go up to 10,000,000, and months to 12,000.
-- `due`, `show` and `check` refuse a folder with no ledger. `due` exits with 0 even if work is due.
+- Every command but `record` refuses a folder with no ledger. `due` exits with 0 even if work is due.
