@@ -69,9 +69,12 @@ rules.csv has a row for each service of each kind of part. Leave a limit empty i
 Whichever limit comes first makes the part due. `includes` names the smaller services that count as
 done along with this one, with semicolons between them.
 
-    kind,service,hours,months,assemblies,includes
-    winch,oil,250,6,,
-    winch,overhaul,2000,36,,oil
+    kind,service,hours,months,assemblies,includes,place
+    winch,oil,250,6,,,site
+    winch,overhaul,2000,36,,oil,workshop
+
+`place` says where the service is done: `site` or `workshop`. If it's empty or left out, that's the
+workshop. A site service can't include a workshop one.
 
 Rules may be written before their parts are bought. But a rule under a misspelled kind applies to
 nothing, so `due` and `check` end by naming the kinds that no part has, counting retired parts too:

@@ -692,6 +692,18 @@ test "the current rules apply to the whole history" with scenarios {
   })
 }
 
+test "every command refuses a place that's wrong" with scenarios {
+  command = each("record swap.csv", "due", "show", "check W2 --until 2026-06-30 --hours 1")
+  with_yard(() => {
+    write_file("rules.csv", "kind,service,place\nmast,bolts,yard")
+    expect craneclock(command)
+      == refused_with(`rules.csv: line 2: place must be site or workshop, not "yard"`)
+    write_file("rules.csv", "kind,service,includes,place\nmast,bolts,,\nmast,welds,bolts,site")
+    expect craneclock(command)
+      == refused_with("rules.csv: welds for mast is done on site, but includes bolts, which isn't")
+  })
+}
+
 test "no command answers for a day before the ledger's last record, or with no ledger"
     with scenarios {
   command = each("due", "show", "check W2 --until 2026-06-30 --hours 1")

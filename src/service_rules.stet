@@ -15,7 +15,10 @@ pub data Limits {
   assemblies: CountLimit? = none,
 }
 
-pub data Rule { service: Name, limits: Limits, includes: List<Name> }
+// Where a service is done. One that's done on site can be done in the yard too.
+pub type Place = site | workshop
+
+pub data Rule { service: Name, limits: Limits, includes: List<Name>, place: Place }
 
 pub type Rules { pub readonly by_kind: Map<Name, List<Rule>> }
   // A kind with no rules would have no clocks, and so would pass any kit check.
@@ -126,12 +129,13 @@ data Row is csv.Csv {
   months: MonthLimit?,
   assemblies: CountLimit?,
   includes: Text?,
+  place: Text?,
 }
 
 pub fn parse(text: Str) -> Rules {
   var by_kind = Map<Name, List<Rule>>()
   for (line, row) in sheet.rows<Row>(text, optional: [
-    "hours", "months", "assemblies", "includes",
+    "hours", "months", "assemblies", "includes", "place",
   ]) {
     edit siblings = by_kind.get_or_insert(row.kind, [])
     if siblings.any(rule => rule.service == row.service) {
@@ -140,8 +144,11 @@ pub fn parse(text: Str) -> Rules {
 
     includes = parse_names(row.includes)
       else fail refusal("line {line}: includes must be names with semicolons between them")
+    word = row.place else "workshop"
+    place = Place.from_name(word)
+      else fail refusal("line {line}: place must be site or workshop, not \"{word}\"")
     limits = Limits { hours: row.hours, months: row.months, assemblies: row.assemblies }
-    siblings.push(Rule { service: row.service, limits, includes })
+    siblings.push(Rule { service: row.service, limits, includes, place })
   }
 
   // A rule under "Rope" would apply to no "rope".
@@ -153,6 +160,7 @@ pub fn parse(text: Str) -> Rules {
   rules = Rules { by_kind }
   rules.refuse_unknown_includes()
   rules.refuse_circles()
+  rules.refuse_workshop_work_on_site()
   rules
 }
 
@@ -185,6 +193,23 @@ fn Rules.refuse_circles(self) {
         fail refusal(
           "{rule.service} for {kind} includes itself, directly or through another service"
         )
+      }
+    }
+  }
+}
+
+// A job on site would otherwise restart the clock of a service that can't be done there. A chain of
+// includes from site to workshop has such a pair in it, so it's enough to look one level down.
+fn Rules.refuse_workshop_work_on_site(self) {
+  for kind, rules in @by_kind {
+    for rule in rules {
+      if rule.place is :workshop { continue }
+      for other in rules {
+        if other.place is :workshop and rule.includes.has(other.service) {
+          fail refusal(
+            "{rule.service} for {kind} is done on site, but includes {other.service}, which isn't"
+          )
+        }
       }
     }
   }

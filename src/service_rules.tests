@@ -45,10 +45,28 @@ test "rules that contradict themselves are refused" {
     == "a for rope includes itself, directly or through another service"
 }
 
+const placed = "kind,service,includes,place\n"
+
+test "a service is done in the workshop unless its place is site" {
+  rules = parse(placed + "rope,a,, site\nrope,b,a,workshop\nrope,c,b,")
+  expect rules.for_kind("rope").map(rule => rule.place) == [:site, :workshop, :workshop]
+  expect parse(header + "rope,a,1,,,").for_kind("rope")[0].place == :workshop
+  word = each("yard", "Site", "site;workshop", "0")
+  expect problem(placed + "rope,a,,{word}")
+    == "line 2: place must be site or workshop, not \"{word}\""
+}
+
+test "a site service may not include a workshop one of its kind, at any depth" {
+  expect problem(
+    placed + "rope,a,b,site\nrope,b,c;d,site\nrope,c,,site\nrope,d,," + each("", "workshop")
+  ) == "b for rope is done on site, but includes d, which isn't"
+  expect problem(placed + "rope,a,b,site\nrope,b,,site\nmast,b,,workshop") == "accepted"
+}
+
 test "a malformed file is refused" {
   expect problem("") == "there's no header row"
   expect problem("kind,service,month\n")
-    == `the column "month" isn't one of kind, service, hours, months, assemblies, includes`
+    == `the column "month" isn't one of kind, service, hours, months, assemblies, includes, place`
   row = each(
     ",a,1,,,",
     "rope,a,0,,,",
