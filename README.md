@@ -1,7 +1,8 @@
 # craneclock
 
 Carries working hours and inspection dates with tower crane parts as they move between machines,
-lists the work that's coming due, and checks whether a kit of parts will last the next rental.
+lists the work that's coming due, checks whether a kit of parts will last the next rental, and plans
+the site visits for a long one.
 
 Build it with `stet release -o out/craneclock`, and put the folder out/ on your PATH.
 
@@ -46,6 +47,7 @@ has been on a crane since that crane's last reading, so it may have worked more.
 | `record --withdraw WRONG [FILE...]` | First takes the records in the file WRONG out of the ledger. This is how to correct a mistake. |
 | `due [--days 30] [--hours 50] [--assemblies 1] [--daily 12]` | Lists the services that are due, then those that may be due, and then those that this much more time or use would make due. |
 | `check PART... --until DATE --hours N [--assemblies 1]` | Passes a kit if each part is in the yard and will stay within all its limits until the rental's last day. A part with an hour limit also needs readings that cover its work. |
+| `plan PART... [--from DATE] --until DATE --hours N [--assemblies 1]` | Judges a kit as `check` does, but plans its site services, with as few visits as possible. The rental starts today unless you give `--from`. |
 | `show [PART...]` | Prints every clock of these parts, or of all that aren't retired. |
 
 The yard's folder holds rules.csv, which you write, and ledger.csv, which `record` keeps. It's the
@@ -63,6 +65,41 @@ hours for each of those days would take the clock to its hour limit, it's listed
 
 **`due` can miss a part whose crane works more than N hours a day.**
 
+## Planning a long rental
+
+    $ craneclock --today 2026-12-01 plan M1 W2 R1 --from 2027-01-11 --until 2027-05-28 --hours 560
+    The kit passes with 2 site visits. The rental is for 560 hours and 1 assembly, from 2027-01-11 until 2027-05-28.
+
+    PART  KIND   WHERE  SERVICE   HOURS      ASSEMBLIES  SINCE       DUE ON      STATUS
+    M1    mast   yard   bolts     615.5      3/4         2026-03-02  2027-03-02  planned
+    M1    mast   yard   welds     615.5      3/12        2026-03-02  2030-03-02  lasts
+    W2    winch  yard   oil       85.5/250   1           2026-09-01  2027-03-01  planned
+    W2    winch  yard   overhaul  85.5/2000  1           2026-09-01  2029-09-01  lasts
+    R1    rope   yard   inspect   215.5/200  1           2026-09-01  2026-12-01  planned
+
+    DATE        WHERE  RENTAL HOURS  PART  SERVICE
+    2027-01-11  yard   0             W2    oil
+    2027-01-11  yard   0             R1    inspect
+    2027-03-01  site   198.84        M1    bolts
+    2027-03-01  site   198.84        W2    oil
+    2027-03-01  site   198.84        R1    inspect
+    2027-04-19  site   397.68        W2    oil
+    2027-04-19  site   397.68        R1    inspect
+
+A site clock that would run out, or needs a reading, is `planned` if its part is in the yard. It
+still fails the kit if one day's hours, or the rental's assemblies, exceed its whole limit. Workshop
+services are never planned.
+
+Each job is done in the morning, when the crane has worked RENTAL HOURS. The first day's jobs are
+done in the yard, and aren't a visit. Each visit is as late as it can be, and has just the jobs that
+can't wait for the next one. A job that's included in another isn't listed.
+
+A rental can have up to 3,660 days, and average up to 24 hours a day. Nothing is saved, so record
+each job as a `service` once it's done.
+
+**A plan supposes even use, and jobs that are done on their dates. So during the rental, go by
+readings and `due`.**
+
 ## Rules
 
 rules.csv has a row for each service of each kind of part. Leave a limit empty if it doesn't apply.
@@ -74,10 +111,11 @@ done along with this one, with semicolons between them.
     winch,overhaul,2000,36,,oil,workshop
 
 `place` says where the service is done: `site` or `workshop`. If it's empty or left out, that's the
-workshop. A site service can't include a workshop one.
+workshop. A site service can't include a workshop one. Otherwise, `place` only matters to `plan`.
 
 Rules may be written before their parts are bought. But a rule under a misspelled kind applies to
-nothing, so `due` and `check` end by naming the kinds that no part has, counting retired parts too:
+nothing, so `due`, `check` and `plan` end by naming the kinds that no part has, counting retired parts
+too:
 
     No part is of these kinds in rules.csv: jib, winches
 

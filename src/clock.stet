@@ -2,7 +2,7 @@
 import time
 import ./charges
 import ./part { Part }
-import ./service_rules { Limits, Rule }
+import ./service_rules { Limits, Place, Rule }
 import ./units { GivenCount, GivenHours, Hours, Name }
 import ./yard { Yard }
 
@@ -10,6 +10,7 @@ import ./yard { Yard }
 pub data ServiceClock {
   service: Name,
   limits: Limits,
+  place: Place = :workshop,
   started: time.Date,
   hours: Hours,
   assemblies: Int,
@@ -28,6 +29,7 @@ pub fn clocks_of(state: Yard, worker: Part) -> List<ServiceClock> {
     ServiceClock {
       service: rule.service,
       limits: rule.limits,
+      place: rule.place,
       started: units.date_of(since),
       hours: state.hours_since(worker, since),
       assemblies: worker.assemblies_since(since),
@@ -36,11 +38,13 @@ pub fn clocks_of(state: Yard, worker: Part) -> List<ServiceClock> {
   })
 }
 
-// Says whether a clock has its rule's limits, and all of the part's use since that service.
+// Says whether a clock has its rule's limits and place, and all of the part's use since that
+// service.
 pub spec fn is_right(running: ServiceClock, state: Yard, worker: Part, rule: Rule) -> Bool {
   since = worker.serviced_at.get(rule.service) else worker.new_at
   running.service == rule.service
     and running.limits == rule.limits
+    and running.place == rule.place
     and running.started.day_number() == since.floor_div(24 * 60)
     and running.hours.units == charges.hours_owed(state.meters, worker, since)
     and running.assemblies == charges.assemblies_owed(worker, since)

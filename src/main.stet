@@ -8,7 +8,9 @@ import zone
 import ./clock { Outlook }
 import ./kit
 import ./ledger { Batch, NotSaved }
+import ./plan
 import ./records { Record }
+import ./rental { Rental }
 import ./report
 import ./sheet { Refusal, refusal }
 import ./units { DailyHours, GivenCount, GivenHours, Name }
@@ -28,6 +30,7 @@ type Command =
   | record(files: List<cli.File>, RecordOptions)  // add the records in CSV files
   | due(DueOptions)                               // list the work that's due or coming due
   | check(parts: Kit, CheckOptions)               // check that a kit of parts will last a rental
+  | plan(parts: Kit, PlanOptions)                 // plan a kit's site visits for a long rental
   | show(parts: List<Name>)                       // print the clocks of these parts, or of all
 
 data RecordOptions {
@@ -52,6 +55,13 @@ type Kit = List<Name>
     Set.of(it).size == it.size, "names a part twice"
 
 data CheckOptions {
+  until: time.Date,            // the rental's last day
+  hours: GivenHours,           // the hours that the crane is expected to work
+  assemblies: GivenCount = 1,  // how many times it will be put up
+}
+
+data PlanOptions {
+  from: time.Date?,            // the rental's first day, if not today
   until: time.Date,            // the rental's last day
   hours: GivenHours,           // the hours that the crane is expected to work
   assemblies: GivenCount = 1,  // how many times it will be put up
@@ -121,6 +131,10 @@ fn run(options: Options) -> Answer {
       if until < today { fail refusal("--until is before today, {today}") }
       check_kit(ledger.load(folder, today), parts, Outlook { last_day: until, hours, assemblies })
     }
+    :plan(parts, PlanOptions { from, until, hours, assemblies }) => {
+      hire = Rental(today, from else today, Outlook { last_day: until, hours, assemblies })
+      plan_kit(ledger.load(folder, today), parts, hire)
+    }
     :show(parts) => {
       state = ledger.load(folder, today)
       names = if parts.is_empty() { state.names_in_use() } else { parts }
@@ -137,6 +151,12 @@ fn check_kit(state: Yard, parts: [Name], rental: Outlook) -> Answer {
   failing = kit.failing_parts(state, parts, rental)
   text = report.kit_check(state, parts, failing, rental)
   Answer { text, exit_code: if failing.is_empty() { 0 } else { kit_fails } }
+}
+
+fn plan_kit(state: Yard, parts: [Name], hire: Rental) -> Answer {
+  outcome = plan.judge(state, parts, hire)
+  text = report.kit_plan(state, parts, outcome, hire)
+  Answer { text, exit_code: if outcome is :passes(_) { 0 } else { kit_fails } }
 }
 
 fn read_records(files: [cli.File], is_to_add: Bool) -> Set<Record> {

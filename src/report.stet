@@ -6,6 +6,9 @@ import ./due
 import ./kit
 import ./ledger { Receipt }
 import ./part { Part }
+import ./plan { Outcome }
+import ./rental { Rental }
+import ./schedule { Job }
 import ./units { DailyHours, Hours, Name, hours_text, minute_text }
 import ./yard { Yard }
 
@@ -82,34 +85,75 @@ fn job_counts(jobs: [due.Job]) -> Text {
 
 // Says whether a kit passes, and gives the verdict on each of its clocks.
 pub fn kit_check(state: Yard, names: [Name], failing: [Name], rental: Outlook) -> Text {
+  clocks = kit_table(state, names, (candidate, each) => kit_status(candidate, each, rental))
+  outcome = if failing.is_empty() { "The kit passes." } else { failure_text(failing) }
+  "{outcome} The rental is for {use_text(rental)}, until {rental.last_day}.\n\n{clocks}"
+    + idle_rules(state)
+}
+
+// Gives the verdict on a kit whose site services can be planned, and then the jobs if it passes.
+pub fn kit_plan(state: Yard, names: [Name], outcome: Outcome, hire: Rental) -> Text {
+  clocks = kit_table(state, names, (candidate, each) => {
+    if plan.is_planned(candidate, each, hire) {
+      "planned"
+    } else {
+      kit_status(candidate, each, hire.use)
+    }
+  })
+
+  (verdict, jobs) = match outcome {
+    :fails_on(failing) => (failure_text(failing), "")
+    :passes(found) => (success_text(found.visits.size), job_table(found.jobs, hire))
+  }
+
+  dates = "from {hire.first_day} until {hire.use.last_day}"
+  "{verdict} The rental is for {use_text(hire.use)}, {dates}.\n\n{clocks}{jobs}{idle_rules(state)}"
+}
+
+fn job_table(jobs: [Job], hire: Rental) -> Text {
+  if jobs.is_empty() { return "" }
+
+  var rows: List<List<Text>> = [["DATE", "WHERE", "RENTAL HOURS", "PART", "SERVICE"]]
+  for job in jobs {
+    place = if job.day == 1 { "yard" } else { "site" }
+    worked = hours_text(hire.hours_after(job.day - 1))
+    rows.push(["{hire.date(job.day)}", place, worked, job.part, job.service])
+  }
+
+  "\n" + unicode.format_table(rows, [])
+}
+
+fn success_text(visits: Int) -> Text {
+  "The kit passes with {visits} site {if visits == 1 { "visit" } else { "visits" }}."
+}
+
+fn failure_text(failing: [Name]) -> Text { "The kit fails on {failing.join(", ")}." }
+
+fn use_text(rental: Outlook) -> Text {
+  "{hours_text(rental.hours)} hours and {rental.assemblies.with_noun("assembly", "assemblies")}"
+}
+
+fn kit_table(state: Yard, names: [Name], status: fn(Part, ServiceClock) -> Text) -> Text {
   var listing = ClockTable()
   for name in names {
     candidate = state.part_named(name)
     for each in clocks_of(state, candidate) {
-      listing.add(candidate, each, kit_status(kit.obstacle(candidate), kit.verdict(each, rental)))
+      listing.add(candidate, each, status(candidate, each))
     }
   }
 
-  outcome = if failing.is_empty() {
-    "The kit passes."
-  } else {
-    "The kit fails on {failing.join(", ")}."
-  }
-
-  assemblies = rental.assemblies.with_noun("assembly", "assemblies")
-  use = "{hours_text(rental.hours)} hours and {assemblies}"
-  "{outcome} The rental is for {use}, until {rental.last_day}.\n\n{listing.text(state)}"
-    + idle_rules(state)
+  listing.text(state)
 }
 
-fn kit_status(obstacle: kit.Obstacle?, verdict: kit.Verdict) -> Text {
+fn kit_status(candidate: Part, running: ServiceClock, rental: Outlook) -> Text {
+  verdict = kit.verdict(running, rental)
   wear: Text = match verdict {
     :lasts => "lasts"
     :runs_out(limits) => "runs out: {limit_names(limits)}"
     :needs_reading => "needs a reading"
   }
 
-  match obstacle {
+  match kit.obstacle(candidate) {
     none => wear
     some(:retired) => "retired"
     some(:on_crane(crane)) => "still on {crane}"
