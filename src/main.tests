@@ -3,6 +3,7 @@ import server/scenarios {
   CommandResult, check_all_or_nothing, check_concurrent, read_file, run_command, write_file,
 }
 import ./model { Amount, Step, World }
+import ./plan_model { Case }
 import ./printouts { Use }
 import ./samples { header }
 
@@ -1008,6 +1009,74 @@ test "each command prints what the model does, after records that came late and 
       expect summarized(run_command("--today {today} check {names} --until {last_day} {amounts}"))
         == printouts.check(world, winches, use)
     }
+  })
+}
+
+// Passes the scene what `check` and `plan` say of a generated kit.
+fn with_case(drawn: Case, scene: fn((Int, List<Text>), (Int, List<Text>))) {
+  scenarios.run(main, autostart: false, () => {
+    write_file("rules.csv", drawn.rules_csv())
+    write_file("ledger.csv", drawn.ledger_csv())
+    today = "--today {plan_model.today}"
+    scene(
+      summarized(run_command("{today} check {drawn.arguments()}")),
+      summarized(run_command("{today} plan {drawn.arguments()} --from {drawn.date(1)}")),
+    )
+  })
+}
+
+const job_heading = "DATE WHERE RENTAL HOURS PART SERVICE"
+
+test "plan prints check's table with the model's verdict and jobs" (drawn: Case) with scenarios {
+  with_case(drawn, ((_, checked), planned) => {
+    var lines = copy checked
+    for index, counter in drawn.counters() {
+      if drawn.is_planned(counter) {
+        lines[index + 2] = checked[index + 2].words().list()[..8].join(" ") + " planned"
+      }
+    }
+
+    failing = drawn.failing()
+    verdict: Text = if failing.is_empty() {
+      "passes with {drawn.visits().size.with_noun("site visit")}"
+    } else {
+      "fails on {failing.join(", ")}"
+    }
+
+    (_, some(rental)) = checked[0].cut('.') else panic("it has two sentences")
+    lines[0] = "The kit {verdict}." + rental.replace("until", "from {drawn.date(1)} until")
+    if failing.is_empty() and not drawn.job_rows().is_empty() {
+      lines += [job_heading] + drawn.job_rows()
+    }
+
+    expect planned == (if failing.is_empty() { 0 } else { 1 }, lines)
+  })
+}
+
+test "a plan that's followed breaks no limit, has the fewest visits, and is empty just if check passes" (
+  drawn: Case,
+) with scenarios {
+  with_case(drawn, ((check_code, _), (plan_code, lines)) => {
+    expect (check_code == 0) == (plan_code == 0 and not lines.has(job_heading))
+    if plan_code != 0 { return }
+
+    rows = if lines.find(job_heading) is some(at) { lines[at + 1..] } else { [] }
+    var counters = drawn.counters(), visits = Set<Int>()
+    for number in 1..=drawn.days() {
+      for row in rows.filter(row => row.starts_with("{drawn.date(number)} ")) {
+        job = drawn.counters()
+            .first_where(counter => row.ends_with(" {counter.part} {counter.service}"))
+          else panic("a job is for a part in the kit")
+        expect job.is_site
+        if number > 1 { visits.add(number) }
+        counters = drawn.after_job(counters, job, number)
+      }
+
+      expect counters.all(counter => drawn.lasts(counter, number))
+    }
+
+    expect visits.size == drawn.fewest_visits()
+    expect lines[0].starts_with("The kit passes with {visits.size} site visit")
   })
 }
 
