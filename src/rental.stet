@@ -16,8 +16,16 @@ pub type Rental {
   pub readonly use: Outlook,
   pub readonly days: Day,
 }
+  claim @days == @use.last_day.day_number() - @first_day.day_number() + 1
 
 pub fn Rental.new(today: time.Date, first_day: time.Date, use: Outlook) -> Rental {
+  spec length = use.last_day.day_number() - first_day.day_number() + 1
+  claim succeeds
+    == (today <= first_day <= use.last_day
+      and length <= 3660
+      and use.hours.units <= 24 * 100 * length)
+  claim if succeeds { result.first_day == first_day and result.use == use }
+
   if use.last_day < today { fail refusal("--until is before today, {today}") }
   if first_day < today { fail refusal("--from is before today, {today}") }
   if first_day > use.last_day { fail refusal("--from is after --until") }
@@ -32,12 +40,15 @@ pub fn Rental.new(today: time.Date, first_day: time.Date, use: Outlook) -> Renta
 }
 
 pub fn Rental.date(self, day: Day) -> time.Date {
+  claim result == @date_of(day)
+
   time.Date.from_day_number(@first_day.day_number() + day - 1)
 }
 
 // Returns the hours that the crane has worked by the end of this many days.
 pub fn Rental.hours_after(self, days: Int) -> GivenHours {
   require 0 <= days <= @days
+  claim result.units == @worked(days)
 
   GivenHours.units(@use.hours.units * days / @days)
 }
@@ -45,6 +56,9 @@ pub fn Rental.hours_after(self, days: Int) -> GivenHours {
 // Says whether a clock lasts through a day. `restart` is the day on whose morning a job last
 // restarted it, or none for the clock as it stands.
 pub fn Rental.lasts(self, running: ServiceClock, restart: Day?, through: Day) -> Bool {
+  require (restart else 1) <= through <= @days
+  claim result == @is_within_limits(running, restart, through)
+
   so_far = Outlook { ..@use, last_day: @date(through), hours: @hours_after(through) }
   day = restart else return kit.verdict(running, so_far) is :lasts
 
@@ -62,4 +76,81 @@ pub fn Rental.lasts(self, running: ServiceClock, restart: Day?, through: Day) ->
 
 // Says whether jobs could keep a clock within its limits, even if it took one every morning. The
 // hours are rounded down until the last day, so no day has more than that one.
-pub fn Rental.can_keep(self, running: ServiceClock) -> Bool { @lasts(running, @days, @days) }
+pub fn Rental.can_keep(self, running: ServiceClock) -> Bool {
+  claim result == every day in 1..=@days { @is_within_limits(running, day, day) } by {
+    prove every day in 1..=@days {
+      @worked(day) - @worked(day - 1) <= @worked(@days) - @worked(@days - 1)
+    } by {
+      last_day_is_busiest(@use.hours.units, @days, day)
+    }
+  }
+
+  @lasts(running, @days, @days)
+}
+
+// The hundredths of an hour that the crane has worked by the end of a day.
+pub spec fn Rental.worked(self, day: Int) -> Int { @use.hours.units * day / @days }
+
+pub spec fn Rental.date_of(self, day: Int) -> time.Date {
+  @first_day.plus_days(day - 1) else @use.last_day
+}
+
+// Says whether a part is within all of a clock's limits until the end of a day, whenever the
+// rental's assemblies happen. Without a restart, its hours have to be known, and it mustn't be due.
+pub spec fn Rental.is_within_limits(self, running: ServiceClock, restart: Day?, day: Int) -> Bool {
+  opaque
+
+  started = if restart is some(morning) { @date_of(morning) } else { running.started }
+  is_in_date = running.limits.months is not some(months)
+    or started.plus_months(months) is not some(due_on)
+    or @date_of(day) < due_on
+  is_in_date and match restart {
+    some(morning) => (running.limits.hours is not some(hours)
+        or @worked(day) - @worked(morning - 1) <= hours.units)
+      and (running.limits.assemblies is not some(assemblies) or @use.assemblies <= assemblies)
+    none => (running.limits.hours is not some(hours)
+        or (running.unread_cranes.is_empty()
+          and running.hours < hours
+          and running.hours.units + @worked(day) <= hours.units))
+      and (running.limits.assemblies is not some(assemblies)
+        or running.assemblies + max(@use.assemblies, 1) <= assemblies)
+  }
+}
+
+// Says whether a clock is running by the rental's first day, so that a restart can only gain.
+pub spec fn Rental.comes_after(self, running: ServiceClock) -> Bool {
+  running.started <= @first_day and running.hours >= 0 and running.assemblies >= 0
+}
+
+// Lasting through the last day with no restart is just what `check` asks.
+pub proof fn agrees_with_check(hire: Rental, running: ServiceClock) {
+  claim hire.is_within_limits(running, none, hire.days)
+    == (kit.verdict(running, hire.use) is :lasts)
+}
+
+// A clock that lasts through a day lasts through an earlier one too, and from a later restart.
+pub proof fn lasts_for_less(
+  hire: Rental,
+  running: ServiceClock,
+  restart: Day?,
+  later: Day?,
+  day: Day,
+  through: Day,
+) {
+  require hire.is_within_limits(running, restart, through)
+  require (restart else 0) <= (later else 0) <= day <= through <= hire.days
+  require later is none or hire.comes_after(running)
+  claim hire.is_within_limits(running, later, day)
+}
+
+proof fn last_day_is_busiest(hours: Int, days: Int, day: Int) {
+  require hours >= 0 and 1 <= day <= days
+  claim hours * day / days - hours * (day - 1) / days
+    <= hours * days / days - hours * (days - 1) / days
+
+  most = hours - hours * (days - 1) / days
+  prove hours * days / days == hours
+  prove most * days >= hours
+  prove hours * day <= hours * (day - 1) + most * days
+  prove (hours * (day - 1) + most * days) / days == hours * (day - 1) / days + most
+}

@@ -2,7 +2,7 @@
 import ./clock { ServiceClock }
 import ./part { Part }
 import ./rental { Day, Rental }
-import ./service_rules { Rules }
+import ./service_rules { Rules, restarts }
 import ./units { Name }
 
 // The days from one morning of jobs until the next. The first stretch starts in the yard, and each
@@ -15,8 +15,27 @@ pub data Job { day: Day, part: Name, service: Name }
 // Puts off each visit until the first day that a clock wouldn't last through, even if it had been
 // restarted at the one before.
 pub fn stretches_for(clocks: [ServiceClock], hire: Rental) -> List<Stretch> {
+  claim is_split(result, hire.days)
+  claim if every running in clocks { is_keepable(running, hire) } {
+    every stretch in result { all_last(clocks, hire, stretch.first, stretch.last) }
+  }
+
+  claim every stretch in result {
+    stretch.last == hire.days or not all_last(clocks, hire, stretch.first, stretch.last + 1)
+  }
+
   var stretches = List<Stretch>(), first: Day = 1
   for last in 1..hire.days {
+    invariant first <= last and is_split(stretches, first - 1)
+    invariant if every running in clocks { is_keepable(running, hire) } {
+      all_last(clocks, hire, first, last)
+        and every stretch in stretches { all_last(clocks, hire, stretch.first, stretch.last) }
+    }
+
+    invariant every stretch in stretches {
+      not all_last(clocks, hire, stretch.first, stretch.last + 1)
+    }
+
     if not clocks.all(running => hire.lasts(running, first, last + 1)) {
       stretches.push(Stretch { first, last })
       first = last + 1
@@ -36,28 +55,110 @@ pub fn jobs_for(
   hire: Rental,
   stretches: [Stretch],
 ) -> List<Job> {
+  proved require is_split(stretches, hire.days)
+  claim every job in result {
+    job.part == worker.name
+      and (any stretch in stretches { stretch.first == job.day })
+      and any running in clocks { running.service == job.service }
+  }
+
+  claim every stretch in stretches {
+    every running in clocks {
+      if hire.is_within_limits(running, stretch.first, stretch.last) {
+        gets_through(result, rules, worker, running, hire, stretch)
+      }
+    }
+  }
+
   var jobs = List<Job>(), restarted = Map<Name, Day>()
-  for stretch in stretches {
-    var needed = List<Name>()
-    for running in clocks {
-      if not hire.lasts(running, restarted.get(running.service), stretch.last) {
-        needed.push(running.service)
+  for index, stretch in stretches {
+    invariant every job in jobs {
+      job.part == worker.name
+        and (any earlier in stretches { earlier.first == job.day })
+        and any running in clocks { running.service == job.service }
+    }
+
+    invariant every service, day in restarted {
+      index > 0
+        and day <= stretches[index - 1].first
+        and any job in jobs { job.day == day and is_restart(job, rules, worker, service) }
+    }
+
+    invariant every earlier in stretches[..index] {
+      every running in clocks {
+        if hire.is_within_limits(running, earlier.first, earlier.last) {
+          gets_through(jobs, rules, worker, running, hire, earlier)
+        }
       }
     }
 
-    for service in largest(rules, worker.kind, needed) {
-      jobs.push(Job { day: stretch.first, part: worker.name, service })
-      for done in restarted_by(rules, worker.kind, service) { restarted[done] = stretch.first }
+    services = largest(rules, worker.kind, running_out(clocks, restarted, hire, stretch.last))
+    spec earlier_jobs = jobs
+    jobs.append(services.map(service => Job { day: stretch.first, part: worker.name, service }))
+    restart(edit restarted, rules, worker.kind, services, stretch.first)
+    prove every job in earlier_jobs { jobs.has(job) }
+    prove every service in services {
+      jobs.has(Job { day: stretch.first, part: worker.name, service })
     }
   }
 
   jobs
 }
 
+// Returns the services whose clocks wouldn't last through this day without another job.
+fn running_out(
+  clocks: [ServiceClock],
+  restarted: Map<Name, Day>,
+  hire: Rental,
+  day: Day,
+) -> List<Name> {
+  claim every service in result {
+    any running in clocks { running.service == service }
+  }
+
+  claim every running in clocks {
+    result.has(running.service)
+      or hire.is_within_limits(running, restarted.get(running.service), day)
+  }
+
+  var services = List<Name>()
+  for running in clocks {
+    if not hire.lasts(running, restarted.get(running.service), day) {
+      services.push(running.service)
+    }
+  }
+
+  services
+}
+
+// Notes that these services, and all that they include, were done on this day.
+fn restart(edit restarted: Map<Name, Day>, rules: Rules, kind: Name, services: [Name], day: Day) {
+  claim every service in services { restarts(rules.for_kind(kind), service, service) }
+  claim every service, last in restarted {
+    (old restarted).get(service) == last
+      or (last == day
+        and any larger in services { restarts(rules.for_kind(kind), larger, service) })
+  }
+
+  for larger in services {
+    for service in restarted_by(rules, kind, larger) { restarted[service] = day }
+  }
+}
+
 // Leaves out each service that another of these includes, at any depth.
 fn largest(rules: Rules, kind: Name, services: [Name]) -> List<Name> {
+  claim every service in result { services.has(service) }
+  claim every service in services {
+    result.has(service) or any larger in result { restarts(rules.for_kind(kind), larger, service) }
+  }
+
   var kept = copy services
   for larger in services {
+    invariant every service in kept { services.has(service) }
+    invariant every service in services {
+      kept.has(service) or any other in kept { restarts(rules.for_kind(kind), other, service) }
+    }
+
     if kept.has(larger) {
       included = restarted_by(rules, kind, larger)
       kept.retain(service => service == larger or not included.has(service))
@@ -68,5 +169,57 @@ fn largest(rules: Rules, kind: Name, services: [Name]) -> List<Name> {
 }
 
 fn restarted_by(rules: Rules, kind: Name, service: Name) -> List<Name> {
-  rules.done_with(kind, service) else panic("each clock comes from a rule")
+  claim result.has(service)
+  claim every other: Name {
+    result.has(other) == restarts(rules.for_kind(kind), service, other)
+  }
+
+  claim every smaller in result {
+    every other: Name {
+      if restarts(rules.for_kind(kind), smaller, other) { result.has(other) }
+    }
+  } by {
+    service_rules.restarts_at_any_depth(rules.for_kind(kind), service, result, smaller)
+  }
+
+  done = rules.done_with(kind, service) else panic("each clock comes from a rule")
+  proof service_rules.restarts_just(rules.for_kind(kind), service, done)
+  done
+}
+
+// Says whether the stretches follow one another from day 1 to this day, with no gap.
+pub spec fn is_split(stretches: [Stretch], days: Int) -> Bool {
+  days == (if stretches.is_empty() { 0 } else { stretches[stretches.size - 1].last })
+    and every i, stretch in stretches {
+      stretch.first == (if i == 0 { 1 } else { stretches[i - 1].last + 1 })
+        and stretch.first <= stretch.last <= days
+    }
+}
+
+pub spec fn is_keepable(running: ServiceClock, hire: Rental) -> Bool {
+  every day in 1..=hire.days { hire.is_within_limits(running, day, day) }
+}
+
+pub spec fn all_last(clocks: [ServiceClock], hire: Rental, restart: Day, through: Int) -> Bool {
+  every running in clocks { hire.is_within_limits(running, restart, through) }
+}
+
+pub spec fn is_restart(job: Job, rules: Rules, worker: Part, service: Name) -> Bool {
+  job.part == worker.name and restarts(rules.for_kind(worker.kind), job.service, service)
+}
+
+// Says whether a clock lasts through a stretch, as it stands or from a job that's done by then.
+pub spec fn gets_through(
+  jobs: [Job],
+  rules: Rules,
+  worker: Part,
+  running: ServiceClock,
+  hire: Rental,
+  stretch: Stretch,
+) -> Bool {
+  hire.is_within_limits(running, none, stretch.last) or any job in jobs {
+    is_restart(job, rules, worker, running.service)
+      and job.day <= stretch.first
+      and hire.is_within_limits(running, job.day, stretch.last)
+  }
 }

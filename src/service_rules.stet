@@ -110,16 +110,39 @@ pub proof fn restarts_just(rules: [Rule], larger: Name, done: List<Name>) {
       every service in other { done.has(service) }
     }
   } by {
-    has_no_more(rules, larger, done, other, other.size)
+    has_no_more(rules, larger, done, larger, other, other.size)
   }
 }
 
-proof fn has_no_more(rules: [Rule], larger: Name, done: [Name], other: [Name], count: Int) {
-  require is_all_included(rules, larger, done), is_all_included(rules, larger, other)
-  require 0 <= count <= other.size
+// Whatever a smaller service restarts, so does one that includes it.
+pub proof fn restarts_at_any_depth(rules: [Rule], larger: Name, done: List<Name>, smaller: Name) {
+  require is_all_included(rules, larger, done), done.has(smaller)
+  claim every service: Name {
+    if restarts(rules, smaller, service) { done.has(service) }
+  }
+
+  prove every other: List<Name> {
+    if is_all_included(rules, smaller, other) {
+      every service in other { done.has(service) }
+    }
+  } by {
+    has_no_more(rules, larger, done, smaller, other, other.size)
+  }
+}
+
+proof fn has_no_more(
+  rules: [Rule],
+  larger: Name,
+  done: [Name],
+  smaller: Name,
+  other: [Name],
+  count: Int,
+) {
+  require is_all_included(rules, larger, done), is_all_included(rules, smaller, other)
+  require done.has(smaller), 0 <= count <= other.size
   claim every i in 0..count { done.has(other[i]) }
 
-  if count > 0 { has_no_more(rules, larger, done, other, count - 1) }
+  if count > 0 { has_no_more(rules, larger, done, smaller, other, count - 1) }
 }
 
 data Row is csv.Csv {

@@ -1,0 +1,128 @@
+// What it means for jobs to keep a part within its limits, for the claims. None of this runs.
+import ./clock { ServiceClock }
+import ./part { Part }
+import ./rental { Day, Rental, lasts_for_less }
+import ./schedule { Job, Stretch, gets_through, is_restart, is_split }
+import ./service_rules { Rules }
+
+// Returns the latest morning, up to this day's, on which one of the jobs restarts a clock.
+pub spec fn last_restart(
+  jobs: [Job],
+  rules: Rules,
+  worker: Part,
+  running: ServiceClock,
+  day: Int,
+) -> Day? {
+  claim if result is some(morning) {
+    morning <= day and any job in jobs {
+      job.day == morning and is_restart(job, rules, worker, running.service)
+    }
+  }
+
+  claim every job in jobs {
+    if job.day <= day and is_restart(job, rules, worker, running.service) {
+      job.day <= (result else 0)
+    }
+  }
+
+  if day < 1 { return none }
+  if jobs.first_where(job => job.day == day and is_restart(job, rules, worker, running.service))
+      is some(job) {
+    return job.day
+  }
+
+  last_restart(jobs, rules, worker, running, day - 1)
+}
+
+// Says whether a clock is within its limits on each day, if each job is done on its morning.
+pub spec fn keeps(
+  jobs: [Job],
+  rules: Rules,
+  worker: Part,
+  running: ServiceClock,
+  hire: Rental,
+) -> Bool {
+  opaque
+
+  every day in 1..=hire.days {
+    hire.is_within_limits(running, last_restart(jobs, rules, worker, running, day), day)
+  }
+}
+
+pub proof fn stretches_cover_every_day(
+  jobs: [Job],
+  rules: Rules,
+  worker: Part,
+  running: ServiceClock,
+  hire: Rental,
+  stretches: [Stretch],
+) {
+  require is_split(stretches, hire.days), hire.comes_after(running)
+  require hire.is_within_limits(running, none, hire.days)
+    or every stretch in stretches { gets_through(jobs, rules, worker, running, hire, stretch) }
+  claim keeps(jobs, rules, worker, running, hire)
+
+  prove every day in 1..=hire.days {
+    hire.is_within_limits(running, last_restart(jobs, rules, worker, running, day), day)
+  } by {
+    latest = last_restart(jobs, rules, worker, running, day)
+    stretch = stretches[stretch_of(stretches, hire.days, day, stretches.size - 1)]
+    if hire.is_within_limits(running, none, hire.days) {
+      lasts_for_less(hire, running, none, latest, day, hire.days)
+    } else if hire.is_within_limits(running, none, stretch.last) {
+      lasts_for_less(hire, running, none, latest, day, stretch.last)
+    } else if jobs.first_where(
+      job => is_restart(job, rules, worker, running.service)
+        and job.day <= stretch.first
+        and hire.is_within_limits(running, job.day, stretch.last)
+    ) is some(job) {
+      lasts_for_less(hire, running, job.day, latest, day, stretch.last)
+    }
+  }
+}
+
+spec fn stretch_of(stretches: [Stretch], days: Int, day: Int, index: Int) -> Int {
+  require is_split(stretches, days), 0 <= index < stretches.size, 1 <= day <= stretches[index].last
+  claim 0 <= result <= index and stretches[result].first <= day <= stretches[result].last
+
+  if stretches[index].first <= day { index } else { stretch_of(stretches, days, day, index - 1) }
+}
+
+// If a restart on one morning wouldn't get a clock through a day, it takes a job in between.
+pub proof fn takes_a_job(
+  jobs: [Job],
+  rules: Rules,
+  worker: Part,
+  running: ServiceClock,
+  hire: Rental,
+  morning: Day,
+  day: Day,
+) {
+  require keeps(jobs, rules, worker, running, hire), hire.comes_after(running)
+  require morning <= day <= hire.days, not hire.is_within_limits(running, morning, day)
+  claim any job in jobs { morning < job.day <= day }
+
+  latest = last_restart(jobs, rules, worker, running, day)
+  prove hire.is_within_limits(running, latest, day)
+  if (latest else 0) <= morning { lasts_for_less(hire, running, latest, morning, day, day) }
+}
+
+// Each stretch but the last calls for a visit of its own.
+pub proof fn takes_as_many_visits(stretches: [Stretch], days: Int, visits: [Day], index: Int) {
+  require is_split(stretches, days), 0 <= index < stretches.size
+  require every stretch in stretches {
+    stretch.last == days or any visit in visits { stretch.first < visit <= stretch.last + 1 }
+  }
+
+  claim visits.count(visit => visit <= stretches[index].first) >= index
+
+  if index > 0 {
+    takes_as_many_visits(stretches, days, visits, index - 1)
+    counts_one_more(visits, stretches[index - 1].first, stretches[index].first)
+  }
+}
+
+proof fn counts_one_more(visits: [Day], after: Int, until: Int) {
+  require any visit in visits { after < visit <= until }
+  claim visits.count(visit => visit <= until) > visits.count(visit => visit <= after)
+}
