@@ -2,6 +2,7 @@
 import io
 import time
 import ./records { Record }
+import ./replayed
 import ./service_rules { Rules }
 import ./sheet { refusal }
 import ./yard { Yard }
@@ -27,6 +28,8 @@ pub fn load(folder: Path, today: time.Date) -> Yard {
       and (any read_history(_) returned found { found == history })
       and day == today
   }
+
+  claim if succeeds { replayed.starts_no_clock_after(result, today) }
 
   yard.replay(read_rules(folder), read_history(folder), today)
 }

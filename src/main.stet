@@ -11,6 +11,7 @@ import ./ledger { Batch, NotSaved }
 import ./plan
 import ./records { Record }
 import ./rental { Rental }
+import ./replayed
 import ./report
 import ./sheet { Refusal, refusal }
 import ./units { DailyHours, GivenCount, GivenHours, Name }
@@ -110,6 +111,19 @@ fn run(options: Options) -> Answer {
     any check_kit(_, _, _) returned answer { answer == result }
   }
 
+  claim before plan_kit(_, names, hire) {
+    options.command is :plan(parts, asked)
+      and names == parts
+      and hire.use
+        == Outlook { last_day: asked.until, hours: asked.hours, assemblies: asked.assemblies }
+      and (asked.from is none or asked.from == hire.first_day)
+      and (asked.from is not none or options.today is none or options.today == hire.first_day)
+  }
+
+  claim if succeeds and options.command is :plan(_, _) {
+    any plan_kit(_, _, _) returned answer { answer == result }
+  }
+
   folder: Path = options.yard?.path() else "."
   today = options.today else zone.local(system.time_zone()).to_local(Clock.now()).date
   match options.command {
@@ -154,6 +168,11 @@ fn check_kit(state: Yard, parts: [Name], rental: Outlook) -> Answer {
 }
 
 fn plan_kit(state: Yard, parts: [Name], hire: Rental) -> Answer {
+  proved require replayed.starts_no_clock_after(state, hire.first_day)
+  claim if succeeds {
+    result.exit_code == if plan.judge(state, parts, hire) is :passes(_) { 0 } else { 1 }
+  }
+
   outcome = plan.judge(state, parts, hire)
   text = report.kit_plan(state, parts, outcome, hire)
   Answer { text, exit_code: if outcome is :passes(_) { 0 } else { kit_fails } }

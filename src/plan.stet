@@ -1,11 +1,16 @@
 // Whether a kit will last a rental if its site services are done along the way, and the plan for
 // those.
+part plan_lemmas
+
+import ./charges
 import ./clock { ServiceClock, clocks_of }
 import ./kit
 import ./part { Part }
 import ./rental { Day, Rental }
-import ./schedule { Job }
-import ./units { Name }
+import ./replayed
+import ./schedule { Job, Stretch, all_last, is_keepable, is_split }
+import ./units { Minute, Name }
+import ./upkeep { keeps }
 import ./yard { Yard }
 
 // The jobs of day 1 are done in the yard, so that day isn't among the visits.
@@ -15,6 +20,9 @@ pub type Outcome = passes(Plan) | fails_on(List<Name>)
 
 // Says whether a clock that would fail a kit check is left to the plan's jobs instead.
 pub fn is_planned(candidate: Part, running: ServiceClock, hire: Rental) -> Bool {
+  claim result == (is_in_yard(candidate) and needs_jobs(running, hire))
+
+  proof rental.agrees_with_check(hire, running)
   kit.obstacle(candidate) is none
     and running.place is :site
     and kit.verdict(running, hire.use) is not :lasts
@@ -22,6 +30,14 @@ pub fn is_planned(candidate: Part, running: ServiceClock, hire: Rental) -> Bool 
 }
 
 fn part_passes(state: Yard, candidate: Part, hire: Rental) -> Bool {
+  claim result == can_go(state, candidate, hire)
+
+  prove every running: ServiceClock {
+    lasts_unaided(running, hire) == (kit.verdict(running, hire.use) is :lasts)
+  } by {
+    rental.agrees_with_check(hire, running)
+  }
+
   kit.obstacle(candidate) is none
     and clocks_of(state, candidate).all(
       running => kit.verdict(running, hire.use) is :lasts or is_planned(candidate, running, hire)
@@ -30,29 +46,234 @@ fn part_passes(state: Yard, candidate: Part, hire: Rental) -> Bool {
 
 // A clock that lasts the whole rental as it stands never calls for a visit or a job.
 fn planned_clocks(state: Yard, candidate: Part, hire: Rental) -> List<ServiceClock> {
+  claim clocks_of(state, candidate) returns _
+  claim every running in result {
+    needs_jobs(running, hire) and any own in clocks_of(state, candidate) { identical(own, running) }
+  }
+
+  claim every own in clocks_of(state, candidate) {
+    if is_in_yard(candidate) and needs_jobs(own, hire) {
+      any running in result { identical(own, running) }
+    }
+  }
+
   clocks_of(state, candidate).filter(running => is_planned(candidate, running, hire))
 }
 
 pub fn judge(state: Yard, names: [Name], hire: Rental) -> Outcome {
-  var failing = List<Name>(), clocks = List<ServiceClock>()
+  proved require replayed.starts_no_clock_after(state, hire.first_day)
+  claim succeeds == every name in names { state.parts.has(name) }
+  claim if succeeds { (result is :passes(_)) == can_all_go(state, names, hire) }
+  claim if succeeds and result is :fails_on(failing) {
+    every name: Name {
+      failing.has(name)
+        == (names.has(name)
+          and state.parts.get(name) is some(candidate)
+          and not can_go(state, candidate, hire))
+    }
+  }
+
+  // No part works beyond any limit, and no plan that could say so has fewer visits.
+  claim if succeeds and result is :passes(found) {
+    is_safe(found, state, names, hire) and every other: Plan {
+      if is_safe(other, state, names, hire) { found.visits.size <= other.visits.size }
+    }
+  }
+
+  claim if succeeds and result is :passes(found) {
+    every job in found.jobs { is_called_for(job, state, names, hire) }
+  }
+
+  var failing = List<Name>()
   for name in names {
-    candidate = state.part_named(name)
-    if not part_passes(state, candidate, hire) { failing.push(name) }
-    clocks.append(planned_clocks(state, candidate, hire))
+    if not part_passes(state, state.part_named(name), hire) { failing.push(name) }
   }
 
   if not failing.is_empty() { return :fails_on(failing) }
+  proof clocks_are_ready(state, hire)
+  :passes(arrange(state, names, hire))
+}
 
+fn arrange(state: Yard, names: [Name], hire: Rental) -> Plan {
+  proved require is_ready(state, hire), can_all_go(state, names, hire)
+  claim succeeds and is_safe(result, state, names, hire)
+  claim succeeds and every other: Plan {
+    if is_safe(other, state, names, hire) { result.visits.size <= other.visits.size }
+  }
+
+  claim succeeds and every job in result.jobs { is_called_for(job, state, names, hire) }
+
+  clocks = kit_clocks(state, names, hire)
   stretches = schedule.stretches_for(clocks, hire)
-  var jobs = List<Job>()
+  jobs = kit_jobs(state, names, hire, stretches)
+  prove every name in names {
+    state.parts.get(name) is some(worker)
+      and clocks_of(state, worker) returns _
+      and every running in clocks_of(state, worker) {
+        keeps(jobs, state.rules, worker, running, hire)
+      }
+  } by {
+    if state.parts.get(name) is some(worker) and clocks_of(state, worker) returns own {
+      prove every running in own { keeps(jobs, state.rules, worker, running, hire) } by {
+        upkeep.stretches_cover_every_day(jobs, state.rules, worker, running, hire, stretches)
+      }
+    }
+  }
+
+  prove every other: Plan {
+    if is_safe(other, state, names, hire) { stretches.size - 1 <= other.visits.size }
+  } by {
+    has_no_fewer_visits(other, state, names, hire, clocks, stretches)
+  }
+
+  Plan { visits: stretches[1..].map(stretch => stretch.first), jobs }
+}
+
+fn kit_clocks(state: Yard, names: [Name], hire: Rental) -> List<ServiceClock> {
+  proved require can_all_go(state, names, hire)
+  claim succeeds and every running in result {
+    needs_jobs(running, hire) and is_in_kit(running, state, names)
+  }
+
+  claim succeeds and every name in names {
+    state.parts.get(name) is some(worker) and every own in clocks_of(state, worker) {
+      if needs_jobs(own, hire) {
+        any running in result { identical(own, running) }
+      }
+    }
+  }
+
+  var clocks = List<ServiceClock>()
   for name in names {
+    clocks.append(planned_clocks(state, state.part_named(name), hire))
+  }
+
+  clocks
+}
+
+fn kit_jobs(state: Yard, names: [Name], hire: Rental, stretches: [Stretch]) -> List<Job> {
+  proved require can_all_go(state, names, hire), is_split(stretches, hire.days)
+  claim succeeds and every job in result {
+    is_called_for(job, state, names, hire) and any stretch in stretches { stretch.first == job.day }
+  }
+
+  claim succeeds and every name in names {
+    state.parts.get(name) is some(worker) and serves(result, state, worker, hire, stretches)
+  }
+
+  var jobs = List<Job>()
+  for done, name in names {
+    invariant every job in jobs {
+      is_called_for(job, state, names, hire)
+        and any stretch in stretches { stretch.first == job.day }
+    }
+
+    invariant every earlier in names[..done] {
+      state.parts.get(earlier) is some(worker) and serves(jobs, state, worker, hire, stretches)
+    }
+
     worker = state.part_named(name)
-    jobs.append(
-      schedule.jobs_for(state.rules, worker, planned_clocks(state, worker, hire), hire, stretches)
-    )
+    clocks = planned_clocks(state, worker, hire)
+    jobs.append(schedule.jobs_for(state.rules, worker, clocks, hire, stretches))
   }
 
   // The sort is stable, so each day keeps the order of the parts, and then of the rules.
   jobs.sort_by_int(job => job.day)
-  :passes(Plan { visits: stretches[1..].map(stretch => stretch.first), jobs })
+  jobs
+}
+
+spec fn is_in_yard(candidate: Part) -> Bool {
+  candidate.retired_at is none and every stint in candidate.stints { stint.span.end is not none }
+}
+
+spec fn lasts_unaided(running: ServiceClock, hire: Rental) -> Bool {
+  hire.is_within_limits(running, none, hire.days)
+}
+
+spec fn needs_jobs(running: ServiceClock, hire: Rental) -> Bool {
+  running.place is :site and not lasts_unaided(running, hire) and is_keepable(running, hire)
+}
+
+spec fn can_go(state: Yard, candidate: Part, hire: Rental) -> Bool {
+  is_in_yard(candidate)
+    and clocks_of(state, candidate) returns _
+    and every running in clocks_of(state, candidate) {
+      lasts_unaided(running, hire) or needs_jobs(running, hire)
+    }
+}
+
+spec fn can_all_go(state: Yard, names: [Name], hire: Rental) -> Bool {
+  every name in names {
+    state.parts.get(name) is some(candidate) and can_go(state, candidate, hire)
+  }
+}
+
+spec fn is_ready(state: Yard, hire: Rental) -> Bool {
+  every _, worker in state.parts {
+    if clocks_of(state, worker) returns clocks {
+      every running in clocks { hire.comes_after(running) }
+    }
+  }
+}
+
+// Says whether a plan has its jobs only in the yard and at its visits, and keeps every clock of the
+// kit within its limits on every day.
+spec fn is_safe(proposed: Plan, state: Yard, names: [Name], hire: Rental) -> Bool {
+  (every job in proposed.jobs { job.day == 1 or proposed.visits.has(job.day) })
+    and every name in names {
+      state.parts.get(name) is some(worker)
+        and clocks_of(state, worker) returns _
+        and every running in clocks_of(state, worker) {
+          keeps(proposed.jobs, state.rules, worker, running, hire)
+        }
+    }
+}
+
+// Says whether a job is a site service that a part of the kit can't do without.
+spec fn is_called_for(job: Job, state: Yard, names: [Name], hire: Rental) -> Bool {
+  names.has(job.part)
+    and state.parts.get(job.part) is some(worker)
+    and clocks_of(state, worker) returns _
+    and any running in clocks_of(state, worker) {
+      running.service == job.service and needs_jobs(running, hire)
+    }
+}
+
+spec fn is_in_kit(running: ServiceClock, state: Yard, names: [Name]) -> Bool {
+  any name in names {
+    state.parts.get(name) is some(worker)
+      and clocks_of(state, worker) returns _
+      and any own in clocks_of(state, worker) { identical(own, running) }
+  }
+}
+
+spec fn serves(jobs: [Job], state: Yard, worker: Part, hire: Rental, stretches: [Stretch]) -> Bool {
+  clocks_of(state, worker) returns _ and every running in clocks_of(state, worker) {
+    every stretch in stretches {
+      if needs_jobs(running, hire) and hire.is_within_limits(running, stretch.first, stretch.last) {
+        schedule.gets_through(jobs, state.rules, worker, running, hire, stretch)
+      }
+    }
+  }
+}
+
+// A plan passes with no jobs exactly when a kit check passes.
+pub proof fn agrees_with_check(state: Yard, names: [Name], hire: Rental) {
+  require replayed.starts_no_clock_after(state, hire.first_day)
+  claim if judge(state, names, hire) returns outcome
+      and kit.failing_parts(state, names, hire.use) returns failing {
+    failing.is_empty() == (outcome is :passes(found) and found.jobs.is_empty())
+  }
+
+  prove every running: ServiceClock {
+    lasts_unaided(running, hire) == (kit.verdict(running, hire.use) is :lasts)
+  } by {
+    rental.agrees_with_check(hire, running)
+  }
+
+  prove every worker: Part {
+    every running: ServiceClock {
+      if keeps([], state.rules, worker, running, hire) { lasts_unaided(running, hire) }
+    }
+  }
 }

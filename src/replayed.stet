@@ -1,4 +1,5 @@
 // What it means for a yard to agree with its records, for the claims. None of this runs.
+import time
 import ./meter { Meter, Reading }
 import ./part { OutsideUse, Part }
 import ./records { Event, Record }
@@ -84,4 +85,25 @@ pub proof fn one_more_record(before: Yard, history: [Record], record: Record, af
   require has_services(before, history), every earlier in history { earlier.at <= record.at }
   require restarts_rightly(before, record, after), identical(after.rules, before.rules)
   claim has_services(after, history + [record])
+}
+
+pub spec fn starts_no_clock_after(state: Yard, date: time.Date) -> Bool {
+  every _, worker in state.parts {
+    worker.new_at.floor_div(24 * 60) <= date.day_number()
+      and every _, at in worker.serviced_at { at.floor_div(24 * 60) <= date.day_number() }
+  }
+}
+
+pub proof fn clocks_start_at_records(state: Yard, history: [Record], today: time.Date) {
+  require has_services(state, history)
+  require every record: Record {
+    record.event is :service(_, _) or shows(state, record) == history.has(record)
+  }
+
+  require every record in history { units.date_of(record.at) <= today }
+  claim starts_no_clock_after(state, today)
+
+  prove every name, worker in state.parts {
+    shows(state, Record { at: worker.new_at, event: :new(name, worker.kind) })
+  }
 }

@@ -56,6 +56,8 @@ pub fn replay(rules: Rules, history: Set<Record>, today: time.Date) -> Yard {
     every record in history { units.date_of(record.at) <= today }
   }
 
+  claim if succeeds { replayed.starts_no_clock_after(result, today) }
+
   ordered = records.in_order(history)
   var yard = Yard { rules }
   for done, record in ordered {
@@ -85,6 +87,7 @@ pub fn replay(rules: Rules, history: Set<Record>, today: time.Date) -> Yard {
     proof replayed.one_more_record(before, ordered[..done], record, yard)
   }
 
+  proof replayed.clocks_start_at_records(yard, ordered, today)
   refuse_look_alikes("parts", yard.parts.keys())
   refuse_look_alikes("cranes", yard.meters.keys())
   yard

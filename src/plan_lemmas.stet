@@ -1,0 +1,76 @@
+// The steps behind the claims in plan.stet. None of this runs.
+part of plan
+
+proof fn has_no_fewer_visits(
+  other: Plan,
+  state: Yard,
+  names: [Name],
+  hire: Rental,
+  clocks: [ServiceClock],
+  stretches: [Stretch],
+) {
+  require is_ready(state, hire), is_safe(other, state, names, hire), is_split(stretches, hire.days)
+  require every running in clocks { is_in_kit(running, state, names) }
+  require every stretch in stretches {
+    stretch.last == hire.days or not all_last(clocks, hire, stretch.first, stretch.last + 1)
+  }
+
+  claim stretches.size - 1 <= other.visits.size
+
+  prove every stretch in stretches {
+    if stretch.last != hire.days {
+      any job in other.jobs { stretch.first < job.day <= stretch.last + 1 }
+    }
+  } by {
+    day = stretch.last + 1
+    prove every running in clocks {
+      if not hire.is_within_limits(running, stretch.first, day) {
+        any job in other.jobs { stretch.first < job.day <= day }
+      }
+    } by {
+      kit_takes_a_job(other, state, names, hire, running, stretch.first, day)
+    }
+  }
+
+  upkeep.takes_as_many_visits(stretches, hire.days, other.visits, stretches.size - 1)
+}
+
+proof fn kit_takes_a_job(
+  other: Plan,
+  state: Yard,
+  names: [Name],
+  hire: Rental,
+  running: ServiceClock,
+  morning: Day,
+  day: Day,
+) {
+  require is_ready(state, hire),
+    is_safe(other, state, names, hire),
+    is_in_kit(running, state, names)
+  require morning <= day <= hire.days, not hire.is_within_limits(running, morning, day)
+  claim any job in other.jobs { morning < job.day <= day }
+
+  prove hire.comes_after(running)
+  prove any worker: Part { keeps(other.jobs, state.rules, worker, running, hire) }
+  prove every worker: Part {
+    if keeps(other.jobs, state.rules, worker, running, hire) {
+      any job in other.jobs { morning < job.day <= day }
+    }
+  } by {
+    upkeep.takes_a_job(other.jobs, state.rules, worker, running, hire, morning, day)
+  }
+}
+
+proof fn clocks_are_ready(state: Yard, hire: Rental) {
+  require replayed.starts_no_clock_after(state, hire.first_day)
+  claim is_ready(state, hire)
+
+  prove every _, worker in state.parts {
+    every since: Minute {
+      charges.hours_owed(state.meters, worker, since) >= 0
+        and charges.assemblies_owed(worker, since) >= 0
+    }
+  } by {
+    charges.nothing_is_negative(state.meters, worker, since)
+  }
+}
