@@ -170,15 +170,3 @@ proof fn same_past_since(state: Yard, was: Part, now: Part, at: Minute, since: M
   prove was.stints.count(stint => stint.span.start >= since)
     == now.stints[..was.stints.size].count(stint => stint.span.start >= since)
 }
-
-pub proof fn nothing_is_negative(meters: Map<Name, Meter>, worker: Part, since: Minute) {
-  claim hours_owed(meters, worker, since) >= 0 and assemblies_owed(worker, since) >= 0
-
-  prove every crane, gauge in meters { owed_on(worker, crane, gauge, since) >= 0 } by {
-    no_crane_is_negative(worker, crane, gauge, since, gauge.readings.size - 1)
-  }
-}
-
-proof fn no_crane_is_negative(worker: Part, crane: Name, gauge: Meter, since: Minute, last: Int) {
-  claim owed_up_to(worker, crane, gauge.readings, since, last) >= 0
-}

@@ -34,8 +34,6 @@ fn part_passes(state: Yard, candidate: Part, hire: Rental) -> Bool {
 
   prove every running: ServiceClock {
     lasts_unaided(running, hire) == (kit.verdict(running, hire.use) is :lasts)
-  } by {
-    rental.agrees_with_check(hire, running)
   }
 
   kit.obstacle(candidate) is none

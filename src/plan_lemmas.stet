@@ -50,8 +50,6 @@ proof fn kit_takes_a_job(
   require morning <= day <= hire.days, not hire.is_within_limits(running, morning, day)
   claim any job in other.jobs { morning < job.day <= day }
 
-  prove hire.comes_after(running)
-  prove any worker: Part { keeps(other.jobs, state.rules, worker, running, hire) }
   prove every worker: Part {
     if keeps(other.jobs, state.rules, worker, running, hire) {
       any job in other.jobs { morning < job.day <= day }
@@ -70,7 +68,5 @@ proof fn clocks_are_ready(state: Yard, hire: Rental) {
       charges.hours_owed(state.meters, worker, since) >= 0
         and charges.assemblies_owed(worker, since) >= 0
     }
-  } by {
-    charges.nothing_is_negative(state.meters, worker, since)
   }
 }

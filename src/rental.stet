@@ -147,10 +147,4 @@ proof fn last_day_is_busiest(hours: Int, days: Int, day: Int) {
   require hours >= 0 and 1 <= day <= days
   claim hours * day / days - hours * (day - 1) / days
     <= hours * days / days - hours * (days - 1) / days
-
-  most = hours - hours * (days - 1) / days
-  prove hours * days / days == hours
-  prove most * days >= hours
-  prove hours * day <= hours * (day - 1) + most * days
-  prove (hours * (day - 1) + most * days) / days == hours * (day - 1) / days + most
 }

@@ -32,6 +32,7 @@ pub fn stretches_for(clocks: [ServiceClock], hire: Rental) -> List<Stretch> {
         and every stretch in stretches { all_last(clocks, hire, stretch.first, stretch.last) }
     }
 
+    // Each stretch so far ended only because it had to.
     invariant every stretch in stretches {
       not all_last(clocks, hire, stretch.first, stretch.last + 1)
     }
@@ -154,7 +155,6 @@ fn largest(rules: Rules, kind: Name, services: [Name]) -> List<Name> {
 
   var kept = copy services
   for larger in services {
-    invariant every service in kept { services.has(service) }
     invariant every service in services {
       kept.has(service) or any other in kept { restarts(rules.for_kind(kind), other, service) }
     }

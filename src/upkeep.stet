@@ -103,7 +103,6 @@ pub proof fn takes_a_job(
   claim any job in jobs { morning < job.day <= day }
 
   latest = last_restart(jobs, rules, worker, running, day)
-  prove hire.is_within_limits(running, latest, day)
   if (latest else 0) <= morning { lasts_for_less(hire, running, latest, morning, day, day) }
 }
 
@@ -116,13 +115,5 @@ pub proof fn takes_as_many_visits(stretches: [Stretch], days: Int, visits: [Day]
 
   claim visits.count(visit => visit <= stretches[index].first) >= index
 
-  if index > 0 {
-    takes_as_many_visits(stretches, days, visits, index - 1)
-    counts_one_more(visits, stretches[index - 1].first, stretches[index].first)
-  }
-}
-
-proof fn counts_one_more(visits: [Day], after: Int, until: Int) {
-  require any visit in visits { after < visit <= until }
-  claim visits.count(visit => visit <= until) > visits.count(visit => visit <= after)
+  if index > 0 { takes_as_many_visits(stretches, days, visits, index - 1) }
 }
