@@ -53,6 +53,31 @@ code=0
 [ "$code" = 1 ]
 grep -q '^The kit fails on M0\. ' out
 
+# The longest and busiest rental. The bolts last 41 days of 24 hours, and each part needs two
+# overhauls.
+cp rules.csv plain.csv
+plan() { "$PROGRAM" --today 2020-01-01 plan --until 2030-01-07 --hours 87840 "$@" > out; }
+with_places() {
+  printf 'kind,service,hours,months,assemblies,includes,place\n' > rules.csv
+  printf 'mast,bolts,%s,12,3,,site\nmast,overhaul,40000,240,,bolts,site\n' "$1" >> rules.csv
+}
+
+with_places 1000
+plan $(seq -f 'M%g' 0 2999)
+grep -q '^The kit passes with 89 site visits\. ' out
+[ "$(grep -c ' planned$' out)" = 6000 ]
+[ "$(grep -c '^20.* yard ' out)" = 1 ]
+[ "$(grep -c '^20.* site ' out)" = $((89 * 3000)) ]
+[ "$(grep -c '^20.* overhaul$' out)" = $((2 * 3000)) ]
+
+# With a limit of one day's work, there's a visit on every morning but the first.
+with_places 24
+plan $(seq -f 'M%g' 1 100)
+grep -q '^The kit passes with 3659 site visits\. ' out
+[ "$(grep -c '^20.* site ' out)" = $((3659 * 100)) ]
+tail -n 1 out | grep -q '^2030-01-07  site   87816  *M100  bolts$'
+mv plain.csv rules.csv
+
 # Every part goes back on a crane that's then left unread. At 12 hours a day, the 1,000 hours of
 # the bolts are reached on the 84th day.
 printf 'jib,pins,,12,,\n' >> rules.csv
