@@ -147,7 +147,7 @@ different files or runs, the same record counts once, as does any other row that
 ## What's proved
 
 The proofs start from the rules and records as they were read. They end at the clocks, the list of
-work and a kit's verdict, before those are printed.
+work, a kit's verdict and a plan, before those are printed.
 
 **From records to each part's history** (src/yard.stet, src/replayed.stet)
 - Records take effect in order of time, and within a minute in the order that NOTES.md gives.
@@ -185,23 +185,35 @@ work and a kit's verdict, before those are printed.
   limit depends on. So in a kit that passes, the hours that each part really worked, as above, plus
   the rental's, are within all its limits.
 - The kinds that are found to have no part are exactly those in the rules that no part has, retired
-  or not. That `due` and `check` print them is only tested.
-- `due` and `check` pass on just the amounts that their options were read as.
+  or not. That `due`, `check` and `plan` print them is only tested.
+- `due`, `check` and `plan` pass on just the amounts that their options were read as.
+
+**Plans** (src/rental.stet, src/schedule.stet, src/upkeep.stet, src/plan.stet)
+- A rental's dates and hours are accepted exactly when it starts today or later, and has 1 to 3,660
+  days that average at most 24 hours.
+- A kit of known parts passes exactly when each is in the yard, and each clock either passes `check`
+  or is a site clock whose whole limit has room for every single day and for the assemblies.
+- If a plan passes, use is even and each job is done on its morning, every clock of the kit is
+  within all its limits on every day.
+- No other choice of jobs and days that does so has fewer site visits.
+- Each job is a site service of a part in the kit, and falls on the first day or on a visit.
+- Unless it's refused, `plan` passes with no jobs exactly when `check` passes.
 
 **The ledger** (src/ledger.stet, src/main.stet)
 - Only `record` changes a file. It saves at most once, and doesn't succeed without saving.
 - What it saves has been accepted as a whole, under the rules that it read. It's the records that it
   read from the ledger, less those withdrawn, plus those added. No row that was read from a batch's
   files is left out of the batch.
-- `due`, `check` and `show` load the yard from the rules and all the records that they read. A
-  ledger that can't be read is never taken for a shorter one.
+- `due`, `check`, `plan` and `show` load the yard from the rules and all the records that they read.
+  A ledger that can't be read is never taken for a shorter one.
 
 ## What's checked on every run
 
 The whole ledger is checked for impossible records each time that it's read, and before each save.
-rules.csv is checked for services that are unknown or include themselves. Both are checked for two
-names that look the same, such as `W1` with and without a no-break space after it. Each file to add
-is checked for a repeated `used` record, and it's proved that no batch skips that check.
+rules.csv is checked for services that are unknown or include themselves, and for a site service
+that includes a workshop one. Both are checked for two names that look the same, such as `W1` with
+and without a no-break space after it. Each file to add is checked for a repeated `used` record, and
+it's proved that no batch skips that check.
 
 ## What's only tested
 
@@ -214,7 +226,10 @@ is checked for a repeated `used` record, and it's proved that no batch skips tha
 - The printed text, the exit codes, today's date, and that no job is listed twice. Every line of
   `show`, `due` and `check` is compared with the model's, on generated yards of two parts and two
   cranes. The hours that `record` says it credited are tested on examples.
+- That a plan's visits are as late as they can be, that it has no job that could wait or that
+  another includes, and the order of its jobs. What `plan` prints is compared with a model's on
+  generated kits of up to three parts, and each printed plan is lived through a day at a time.
 - That two commands at once take turns, and that a save is all or nothing. Tests try a kill, a power
   cut and a failing disk at each step of one.
 - Size and speed. A script runs each command on 460,000 records, which takes each about a second or
-  less.
+  less, or about two for a ten-year plan of 3,000 parts.
