@@ -1,7 +1,13 @@
 # Notes
 
 ## Open questions
-None.
+- **May `--weekdays` bring later visits forward too, and add some?** It does. The ticket fixes all
+  the dates first and then moves the weekend ones, but that lengthens the gap after each move, which
+  can break rule 5. In the ticket's own rental, a rope with a limit of 200 hours would work 201.2
+  between Friday 26 February and 15 April. So each visit is counted from the day that the one before
+  is really made, and that one is on 14 April. Wherever the ticket's steps keep every part within
+  its limits, the plan is exactly theirs. The other safe choice is to leave such a visit on its
+  weekend, but the ticket says that keeping off weekends matters more than the fewest visits.
 
 ## Rules that must always hold
 1. A part is never on two cranes at once.
@@ -14,15 +20,18 @@ None.
 4. Whichever limit comes first makes a part due.
 5. A kit never passes `check` if one of its parts would run out during the rental. If it passes
    `plan`, the crane works as planned and each job is done on its morning, no part works beyond any
-   limit.
+   limit, with `--weekdays` or without.
 6. A batch of records is kept whole or not at all. What a part is charged depends only on which
    records the ledger has, and not on their order or how often they were sent.
 7. If the records are true and no crane works more than `--daily` hours on any day, `due` lists every
    part in use that has really reached an hour limit.
 8. `--daily` never changes the hours that a part is charged, or a kit's verdict.
 9. No plan that keeps every part within its limits has fewer site visits than the one `plan` prints.
+   With `--weekdays`, no such plan that keeps off weekends has.
 10. Unless it's refused, `plan` passes with no jobs exactly when `check` passes.
 11. A workshop service is never planned, and a site service never includes one.
+12. With `--weekdays`, no row that says `site` is dated on a Saturday or a Sunday.
+13. `--weekdays` never changes whether a kit passes.
 
 ## Other rules
 - Every record needs a time of day, since the order of a swap and a reading within one day decides
@@ -46,6 +55,8 @@ None.
   yard until the first.
 - A plan doesn't know when the assemblies happen, so it counts all of them against a clock, both
   before and after each job.
+- With `--weekdays`, a visit moves to Friday even if the next one then needs a call-out on the same
+  weekend. But it stays if a service on Friday wouldn't last through the very day that it would leave.
 - A `place` is written in lower case, so `Site` is refused.
 - A record dated after today is refused, in a new file or in the ledger. So `--today` can't look
   back before the ledger's last record. One may be dated later today, and counts at once, so a
