@@ -102,7 +102,7 @@ fn arrange(state: Yard, names: [Name], hire: Rental) -> Plan {
   claim succeeds and every job in result.jobs { is_called_for(job, state, names, hire) }
 
   clocks = kit_clocks(state, names, hire)
-  stretches = schedule.stretches_for(clocks, hire)
+  stretches = schedule.stretches_for(clocks, hire, avoids_weekends: false)
   jobs = kit_jobs(state, names, hire, stretches)
   prove every name in names {
     state.parts.get(name) is some(worker)

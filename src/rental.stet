@@ -45,6 +45,9 @@ pub fn Rental.date(self, day: Day) -> time.Date {
   time.Date.from_day_number(@first_day.day_number() + day - 1)
 }
 
+// Returns 1 for a Saturday, 2 for a Sunday, and 0 for a weekday.
+pub fn Rental.days_into_weekend(self, day: Day) -> Int { max(@date(day).weekday() - 5, 0) }
+
 // Returns the hours that the crane has worked by the end of this many days.
 pub fn Rental.hours_after(self, days: Int) -> GivenHours {
   require 0 <= days <= @days

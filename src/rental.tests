@@ -32,6 +32,12 @@ test "the hours are spread evenly, and rounded down" {
   expect rental.date(1) == day("2026-12-30") and rental.date(3) == day("2027-01-01")
 }
 
+test "only Saturday and Sunday are the weekend, even over the new year" {
+  rental = rental_of("2026-12-28", "2027-01-04", 0)
+  expect [1, 2, 3, 4, 5, 6, 7, 8].map(number => rental.days_into_weekend(number))
+    == [0, 0, 0, 0, 0, 1, 2, 0]
+}
+
 test "a restart counts hours and months from its own morning" {
   rental = rental_of("2027-01-01", "2027-04-10", 1000)
   by_hours = clock_with(Limits { hours: 200 })

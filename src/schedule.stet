@@ -13,8 +13,9 @@ pub data Stretch { first: Day, last: Day }
 pub data Job { day: Day, part: Name, service: Name }
 
 // Puts off each visit until the first day that a clock wouldn't last through, even if it had been
-// restarted at the one before.
-pub fn stretches_for(clocks: [ServiceClock], hire: Rental) -> List<Stretch> {
+// restarted at the one before. A visit that's moved off a weekend restarts the clocks sooner, so
+// the next is counted from its new day. Moving them all afterward could overrun a limit.
+pub fn stretches_for(clocks: [ServiceClock], hire: Rental, avoids_weekends: Bool) -> List<Stretch> {
   claim is_split(result, hire.days)
   claim if every running in clocks { is_keepable(running, hire) } {
     every stretch in result { all_last(clocks, hire, stretch.first, stretch.last) }
@@ -38,13 +39,25 @@ pub fn stretches_for(clocks: [ServiceClock], hire: Rental) -> List<Stretch> {
     }
 
     if not clocks.all(running => hire.lasts(running, first, last + 1)) {
-      stretches.push(Stretch { first, last })
-      first = last + 1
+      visit = if avoids_weekends { off_weekend(clocks, hire, first, last + 1) } else { last + 1 }
+      stretches.push(Stretch { first, last: visit - 1 })
+      first = visit
     }
   }
 
   stretches.push(Stretch { first, last: hire.days })
   stretches
+}
+
+// Returns the day for a visit that can't wait beyond `latest`. At a weekend that's the Friday
+// before, if it's after the previous morning of jobs and would save coming on `latest` as well.
+fn off_weekend(clocks: [ServiceClock], hire: Rental, previous: Day, latest: Day) -> Day {
+  moved = latest - hire.days_into_weekend(latest)
+  if previous < moved < latest and clocks.all(running => hire.lasts(running, moved, latest)) {
+    return moved
+  }
+
+  latest
 }
 
 // Returns the jobs that get these clocks of a part through each stretch, by day and then in the
