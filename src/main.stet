@@ -66,6 +66,7 @@ data PlanOptions {
   until: time.Date,            // the rental's last day
   hours: GivenHours,           // the hours that the crane is expected to work
   assemblies: GivenCount = 1,  // how many times it will be put up
+  weekdays: Bool,              // move weekend visits to the Friday before
 }
 
 data Answer { text: Text, exit_code: u8 = 0 }
@@ -111,9 +112,10 @@ fn run(options: Options) -> Answer {
     any check_kit(_, _, _) returned answer { answer == result }
   }
 
-  claim before plan_kit(_, names, hire) {
+  claim before plan_kit(_, names, hire, avoids_weekends) {
     options.command is :plan(parts, asked)
       and names == parts
+      and avoids_weekends == asked.weekdays
       and hire.use
         == Outlook { last_day: asked.until, hours: asked.hours, assemblies: asked.assemblies }
       and (asked.from is none or asked.from == hire.first_day)
@@ -121,7 +123,7 @@ fn run(options: Options) -> Answer {
   }
 
   claim if succeeds and options.command is :plan(_, _) {
-    any plan_kit(_, _, _) returned answer { answer == result }
+    any plan_kit(_, _, _, _) returned answer { answer == result }
   }
 
   folder: Path = options.yard?.path() else "."
@@ -145,9 +147,9 @@ fn run(options: Options) -> Answer {
       if until < today { fail refusal("--until is before today, {today}") }
       check_kit(ledger.load(folder, today), parts, Outlook { last_day: until, hours, assemblies })
     }
-    :plan(parts, PlanOptions { from, until, hours, assemblies }) => {
+    :plan(parts, PlanOptions { from, until, hours, assemblies, weekdays }) => {
       hire = Rental(today, from else today, Outlook { last_day: until, hours, assemblies })
-      plan_kit(ledger.load(folder, today), parts, hire)
+      plan_kit(ledger.load(folder, today), parts, hire, avoids_weekends: weekdays)
     }
     :show(parts) => {
       state = ledger.load(folder, today)
@@ -167,14 +169,15 @@ fn check_kit(state: Yard, parts: [Name], rental: Outlook) -> Answer {
   Answer { text, exit_code: if failing.is_empty() { 0 } else { kit_fails } }
 }
 
-fn plan_kit(state: Yard, parts: [Name], hire: Rental) -> Answer {
+fn plan_kit(state: Yard, parts: [Name], hire: Rental, avoids_weekends: Bool) -> Answer {
   proved require replayed.starts_no_clock_after(state, hire.first_day)
   claim if succeeds {
-    result.exit_code == if plan.judge(state, parts, hire) is :passes(_) { 0 } else { 1 }
+    result.exit_code
+      == if plan.judge(state, parts, hire, avoids_weekends) is :passes(_) { 0 } else { 1 }
   }
 
-  outcome = plan.judge(state, parts, hire)
-  text = report.kit_plan(state, parts, outcome, hire)
+  outcome = plan.judge(state, parts, hire, avoids_weekends)
+  text = report.kit_plan(state, parts, outcome, hire, avoids_weekends)
   Answer { text, exit_code: if outcome is :passes(_) { 0 } else { kit_fails } }
 }
 

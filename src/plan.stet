@@ -18,6 +18,14 @@ pub data Plan { visits: List<Day>, jobs: List<Job> }
 
 pub type Outcome = passes(Plan) | fails_on(List<Name>)
 
+// Where a day's jobs are done. `weekend` is a site visit that needs a call-out.
+pub type Venue = yard | site | weekend
+
+pub fn venue(hire: Rental, day: Day, avoids_weekends: Bool) -> Venue {
+  if day == 1 { return :yard }
+  if avoids_weekends and hire.days_into_weekend(day) > 0 { :weekend } else { :site }
+}
+
 // Says whether a clock that would fail a kit check is left to the plan's jobs instead.
 pub fn is_planned(candidate: Part, running: ServiceClock, hire: Rental) -> Bool {
   claim result == (is_in_yard(candidate) and needs_jobs(running, hire))
@@ -58,7 +66,7 @@ fn planned_clocks(state: Yard, candidate: Part, hire: Rental) -> List<ServiceClo
   clocks_of(state, candidate).filter(running => is_planned(candidate, running, hire))
 }
 
-pub fn judge(state: Yard, names: [Name], hire: Rental) -> Outcome {
+pub fn judge(state: Yard, names: [Name], hire: Rental, avoids_weekends: Bool) -> Outcome {
   proved require replayed.starts_no_clock_after(state, hire.first_day)
   claim succeeds == every name in names { state.parts.has(name) }
   claim if succeeds { (result is :passes(_)) == can_all_go(state, names, hire) }
@@ -89,10 +97,10 @@ pub fn judge(state: Yard, names: [Name], hire: Rental) -> Outcome {
 
   if not failing.is_empty() { return :fails_on(failing) }
   proof clocks_are_ready(state, hire)
-  :passes(arrange(state, names, hire))
+  :passes(arrange(state, names, hire, avoids_weekends))
 }
 
-fn arrange(state: Yard, names: [Name], hire: Rental) -> Plan {
+fn arrange(state: Yard, names: [Name], hire: Rental, avoids_weekends: Bool) -> Plan {
   proved require is_ready(state, hire), can_all_go(state, names, hire)
   claim succeeds and is_safe(result, state, names, hire)
   claim succeeds and every other: Plan {
@@ -102,7 +110,7 @@ fn arrange(state: Yard, names: [Name], hire: Rental) -> Plan {
   claim succeeds and every job in result.jobs { is_called_for(job, state, names, hire) }
 
   clocks = kit_clocks(state, names, hire)
-  stretches = schedule.stretches_for(clocks, hire, avoids_weekends: false)
+  stretches = schedule.stretches_for(clocks, hire, avoids_weekends)
   jobs = kit_jobs(state, names, hire, stretches)
   prove every name in names {
     state.parts.get(name) is some(worker)
@@ -256,9 +264,9 @@ spec fn serves(jobs: [Job], state: Yard, worker: Part, hire: Rental, stretches: 
 }
 
 // A plan passes with no jobs exactly when a kit check passes.
-pub proof fn agrees_with_check(state: Yard, names: [Name], hire: Rental) {
+pub proof fn agrees_with_check(state: Yard, names: [Name], hire: Rental, avoids_weekends: Bool) {
   require replayed.starts_no_clock_after(state, hire.first_day)
-  claim if judge(state, names, hire) returns outcome
+  claim if judge(state, names, hire, avoids_weekends) returns outcome
       and kit.failing_parts(state, names, hire.use) returns failing {
     failing.is_empty() == (outcome is :passes(found) and found.jobs.is_empty())
   }

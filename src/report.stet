@@ -92,7 +92,13 @@ pub fn kit_check(state: Yard, names: [Name], failing: [Name], rental: Outlook) -
 }
 
 // Gives the verdict on a kit whose site services can be planned, and then the jobs if it passes.
-pub fn kit_plan(state: Yard, names: [Name], outcome: Outcome, hire: Rental) -> Text {
+pub fn kit_plan(
+  state: Yard,
+  names: [Name],
+  outcome: Outcome,
+  hire: Rental,
+  avoids_weekends: Bool,
+) -> Text {
   clocks = kit_table(state, names, (candidate, each) => {
     if plan.is_planned(candidate, each, hire) {
       "planned"
@@ -103,19 +109,20 @@ pub fn kit_plan(state: Yard, names: [Name], outcome: Outcome, hire: Rental) -> T
 
   (verdict, jobs) = match outcome {
     :fails_on(failing) => (failure_text(failing), "")
-    :passes(found) => (success_text(found.visits.size), job_table(found.jobs, hire))
+    :passes(found) =>
+      (success_text(found.visits.size), job_table(found.jobs, hire, avoids_weekends))
   }
 
   dates = "from {hire.first_day} until {hire.use.last_day}"
   "{verdict} The rental is for {use_text(hire.use)}, {dates}.\n\n{clocks}{jobs}{idle_rules(state)}"
 }
 
-fn job_table(jobs: [Job], hire: Rental) -> Text {
+fn job_table(jobs: [Job], hire: Rental, avoids_weekends: Bool) -> Text {
   if jobs.is_empty() { return "" }
 
   var rows: List<List<Text>> = [["DATE", "WHERE", "RENTAL HOURS", "PART", "SERVICE"]]
   for job in jobs {
-    place = if job.day == 1 { "yard" } else { "site" }
+    place = plan.venue(hire, job.day, avoids_weekends).name
     worked = hours_text(hire.hours_after(job.day - 1))
     rows.push(["{hire.date(job.day)}", place, worked, job.part, job.service])
   }
