@@ -1200,14 +1200,15 @@ test "each command prints what the model does, after records that came late and 
 }
 
 // Passes the scene what `check` and `plan` say of a generated kit.
-fn with_case(drawn: Case, scene: fn((Int, List<Text>), (Int, List<Text>))) {
+fn with_case(drawn: Case, weekdays: Bool, scene: fn((Int, List<Text>), (Int, List<Text>))) {
   scenarios.run(main, autostart: false, () => {
     write_file("rules.csv", drawn.rules_csv())
     write_file("ledger.csv", drawn.ledger_csv())
     today = "--today {plan_model.today}"
+    option = if weekdays { " --weekdays" } else { "" }
     scene(
       summarized(run_command("{today} check {drawn.arguments()}")),
-      summarized(run_command("{today} plan {drawn.arguments()} --from {drawn.date(1)}")),
+      summarized(run_command("{today} plan {drawn.arguments()} --from {drawn.date(1)}{option}")),
     )
   })
 }
@@ -1215,7 +1216,8 @@ fn with_case(drawn: Case, scene: fn((Int, List<Text>), (Int, List<Text>))) {
 const job_heading = "DATE WHERE RENTAL HOURS PART SERVICE"
 
 test "plan prints check's table with the model's verdict and jobs" (drawn: Case) with scenarios {
-  with_case(drawn, ((_, checked), planned) => {
+  weekdays = each(false, true)
+  with_case(drawn, weekdays, ((_, checked), planned) => {
     var lines = copy checked
     for index, counter in drawn.counters() {
       if drawn.is_planned(counter) {
@@ -1225,15 +1227,15 @@ test "plan prints check's table with the model's verdict and jobs" (drawn: Case)
 
     failing = drawn.failing()
     verdict: Text = if failing.is_empty() {
-      "passes with {drawn.visits().size.with_noun("site visit")}"
+      "passes with {drawn.visits(weekdays).size.with_noun("site visit")}"
     } else {
       "fails on {failing.join(", ")}"
     }
 
     (_, some(rental)) = checked[0].cut('.') else panic("it has two sentences")
     lines[0] = "The kit {verdict}." + rental.replace("until", "from {drawn.date(1)} until")
-    if failing.is_empty() and not drawn.job_rows().is_empty() {
-      lines += [job_heading] + drawn.job_rows()
+    if failing.is_empty() and not drawn.job_rows(weekdays).is_empty() {
+      lines += [job_heading] + drawn.job_rows(weekdays)
     }
 
     expect planned == (if failing.is_empty() { 0 } else { 1 }, lines)
@@ -1243,7 +1245,8 @@ test "plan prints check's table with the model's verdict and jobs" (drawn: Case)
 test "a plan that's followed breaks no limit, has the fewest visits, and is empty just if check passes" (
   drawn: Case,
 ) with scenarios {
-  with_case(drawn, ((check_code, _), (plan_code, lines)) => {
+  weekdays = each(false, true)
+  with_case(drawn, weekdays, ((check_code, _), (plan_code, lines)) => {
     expect (check_code == 0) == (plan_code == 0 and not lines.has(job_heading))
     if plan_code != 0 { return }
 
@@ -1256,13 +1259,14 @@ test "a plan that's followed breaks no limit, has the fewest visits, and is empt
           else panic("a job is for a part in the kit")
         expect job.is_site
         if number > 1 { visits.add(number) }
+        if weekdays and drawn.is_weekend(number) { expect not row.contains(" site ") }
         counters = drawn.after_job(counters, job, number)
       }
 
       expect counters.all(counter => drawn.lasts(counter, number))
     }
 
-    expect visits.size == drawn.fewest_visits()
+    if not weekdays { expect visits.size == drawn.fewest_visits() }
     expect lines[0].starts_with("The kit passes with {visits.size} site visit")
   })
 }

@@ -12,7 +12,7 @@ type HourLimit = Int where 1 <= it <= 40
 type Age = Int where 0 <= it <= 70
 type Used = Int where 0 <= it <= 150
 type Assemblies = Int where 0 <= it <= 2
-type Wait = Int where 0 <= it <= 4
+type Wait = Int where 0 <= it <= 6
 type Length = Int where 0 <= it <= 130
 type Daily = Int where 0 <= it <= 12
 type Extra = Int where 0 <= it <= 99
@@ -212,7 +212,7 @@ pub fn Case.after_job(self, counters: [Counter], job: Counter, on: Int) -> List<
   })
 }
 
-pub fn Case.visits(self) -> List<Int> {
+fn Case.plain_visits(self) -> List<Int> {
   site = @counters().filter(counter => counter.is_site)
   var visits = List<Int>()
   for number in 1..=@days() {
@@ -225,14 +225,70 @@ pub fn Case.visits(self) -> List<Int> {
   visits
 }
 
+pub fn Case.is_weekend(self, number: Int) -> Bool { @date(number).weekday() is 6 | 7 }
+
+fn Case.friday_before(self, number: Int) -> Int {
+  if @is_weekend(number) { @friday_before(number - 1) } else { number }
+}
+
+// Says whether the kit lasts through a day, if all its site services are done on this morning.
+fn Case.reaches(self, morning: Int, through: Int) -> Bool {
+  @counters().all(counter => not counter.is_site or @lasts(@restarted(counter, morning), through))
+}
+
+// Fixes all the dates first, and then moves each one that it may.
+fn Case.moved_visits(self) -> List<Int> {
+  var visits = List<Int>()
+  for number in @plain_visits() {
+    friday = @friday_before(number)
+    visits.push(if friday > (visits.last() else 1) { friday } else { number })
+  }
+
+  visits
+}
+
+// Counts each visit from the day that the one before is really made.
+fn Case.recounted_visits(self) -> List<Int> {
+  var visits = List<Int>()
+  for number in 1..=@days() {
+    previous = visits.last() else 1
+    if @reaches(previous, number) { continue }
+    friday = @friday_before(number)
+    visits.push(if friday > previous and @reaches(friday, number) { friday } else { number })
+  }
+
+  visits
+}
+
+// With --weekdays, only the weekend visits move, unless a part would then work beyond a limit.
+pub fn Case.visits(self, weekdays: Bool) -> List<Int> {
+  if not weekdays { return @plain_visits() }
+
+  moved = @moved_visits()
+  for index, morning in [1] + moved {
+    if not @reaches(morning, (moved.get(index) else (@days() + 1)) - 1) {
+      return @recounted_visits()
+    }
+  }
+
+  moved
+}
+
 // Returns the rows of the jobs' table, with single spaces between their cells.
-pub fn Case.job_rows(self) -> List<Text> {
-  mornings = [1] + @visits()
+pub fn Case.job_rows(self, weekdays: Bool) -> List<Text> {
+  mornings = [1] + @visits(weekdays)
   var counters = @counters(), rows = List<Text>()
   for index, morning in mornings {
     through = (mornings.get(index + 1) else (@days() + 1)) - 1
     needed = counters.filter(counter => counter.is_site and not @lasts(counter, through))
-    place = if morning == 1 { "yard" } else { "site" }
+    place = if morning == 1 {
+      "yard"
+    } else if weekdays and @is_weekend(morning) {
+      "weekend"
+    } else {
+      "site"
+    }
+
     for job in needed {
       if needed.count(other => covers(counters, other, job)) == 1 {
         rows.push(
