@@ -8,7 +8,7 @@ import ./kit
 import ./part { Part }
 import ./rental { Day, Rental }
 import ./replayed
-import ./schedule { Job, Stretch, all_last, is_keepable, is_split }
+import ./schedule { Job, Stretch, all_last, has_to_end, is_keepable, is_split, needs_call_out }
 import ./units { Minute, Name }
 import ./upkeep { keeps }
 import ./yard { Yard }
@@ -22,6 +22,11 @@ pub type Outcome = passes(Plan) | fails_on(List<Name>)
 pub type Venue = yard | site | weekend
 
 pub fn venue(hire: Rental, day: Day, avoids_weekends: Bool) -> Venue {
+  require day <= hire.days
+  claim (result is :yard) == (day == 1)
+  claim if avoids_weekends and result is :site { hire.date(day).weekday() <= 5 }
+  claim if result is :weekend { avoids_weekends and hire.is_weekend(day) }
+
   if day == 1 { return :yard }
   if avoids_weekends and hire.days_into_weekend(day) > 0 { :weekend } else { :site }
 }
@@ -79,10 +84,20 @@ pub fn judge(state: Yard, names: [Name], hire: Rental, avoids_weekends: Bool) ->
     }
   }
 
-  // No part works beyond any limit, and no plan that could say so has fewer visits.
+  // No part works beyond any limit, and no plan that could say so has fewer visits, unless it
+  // comes at a weekend that's to be avoided.
   claim if succeeds and result is :passes(found) {
     is_safe(found, state, names, hire) and every other: Plan {
-      if is_safe(other, state, names, hire) { found.visits.size <= other.visits.size }
+      if is_safe(other, state, names, hire) and suits_the_week(other, hire, avoids_weekends) {
+        found.visits.size <= other.visits.size
+      }
+    }
+  }
+
+  // The fitters are only called out on a weekend that no safe plan could keep off.
+  claim if succeeds and avoids_weekends and result is :passes(found) {
+    every other: Plan {
+      if is_safe(other, state, names, hire) { shares_call_outs(found, other, hire) }
     }
   }
 
@@ -104,7 +119,15 @@ fn arrange(state: Yard, names: [Name], hire: Rental, avoids_weekends: Bool) -> P
   proved require is_ready(state, hire), can_all_go(state, names, hire)
   claim succeeds and is_safe(result, state, names, hire)
   claim succeeds and every other: Plan {
-    if is_safe(other, state, names, hire) { result.visits.size <= other.visits.size }
+    if is_safe(other, state, names, hire) and suits_the_week(other, hire, avoids_weekends) {
+      result.visits.size <= other.visits.size
+    }
+  }
+
+  claim succeeds and every other: Plan {
+    if avoids_weekends and is_safe(other, state, names, hire) {
+      shares_call_outs(result, other, hire)
+    }
   }
 
   claim succeeds and every job in result.jobs { is_called_for(job, state, names, hire) }
@@ -127,9 +150,21 @@ fn arrange(state: Yard, names: [Name], hire: Rental, avoids_weekends: Bool) -> P
   }
 
   prove every other: Plan {
-    if is_safe(other, state, names, hire) { stretches.size - 1 <= other.visits.size }
+    if is_safe(other, state, names, hire) and suits_the_week(other, hire, avoids_weekends) {
+      stretches.size - 1 <= other.visits.size
+    }
   } by {
-    has_no_fewer_visits(other, state, names, hire, clocks, stretches)
+    has_no_fewer_visits(other, state, names, hire, avoids_weekends, clocks, stretches)
+  }
+
+  prove every other: Plan {
+    every day in 1..=hire.days {
+      if is_safe(other, state, names, hire) and needs_call_out(clocks, hire, day) {
+        calls_out_by(other, hire, day)
+      }
+    }
+  } by {
+    takes_a_call_out(other, state, names, hire, clocks, day)
   }
 
   Plan { visits: stretches[1..].map(stretch => stretch.first), jobs }
@@ -233,6 +268,22 @@ spec fn is_safe(proposed: Plan, state: Yard, names: [Name], hire: Rental) -> Boo
           keeps(proposed.jobs, state.rules, worker, running, hire)
         }
     }
+}
+
+spec fn suits_the_week(proposed: Plan, hire: Rental, avoids_weekends: Bool) -> Bool {
+  not avoids_weekends or every visit in proposed.visits { not hire.is_weekend(visit) }
+}
+
+// Says whether a plan has a visit on this day's weekend, and no later than this day.
+spec fn calls_out_by(proposed: Plan, hire: Rental, day: Int) -> Bool {
+  any visit in proposed.visits { day - 1 <= visit <= day and hire.is_weekend(visit) }
+}
+
+// Says whether the other plan has a visit on each weekend that this one has.
+spec fn shares_call_outs(found: Plan, other: Plan, hire: Rental) -> Bool {
+  every visit in found.visits {
+    if hire.is_weekend(visit) { calls_out_by(other, hire, visit) }
+  }
 }
 
 // Says whether a job is a site service that a part of the kit can't do without.

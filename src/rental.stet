@@ -46,7 +46,14 @@ pub fn Rental.date(self, day: Day) -> time.Date {
 }
 
 // Returns 1 for a Saturday, 2 for a Sunday, and 0 for a weekday.
-pub fn Rental.days_into_weekend(self, day: Day) -> Int { max(@date(day).weekday() - 5, 0) }
+pub fn Rental.days_into_weekend(self, day: Day) -> Int {
+  require day <= @days
+  claim result >= 0 and (result > 0) == @is_weekend(day)
+  claim if result < day { not @is_weekend(day - result) }
+  claim @is_all_weekend(max(day - result, 1) + 1, day)
+
+  max(@date(day).weekday() - 5, 0)
+}
 
 // Returns the hours that the crane has worked by the end of this many days.
 pub fn Rental.hours_after(self, days: Int) -> GivenHours {
@@ -98,6 +105,13 @@ pub spec fn Rental.date_of(self, day: Int) -> time.Date {
   @first_day.plus_days(day - 1) else @use.last_day
 }
 
+pub spec fn Rental.is_weekend(self, day: Int) -> Bool { @date_of(day).weekday() is 6 | 7 }
+
+// Says whether there's no weekday from one day through another.
+pub spec fn Rental.is_all_weekend(self, first: Int, last: Int) -> Bool {
+  first > last or (last <= first + 1 and @is_weekend(first) and @is_weekend(last))
+}
+
 // Says whether a part is within all of a clock's limits until the end of a day, whenever the
 // rental's assemblies happen. Without a restart, its hours have to be known, and it mustn't be due.
 pub spec fn Rental.is_within_limits(self, running: ServiceClock, restart: Day?, day: Int) -> Bool {
@@ -144,6 +158,18 @@ pub proof fn lasts_for_less(
   require (restart else 0) <= (later else 0) <= day <= through <= hire.days
   require later is none or hire.comes_after(running)
   claim hire.is_within_limits(running, later, day)
+}
+
+// From the same restart, that holds of any clock.
+pub proof fn lasts_for_fewer_days(
+  hire: Rental,
+  running: ServiceClock,
+  restart: Day,
+  day: Day,
+  through: Day,
+) {
+  require hire.is_within_limits(running, restart, through), day <= through <= hire.days
+  claim hire.is_within_limits(running, restart, day)
 }
 
 proof fn last_day_is_busiest(hours: Int, days: Int, day: Int) {

@@ -22,7 +22,13 @@ pub fn stretches_for(clocks: [ServiceClock], hire: Rental, avoids_weekends: Bool
   }
 
   claim every stretch in result {
-    stretch.last == hire.days or not all_last(clocks, hire, stretch.first, stretch.last + 1)
+    stretch.last == hire.days or has_to_end(stretch, clocks, hire, avoids_weekends)
+  }
+
+  claim every stretch in result {
+    if avoids_weekends and stretch.last != hire.days and hire.is_weekend(stretch.last + 1) {
+      needs_call_out(clocks, hire, stretch.last + 1)
+    }
   }
 
   var stretches = List<Stretch>(), first: Day = 1
@@ -34,12 +40,24 @@ pub fn stretches_for(clocks: [ServiceClock], hire: Rental, avoids_weekends: Bool
     }
 
     // Each stretch so far ended only because it had to.
+    invariant every stretch in stretches { has_to_end(stretch, clocks, hire, avoids_weekends) }
     invariant every stretch in stretches {
-      not all_last(clocks, hire, stretch.first, stretch.last + 1)
+      if avoids_weekends and hire.is_weekend(stretch.last + 1) {
+        needs_call_out(clocks, hire, stretch.last + 1)
+      }
     }
 
     if not clocks.all(running => hire.lasts(running, first, last + 1)) {
       visit = if avoids_weekends { off_weekend(clocks, hire, first, last + 1) } else { last + 1 }
+      prove every running in clocks {
+        if hire.is_within_limits(running, first, last) {
+          hire.is_within_limits(running, first, visit - 1)
+        }
+      } by {
+        rental.lasts_for_fewer_days(hire, running, first, visit - 1, last)
+      }
+
+      prove has_to_end(Stretch { first, last: visit - 1 }, clocks, hire, avoids_weekends)
       stretches.push(Stretch { first, last: visit - 1 })
       first = visit
     }
@@ -52,6 +70,11 @@ pub fn stretches_for(clocks: [ServiceClock], hire: Rental, avoids_weekends: Bool
 // Returns the day for a visit that can't wait beyond `latest`. At a weekend that's the Friday
 // before, if it's after the previous morning of jobs and would save coming on `latest` as well.
 fn off_weekend(clocks: [ServiceClock], hire: Rental, previous: Day, latest: Day) -> Day {
+  proved require previous < latest <= hire.days, not all_last(clocks, hire, previous, latest)
+  claim previous < result <= latest and hire.is_all_weekend(result + 1, latest)
+  claim result == latest or all_last(clocks, hire, result, latest)
+  claim if hire.is_weekend(result) { needs_call_out(clocks, hire, result) }
+
   moved = latest - hire.days_into_weekend(latest)
   if previous < moved < latest and clocks.all(running => hire.lasts(running, moved, latest)) {
     return moved
@@ -215,6 +238,30 @@ pub spec fn is_keepable(running: ServiceClock, hire: Rental) -> Bool {
 
 pub spec fn all_last(clocks: [ServiceClock], hire: Rental, restart: Day, through: Int) -> Bool {
   every running in clocks { hire.is_within_limits(running, restart, through) }
+}
+
+// Says whether the visit after a stretch can't be put off, or only to a weekend that's avoided.
+pub spec fn has_to_end(
+  stretch: Stretch,
+  clocks: [ServiceClock],
+  hire: Rental,
+  avoids_weekends: Bool,
+) -> Bool {
+  any day: Day {
+    stretch.last < day <= hire.days
+      and not all_last(clocks, hire, stretch.first, day)
+      and (day == stretch.last + 1
+        or (avoids_weekends and hire.is_all_weekend(stretch.last + 2, day)))
+  }
+}
+
+// Says whether the clocks wouldn't last through this day without a visit on its weekend.
+pub spec fn needs_call_out(clocks: [ServiceClock], hire: Rental, day: Int) -> Bool {
+  any morning: Day {
+    morning < day
+      and hire.is_all_weekend(morning + 1, day)
+      and not all_last(clocks, hire, morning, day)
+  }
 }
 
 pub spec fn is_restart(job: Job, rules: Rules, worker: Part, service: Name) -> Bool {
