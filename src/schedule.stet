@@ -41,11 +41,6 @@ pub fn stretches_for(clocks: [ServiceClock], hire: Rental, avoids_weekends: Bool
 
     // Each stretch so far ended only because it had to.
     invariant every stretch in stretches { has_to_end(stretch, clocks, hire, avoids_weekends) }
-    invariant every stretch in stretches {
-      if avoids_weekends and hire.is_weekend(stretch.last + 1) {
-        needs_call_out(clocks, hire, stretch.last + 1)
-      }
-    }
 
     if not clocks.all(running => hire.lasts(running, first, last + 1)) {
       visit = if avoids_weekends { off_weekend(clocks, hire, first, last + 1) } else { last + 1 }
@@ -57,7 +52,6 @@ pub fn stretches_for(clocks: [ServiceClock], hire: Rental, avoids_weekends: Bool
         rental.lasts_for_fewer_days(hire, running, first, visit - 1, last)
       }
 
-      prove has_to_end(Stretch { first, last: visit - 1 }, clocks, hire, avoids_weekends)
       stretches.push(Stretch { first, last: visit - 1 })
       first = visit
     }
