@@ -70,12 +70,24 @@ grep -q '^The kit passes with 89 site visits\. ' out
 [ "$(grep -c '^20.* site ' out)" = $((89 * 3000)) ]
 [ "$(grep -c '^20.* overhaul$' out)" = $((2 * 3000)) ]
 
+# Each visit that moves to a Friday brings the later ones forward, which adds one in the end.
+plan --weekdays $(seq -f 'M%g' 0 2999)
+grep -q '^The kit passes with 90 site visits\. ' out
+[ "$(grep -c '^20.* site ' out)" = $((90 * 3000)) ]
+[ "$(grep -c '^20.* weekend ' out)" = 0 ]
+
 # With a limit of one day's work, there's a visit on every morning but the first.
 with_places 24
 plan $(seq -f 'M%g' 1 100)
 grep -q '^The kit passes with 3659 site visits\. ' out
 [ "$(grep -c '^20.* site ' out)" = $((3659 * 100)) ]
 tail -n 1 out | grep -q '^2030-01-07  site   87816  *M100  bolts$'
+
+# None of those can move, so every Saturday and Sunday is a call-out.
+plan --weekdays $(seq -f 'M%g' 1 100)
+grep -q '^The kit passes with 3659 site visits\. ' out
+[ "$(grep -c '^20.* weekend ' out)" = $((1046 * 100)) ]
+[ "$(grep -c '^20.* site ' out)" = $(((3659 - 1046) * 100)) ]
 mv plain.csv rules.csv
 
 # Every part goes back on a crane that's then left unread. At 12 hours a day, the 1,000 hours of
