@@ -56,7 +56,7 @@
 - A plan doesn't know when the assemblies happen, so it counts all of them against a clock, both
   before and after each job.
 - With `--weekdays`, a visit moves to Friday even if the next one then needs a call-out on the same
-  weekend. But it stays if a service on Friday wouldn't last through the very day that it would leave.
+  weekend.
 - A `place` is written in lower case, so `Site` is refused.
 - A record dated after today is refused, in a new file or in the ledger. So `--today` can't look
   back before the ledger's last record. One may be dated later today, and counts at once, so a

@@ -47,7 +47,7 @@ has been on a crane since that crane's last reading, so it may have worked more.
 | `record --withdraw WRONG [FILE...]` | First takes the records in the file WRONG out of the ledger. This is how to correct a mistake. |
 | `due [--days 30] [--hours 50] [--assemblies 1] [--daily 12]` | Lists the services that are due, then those that may be due, and then those that this much more time or use would make due. |
 | `check PART... --until DATE --hours N [--assemblies 1]` | Passes a kit if each part is in the yard and will stay within all its limits until the rental's last day. A part with an hour limit also needs readings that cover its work. |
-| `plan PART... [--from DATE] --until DATE --hours N [--assemblies 1]` | Judges a kit as `check` does, but plans its site services, with as few visits as possible. The rental starts today unless you give `--from`. |
+| `plan PART... [--from DATE] --until DATE --hours N [--assemblies 1] [--weekdays]` | Judges a kit as `check` does, but plans its site services, with as few visits as possible. The rental starts today unless you give `--from`. `--weekdays` keeps the visits off weekends where it can. |
 | `show [PART...]` | Prints every clock of these parts, or of all that aren't retired. |
 
 The yard's folder holds rules.csv, which you write, and ledger.csv, which `record` keeps. It's the
@@ -99,6 +99,32 @@ each job as a `service` once it's done.
 
 **A plan supposes even use, and jobs that are done on their dates. So during the rental, go by
 readings and `due`.**
+
+### Keeping off weekends
+
+With `--weekdays`, a visit that would be on a Saturday or a Sunday moves to the Friday before, and
+the jobs are chosen for the new dates. For 580 hours, the rental above has visits on Saturday
+27 February and on 15 April. With the option, its plan ends:
+
+    DATE        WHERE  RENTAL HOURS  PART  SERVICE
+    2027-01-11  yard   0             W2    oil
+    2027-01-11  yard   0             R1    inspect
+    2027-02-26  site   193.33        M1    bolts
+    2027-02-26  site   193.33        W2    oil
+    2027-02-26  site   193.33        R1    inspect
+    2027-04-14  site   390.86        W2    oil
+    2027-04-14  site   390.86        R1    inspect
+
+**A service that's done sooner runs out sooner, so later visits may come forward too, and there may
+be more of them.** Here the rope would have worked 201.74 of its 200 hours by 15 April. Mind this if
+you move a visit by hand.
+
+A visit moves only if that Friday is later than both the rental's first day and the visit before,
+and a service on Friday would last through the visit's own day. Otherwise it keeps its date, and its
+rows say `weekend` in place of `site`, so book a call-out. It still counts as a site visit.
+
+The first day's jobs are done in the yard on any day of the week. The crane works on all seven days,
+and public holidays are ordinary days. The option changes no refusal, clock, verdict or exit code.
 
 ## Rules
 
@@ -192,10 +218,15 @@ work, a kit's verdict and a plan, before those are printed.
 - A rental's dates and hours are accepted exactly when it starts today or later, and has 1 to 3,660
   days that average at most 24 hours.
 - A kit of known parts passes exactly when each is in the yard, and each clock either passes `check`
-  or is a site clock whose whole limit has room for every single day and for the assemblies.
+  or is a site clock whose whole limit has room for every single day and for the assemblies. So
+  `--weekdays` never changes whether it passes.
 - If a plan passes, use is even and each job is done on its morning, every clock of the kit is
-  within all its limits on every day.
-- No other choice of jobs and days that does so has fewer site visits.
+  within all its limits on every day, with `--weekdays` or without.
+- No other choice of jobs and days that does so has fewer site visits. With `--weekdays`, no such
+  choice that keeps off weekends has.
+- With `--weekdays`, a visit is on a weekend only if every such choice has one on that weekend.
+- With `--weekdays`, the word that's chosen for a Saturday or a Sunday is never `site`. That each row
+  is printed with its day's word is only tested. The day of the week comes from Stet's library.
 - Each job is a site service of a part in the kit, and falls on the first day or on a visit.
 - Unless it's refused, `plan` passes with no jobs exactly when `check` passes.
 
@@ -228,7 +259,10 @@ it's proved that no batch skips that check.
   cranes. The hours that `record` says it credited are tested on examples.
 - That a plan's visits are as late as they can be, that it has no job that could wait or that
   another includes, and the order of its jobs. What `plan` prints is compared with a model's on
-  generated kits of up to three parts, and each printed plan is lived through a day at a time.
+  generated kits of up to three parts, with `--weekdays` and without, and each printed plan is lived
+  through a day at a time.
+- That `--weekdays` moves a visit to just the Friday before, and moves no other unless a limit calls
+  for it. That it changes no refusal and no row of the clocks, and that no other command takes it.
 - That two commands at once take turns, and that a save is all or nothing. Tests try a kill, a power
   cut and a failing disk at each step of one.
 - Size and speed. A script runs each command on 460,000 records, which takes each about a second or
