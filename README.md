@@ -173,7 +173,11 @@ different files or runs, the same record counts once, as does any other row that
 ## What's proved
 
 The proofs start from the rules and records as they were read. They end at the clocks, the list of
-work, a kit's verdict and a plan, before those are printed.
+work, a kit's verdict and a plan, before those are printed. That each command hands the proved code
+today's date, and the yard that it loaded, is only tested.
+
+Where a rule speaks of the hours that a part *really* worked, it supposes that the records are true
+and complete, and that the meters counted all the work.
 
 **From records to each part's history** (src/yard.stet, src/replayed.stet)
 - Records take effect in order of time, and within a minute in the order that NOTES.md gives.
@@ -191,8 +195,7 @@ work, a kit's verdict and a plan, before those are printed.
 - A clock waits for a reading from exactly those cranes that the part has been on since both the
   clock's start and the crane's last reading.
 - A clock that isn't waiting never shows fewer hours than the part really worked, however the work
-  was spread between the readings. This supposes that the records are true, and that the meters
-  counted all the work. A clock that is waiting, which is printed with a `+`, may be short.
+  was spread between the readings. A clock that is waiting is printed with a `+`, and may be short.
 - When a fitting or a removal takes effect, every clock keeps its start and its hours, and loses no
   assembly. A removal that's sent late can still take back hours from after the part came off.
 
@@ -201,15 +204,16 @@ work, a kit's verdict and a plan, before those are printed.
   less so. The date that's some months after another comes from Stet's library.
 - The list of work has every clock, of every part that isn't retired, that's due, that may be due,
   or that the days, hours or assemblies ahead would make due, and no others. Each has the right
-  urgency and limits, and they come in that order.
-- If the records are true and complete, the meters counted all the work, and no crane works more
-  than `--daily` hours on any day, then every hour limit that a part in use has really reached by
-  the end of today is on the list, as due or as may be due.
-- `--daily` changes no clock on the list, and the kit check isn't given it.
-- A kit of known parts passes exactly when none is retired, on a crane, due by the rental's last
-  day, short of the hours or assemblies that the rental needs, or waiting for a reading that an hour
-  limit depends on. So in a kit that passes, the hours that each part really worked, as above, plus
-  the rental's, are within all its limits.
+  urgency and limits, and the most urgent come first. The hours ahead are added to the printed
+  hours, so a clock with a `+` can be close to its limit and not be listed.
+- If no crane works more than `--daily` hours on any day, every hour limit that a part in use has
+  really reached by the end of today is on the list, as due or as may be due.
+- `--daily` never changes a clock's hours, and the kit check isn't given it.
+- A kit of known parts passes `check` exactly when none is retired, on a crane, already due, due by
+  date on or before the rental's last day, short of the hours or assemblies that the rental needs,
+  or waiting for a reading that an hour limit depends on.
+- In a kit that passes `check`, the hours that each part really worked, plus the rental's, are within
+  all its limits. A rental may use the last hour or assembly, so a part can still become due on it.
 - The kinds that are found to have no part are exactly those in the rules that no part has, retired
   or not. That `due`, `check` and `plan` print them is only tested.
 - `due`, `check` and `plan` pass on just the amounts that their options were read as.
@@ -217,16 +221,18 @@ work, a kit's verdict and a plan, before those are printed.
 **Plans** (src/rental.stet, src/schedule.stet, src/upkeep.stet, src/plan.stet)
 - A rental's dates and hours are accepted exactly when it starts today or later, and has 1 to 3,660
   days that average at most 24 hours.
-- A kit of known parts passes exactly when each is in the yard, and each clock either passes `check`
-  or is a site clock whose whole limit has room for every single day and for the assemblies. So
-  `--weekdays` never changes whether it passes.
-- If a plan passes, use is even and each job is done on its morning, every clock of the kit is
-  within all its limits on every day, with `--weekdays` or without.
-- No other choice of jobs and days that does so has fewer site visits. With `--weekdays`, no such
-  choice that keeps off weekends has.
-- With `--weekdays`, a visit is on a weekend only if every such choice has one on that weekend.
-- With `--weekdays`, the word that's chosen for a Saturday or a Sunday is never `site`. That each row
-  is printed with its day's word is only tested. The day of the week comes from Stet's library.
+- A kit of known parts passes `plan` exactly when each is in the yard, and each clock either passes
+  `check` or is a site clock whose whole limit covers any one day's hours and all the rental's
+  assemblies. So `--weekdays` never changes whether it passes.
+- A plan that passes is *safe*, with `--weekdays` or without: every clock of the kit is within all
+  its limits on every day. This supposes that the parts stay unused until the first day, that use is
+  even, and that each job is done on its morning.
+- Without `--weekdays`, no safe plan has fewer site visits.
+- With `--weekdays`, a visit is on a weekend only if no safe plan could keep off that weekend.
+- With `--weekdays`, no safe plan that keeps off all weekends has fewer visits. A plan that needs a
+  call-out may have more visits than it needs.
+- With `--weekdays`, a Saturday or a Sunday is never labeled `site`. Printing that label on the day's
+  rows is only tested. The day of the week comes from Stet's library.
 - Each job is a site service of a part in the kit, and falls on the first day or on a visit.
 - Unless it's refused, `plan` passes with no jobs exactly when `check` passes.
 
@@ -235,16 +241,17 @@ work, a kit's verdict and a plan, before those are printed.
 - What it saves has been accepted as a whole, under the rules that it read. It's the records that it
   read from the ledger, less those withdrawn, plus those added. No row that was read from a batch's
   files is left out of the batch.
-- `due`, `check`, `plan` and `show` load the yard from the rules and all the records that they read.
-  A ledger that can't be read is never taken for a shorter one.
+- A yard is loaded from the rules and all the records that were read. An error in reading the ledger
+  is never taken for its end. **But a ledger that has lost whole rows, as in a failed copy, can be
+  accepted without a warning,** and `record` starts a new ledger if there's none.
 
 ## What's checked on every run
 
 The whole ledger is checked for impossible records each time that it's read, and before each save.
 rules.csv is checked for services that are unknown or include themselves, and for a site service
 that includes a workshop one. Both are checked for two names that look the same, such as `W1` with
-and without a no-break space after it. Each file to add is checked for a repeated `used` record, and
-it's proved that no batch skips that check.
+and without a no-break space after it, but not for look-alike letters from different alphabets. Each
+file to add is checked for a repeated `used` record, and it's proved that no batch skips that check.
 
 ## What's only tested
 
