@@ -65,3 +65,61 @@ The owner has already accepted these, and they behave as written:
   of `record` at once, and killing one on a large ledger.
 - **Size:** test/large.sh took 7 seconds in all. A ten-year plan of 100 parts, each with 20 nested
   services, took under a second.
+
+## 2027-01-07, a second review, at 2d9ee41
+
+No new bug was found. The link bug above is still there. The cases below start from the example
+yard, after `record autumn.csv`, and today is 2027-01-07.
+
+### More gaps for the owner to decide
+
+Each was tried. In 8 to 13, a part that may be worn or scrapped passes `check` with no warning.
+
+8. **A point between thousands is read as a decimal point.** Readings of `5.000` and `5.300` around
+   a stay of W2 credit it 0.3 hours where 300 were meant, so it passes at `85.8/250`. `--hours 1.400`
+   plans for 1.4 hours. NOTES.md allows two decimal places, but only a third that isn't 0 is
+   refused, as in `2.405`. Refusing any third would stop this, but would also refuse `5215.500`.
+9. **Withdrawing a file also withdraws the rows that it shares with a good file.** Retire W1. Then
+   record a second file that repeats that row, as is allowed, and has a wrong service. Withdraw the
+   second file, and the scrapped W1 passes. The only sign is `2 withdrawn`.
+10. **README.md's steps for a part with a past can leave out most of its life.** They ask for `new`,
+    the latest services, and a `used` row "after each". Read as each service, that omits the use
+    before the first. A winch that was new in January 2025, had its oil changed on 2026-12-01 and
+    has worked 40 hours since shows `40/2000` for its overhaul. It needs a `used` row after `new` too.
+11. **Outside use that spans a service isn't charged whole, as a crane's interval is.** Date a hire of
+    400 hours for W1 at its start, 1 December, and record an oil change on the 10th. The oil shows
+    `0/250`. README.md doesn't say to date a `used` row at the end of the use.
+12. **A rule can drop out of rules.csv unnoticed,** if the ledger doesn't name its service. W1 at
+    `2215.5/2000` fails, but passes once the overhaul's row is lost, or its limits are left empty.
+13. **A crane may work with no part on it.** TC1 is bare after 30 November. A reading of 5500 on
+    6 January is accepted, and nothing says that its 284.5 hours went to no part. That's the sign of
+    a missing file of fittings, and meanwhile the parts count as unused and in the yard.
+14. **A meter may run faster than time.** `52235`, typed for `5223.5`, credits 47,019.5 hours in two
+    days. The next true reading is the one that's refused.
+15. **A rental that has begun can't be planned again.** If the crane is busier than expected, `plan`
+    fails with `still on TC1`, even with `--assemblies 0`.
+16. **Gap 5 needs no other alphabet.** `W-1` is accepted beside the same name with a no-break hyphen
+    (U+2011) or an en dash. A part's whole name may also be one no-break space, which prints as blank.
+
+### What was tried
+
+The review above compared answers with a model, so this one looked mostly at what's around them.
+
+- **Plans, followed in the program itself.** For 1,197 random plans, half with `--weekdays`, each job
+  and its readings were recorded, and `show` was run on the eve of each visit and on the last day.
+  No clock was past a limit.
+- **The build from before `--weekdays`** (33ca9aa) printed the same for 4,800 runs of `plan`, `check`,
+  `due` and `show`, on ledgers that either build had written.
+- **The release,** built as README.md says, prints its four whole examples exactly.
+- **Names:** nearly every Unicode character at both ends of a name, and 19,000 names of quotes, commas
+  and words such as `null`, all came back from the ledger unchanged.
+- **Options and folders:** each way to write `--yard`, repeated options, odd folder names, one yard
+  inside another, a deleted current folder, and twelve values of `TZ`.
+- **Saving:** a ledger that's a link, a broken link, a hard link, a folder or empty, a limit on file
+  size, and closed streams. Rules that changed while `record` waited for its turn. 30 corrections at
+  once beside 30 readers, none of which saw half a batch.
+- **Size:** 30,000 files in one batch, a million readings in reverse order, 5,000 kinds, and 60 nested
+  services each took under 3 seconds. The slowest was a plan of 12 seconds, for 60 parts that had 20
+  clocks and 2,000 moves each.
+- **Not tried:** a yard on a network drive. `stet doc io.lock` warns that a lock on a folder there may
+  not keep out another machine, so two machines that run `record` at once might lose a batch.
