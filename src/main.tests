@@ -1328,3 +1328,59 @@ test "damaged input is either read, or refused with the ledger left alone" (
     }
   })
 }
+
+const autumn = """
+  2026-03-02 08:00,new,M1,,,,mast,
+  2026-09-01 08:00,used,M1,,400,2,,
+  2026-09-01 08:00,new,W1,,,,winch,
+  2026-09-01 08:00,new,W2,,,,winch,
+  2026-09-01 08:00,new,R1,,,,rope,
+  2026-10-01 07:00,reading,,TC1,5000,,,
+  2026-10-01 07:00,fit,M1,TC1,,,,
+  2026-10-01 07:00,fit,W1,TC1,,,,
+  2026-10-01 07:00,fit,R1,TC1,,,,
+  2026-10-30 17:00,reading,,TC1,5130,,,
+  2026-11-12 10:00,remove,W1,TC1,,,,
+  2026-11-12 10:00,fit,W2,TC1,,,,
+  2026-11-13 09:00,service,W1,,,,,oil
+  2026-11-30 17:00,reading,,TC1,5215.5,,,
+  2026-11-30 17:00,remove,M1,TC1,,,,
+  2026-11-30 17:00,remove,W2,TC1,,,,
+  2026-11-30 17:00,remove,R1,TC1,,,,
+
+  """
+
+// Runs a scene in the example yard, whose ledger has its autumn and then these rows.
+fn after_autumn(rows: Str, scene: fn()) {
+  with_ledger("", autumn + rows, () => {
+    write_file("rules.csv", "kind,service,hours,months,assemblies,includes,place\n{placed_rules}")
+    scene()
+  })
+}
+
+fn on_january_7(arguments: Str) -> CommandResult { run_command("--today 2027-01-07 {arguments}") }
+
+test "readings of 5.000 and 5.300 aren't taken for 0.3 hours of work" with scenarios {
+  after_autumn("", () => {
+    write_file(
+      "site.csv",
+      """
+        time,event,part,crane,hours
+        2026-12-01 07:00,reading,,TC2,5.000
+        2026-12-01 07:00,fit,W2,TC2,
+        2026-12-31 17:00,reading,,TC2,5.300
+        2026-12-31 17:00,remove,W2,TC2,
+        """,
+    )
+    expect on_january_7("record site.csv")
+      == refused_with("site.csv: hours: must be a number with at most 2 decimal places, on line 2")
+    expect read_file("ledger.csv") == header + autumn
+  })
+}
+
+test "a rental of 1.400 hours isn't taken for one of 1.4" with scenarios {
+  after_autumn("", () => {
+    expect on_january_7("check W1 --until 2027-02-15 --hours 1.400")
+      == refused_with("--hours has to be a number with at most 2 decimal places (see --help)")
+  })
+}
