@@ -1384,3 +1384,49 @@ test "a rental of 1.400 hours isn't taken for one of 1.4" with scenarios {
       == refused_with("--hours has to be a number with at most 2 decimal places (see --help)")
   })
 }
+
+// Every place where hours can be written. Each has `#` for them, in a row of a file or an option.
+table Slot    | command: Str                 | file: Str = "" | row: Str = "" {
+  reading     | "record site.csv"            | "site.csv"     | "reading,,TC2,#,,,"
+  use         | "record site.csv"            | "site.csv"     | "used,W1,,#,0,,"
+  withdrawal  | "record --withdraw site.csv" | "site.csv"     | "used,W2,,#,0,,"
+  ledger      | "show"                       | "ledger.csv"   | "used,W1,,#,0,,"
+  limit       | "show"                       | "rules.csv"    | "winch,brakes,#,,,,"
+  hours_ahead | "due --hours #"
+  daily       | "due --daily #"
+  check       | "check W1 --until 2027-02-15 --hours #"
+  plan        | "plan W1 --until 2027-02-15 --hours #"
+}
+
+type Whole = Int where 1 <= it <= 23
+type Digit = Int where 0 <= it <= 9
+type Digits = List<Digit> where it.size <= 2
+
+test "hours are accepted anywhere with up to two digits after the point, and nowhere with more" (
+  whole: Whole,
+  digits: Digits,
+  third: Digit,
+) with scenarios {
+  slot = each(Slot.all)
+  short = digits.map(digit => "{digit}").join("")
+  full = short.pad_end(2, '0')
+  places = each(short, full, "{full}0", "{full}{third}", "{full}000")
+  written = "{whole}.{places}"
+  after_autumn("2026-12-01 08:00,used,W2,,{whole}.{full},0,,\n", () => {
+    write_file("site.csv", header)
+    if not slot.file.is_empty() {
+      start = if slot is :limit { "" } else { "2026-12-01 08:00," }
+      text = read_file(slot.file) else panic("each file has been written")
+      write_file(slot.file, text + start + slot.row.replace("#", written))
+    }
+
+    before = read_file("ledger.csv")
+    outcome = on_january_7(slot.command.replace("#", written))
+    if places.size <= 2 {
+      expect outcome.exit_code == 0
+    } else {
+      expect outcome.exit_code == 2 and outcome.stdout == "" and read_file("ledger.csv") == before
+      expect outcome.stderr.contains(slot.file) and outcome.stderr.contains("2 decimal places")
+    }
+  })
+}
