@@ -1,13 +1,9 @@
 # Notes
 
 ## Open questions
-- **May `--weekdays` bring later visits forward too, and add some?** It does. The ticket fixes all
-  the dates first and then moves the weekend ones, but that lengthens the gap after each move, which
-  can break rule 5. In the ticket's own rental, a rope with a limit of 200 hours would work 201.2
-  between Friday 26 February and 15 April. So each visit is counted from the day that the one before
-  is really made, and that one is on 14 April. Wherever the ticket's steps keep every part within
-  its limits, the plan is exactly theirs. The other safe choice is to leave such a visit on its
-  weekend, but the ticket says that keeping off weekends matters more than the fewest visits.
+- **Is a ledger refused if it has hours like `5.000`?** It is. `record` never writes those, but a
+  spreadsheet that saves the ledger again could turn every 5000 into one. The refusal names the line,
+  which has to be mended by hand, since a file to withdraw can't have such hours either.
 
 ## Rules that must always hold
 1. A part is never on two cranes at once.
@@ -55,6 +51,7 @@
   yard until the first.
 - A plan doesn't know when the assemblies happen, so it counts all of them against a clock, both
   before and after each job.
+- With `--weekdays`, each visit is counted from the day that the one before is really made.
 - With `--weekdays`, a visit moves to Friday even if the next one then needs a call-out on the same
   weekend.
 - A `place` is written in lower case, so `Site` is refused.
@@ -78,5 +75,7 @@
 - Withdrawing a record that isn't in the ledger is refused. A withdrawn record comes back if an old
   file that has it is sent again.
 - A batch that mends a refused ledger prints its counts, but not the hours that it credited.
-- Hours have at most two decimal places. Hours and counts go up to 10,000,000, and months to 12,000.
+- Hours have at most two digits after the point, counting zeros, in every file and option. So to
+  withdraw a reading that was sent as `5.300`, write `5.3`.
+- Hours and counts go up to 10,000,000, and months to 12,000.
 - Every command but `record` refuses a folder with no ledger. `due` exits with 0 even if work is due.

@@ -163,6 +163,9 @@ only the other columns that its events use. See example/autumn.csv.
 | `used` | part, hours, assemblies | Use that these cranes' records don't show, such as before you bought the part. |
 | `retire` | part | The part is scrapped or sold. |
 
+Write hours with no mark between thousands. More than two digits after the point, as in `5.000`, are
+refused, here and in rules and options.
+
 To split the hours exactly at a swap or a service, give a reading with the same time. For a part
 with a past, give `new` its real date, and then its latest services, with a `used` row after each
 for the use that followed.

@@ -14,7 +14,7 @@ import ./rental { Rental }
 import ./replayed
 import ./report
 import ./sheet { Refusal, refusal }
-import ./units { DailyHours, GivenCount, GivenHours, Name }
+import ./units { GivenCount, Name, TypedHours }
 import ./yard { Yard }
 
 // Only `ledger.record` changes a file.
@@ -44,11 +44,18 @@ Options is cli.Cli {
 
 RecordOptions is cli.Cli { withdraw as "--withdraw FILE" }
 
+type HoursOption = TypedHours where 0 <= it.amount <= 10_000_000, "must be 0 to 10000000"
+type DailyOption = TypedHours where 0 <= it.amount <= 24, "must be 0 to 24"
+
 data DueOptions {
-  days: GivenCount = 30,       // look this many days ahead
-  hours: GivenHours = 50,      // look this many working hours ahead
-  assemblies: GivenCount = 1,  // look this many assemblies ahead
-  daily: DailyHours = 12,      // the most hours that a crane works in a day
+  // look this many days ahead
+  days: GivenCount = 30,
+  // look this many working hours ahead (0 to 10000000)
+  hours: HoursOption = TypedHours { amount: 50 },
+  // look this many assemblies ahead
+  assemblies: GivenCount = 1,
+  // the most hours that a crane works in a day (0 to 24)
+  daily: DailyOption = TypedHours { amount: 12 },
 }
 
 type Kit = List<Name>
@@ -57,17 +64,21 @@ type Kit = List<Name>
 
 data CheckOptions {
   until: time.Date,            // the rental's last day
-  hours: GivenHours,           // the hours that the crane is expected to work
+  hours: HoursOption,          // the hours that the crane is expected to work (0 to 10000000)
   assemblies: GivenCount = 1,  // how many times it will be put up
 }
 
 data PlanOptions {
   from: time.Date?,            // the rental's first day, if not today
   until: time.Date,            // the rental's last day
-  hours: GivenHours,           // the hours that the crane is expected to work
+  hours: HoursOption,          // the hours that the crane is expected to work (0 to 10000000)
   assemblies: GivenCount = 1,  // how many times it will be put up
   weekdays: Bool,              // move weekend visits to the Friday before
 }
+
+DueOptions is cli.Cli { hours as "--hours N", daily as "--daily N" }
+CheckOptions is cli.Cli { hours as "--hours N" }
+PlanOptions is cli.Cli { hours as "--hours N" }
 
 data Answer { text: Text, exit_code: u8 = 0 }
 
@@ -96,16 +107,19 @@ fn run(options: Options) -> Answer {
     options.command is :due(asked)
       and (options.today is none or options.today == today)
       and outlook.last_day.day_number() == today.day_number() + asked.days
-      and outlook.hours == asked.hours
+      and outlook.hours == asked.hours.amount
       and outlook.assemblies == asked.assemblies
-      and daily == asked.daily
+      and daily == asked.daily.amount
   }
 
   claim before check_kit(_, names, rental) {
     options.command is :check(parts, asked)
       and names == parts
-      and rental
-        == Outlook { last_day: asked.until, hours: asked.hours, assemblies: asked.assemblies }
+      and rental == Outlook {
+        last_day: asked.until,
+        hours: asked.hours.amount,
+        assemblies: asked.assemblies,
+      }
   }
 
   claim if succeeds and options.command is :check(_, _) {
@@ -116,8 +130,11 @@ fn run(options: Options) -> Answer {
     options.command is :plan(parts, asked)
       and names == parts
       and avoids_weekends == asked.weekdays
-      and hire.use
-        == Outlook { last_day: asked.until, hours: asked.hours, assemblies: asked.assemblies }
+      and hire.use == Outlook {
+        last_day: asked.until,
+        hours: asked.hours.amount,
+        assemblies: asked.assemblies,
+      }
       and (asked.from is none or asked.from == hire.first_day)
       and (asked.from is not none or options.today is none or options.today == hire.first_day)
   }
@@ -140,15 +157,17 @@ fn run(options: Options) -> Answer {
     }
     :due(DueOptions { days, hours, assemblies, daily }) => {
       last_day = today.plus_days(days) else fail refusal("--days goes beyond the year 9999")
-      outlook = Outlook { last_day, hours, assemblies }
-      Answer { text: report.work(ledger.load(folder, today), today, outlook, daily) }
+      outlook = Outlook { last_day, hours: hours.amount, assemblies }
+      Answer { text: report.work(ledger.load(folder, today), today, outlook, daily.amount) }
     }
     :check(parts, CheckOptions { until, hours, assemblies }) => {
       if until < today { fail refusal("--until is before today, {today}") }
-      check_kit(ledger.load(folder, today), parts, Outlook { last_day: until, hours, assemblies })
+      use = Outlook { last_day: until, hours: hours.amount, assemblies }
+      check_kit(ledger.load(folder, today), parts, use)
     }
     :plan(parts, PlanOptions { from, until, hours, assemblies, weekdays }) => {
-      hire = Rental(today, from else today, Outlook { last_day: until, hours, assemblies })
+      use = Outlook { last_day: until, hours: hours.amount, assemblies }
+      hire = Rental(today, from else today, use)
       plan_kit(ledger.load(folder, today), parts, hire, avoids_weekends: weekdays)
     }
     :show(parts) => {

@@ -1166,7 +1166,7 @@ test "each command prints what the model does, after records that came late and 
   days: Days,
   hours: Amount,
   assemblies: Count,
-  daily: DailyHours,
+  daily: units.DailyHours,
 ) with scenarios {
   var world = World()
   opening_size = world.rows.size

@@ -17,6 +17,28 @@ pub type GivenCount = Int where 0 <= it <= 10_000_000
 // The most hours that a crane works in a day.
 pub type DailyHours = Hours where 0 <= it <= 24
 
+// Hours with a third digit after the point are refused even if it's 0, since "5.000" may mean 5000.
+pub fn has_too_many_places(written: Str) -> Bool {
+  (_, some(fraction)) = written.cut('.') else return false
+  fraction.size >= 3 and fraction.bytes[..3].all(byte => byte.is_digit())
+}
+
+// Hours on the command line. A plain Decimal would be read with any number of zeros at its end.
+pub data TypedHours { amount: Hours }
+
+pub TypedHours is Shown {
+  fn text(self) -> Text { @amount.text() }
+}
+
+pub TypedHours is FromText {
+  misfit = "has to be a number with at most 2 decimal places"
+
+  fn read(text: Str) -> TypedHours? {
+    if has_too_many_places(text) { return none }
+    TypedHours { amount: try Hours.read(text) }
+  }
+}
+
 const minutes_per_day = 24 * 60
 
 // A time on the yard's own clock, in minutes from 1970. It covers the years 0 to 9999.
