@@ -1430,3 +1430,50 @@ test "hours are accepted anywhere with up to two digits after the point, and now
     }
   })
 }
+
+test "hours that go to no part are named" with scenarios {
+  after_autumn("", () => {
+    write_file("site.csv", header + "2027-01-06 17:00,reading,,TC1,5500,,,")
+    expect on_january_7("record site.csv") == printed("""
+      Records: 1 added, 0 already known, 0 withdrawn.
+
+      Hours worked with no part fitted:
+        TC1: 284.5 between 2026-11-30 17:00 and 2027-01-06 17:00
+      """)
+    expect on_january_7("record site.csv")
+      == printed("Records: 0 added, 1 already known, 0 withdrawn.")
+  })
+}
+
+const bare_week = """
+  2026-11-02 07:00,reading,,TC2,900,,,
+  2026-11-09 07:00,reading,,TC2,910,,,
+
+  """
+
+test "each crane's new bare intervals are added up, after the credited hours" with scenarios {
+  after_autumn(bare_week, () => {
+    write_file(
+      "site.csv",
+      header + """
+        2026-11-23 07:00,reading,,TC2,910,,,
+        2026-11-30 17:00,reading,,TC2,930,,,
+        2026-12-01 07:00,fit,W1,TC2,,,,
+        2026-12-02 17:00,reading,,TC2,1002,,,
+        2026-12-02 17:00,remove,W1,TC2,,,,
+        2026-12-09 17:00,reading,,TC2,1010.25,,,
+        2027-01-06 17:00,reading,,TC1,5500,,,
+        """,
+    )
+    expect on_january_7("record site.csv") == printed("""
+      Records: 7 added, 0 already known, 0 withdrawn.
+
+      PART  HOURS CREDITED  HOURS SINCE NEW
+      W1               +72            287.5
+
+      Hours worked with no part fitted:
+        TC1: 284.5 between 2026-11-30 17:00 and 2027-01-06 17:00
+        TC2: 28.25 between 2026-11-23 07:00 and 2026-12-09 17:00
+      """)
+  })
+}
