@@ -2,6 +2,7 @@
 import server/scenarios {
   CommandResult, check_all_or_nothing, check_concurrent, read_file, run_command, write_file,
 }
+import ./batch_model { Change }
 import ./model { Amount, Step, World }
 import ./plan_model { Case }
 import ./printouts { Use }
@@ -1475,5 +1476,26 @@ test "each crane's new bare intervals are added up, after the credited hours" wi
         TC1: 284.5 between 2026-11-30 17:00 and 2027-01-06 17:00
         TC2: 28.25 between 2026-11-23 07:00 and 2026-12-09 17:00
       """)
+  })
+}
+
+// Passes the scene what `record` prints for a generated ledger and batch.
+fn with_change(change: Change, scene: fn(Text)) {
+  scenarios.run(main, autostart: false, () => {
+    write_file("rules.csv", samples.rules_csv)
+    write_file("ledger.csv", change.ledger_csv())
+    write_file("wrong.csv", change.withdrawn_csv())
+    write_file("site.csv", change.sent_csv())
+    outcome = run_command("--today {batch_model.today} record --withdraw wrong.csv site.csv")
+    expect outcome.exit_code == 0
+    scene(outcome.stdout)
+  })
+}
+
+test "record ends with just the hours that the batch leaves with no part" (change: Change)
+    with scenarios {
+  with_change(change, output => {
+    start = output.find_bytes("\nHours worked") else output.size
+    expect output[start..] == change.bare_notice()
   })
 }
