@@ -28,6 +28,7 @@
 11. A workshop service is never planned, and a site service never includes one.
 12. With `--weekdays`, no row that says `site` is dated on a Saturday or a Sunday.
 13. `--weekdays` never changes whether a kit passes.
+14. `record` names every crane with newly bare hours.
 
 ## Other rules
 - Every record needs a time of day, since the order of a swap and a reading within one day decides
@@ -74,7 +75,9 @@
   written. The ledger and a file to withdraw may repeat one, and it counts once.
 - Withdrawing a record that isn't in the ledger is refused. A withdrawn record comes back if an old
   file that has it is sent again.
-- A batch that mends a refused ledger prints its counts, but not the hours that it credited.
+- A batch that mends a refused ledger doesn't print the hours that it credited.
+- Withdrawing a reading joins the two intervals beside it into a new one, which is listed if it's
+  bare, even if both were before. A reading that's withdrawn and put back in one batch isn't new.
 - Hours have at most two digits after the point, counting zeros, in every file and option. So to
   withdraw a reading that was sent as `5.300`, write `5.3`.
 - Hours and counts go up to 10,000,000, and months to 12,000.

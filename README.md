@@ -173,6 +173,19 @@ for the use that followed.
 A file to add is refused if it has the same `used` record twice, so give each use its own minute. In
 different files or runs, the same record counts once, as does any other row that's repeated.
 
+### Slips that `record` points out
+
+An interval between two consecutive readings is *bare* if the meter rose and no part was on the crane
+for any of it. That usually means that its fittings are missing. The batch is accepted, but if it
+leaves bare intervals that the ledger didn't have before, `record` ends with a line for each crane:
+
+    Hours worked with no part fitted:
+      TC1: 284.5 between 2026-11-30 17:00 and 2027-01-06 17:00
+
+That's the total of the new intervals, from the first one's start to the last one's end. After a batch
+that mends a refused ledger, all of them count as new. **A crane that lacks only some of its fittings
+isn't noticed.**
+
 ## What's proved
 
 The proofs start from the rules and records as they were read. They end at the clocks, the list of

@@ -1,6 +1,7 @@
 // The text that each command prints.
 import time
 import unicode
+import ./bare
 import ./clock { Limit, Outlook, ServiceClock, clocks_of }
 import ./due
 import ./kit
@@ -12,10 +13,15 @@ import ./schedule { Job }
 import ./units { DailyHours, Hours, Name, hours_text, minute_text }
 import ./yard { Yard }
 
-// Says what a batch added, and how it changed the hours that parts are charged.
+// Says what a batch added, how it changed the hours that parts are charged, and which hours it left
+// with no part.
 pub fn receipt(done: Receipt) -> Text {
   summary = "Records: {done.added} added, {done.known} already known, {done.withdrawn} withdrawn.\n"
-  before = done.before else return summary
+  summary + credits(done) + bare_hours(bare.new_intervals(done.before, done.after))
+}
+
+fn credits(done: Receipt) -> Text {
+  before = done.before else return ""
 
   var rows: List<List<Text>> = [["PART", "HOURS CREDITED", "HOURS SINCE NEW"]]
   for name in done.after.parts.keys().sorted() {
@@ -30,8 +36,23 @@ pub fn receipt(done: Receipt) -> Text {
     }
   }
 
-  if rows.size == 1 { return summary }
-  summary + "\n" + unicode.format_table(rows, [:left, :right, :right])
+  if rows.size == 1 { return "" }
+  "\n" + unicode.format_table(rows, [:left, :right, :right])
+}
+
+fn bare_hours(intervals: [bare.Interval]) -> Text {
+  if intervals.is_empty() { return "" }
+
+  by_crane = intervals.group_by(each => each.crane)
+  var text = "\nHours worked with no part fitted:\n"
+  for crane in by_crane.keys().sorted() {
+    own = by_crane.get(crane) else panic("that's one of its keys")
+    total = hours_text(own.sum(each => each.to.hours - each.from.hours))
+    (start, end) = (own[0].from.at, own[own.size - 1].to.at)
+    text += "  {crane}: {total} between {minute_text(start)} and {minute_text(end)}\n"
+  }
+
+  text
 }
 
 fn hours_since_new(state: Yard, name: Name) -> Hours {
