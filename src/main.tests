@@ -1499,3 +1499,27 @@ test "record ends with just the hours that the batch leaves with no part" (chang
     expect output[start..] == change.bare_notice()
   })
 }
+
+test "a withdrawal names the retirement that it takes out, but not what it puts back"
+    with scenarios {
+  oil = "2026-12-03 08:00,service,W2,,,,,oil\n"
+  wrong = "2026-12-04 08:00,used,W2,,40,1,,\n" + oil + """
+    2026-12-02 09:00,service,R1,,,,,inspect
+    2026-12-02 08:00,retire,W1,,,,,
+    """
+  after_autumn(wrong, () => {
+    write_file("wrong.csv", header + wrong)
+    write_file("site.csv", header + oil)
+    expect on_january_7("record --withdraw wrong.csv site.csv") == printed("""
+      Records: 1 added, 0 already known, 4 withdrawn.
+
+      Taken out of the ledger:
+        2026-12-02 08:00 retire W1
+        2026-12-02 09:00 service inspect on R1
+        2026-12-04 08:00 outside use of W2
+
+      PART  HOURS CREDITED  HOURS SINCE NEW
+      W2               -40             85.5
+      """)
+  })
+}
