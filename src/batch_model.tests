@@ -32,7 +32,7 @@ type Stays = List<Stay> where it.size <= 4
 // `was_refused` puts a record in the ledger that's dated ahead, which the batch withdraws.
 pub data Change { days: [[Day; 6]; 2], stays: Stays, was_refused: Bool }
 
-data Row { step: Int, cells: Text, fate: Fate }
+data Row { step: Int, cells: Text, words: Text, fate: Fate }
 data Reading { step: Int, hours: Int, fate: Fate }
 data Gap { start: Int, end: Int, from: Int, to: Int }
 
@@ -64,22 +64,48 @@ fn Change.rows(self) -> List<Row> {
   var rows = List<Row>()
   for crane in Crane.all.reversed() {
     for Reading { step, hours, fate } in @readings(crane) {
-      rows.push(Row { step, cells: "reading,,{crane.written},{hours},,,", fate })
+      words = "reading of {hours} on {crane.written}"
+      rows.push(Row { step, cells: "reading,,{crane.written},{hours},,,", words, fate })
     }
   }
 
   for index, stay in @stays {
     (part, crane, fate) = ("W{index}", stay.crane.written, stay.fate)
-    rows.push(Row { step: 0, cells: "new,{part},,,,winch,", fate: :kept })
-    rows.push(Row { step: stay.start, cells: "fit,{part},{crane},,,,", fate })
+    rows.push(Row {
+      step: 0,
+      cells: "new,{part},,,,winch,",
+      words: "new winch {part}",
+      fate: :kept,
+    })
+
+    rows.push(Row {
+      step: stay.start,
+      cells: "fit,{part},{crane},,,,",
+      words: "fit {part} to {crane}",
+      fate,
+    })
+
     if stay.steps == 0 { continue }
     step = stay.start + stay.steps
-    rows.push(Row { step, cells: "remove,{part},{crane},,,,", fate })
-    if stay.is_retired { rows.push(Row { step, cells: "retire,{part},,,,,", fate }) }
+    rows.push(Row {
+      step,
+      cells: "remove,{part},{crane},,,,",
+      words: "remove {part} from {crane}",
+      fate,
+    })
+
+    if stay.is_retired {
+      rows.push(Row { step, cells: "retire,{part},,,,,", words: "retire {part}", fate })
+    }
   }
 
   if @was_refused {
-    rows.push(Row { step: 60, cells: "reading,,TC3,0,,,", fate: :lost })
+    rows.push(Row {
+      step: 60,
+      cells: "reading,,TC3,0,,,",
+      words: "reading of 0 on TC3",
+      fate: :lost,
+    })
   }
 
   rows
@@ -96,6 +122,21 @@ pub fn Change.sent_csv(self) -> Text { csv_of(@rows().filter(row => row.fate.is_
 
 pub fn Change.withdrawn_csv(self) -> Text {
   csv_of(@rows().filter(row => row.fate.is_withdrawn).reversed())
+}
+
+// Returns the lines that should follow the counts. Ties are in the order of the ledger.
+pub fn Change.loss_notice(self) -> Text {
+  lost = @rows().filter(row => row.fate.before and not row.fate.after)
+  var lines = ""
+  for step in 0..=60 {
+    for event in ["reading", "remove", "fit", "retire"] {
+      for row in lost.filter(row => row.step == step and row.cells.starts_with(event)) {
+        lines += "  {time_of(step)} {row.words}\n"
+      }
+    }
+  }
+
+  if lines.is_empty() { "" } else { "\nTaken out of the ledger:\n{lines}" }
 }
 
 // Looks for a part on the crane at every step between two readings.

@@ -1523,3 +1523,12 @@ test "a withdrawal names the retirement that it takes out, but not what it puts 
       """)
   })
 }
+
+test "record follows its counts with just the records that leave the ledger" (change: Change)
+    with scenarios {
+  with_change(change, output => {
+    start = output.find('\n') else panic("the counts have a line of their own")
+    end = output.find_bytes("\nPART ") else output.find_bytes("\nHours worked") else output.size
+    expect output[start + 1..end] == change.loss_notice()
+  })
+}
