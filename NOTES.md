@@ -28,7 +28,7 @@
 11. A workshop service is never planned, and a site service never includes one.
 12. With `--weekdays`, no row that says `site` is dated on a Saturday or a Sunday.
 13. `--weekdays` never changes whether a kit passes.
-14. `record` names every crane with newly bare hours.
+14. `record` names every record that leaves the ledger, and every crane with newly bare hours.
 
 ## Other rules
 - Every record needs a time of day, since the order of a swap and a reading within one day decides

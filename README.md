@@ -175,6 +175,14 @@ different files or runs, the same record counts once, as does any other row that
 
 ### Slips that `record` points out
 
+A withdrawal also takes out the rows that a wrong file shares with a good one. So right after its
+counts, `record` lists each record that it took out and didn't put back, in the order they took
+effect. Send the good ones again.
+
+    Taken out of the ledger:
+      2026-12-02 08:00 retire W1
+      2026-12-02 09:00 service inspect on R1
+
 An interval between two consecutive readings is *bare* if the meter rose and no part was on the crane
 for any of it. That usually means that its fittings are missing. The batch is accepted, but if it
 leaves bare intervals that the ledger didn't have before, `record` ends with a line for each crane:

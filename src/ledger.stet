@@ -12,7 +12,14 @@ pub data Batch { withdrawn: Set<Record>, added: Set<Record> }
 
 // What a batch did. `before` is none if the ledger had stopped fitting the rules or the date, which
 // mustn't prevent the batch that mends it.
-pub data Receipt { before: Yard?, after: Yard, added: Int, known: Int, withdrawn: Int }
+pub data Receipt {
+  before: Yard?,
+  after: Yard,
+  added: Int,
+  known: Int,
+  withdrawn: Int,
+  taken_out: List<Record>,  // Those that weren't put back, in the order they took effect.
+}
 
 pub data NotSaved { cause: io.Error }
 
@@ -70,6 +77,7 @@ pub fn record(folder: Path, batch: Batch, today: time.Date) -> Receipt {
     added,
     known: batch.added.size - added,
     withdrawn: batch.withdrawn.size,
+    taken_out: records.in_order(earlier.difference(history)),
   }
 }
 

@@ -217,8 +217,12 @@ test "a ledger that no longer replays can be mended by a withdrawal" with scenar
     write_file("ahead.csv", header + "2062-01-01 08:00,service,W1,,,,,oil")
     expect run_command("--today 2062-01-01 record ahead.csv").exit_code == 0
     expect craneclock("record late.csv").exit_code == 2
-    expect craneclock("record --withdraw ahead.csv")
-      == printed("Records: 0 added, 0 already known, 1 withdrawn.")
+    expect craneclock("record --withdraw ahead.csv") == printed("""
+      Records: 0 added, 0 already known, 1 withdrawn.
+
+      Taken out of the ledger:
+        2062-01-01 08:00 service oil on W1
+      """)
   })
 }
 
@@ -1143,6 +1147,11 @@ test "several files are withdrawn at once, and a record that's also sent again s
     expect craneclock("record swap.csv").exit_code == 0
     expect craneclock("record --withdraw swap.csv --withdraw late.csv late.csv") == printed("""
       Records: 1 added, 0 already known, 4 withdrawn.
+
+      Taken out of the ledger:
+        2026-02-10 08:00 remove W1 from TC1
+        2026-02-10 08:00 fit W2 to TC1
+        2026-03-01 08:00 reading of 5180 on TC1
 
       PART  HOURS CREDITED  HOURS SINCE NEW
       M1               -50              130

@@ -8,16 +8,23 @@ import ./kit
 import ./ledger { Receipt }
 import ./part { Part }
 import ./plan { Outcome }
+import ./records { Record }
 import ./rental { Rental }
 import ./schedule { Job }
 import ./units { DailyHours, Hours, Name, hours_text, minute_text }
 import ./yard { Yard }
 
-// Says what a batch added, how it changed the hours that parts are charged, and which hours it left
-// with no part.
+// Says what a batch added and took out, how it changed the hours that parts are charged, and which
+// hours it left with no part.
 pub fn receipt(done: Receipt) -> Text {
   summary = "Records: {done.added} added, {done.known} already known, {done.withdrawn} withdrawn.\n"
-  summary + credits(done) + bare_hours(bare.new_intervals(done.before, done.after))
+  newly_bare = bare.new_intervals(done.before, done.after)
+  summary + taken_out(done.taken_out) + credits(done) + bare_hours(newly_bare)
+}
+
+fn taken_out(lost: [Record]) -> Text {
+  if lost.is_empty() { return "" }
+  "\nTaken out of the ledger:\n" + lost.map(record => "  {record}\n").join("")
 }
 
 fn credits(done: Receipt) -> Text {
