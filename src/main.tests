@@ -1541,3 +1541,42 @@ test "record follows its counts with just the records that leave the ledger" (ch
     expect output[start + 1..end] == change.loss_notice()
   })
 }
+
+const winch_back_on = "2026-11-30 17:00,fit,W1,TC1,,,,\n"
+
+fn too_fast(hours: Str) -> CommandResult {
+  refused_with(
+    "2026-12-02 17:00 reading of {hours} on TC1: the meter read 5215.5 at 2026-11-30 17:00, "
+      + "and can't have gained more than 72 hours since"
+  )
+}
+
+test "a meter can't gain more than 72 hours from 30 November to 2 December" with scenarios {
+  hours = each("52235", "5287.51")
+  after_autumn(winch_back_on, () => {
+    write_file("site.csv", header + "2026-12-02 17:00,reading,,TC1,{hours},,,")
+    expect on_january_7("record site.csv") == too_fast(hours)
+    expect read_file("ledger.csv") == header + autumn + winch_back_on
+    write_file("site.csv", header + "2026-12-02 17:00,reading,,TC1,5287.5,,,")
+    expect on_january_7("record site.csv").exit_code == 0
+  })
+}
+
+test "a ledger whose meter outruns time is refused until that reading is withdrawn" with scenarios {
+  wrong = "2026-12-02 17:00,reading,,TC1,52235,,,\n"
+  after_autumn(winch_back_on + wrong + bare_week, () => {
+    write_file("wrong.csv", header + wrong)
+    write_file("site.csv", header + "2026-12-02 17:00,reading,,TC1,5223.5,,,")
+    expect on_january_7("due") == too_fast("52235")
+    expect on_january_7("record --withdraw wrong.csv site.csv") == printed("""
+      Records: 1 added, 0 already known, 1 withdrawn.
+
+      Taken out of the ledger:
+        2026-12-02 17:00 reading of 52235 on TC1
+
+      Hours worked with no part fitted:
+        TC2: 10 between 2026-11-02 07:00 and 2026-11-09 07:00
+      """)
+    expect on_january_7("due").exit_code == 0
+  })
+}
