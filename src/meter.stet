@@ -18,6 +18,15 @@ pub type Meter { pub readonly readings: List<Reading> }
       @readings[i].at < @readings[j].at and @readings[i].hours <= @readings[j].hours
     }
   }
+  // The meter doesn't outrun the calendar.
+  claim every i in 1..@readings.size { fits_its_dates(@readings[i - 1], @readings[i]) }
+
+// Says whether a meter gained at most 24 hours for each date from one reading to the next, both
+// included.
+pub spec fn fits_its_dates(earlier: Reading, later: Reading) -> Bool {
+  dates = later.at.floor_div(24 * 60) - earlier.at.floor_div(24 * 60) + 1
+  later.hours.units - earlier.hours.units <= dates * 24 * 100
+}
 
 pub fn Meter.new(first: Reading) -> Meter { Meter { readings: [first] } }
 

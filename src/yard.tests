@@ -88,3 +88,43 @@ test "a record can't be dated after today" {
   expect problem("2026-06-01 23:59,service,W1,,,,,oil") == "accepted"
   expect problem("2026-06-02 00:00,service,W1,,,,,oil").ends_with("that's after today, 2026-06-01")
 }
+
+// A reading that comes some days after the one before, and gains a day's hours for each date and a
+// little more or less.
+data Visit { days: Days, minute: MinuteOfDay, excess: Excess }
+type Days = Int where 1 <= it <= 40
+type MinuteOfDay = Int where 0 <= it < 24 * 60
+type Excess = Int where -2 <= it <= 1
+type Visits = List<Visit> where it.size <= 3
+
+test "readings are accepted just if none gains more than 24 hours for each of its dates" (
+  visits: Visits,
+) {
+  var date = samples.day("2025-12-31"), hours: Hours = 10, is_possible = true
+  var rows = "{date} 12:00,reading,,TC3,{hours},,,\n"
+  for visit in visits {
+    hours += 24
+    for _ in 0..visit.days {
+      date = date.plus_days(1) else panic("that's within the calendar")
+      hours += 24
+    }
+
+    hours += Hours.units(visit.excess)
+    if visit.excess > 0 { is_possible = false }
+    clock = "{visit.minute / 60}:{(visit.minute % 60).zero_pad(2)}"
+    rows = "{date} {clock},reading,,TC3,{hours},,,\n" + rows
+  }
+
+  expect (problem(rows) == "accepted") == is_possible
+}
+
+test "two readings of one date may be 24 hours apart on the meter" {
+  expect problem("2026-02-01 08:01,reading,,TC1,5124,,,") == "accepted"
+  expect problem("2026-02-01 23:59,reading,,TC1,5124.01,,,").ends_with("more than 24 hours since")
+}
+
+test "a late reading has to fit the one after it too" {
+  expect problem("2026-01-31 08:00,reading,,TC1,5051,,,").starts_with(
+    "2026-02-01 08:00 reading of 5100 on TC1: the meter read 5051 at 2026-01-31 08:00, "
+  )
+}
