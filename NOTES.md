@@ -29,6 +29,7 @@
 12. With `--weekdays`, no row that says `site` is dated on a Saturday or a Sunday.
 13. `--weekdays` never changes whether a kit passes.
 14. `record` names every record that leaves the ledger, and every crane with newly bare hours.
+15. No meter gains more than 24 hours for each date from one reading to the next, both included.
 
 ## Other rules
 - Every record needs a time of day, since the order of a swap and a reading within one day decides

@@ -194,6 +194,13 @@ That's the total of the new intervals, from the first one's start to the last on
 that mends a refused ledger, all of them count as new. **A crane that lacks only some of its fittings
 isn't noticed.**
 
+### Readings that can't be true
+
+A reading is refused if it gains more than 24 hours for each date from the reading before to its own,
+both included. So 30 November to 2 December allows 72. A ledger that has such a reading is refused
+until it's withdrawn. **A wrong reading within that allowance isn't noticed,** and nor is a wrong
+first reading.
+
 ## What's proved
 
 The proofs start from the rules and records as they were read. They end at the clocks, the list of

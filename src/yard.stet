@@ -198,7 +198,10 @@ fn Yard.add_reading(edit self, crane: Name, reading: Reading) {
   edit crane_meter = @meters.get(crane) else panic("that was just tested")
   if not crane_meter.add(reading) {
     latest = crane_meter.latest()
-    fail refusal("the meter read {hours_text(latest.hours)} at {minute_text(latest.at)}")
+    earlier = "the meter read {hours_text(latest.hours)} at {minute_text(latest.at)}"
+    if reading.at <= latest.at or reading.hours < latest.hours { fail refusal(earlier) }
+    allowed = hours_text(crane_meter.allowance(reading.at))
+    fail refusal("{earlier}, and can't have gained more than {allowed} hours since")
   }
 }
 
