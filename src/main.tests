@@ -1580,3 +1580,25 @@ test "a ledger whose meter outruns time is refused until that reading is withdra
     expect on_january_7("due").exit_code == 0
   })
 }
+
+test "another dash doesn't bring a scrapped part back with new clocks" with scenarios {
+  (dash, shown) = each(("\u{2011}", "<U+2011>"), ("\u{2013}", "<U+2013>"))
+  scrapped = "2026-09-01 08:00,new,W-1,,,,winch,\n2026-12-01 08:00,retire,W-1,,,,,\n"
+  after_autumn(scrapped, () => {
+    write_file("site.csv", header + "2026-12-02 08:00,new,W{dash}1,,,,winch,")
+    expect on_january_7("record site.csv")
+      == refused_with("the parts \"W-1\" and \"W{shown}1\" are too alike to tell apart")
+    expect read_file("ledger.csv") == header + autumn + scrapped
+  })
+}
+
+const blank_refusal = `the name "<U+00A0>" can't be blank`
+
+test "a part can't be named with only a no-break space" with scenarios {
+  after_autumn("", () => {
+    write_file("site.csv", header + "2026-12-02 08:00,new,\u{a0},,,,winch,")
+    expect on_january_7("record site.csv")
+      == refused_with("2026-12-02 08:00 new winch \u{a0}: {blank_refusal}")
+    expect read_file("ledger.csv") == header + autumn
+  })
+}
