@@ -1602,3 +1602,26 @@ test "a part can't be named with only a no-break space" with scenarios {
     expect read_file("ledger.csv") == header + autumn
   })
 }
+
+test "a ledger that's refused for a name is mended by withdrawing its records" with scenarios {
+  name = each("\u{a0}", "\u{200b} \u{3000}", "X\u{2011}1")
+  wrong = each(
+    "2026-12-02 08:00,new,{name},,,,winch,\n2026-12-03 08:00,fit,{name},TC1,,,,\n",
+    "2026-12-02 08:00,reading,,{name},0,,,\n2026-12-03 08:00,fit,W1,{name},,,,\n",
+  )
+  twins = "2026-12-01 08:00,new,X-1,,,,winch,\n2026-12-01 08:00,reading,,X-1,0,,,\n"
+  after_autumn(twins + wrong, () => {
+    write_file("wrong.csv", header + wrong)
+    expect on_january_7("due").exit_code == 2 and on_january_7("record wrong.csv").exit_code == 2
+    expect on_january_7("record --withdraw wrong.csv").exit_code == 0
+    expect on_january_7("due").exit_code == 0
+  })
+}
+
+test "a blank name on the command line is refused as blank" with scenarios {
+  rental = "--until 2027-02-15 --hours 1"
+  command = each("show", "check {rental}", "plan {rental}")
+  after_autumn("", () => {
+    expect on_january_7("{command} W1 \u{a0}") == refused_with(blank_refusal)
+  })
+}
