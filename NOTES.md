@@ -30,6 +30,8 @@
 13. `--weekdays` never changes whether a kit passes.
 14. `record` names every record that leaves the ledger, and every crane with newly bare hours.
 15. No meter gains more than 24 hours for each date from one reading to the next, both included.
+16. A ledger that's refused for what a reading gained, or for a part's or a crane's name, can be
+    mended by withdrawing those records.
 
 ## Other rules
 - Every record needs a time of day, since the order of a swap and a reading within one day decides
@@ -66,8 +68,11 @@
 - Names are compared exactly, so case matters in part and crane names. A retired part's name can't
   be used again, and nor can one that looks the same.
 - Two parts, cranes, kinds, or services of one kind are refused if their names differ only in
-  characters that aren't shown, in the sort or number of spaces in a gap or at an end, or in how an
-  accent is encoded. So are two kinds that differ only in case.
+  characters that aren't shown, in the sort or number of spaces in a gap or at an end, in how an
+  accent is encoded, or in the sort of dash (`-`, U+2010 to U+2015 and U+2212). So are two kinds that
+  differ only in case.
+- Any name that has only gaps and characters that aren't shown is refused as blank, except in a file
+  to withdraw.
 - The current rules apply to the whole history, so a new `includes` counts for past services too.
   A kind or a service that the ledger names has to stay in rules.csv. A rule with no limits is
   allowed for that, and is never due.

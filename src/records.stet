@@ -1,6 +1,7 @@
 // The records that the yard sends in, and their form as CSV.
 import csv
 import ./sheet { refusal }
+import ./spelling { refuse_blank }
 import ./units { GivenCount, GivenHours, Minute, Name, hours_text, minute_text }
 
 pub data Record { at: Minute, event: Event }
@@ -27,6 +28,16 @@ Record is Shown {
     }
 
     "{minute_text(@at)} {what}"
+  }
+}
+
+pub fn Event.refuse_blank_names(self) {
+  match self {
+    :reading(name, _) | :used(name, _, _) | :retire(name) => refuse_blank(name)
+    :new(part, other) | :remove(part, other) | :service(part, other) | :fit(part, other) => {
+      refuse_blank(part)
+      refuse_blank(other)
+    }
   }
 }
 

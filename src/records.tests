@@ -64,3 +64,9 @@ test "spaces around a name are dropped, even inside quotes" {
   expect parse("time,event,part\n1970-01-01 00:00,retire,\" W1 \"")[0].event == :retire("W1")
   expect problem("2027-01-05 08:00,fit,\" \",TC1,") == "line 2: this event needs a value under part"
 }
+
+test "a name of only direction marks and gaps is called blank too" {
+  name = each("\u{200e}", "\u{2028}", "\u{a0}\u{202a}")
+  expect problem("2027-01-05 08:00,fit,{name},TC1,") == "part: can't be blank, on line 2"
+  expect problem("2027-01-05 08:00,fit,W{name},TC1,").contains("can't hold control characters")
+}

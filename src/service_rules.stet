@@ -1,7 +1,7 @@
 // The yard's own service rules, as it writes them in rules.csv.
 import csv
 import ./sheet { refusal }
-import ./spelling { refuse_look_alikes }
+import ./spelling { refuse_blank, refuse_look_alikes }
 import ./units { GivenCount, GivenHours, Name }
 
 pub type HourLimit = GivenHours where it > 0, "must be more than 0"
@@ -167,6 +167,10 @@ pub fn parse(text: Str) -> Rules {
 
     includes = parse_names(row.includes)
       else fail refusal("line {line}: includes must be names with semicolons between them")
+    for name in [row.kind, row.service] + includes {
+      refuse_blank(name) catch e { fail refusal("line {line}: {e.message}") }
+    }
+
     word = row.place else "workshop"
     place = Place.from_name(word)
       else fail refusal("line {line}: place must be site or workshop, not \"{word}\"")

@@ -18,11 +18,20 @@ pub fn refuse_look_alikes(things: Str, names: [Name], ignore_case: Bool = false)
   }
 }
 
-// Leaves out what can't be seen, and has one way to write each gap and each accented letter.
+// Fails if there's nothing to see in this name. That isn't a rule of `Name`, since a ledger that
+// has such a name must still be read, for its records to be withdrawn.
+pub fn refuse_blank(name: Name) {
+  if units.shows_nothing(name) {
+    fail refusal("the name \"{spelled_out(name)}\" can't be blank")
+  }
+}
+
+// Leaves out what can't be seen, and has one way to write each gap, dash and accented letter.
 fn look_of(name: Name) -> Text {
   var visible = ""
   for char in name.chars {
-    if not unicode.is_default_ignorable(char) { visible.push_char(char) }
+    if unicode.is_default_ignorable(char) { continue }
+    visible.push_char(if char is '\u{2010}'..='\u{2015}' | '\u{2212}' { '-' } else { char })
   }
 
   unicode.words(unicode.nfc(visible)).join(" ")

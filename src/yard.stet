@@ -9,7 +9,7 @@ import ./records { Record }
 import ./replayed { has_services, restarts_rightly, shows }
 import ./service_rules { Rules }
 import ./sheet { Refusal, refusal }
-import ./spelling { refuse_look_alikes }
+import ./spelling { refuse_blank, refuse_look_alikes }
 import ./units { Hours, Minute, Name, hours_text, minute_text }
 
 pub type Yard {
@@ -144,6 +144,7 @@ fn Yard.apply(edit self, record: Record) {
     }
   }
 
+  record.event.refuse_blank_names()
   at = record.at
   match record.event {
     :reading(crane, hours) => @add_reading(crane, Reading { at, hours })
@@ -206,7 +207,10 @@ fn Yard.add_reading(edit self, crane: Name, reading: Reading) {
 }
 
 pub fn Yard.part_named(self, name: Name) -> read Part fails Refusal {
-  @parts.get(name) else fail refusal("there's no part named {name}")
+  @parts.get(name) else {
+    refuse_blank(name)
+    fail refusal("there's no part named {name}")
+  }
 }
 
 // Returns the names of the parts that haven't been retired, in order.
