@@ -58,6 +58,40 @@ pub fn record(folder: Path, batch: Batch, today: time.Date) -> Receipt {
       or (read_history failed io.Error { reason: :missing, .. } and saved == batch.added)
   }
 
+  // The receipt has just the records that left the ledger, in order of effect.
+  claim if succeeds {
+    every save(_, saved) returned _ {
+      every read_history(_) returned earlier {
+        every each: Record {
+          result.taken_out.has(each) == (earlier.has(each) and not saved.has(each))
+        }
+      }
+    }
+  }
+
+  claim if succeeds {
+    every i in 0..result.taken_out.size {
+      every j in i + 1..result.taken_out.size {
+        records.may_precede(result.taken_out[i], result.taken_out[j])
+      }
+    }
+  }
+
+  // Its two yards are those of the ledger that was read, and of the one that was saved.
+  claim if succeeds and result.before is some(was) {
+    any yard.replay(_, history, _) returned state {
+      identical(state, was)
+        and ((any read_history(_) returned earlier { earlier == history })
+          or (read_history failed io.Error { reason: :missing, .. } and history.is_empty()))
+    }
+  }
+
+  claim if succeeds {
+    any yard.replay(_, history, _) returned state {
+      identical(state, result.after) and any save(_, saved) returned _ { saved == history }
+    }
+  }
+
   _lock = io.lock("{folder}/")
   rules = read_rules(folder)
   earlier = read_history(folder) catch io.Error { reason: :missing, .. } { Set<Record>() }
