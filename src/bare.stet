@@ -106,7 +106,6 @@ fn intervals_on(crane: Name, gauge: Meter, spans: [Span]) -> List<Interval> {
 
   var found = List<Interval>(), next = 0
   for i in 1..gauge.readings.size {
-    invariant 0 <= next <= spans.size
     invariant every k in 0..next { not spans[k].ends_after(gauge.readings[i - 1].at) }
     invariant every each: Interval {
       found.has(each)
