@@ -114,3 +114,15 @@ code=0
 "$PROGRAM" record hires.csv 2> err || code=$?
 [ "$code" = 2 ]
 grep -q 'hires.csv: line 300002: ' err
+
+# Withdrawing every move lists them all, and leaves each crane's ten years bare.
+grep -E '^time,|,(fit|remove),' ledger.csv > moves.csv
+"$PROGRAM" record --withdraw moves.csv > out
+[ "$(grep -cE '^  20.* (fit|remove) M' out)" = $((57 * 3000)) ]
+[ "$(grep -c -- '-26880  *0$' out)" = 3000 ]
+[ "$(grep -c '^  TC[0-9]*: 26880 between 2010-01-01 18:00 and 2020-01-01 18:00$' out)" = 60 ]
+
+# Those intervals aren't new to the next batch.
+printf 'time,event,crane,hours\n2020-01-02 18:00,reading,TC7,26928\n' > next.csv
+"$PROGRAM" record next.csv > out
+[ "$(grep '^  TC' out)" = '  TC7: 48 between 2020-01-01 18:00 and 2020-01-02 18:00' ]
