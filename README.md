@@ -198,23 +198,24 @@ isn't noticed.**
 
 A reading is refused if it gains more than 24 hours for each date from the reading before to its own,
 both included. So 30 November to 2 December allows 72. A ledger that has such a reading is refused
-until it's withdrawn. **A wrong reading within that allowance isn't noticed,** and nor is a wrong
-first reading.
+until it's withdrawn. **A wrong reading within that allowance isn't noticed.**
 
 ## What's proved
 
 The proofs start from the rules and records as they were read. They end at the clocks, the list of
-work, a kit's verdict and a plan, before those are printed. That each command hands the proved code
-today's date, and the yard that it loaded, is only tested.
+work, a kit's verdict, a plan and the two lists of `record`, before those are printed. That each
+command hands the proved code today's date, and the yards that it loaded, is only tested.
 
 Where a rule speaks of the hours that a part *really* worked, it supposes that the records are true
 and complete, and that the meters counted all the work.
 
-**From records to each part's history** (src/yard.stet, src/replayed.stet)
+**From records to each part's history** (src/yard.stet, src/replayed.stet, src/meter.stet)
 - Records take effect in order of time, and within a minute in the order that NOTES.md gives.
 - If the records are accepted, the yard has each of their readings, parts, moves, outside uses and
   retirements, once, and no others. None of them is dated after today.
 - A part is never on two cranes at once.
+- No meter gains more than 24 hours for each date from one reading to the next. A meter takes any
+  later reading that's no lower, and that gained no more hours than have passed.
 - Each clock dates from the latest service that is that one, or includes it at any depth. If there
   has been none, it dates from when the part was new. Nothing else restarts it.
 
@@ -267,11 +268,16 @@ and complete, and that the meters counted all the work.
 - Each job is a site service of a part in the kit, and falls on the first day or on a visit.
 - Unless it's refused, `plan` passes with no jobs exactly when `check` passes.
 
-**The ledger** (src/ledger.stet, src/main.stet)
+**The ledger** (src/ledger.stet, src/bare.stet, src/main.stet)
 - Only `record` changes a file. It saves at most once, and doesn't succeed without saving.
 - What it saves has been accepted as a whole, under the rules that it read. It's the records that it
   read from the ledger, less those withdrawn, plus those added. No row that was read from a batch's
   files is left out of the batch.
+- The records that it lists as taken out are exactly those that it read from the ledger and didn't
+  save, in the order they took effect.
+- The intervals that it finds newly bare are exactly those that are bare in the yard that it saved,
+  and weren't in the yard before, if there was one. That there's none just when the ledger was
+  refused is only tested, as is adding the intervals up for each crane.
 - A yard is loaded from the rules and all the records that were read. An error in reading the ledger
   is never taken for its end. **But a ledger that has lost whole rows, as in a failed copy, can be
   accepted without a warning,** and `record` starts a new ledger if there's none.
@@ -281,8 +287,11 @@ and complete, and that the meters counted all the work.
 The whole ledger is checked for impossible records each time that it's read, and before each save.
 rules.csv is checked for services that are unknown or include themselves, and for a site service
 that includes a workshop one. Both are checked for two names that look the same, such as `W1` with
-and without a no-break space after it, but not for look-alike letters from different alphabets. Each
-file to add is checked for a repeated `used` record, and it's proved that no batch skips that check.
+and without a no-break space after it, or `W-1` with another sort of dash, but not for look-alike
+letters from different alphabets. Both are checked for a name that has only gaps and characters that
+aren't shown. A ledger that's refused for a part's or a crane's name is mended by withdrawing those
+records. Each file to add is checked for a repeated `used` record, and it's proved that no batch
+skips that check.
 
 ## What's only tested
 
@@ -294,7 +303,10 @@ file to add is checked for a repeated `used` record, and it's proved that no bat
   separate model on generated, shuffled and repeated records.
 - The printed text, the exit codes, today's date, and that no job is listed twice. Every line of
   `show`, `due` and `check` is compared with the model's, on generated yards of two parts and two
-  cranes. The hours that `record` says it credited are tested on examples.
+  cranes. The two lists that `record` prints are compared with a model's on generated batches, and
+  the hours that it says it credited are tested on examples.
+- That hours with a third digit after the point are refused everywhere, and that a ledger that's
+  refused for a reading or a name can be mended.
 - That a plan's visits are as late as they can be, that it has no job that could wait or that
   another includes, and the order of its jobs. What `plan` prints is compared with a model's on
   generated kits of up to three parts, with `--weekdays` and without, and each printed plan is lived
