@@ -18,8 +18,8 @@ const swap = header + """
 const rival = header + "2026-02-09 08:00,fit,W2,TC2,,,,"
 const late_reading = header + "2026-02-10 08:00,reading,,TC1,5130,,,"
 
-fn on_june_1(arguments: Str) -> Text { "--today 2026-06-01 {arguments}" }
-fn craneclock(arguments: Str) -> CommandResult { run_command(on_june_1(arguments)) }
+fn dated(today: Str, arguments: Str) -> Text { "--today {today} {arguments}" }
+fn run_on(today: Str, arguments: Str) -> CommandResult { run_command(dated(today, arguments)) }
 fn printed(text: Str) -> CommandResult { CommandResult { stdout: "{text}\n" } }
 
 fn refused_with(message: Str) -> CommandResult {
@@ -34,7 +34,7 @@ fn with_yard(scene: fn()) {
     write_file("swap.csv", swap)
     write_file("rival.csv", rival)
     write_file("late.csv", late_reading)
-    expect craneclock("record opening.csv").exit_code == 0
+    expect run_on("2026-06-01", "record opening.csv").exit_code == 0
     scene()
   })
 }
@@ -52,7 +52,7 @@ fn with_ledger(rules: Str, rows: Str, scene: fn()) {
 
 test "each run credits the new hours, and a late reading corrects them" with scenarios {
   with_yard(() => {
-    expect craneclock("record swap.csv") == printed("""
+    expect run_on("2026-06-01", "record swap.csv") == printed("""
       Records: 3 added, 0 already known, 0 withdrawn.
 
       PART  HOURS CREDITED  HOURS SINCE NEW
@@ -60,7 +60,7 @@ test "each run credits the new hours, and a late reading corrects them" with sce
       W1               +80              180
       W2               +80               80
       """)
-    expect craneclock("record late.csv") == printed("""
+    expect run_on("2026-06-01", "record late.csv") == printed("""
       Records: 1 added, 0 already known, 0 withdrawn.
 
       PART  HOURS CREDITED  HOURS SINCE NEW
@@ -73,7 +73,7 @@ test "each run credits the new hours, and a late reading corrects them" with sce
 test "records that are sent twice count once" with scenarios {
   with_yard(() => {
     before = read_file("ledger.csv")
-    expect craneclock("record opening.csv opening.csv")
+    expect run_on("2026-06-01", "record opening.csv opening.csv")
       == printed("Records: 0 added, 8 already known, 0 withdrawn.")
     expect read_file("ledger.csv") == before
   })
@@ -91,19 +91,19 @@ fn repeated_use(file: Str, line: Int) -> CommandResult {
 test "two hires with the same row aren't credited as one" with scenarios {
   with_ledger(rope_rule, new_rope, () => {
     write_file("hire.csv", header + hire + hire)
-    expect run_command("--today 2026-12-01 record hire.csv") == repeated_use("hire.csv", 3)
+    expect run_on("2026-12-01", "record hire.csv") == repeated_use("hire.csv", 3)
     expect read_file("ledger.csv") == header + new_rope
   })
 }
 
 test "a use that's twice in the ledger or in a file to withdraw counts once" with scenarios {
   with_ledger(rope_rule, new_rope + hire + hire, () => {
-    expect run_command("--today 2026-12-01 show").stdout.contains(" 100/200 ")
+    expect run_on("2026-12-01", "show").stdout.contains(" 100/200 ")
     write_file("wrong.csv", header + hire + hire)
     write_file("right.csv", header + hire + "2026-11-01 08:01,used,R1,,100,1,,")
-    expect run_command("--today 2026-12-01 record --withdraw wrong.csv right.csv right.csv").stdout
+    expect run_on("2026-12-01", "record --withdraw wrong.csv right.csv right.csv").stdout
       .starts_with("Records: 2 added, 0 already known, 1 withdrawn.")
-    expect run_command("--today 2026-12-01 due").stdout.contains(" 200/200 ")
+    expect run_on("2026-12-01", "due").stdout.contains(" 200/200 ")
   })
 }
 
@@ -112,7 +112,7 @@ test "uses of one minute that differ in their part or amounts all count" with sc
     others =
       ["R2,,100,1", "R1,,100,2", "R1,,100.01,1"].map(use => "2026-11-01 08:00,used,{use},,\n")
     write_file("hires.csv", header + hire + others.join(""))
-    expect run_command("--today 2026-12-01 record hires.csv").stdout.starts_with("Records: 4 added")
+    expect run_on("2026-12-01", "record hires.csv").stdout.starts_with("Records: 4 added")
   })
 }
 
@@ -163,12 +163,12 @@ test "a batch credits every use in each of its files, or else is refused at the 
     }
 
     names = List.filled_by(files.size, number => "{number}.csv").join(" ")
-    outcome = run_command("--today 2026-12-01 record {names}")
+    outcome = run_on("2026-12-01", "record {names}")
     if lost.first() is some(complaint) {
       expect outcome == complaint and read_file("ledger.csv") == header + new_rope + hire
     } else {
       expect outcome.exit_code == 0
-      shown = run_command("--today 2026-12-01 show").stdout.words().list().join(" ")
+      shown = run_on("2026-12-01", "show").stdout.words().list().join(" ")
       expect shown.contains(" {hires.keys().sum(job => job.hours())}/200 {hires.size} ")
     }
   })
@@ -184,9 +184,9 @@ test "every file of a batch is added, or withdrawn" (count: FileCount) with scen
       write_file(name, header + "2026-03-01 08:{index.zero_pad(2)},used,W2,,10,0,,")
     }
 
-    expect craneclock("record {names.join(" ")}").exit_code == 0
-    expect craneclock("show W2").stdout.contains(" {count * 10}/250 ")
-    expect craneclock("record --withdraw {names.join(" --withdraw ")}").exit_code == 0
+    expect run_on("2026-06-01", "record {names.join(" ")}").exit_code == 0
+    expect run_on("2026-06-01", "show W2").stdout.contains(" {count * 10}/250 ")
+    expect run_on("2026-06-01", "record --withdraw {names.join(" --withdraw ")}").exit_code == 0
     expect read_file("ledger.csv") == before
   })
 }
@@ -194,7 +194,7 @@ test "every file of a batch is added, or withdrawn" (count: FileCount) with scen
 test "one impossible record keeps the whole batch out" with scenarios {
   with_yard(() => {
     before = read_file("ledger.csv")
-    expect craneclock("record swap.csv rival.csv")
+    expect run_on("2026-06-01", "record swap.csv rival.csv")
       == refused_with("2026-02-10 08:00 fit W2 to TC1: the part is on TC2, since 2026-02-09 08:00")
     expect read_file("ledger.csv") == before
   })
@@ -202,22 +202,24 @@ test "one impossible record keeps the whole batch out" with scenarios {
 
 test "a wrong record is withdrawn and replaced in one step" with scenarios {
   with_yard(() => {
-    expect craneclock("record rival.csv").exit_code == 0
-    expect craneclock("record swap.csv --withdraw rival.csv").stdout
+    expect run_on("2026-06-01", "record rival.csv").exit_code == 0
+    expect run_on("2026-06-01", "record swap.csv --withdraw rival.csv").stdout
       .starts_with("Records: 3 added, 0 already known, 1 withdrawn.")
-    expect craneclock("record --withdraw rival.csv") == refused_with(
+    expect run_on("2026-06-01", "record --withdraw rival.csv") == refused_with(
       "2026-02-09 08:00 fit W2 to TC2: that isn't in the ledger, so it can't be withdrawn"
     )
-    expect craneclock("record --withdraw opening.csv").exit_code == 2  // The swap needs those.
+
+    // The swap needs those.
+    expect run_on("2026-06-01", "record --withdraw opening.csv").exit_code == 2
   })
 }
 
 test "a ledger that no longer replays can be mended by a withdrawal" with scenarios {
   with_yard(() => {
     write_file("ahead.csv", header + "2062-01-01 08:00,service,W1,,,,,oil")
-    expect run_command("--today 2062-01-01 record ahead.csv").exit_code == 0
-    expect craneclock("record late.csv").exit_code == 2
-    expect craneclock("record --withdraw ahead.csv") == printed("""
+    expect run_on("2062-01-01", "record ahead.csv").exit_code == 0
+    expect run_on("2026-06-01", "record late.csv").exit_code == 2
+    expect run_on("2026-06-01", "record --withdraw ahead.csv") == printed("""
       Records: 0 added, 0 already known, 1 withdrawn.
 
       Taken out of the ledger:
@@ -228,13 +230,14 @@ test "a ledger that no longer replays can be mended by a withdrawal" with scenar
 
 test "a file that can't be read is named, and a damaged ledger is left alone" with scenarios {
   with_yard(() => {
-    expect craneclock("record") == refused_with("name a file of records")
-    expect craneclock("record x.csv") == refused_with("x.csv: no such file or folder")
+    expect run_on("2026-06-01", "record") == refused_with("name a file of records")
+    expect run_on("2026-06-01", "record x.csv") == refused_with("x.csv: no such file or folder")
     write_file("bad.csv", header + "2026-03-01 08:00,fit,W2,,,,,")
-    expect craneclock("record bad.csv")
+    expect run_on("2026-06-01", "record bad.csv")
       == refused_with("bad.csv: line 2: this event needs a value under crane")
     write_file("ledger.csv", "")
-    expect craneclock("record opening.csv") == refused_with("ledger.csv: there's no header row")
+    expect run_on("2026-06-01", "record opening.csv")
+      == refused_with("ledger.csv: there's no header row")
     expect read_file("ledger.csv") == ""
   })
 }
@@ -247,7 +250,7 @@ test "a ledger that isn't UTF-8 is refused, even by a batch that could start a n
     resaved =
       concat([samples.opening.bytes, "2026-03-01 08:00,new,W".bytes, [0xe9], ",,,,winch,".bytes])
     write_file("ledger.csv", resaved)
-    outcome = craneclock(command)
+    outcome = run_on("2026-06-01", command)
     expect outcome.exit_code == 2 and outcome.stderr.starts_with("craneclock: ./ledger.csv: ")
     expect scenarios.read_file_bytes("ledger.csv") == resaved
   })
@@ -263,8 +266,8 @@ test "show prints each clock, and marks hours that await a reading" with scenari
         2026-01-02 08:00,retire,M2,,,,,
         """,
     )
-    expect craneclock("record more.csv").exit_code == 0
-    expect craneclock("show") == printed("""
+    expect run_on("2026-06-01", "record more.csv").exit_code == 0
+    expect run_on("2026-06-01", "show") == printed("""
       PART  KIND   WHERE  SERVICE   HOURS      ASSEMBLIES  SINCE       DUE ON      STATUS
       M1    mast   TC1    bolts     100+       1/2         2026-01-01  2027-01-01  -
       W1    winch  TC1    oil       100+/250   1           2026-01-01  2026-07-01  -
@@ -275,16 +278,16 @@ test "show prints each clock, and marks hours that await a reading" with scenari
       + Hours aren't counted beyond a crane's last reading:
         TC1 was last read at 2026-02-01 08:00
       """)
-    expect craneclock("show M2").stdout.contains("M2    mast  retired")
-    expect craneclock("show W1 W9") == refused_with("there's no part named W9")
+    expect run_on("2026-06-01", "show M2").stdout.contains("M2    mast  retired")
+    expect run_on("2026-06-01", "show W1 W9") == refused_with("there's no part named W9")
   })
 }
 
 test "due lists what's due, then what's coming, with the limits that cause it" with scenarios {
   with_yard(() => {
     write_file("more.csv", header + "2026-01-01 08:00,used,W2,,250,1,,")
-    expect craneclock("record more.csv").exit_code == 0
-    expect craneclock("due") == printed("""
+    expect run_on("2026-06-01", "record more.csv").exit_code == 0
+    expect run_on("2026-06-01", "due") == printed("""
       1 due, 2 may be due, and 1 coming due by 2026-07-01 or within 50 hours or 1 assembly.
 
       PART  KIND   WHERE  SERVICE   HOURS      ASSEMBLIES  SINCE       DUE ON      STATUS
@@ -296,7 +299,7 @@ test "due lists what's due, then what's coming, with the limits that cause it" w
       + Hours aren't counted beyond a crane's last reading:
         TC1 was last read at 2026-02-01 08:00
       """)
-    expect craneclock("due --daily 1") == printed("""
+    expect run_on("2026-06-01", "due --daily 1") == printed("""
       1 due, and 2 coming due by 2026-07-01 or within 50 hours or 1 assembly.
 
       PART  KIND   WHERE  SERVICE  HOURS     ASSEMBLIES  SINCE       DUE ON      STATUS
@@ -307,9 +310,10 @@ test "due lists what's due, then what's coming, with the limits that cause it" w
       + Hours aren't counted beyond a crane's last reading:
         TC1 was last read at 2026-02-01 08:00
       """)
-    expect craneclock("due --days 0 --hours 150 --assemblies 0 --daily 1").stdout
+    expect run_on("2026-06-01", "due --days 0 --hours 150 --assemblies 0 --daily 1").stdout
       .contains("soon: hours\n")
-    expect craneclock("due --days 9999999") == refused_with("--days goes beyond the year 9999")
+    expect run_on("2026-06-01", "due --days 9999999")
+      == refused_with("--days goes beyond the year 9999")
   })
 }
 
@@ -319,13 +323,14 @@ test "an empty list still warns of old readings, and leaves out retired parts" w
       "more.csv",
       header + "2026-01-01 08:00,used,W2,,250,1,,\n2026-01-02 08:00,retire,W2,,,,,",
     )
-    expect craneclock("record more.csv").exit_code == 0
-    expect craneclock("due --days 29 --hours 149.99 --assemblies 0 --daily 1") == printed("""
-      0 due, and 0 coming due by 2026-06-30 or within 149.99 hours or 0 assemblies.
+    expect run_on("2026-06-01", "record more.csv").exit_code == 0
+    expect run_on("2026-06-01", "due --days 29 --hours 149.99 --assemblies 0 --daily 1")
+      == printed("""
+        0 due, and 0 coming due by 2026-06-30 or within 149.99 hours or 0 assemblies.
 
-      + Hours aren't counted beyond a crane's last reading:
-        TC1 was last read at 2026-02-01 08:00
-      """)
+        + Hours aren't counted beyond a crane's last reading:
+          TC1 was last read at 2026-02-01 08:00
+        """)
   })
 }
 
@@ -343,8 +348,8 @@ const unread_rope = """
 test "a part on an unread crane is listed once 12 hours a day would reach its limit"
     with scenarios {
   with_ledger(rope_rule, unread_rope, () => {
-    expect run_command("--today 2026-12-01 due").stdout.contains(" may be due: hours\n")
-    expect run_command("--today 2026-10-20 due") == printed("""
+    expect run_on("2026-12-01", "due").stdout.contains(" may be due: hours\n")
+    expect run_on("2026-10-20", "due") == printed("""
       0 due, 1 may be due, and 0 coming due by 2026-11-19 or within 50 hours or 1 assembly.
 
       PART  KIND  WHERE  SERVICE  HOURS    ASSEMBLIES  SINCE       DUE ON      STATUS
@@ -353,7 +358,7 @@ test "a part on an unread crane is listed once 12 hours a day would reach its li
       + Hours aren't counted beyond a crane's last reading:
         TC1 was last read at 2026-10-09 17:00
       """)
-    expect run_command("--today 2026-10-19 due") == printed("""
+    expect run_on("2026-10-19", "due") == printed("""
       0 due, and 0 coming due by 2026-11-18 or within 50 hours or 1 assembly.
 
       + Hours aren't counted beyond a crane's last reading:
@@ -369,7 +374,7 @@ test "the unread days of every crane that a part waits for are added up" with sc
     2026-10-14 07:00,fit,R1,TC2,,,,
     """
   with_ledger(rope_rule, unread_rope + moves, () => {
-    expect run_command("--today 2026-10-17 due --daily 11.5 --hours 150") == printed("""
+    expect run_on("2026-10-17", "due --daily 11.5 --hours 150") == printed("""
       0 due, 1 may be due, and 0 coming due by 2026-11-16 or within 150 hours or 1 assembly.
 
       PART  KIND  WHERE  SERVICE  HOURS    ASSEMBLIES  SINCE       DUE ON      STATUS
@@ -379,15 +384,14 @@ test "the unread days of every crane that a part waits for are added up" with sc
         TC1 was last read at 2026-10-09 17:00
         TC2 was last read at 2026-10-14 07:00
       """)
-    expect run_command("--today 2026-10-17 due --daily 11 --hours 150").stdout
-      .contains(" soon: hours\n")
+    expect run_on("2026-10-17", "due --daily 11 --hours 150").stdout.contains(" soon: hours\n")
   })
 }
 
 test "--daily is from 0 to 24 with two decimals, and only due takes it" with scenarios {
   with_ledger(rope_rule, unread_rope, () => {
     for hours in ["0", "0.01", "23.99", "24"] {
-      expect run_command("--today 2026-10-20 due --daily {hours}").exit_code == 0
+      expect run_on("2026-10-20", "due --daily {hours}").exit_code == 0
     }
 
     for arguments in [
@@ -398,7 +402,7 @@ test "--daily is from 0 to 24 with two decimals, and only due takes it" with sce
       "show --daily 8",
       "check R1 --until 2026-10-21 --hours 1 --daily 8",
     ] {
-      outcome = run_command("--today 2026-10-20 {arguments}")
+      outcome = run_on("2026-10-20", arguments)
       expect outcome.exit_code == 2 and outcome.stdout == "" and outcome.stderr.contains("--daily")
     }
   })
@@ -406,13 +410,13 @@ test "--daily is from 0 to 24 with two decimals, and only due takes it" with sce
 
 test "a folder with no ledger doesn't pass for a yard with nothing due" with scenarios {
   scenarios.run(main, autostart: false, files: [("rules.csv", samples.rules_csv)], () => {
-    expect craneclock("due") == refused_with("./ledger.csv: no such file or folder")
+    expect run_on("2026-06-01", "due") == refused_with("./ledger.csv: no such file or folder")
   })
 }
 
 test "check exits with 0 for a kit that lasts, and 1 for one that may not" with scenarios {
   with_yard(() => {
-    expect craneclock("check W2 --until 2026-06-30 --hours 250") == printed("""
+    expect run_on("2026-06-01", "check W2 --until 2026-06-30 --hours 250") == printed("""
       The kit passes. The rental is for 250 hours and 1 assembly, until 2026-06-30.
 
       PART  KIND   WHERE  SERVICE   HOURS   ASSEMBLIES  SINCE       DUE ON      STATUS
@@ -421,8 +425,8 @@ test "check exits with 0 for a kit that lasts, and 1 for one that may not" with 
       """)
 
     write_file("more.csv", header + "2026-02-10 08:00,remove,W1,TC1,,,,")
-    expect craneclock("record more.csv").exit_code == 0
-    failed = craneclock("check W1 M1 --until 2026-07-01 --hours 151 --assemblies 2")
+    expect run_on("2026-06-01", "record more.csv").exit_code == 0
+    failed = run_on("2026-06-01", "check W1 M1 --until 2026-07-01 --hours 151 --assemblies 2")
     expect failed.exit_code == 1
     expect failed.stdout == """
       The kit fails on W1, M1. The rental is for 151 hours and 2 assemblies, until 2026-07-01.
@@ -441,12 +445,12 @@ test "check exits with 0 for a kit that lasts, and 1 for one that may not" with 
 
 test "a kit or a rental that makes no sense gets no verdict" with scenarios {
   with_yard(() => {
-    expect craneclock("check W2 W9 --until 2026-06-30 --hours 1")
+    expect run_on("2026-06-01", "check W2 W9 --until 2026-06-30 --hours 1")
       == refused_with("there's no part named W9")
-    expect craneclock("check W2 --until 2026-05-31 --hours 1")
+    expect run_on("2026-06-01", "check W2 --until 2026-05-31 --hours 1")
       == refused_with("--until is before today, 2026-06-01")
     for arguments in ["--hours 1", "W2 W2 --hours 1", "W2 --hours=-1", "W2"] {
-      outcome = craneclock("check --until 2026-06-30 {arguments}")
+      outcome = run_on("2026-06-01", "check --until 2026-06-30 {arguments}")
       expect outcome.exit_code == 2 and outcome.stdout == ""
     }
   })
@@ -456,14 +460,15 @@ test "due and check look ahead by just the number of assemblies that's given" wi
   with_yard(() => {
     write_file("rules.csv", "kind,service,assemblies\nwinch,pins,\nmast,bolts,4\n")
     write_file("more.csv", header + "2026-02-10 08:00,remove,M1,TC1,,,,")
-    expect craneclock("record more.csv").exit_code == 0
+    expect run_on("2026-06-01", "record more.csv").exit_code == 0
 
     // M1 has had one assembly of its four, and the winches have no limits.
     for count in 0..=5 {
-      expect craneclock("due --assemblies {count}").stdout
+      expect run_on("2026-06-01", "due --assemblies {count}").stdout
         .starts_with("0 due, and {if count >= 3 { 1 } else { 0 }} coming due")
-      expect craneclock(
-        "check M1 W2 --until 2099-01-01 --hours 9999 --assemblies {count}"
+      expect run_on(
+        "2026-06-01",
+        "check M1 W2 --until 2099-01-01 --hours 9999 --assemblies {count}",
       ).exit_code == if count <= 3 { 0 } else { 1 }
     }
   })
@@ -471,9 +476,9 @@ test "due and check look ahead by just the number of assemblies that's given" wi
 
 test "a rental may end today" with scenarios {
   with_yard(() => {
-    expect craneclock("check W2 --until 2026-06-01 --hours 8").stdout
+    expect run_on("2026-06-01", "check W2 --until 2026-06-01 --hours 8").stdout
       .starts_with("The kit passes. The rental is for 8 hours and 1 assembly, until 2026-06-01.")
-    expect run_command("--today 2026-07-01 check W2 --until 2026-07-01 --hours 0").exit_code == 1
+    expect run_on("2026-07-01", "check W2 --until 2026-07-01 --hours 0").exit_code == 1
   })
 }
 
@@ -483,8 +488,8 @@ test "a retired part fails a kit, is never due, and keeps its name" with scenari
       "more.csv",
       header + "2026-01-01 08:00,used,W2,,250,1,,\n2026-01-02 08:00,retire,W2,,,,,",
     )
-    expect craneclock("record more.csv").exit_code == 0
-    expect craneclock("check W2 --until 2026-06-01 --hours 0") == CommandResult {
+    expect run_on("2026-06-01", "record more.csv").exit_code == 0
+    expect run_on("2026-06-01", "check W2 --until 2026-06-01 --hours 0") == CommandResult {
       exit_code: 1,
       stdout: """
         The kit fails on W2. The rental is for 0 hours and 1 assembly, until 2026-06-01.
@@ -496,10 +501,10 @@ test "a retired part fails a kit, is never due, and keeps its name" with scenari
         """,
     }
 
-    expect not craneclock("show W2").stdout.contains("due")
+    expect not run_on("2026-06-01", "show W2").stdout.contains("due")
 
     write_file("again.csv", header + "2026-03-01 08:00,new,W2,,,,winch,")
-    expect craneclock("record again.csv")
+    expect run_on("2026-06-01", "record again.csv")
       == refused_with("2026-03-01 08:00 new winch W2: W2 was already new at 2026-01-01 08:00")
   })
 }
@@ -537,8 +542,6 @@ const crane_parts = """
 const site_rope_rule = "rope,inspect,200,3,,,site\n"
 const spare_rope = "2026-11-30 08:00,new,R2,,,,rope,\n"
 
-fn on_december_1(arguments: Str) -> CommandResult { run_command("--today 2026-12-01 {arguments}") }
-
 // Runs a scene in a yard whose rules have a place.
 fn with_places(rules: Str, rows: Str, scene: fn()) {
   with_ledger("", rows, () => {
@@ -550,7 +553,7 @@ fn with_places(rules: Str, rows: Str, scene: fn()) {
 
 test "a kit that fails a check passes with site visits" with scenarios {
   with_places(placed_rules, yard_parts, () => {
-    expect on_december_1("check M1 W2 R2 --until 2027-12-10 --hours 1400") == CommandResult {
+    expect run_on("2026-12-01", "check M1 W2 R2 --until 2027-12-10 --hours 1400") == CommandResult {
       exit_code: 1,
       stdout: """
         The kit fails on M1, W2, R2. The rental is for 1400 hours and 1 assembly, until 2027-12-10.
@@ -565,7 +568,7 @@ test "a kit that fails a check passes with site visits" with scenarios {
         """,
     }
 
-    expect on_december_1("plan M1 W2 R2 --from 2027-01-11 --until 2027-12-10 --hours 1400")
+    expect run_on("2026-12-01", "plan M1 W2 R2 --from 2027-01-11 --until 2027-12-10 --hours 1400")
       == printed("""
         The kit passes with 7 site visits. The rental is for 1400 hours and 1 assembly, from 2027-01-11 until 2027-12-10.
 
@@ -598,7 +601,7 @@ test "a kit that fails a check passes with site visits" with scenarios {
 
 test "a plan starts today, and may use up a limit exactly" with scenarios {
   with_places(site_rope_rule, spare_rope, () => {
-    expect on_december_1("plan R2 --until 2027-01-19 --hours 400") == printed("""
+    expect run_on("2026-12-01", "plan R2 --until 2027-01-19 --hours 400") == printed("""
       The kit passes with 1 site visit. The rental is for 400 hours and 1 assembly, from 2026-12-01 until 2027-01-19.
 
       PART  KIND  WHERE  SERVICE  HOURS  ASSEMBLIES  SINCE       DUE ON      STATUS
@@ -618,50 +621,53 @@ test "a planned job restarts the services that it includes, and stands in for th
     jib,pins,,12,,,
     """
   with_places(rules, "2026-11-30 08:00,new,W3,,,,winch,", () => {
-    expect on_december_1("plan W3 --from 2026-12-31 --until 2027-04-28 --hours 0") == printed("""
-      The kit passes with 4 site visits. The rental is for 0 hours and 1 assembly, from 2026-12-31 until 2027-04-28.
+    expect run_on("2026-12-01", "plan W3 --from 2026-12-31 --until 2027-04-28 --hours 0")
+      == printed("""
+        The kit passes with 4 site visits. The rental is for 0 hours and 1 assembly, from 2026-12-31 until 2027-04-28.
 
-      PART  KIND   WHERE  SERVICE  HOURS  ASSEMBLIES  SINCE       DUE ON      STATUS
-      W3    winch  yard   grease   0      0           2026-11-30  2026-12-30  planned
-      W3    winch  yard   oil      0      0           2026-11-30  2027-01-30  planned
-      W3    winch  yard   brakes   0      0           2026-11-30  2027-03-30  planned
+        PART  KIND   WHERE  SERVICE  HOURS  ASSEMBLIES  SINCE       DUE ON      STATUS
+        W3    winch  yard   grease   0      0           2026-11-30  2026-12-30  planned
+        W3    winch  yard   oil      0      0           2026-11-30  2027-01-30  planned
+        W3    winch  yard   brakes   0      0           2026-11-30  2027-03-30  planned
 
-      DATE        WHERE  RENTAL HOURS  PART  SERVICE
-      2026-12-31  yard   0             W3    oil
-      2027-01-31  site   0             W3    grease
-      2027-02-28  site   0             W3    oil
-      2027-03-28  site   0             W3    brakes
-      2027-04-28  site   0             W3    grease
+        DATE        WHERE  RENTAL HOURS  PART  SERVICE
+        2026-12-31  yard   0             W3    oil
+        2027-01-31  site   0             W3    grease
+        2027-02-28  site   0             W3    oil
+        2027-03-28  site   0             W3    brakes
+        2027-04-28  site   0             W3    grease
 
-      No part is of these kinds in rules.csv: jib
-      """)
+        No part is of these kinds in rules.csv: jib
+        """)
   })
 }
 
 test "a job in the yard settles a missing reading, and isn't a visit" with scenarios {
   with_places(placed_rules, yard_parts + crane_parts, () => {
-    expect on_december_1("plan R1 M1 --until 2026-12-20 --hours 100 --assemblies 2") == printed("""
-      The kit passes with 0 site visits. The rental is for 100 hours and 2 assemblies, from 2026-12-01 until 2026-12-20.
+    expect run_on("2026-12-01", "plan R1 M1 --until 2026-12-20 --hours 100 --assemblies 2")
+      == printed("""
+        The kit passes with 0 site visits. The rental is for 100 hours and 2 assemblies, from 2026-12-01 until 2026-12-20.
 
-      PART  KIND  WHERE  SERVICE  HOURS    ASSEMBLIES  SINCE       DUE ON      STATUS
-      R1    rope  yard   inspect  56+/200  1           2026-10-30  2027-01-30  planned
-      M1    mast  yard   bolts    615.5    3/4         2026-03-02  2027-03-02  planned
-      M1    mast  yard   welds    615.5    3/12        2026-03-02  2030-03-02  lasts
+        PART  KIND  WHERE  SERVICE  HOURS    ASSEMBLIES  SINCE       DUE ON      STATUS
+        R1    rope  yard   inspect  56+/200  1           2026-10-30  2027-01-30  planned
+        M1    mast  yard   bolts    615.5    3/4         2026-03-02  2027-03-02  planned
+        M1    mast  yard   welds    615.5    3/12        2026-03-02  2030-03-02  lasts
 
-      + Hours aren't counted beyond a crane's last reading:
-        TC1 was last read at 2026-11-09 17:00
+        + Hours aren't counted beyond a crane's last reading:
+          TC1 was last read at 2026-11-09 17:00
 
-      DATE        WHERE  RENTAL HOURS  PART  SERVICE
-      2026-12-01  yard   0             R1    inspect
-      2026-12-01  yard   0             M1    bolts
-      """)
+        DATE        WHERE  RENTAL HOURS  PART  SERVICE
+        2026-12-01  yard   0             R1    inspect
+        2026-12-01  yard   0             M1    bolts
+        """)
   })
 }
 
 test "a plan fails on a workshop service, a whole limit or a part on a crane" with scenarios {
   with_places(placed_rules, yard_parts + crane_parts, () => {
-    expect on_december_1(
-      "plan R2 W2 M1 W1 --from 2027-01-11 --until 2027-12-10 --hours 1914.51 --assemblies 5"
+    expect run_on(
+      "2026-12-01",
+      "plan R2 W2 M1 W1 --from 2027-01-11 --until 2027-12-10 --hours 1914.51 --assemblies 5",
     )
       == CommandResult {
         exit_code: 1,
@@ -690,7 +696,7 @@ test "a site service that includes a workshop one gets no plan" with scenarios {
     "winch,oil,250,6,,,\nwinch,brakes,500,12,,oil,site",
     "2026-09-01 08:00,new,W2,,,,winch,",
     () => {
-      expect on_december_1("plan W2 --until 2026-12-20 --hours 100") == refused_with(
+      expect run_on("2026-12-01", "plan W2 --until 2026-12-20 --hours 100") == refused_with(
         "rules.csv: brakes for winch is done on site, but includes oil, which isn't"
       )
     },
@@ -699,14 +705,14 @@ test "a site service that includes a workshop one gets no plan" with scenarios {
 
 test "a kit or a rental that makes no sense gets no plan" with scenarios {
   with_places(site_rope_rule, spare_rope, () => {
-    expect on_december_1("plan R2 --from 2026-12-11 --until 2026-12-20 --hours 240.01")
+    expect run_on("2026-12-01", "plan R2 --from 2026-12-11 --until 2026-12-20 --hours 240.01")
       == refused_with("--hours averages more than 24 hours a day over 10 days")
-    expect on_december_1("plan R2 R9 --until 2026-12-20 --hours 1")
+    expect run_on("2026-12-01", "plan R2 R9 --until 2026-12-20 --hours 1")
       == refused_with("there's no part named R9")
-    expect on_december_1("plan R2 --from 2026-11-30 --until 2026-12-20 --hours 1")
+    expect run_on("2026-12-01", "plan R2 --from 2026-11-30 --until 2026-12-20 --hours 1")
       == refused_with("--from is before today, 2026-12-01")
     for arguments in ["--hours 1", "R2 R2 --hours 1", "R2 --hours=-1", "R2"] {
-      outcome = on_december_1("plan --until 2026-12-20 {arguments}")
+      outcome = run_on("2026-12-01", "plan --until 2026-12-20 {arguments}")
       expect outcome.exit_code == 2 and outcome.stdout == ""
     }
   })
@@ -714,8 +720,9 @@ test "a kit or a rental that makes no sense gets no plan" with scenarios {
 
 test "--weekdays moves a Saturday's visit to Friday, with Friday's hours" with scenarios {
   with_places(placed_rules, yard_parts, () => {
-    expect on_december_1(
-      "plan M1 W2 R2 --from 2027-01-11 --until 2027-04-02 --hours 348.5 --weekdays"
+    expect run_on(
+      "2026-12-01",
+      "plan M1 W2 R2 --from 2027-01-11 --until 2027-04-02 --hours 348.5 --weekdays",
     )
       == printed("""
         The kit passes with 1 site visit. The rental is for 348.5 hours and 1 assembly, from 2027-01-11 until 2027-04-02.
@@ -738,7 +745,10 @@ test "--weekdays moves a Saturday's visit to Friday, with Friday's hours" with s
 
 test "--weekdays moves a Sunday's visit, and leaves those on weekdays" with scenarios {
   with_places(site_rope_rule, spare_rope, () => {
-    expect on_december_1("plan R2 --from 2026-12-07 --until 2027-05-14 --hours 715.5 --weekdays")
+    expect run_on(
+      "2026-12-01",
+      "plan R2 --from 2026-12-07 --until 2027-05-14 --hours 715.5 --weekdays",
+    )
       == printed("""
         The kit passes with 3 site visits. The rental is for 715.5 hours and 1 assembly, from 2026-12-07 until 2027-05-14.
 
@@ -755,7 +765,10 @@ test "--weekdays moves a Sunday's visit, and leaves those on weekdays" with scen
 
 test "the first day's jobs are done in the yard, even on a Saturday" with scenarios {
   with_places(placed_rules, yard_parts, () => {
-    expect on_december_1("plan W2 R2 --from 2026-12-05 --until 2027-02-05 --hours 504 --weekdays")
+    expect run_on(
+      "2026-12-01",
+      "plan W2 R2 --from 2026-12-05 --until 2027-02-05 --hours 504 --weekdays",
+    )
       == printed("""
         The kit passes with 2 site visits. The rental is for 504 hours and 1 assembly, from 2026-12-05 until 2027-02-05.
 
@@ -777,7 +790,10 @@ test "the first day's jobs are done in the yard, even on a Saturday" with scenar
 test "the jobs are chosen for the new dates" with scenarios {
   winch = "2026-09-01 08:00,new,W3,,,,winch,\n2026-11-02 08:00,used,W3,,55,1,,\n"
   with_places(placed_rules, yard_parts + winch, () => {
-    expect on_december_1("plan W3 R2 --from 2026-12-07 --until 2027-01-29 --hours 324 --weekdays")
+    expect run_on(
+      "2026-12-01",
+      "plan W3 R2 --from 2026-12-07 --until 2027-01-29 --hours 324 --weekdays",
+    )
       == printed("""
         The kit passes with 1 site visit. The rental is for 324 hours and 1 assembly, from 2026-12-07 until 2027-01-29.
 
@@ -790,7 +806,7 @@ test "the jobs are chosen for the new dates" with scenarios {
         2027-01-08  site   192           W3    oil
         2027-01-08  site   192           R2    inspect
         """)
-    expect on_december_1("plan W3 R2 --from 2026-12-07 --until 2027-01-29 --hours 324")
+    expect run_on("2026-12-01", "plan W3 R2 --from 2026-12-07 --until 2027-01-29 --hours 324")
       == printed("""
         The kit passes with 1 site visit. The rental is for 324 hours and 1 assembly, from 2026-12-07 until 2027-01-29.
 
@@ -809,7 +825,10 @@ test "the jobs are chosen for the new dates" with scenarios {
 
 test "a visit that can't move says weekend, and still counts" with scenarios {
   with_places("rope,look,24,,,,site\n", spare_rope, () => {
-    expect on_december_1("plan R2 --from 2026-12-03 --until 2026-12-07 --hours 100 --weekdays")
+    expect run_on(
+      "2026-12-01",
+      "plan R2 --from 2026-12-03 --until 2026-12-07 --hours 100 --weekdays",
+    )
       == printed("""
         The kit passes with 4 site visits. The rental is for 100 hours and 1 assembly, from 2026-12-03 until 2026-12-07.
 
@@ -822,7 +841,10 @@ test "a visit that can't move says weekend, and still counts" with scenarios {
         2026-12-06  weekend  60            R2    look
         2026-12-07  site     80            R2    look
         """)
-    expect on_december_1("plan R2 --from 2026-12-04 --until 2026-12-07 --hours 48 --weekdays")
+    expect run_on(
+      "2026-12-01",
+      "plan R2 --from 2026-12-04 --until 2026-12-07 --hours 48 --weekdays",
+    )
       == printed("""
         The kit passes with 1 site visit. The rental is for 48 hours and 1 assembly, from 2026-12-04 until 2026-12-07.
 
@@ -837,8 +859,9 @@ test "a visit that can't move says weekend, and still counts" with scenarios {
 
 test "a kit that fails gets no jobs with --weekdays either" with scenarios {
   with_places(placed_rules, yard_parts, () => {
-    expect on_december_1(
-      "plan W2 R2 --from 2027-01-11 --until 2027-12-10 --hours 1914.51 --weekdays"
+    expect run_on(
+      "2026-12-01",
+      "plan W2 R2 --from 2027-01-11 --until 2027-12-10 --hours 1914.51 --weekdays",
     )
       == CommandResult {
         exit_code: 1,
@@ -858,8 +881,10 @@ test "a kit that fails gets no jobs with --weekdays either" with scenarios {
 // If only the weekend visits moved, the rope would work 201.2 hours from 26 February to 15 April.
 test "a visit that moves brings the next one forward, if a part wouldn't last" with scenarios {
   with_places(placed_rules, yard_parts, () => {
-    outcome =
-      on_december_1("plan M1 W2 R2 --from 2027-01-11 --until 2027-12-10 --hours 1400 --weekdays")
+    outcome = run_on(
+      "2026-12-01",
+      "plan M1 W2 R2 --from 2027-01-11 --until 2027-12-10 --hours 1400 --weekdays",
+    )
     expect outcome.exit_code == 0
     expect outcome.stdout.starts_with("The kit passes with 7 site visits. ")
     expect outcome.stdout.lines().filter(line => line.ends_with(" R2    inspect")) == [
@@ -876,15 +901,16 @@ test "a visit that moves brings the next one forward, if a part wouldn't last" w
 
 test "--weekdays takes no value, and only plan takes it" with scenarios {
   with_places(site_rope_rule, spare_rope, () => {
-    expect on_december_1("plan --weekdays R2 --until 2026-12-20 --hours 1").exit_code == 0
+    expect run_on("2026-12-01", "plan --weekdays R2 --until 2026-12-20 --hours 1").exit_code == 0
     write_file("none.csv", header)
     for command in ["record none.csv", "due", "show", "check R2 --until 2026-12-20 --hours 1"] {
-      expect on_december_1(command).exit_code == 0
-      outcome = on_december_1("{command} --weekdays")
+      expect run_on("2026-12-01", command).exit_code == 0
+      outcome = run_on("2026-12-01", "{command} --weekdays")
       expect outcome.exit_code == 2 and outcome.stdout == ""
     }
 
-    outcome = on_december_1("plan R2 --until 2026-12-20 --hours 1 --weekdays={each("true", "5")}")
+    outcome =
+      run_on("2026-12-01", "plan R2 --until 2026-12-20 --hours 1 --weekdays={each("true", "5")}")
     expect outcome.exit_code == 2 and outcome.stdout == ""
   })
 }
@@ -893,18 +919,18 @@ test "--weekdays changes no refusal" with scenarios {
   arguments =
     each("R2 --hours 480.01", "R9 --hours 1", "R2 --from 2026-11-30 --hours 1", "R2 R2 --hours 1")
   with_places(site_rope_rule, spare_rope, () => {
-    without = on_december_1("plan {arguments} --until 2026-12-20")
+    without = run_on("2026-12-01", "plan {arguments} --until 2026-12-20")
     expect without.exit_code == 2
-    expect on_december_1("plan {arguments} --until 2026-12-20 --weekdays") == without
+    expect run_on("2026-12-01", "plan {arguments} --until 2026-12-20 --weekdays") == without
   })
 }
 
 test "names that differ in case are different parts" with scenarios {
   with_yard(() => {
-    expect craneclock("show w1") == refused_with("there's no part named w1")
+    expect run_on("2026-06-01", "show w1") == refused_with("there's no part named w1")
     write_file("more.csv", header + "2026-03-01 08:00,new,w1,,,,mast,")
-    expect craneclock("record more.csv").exit_code == 0
-    expect craneclock("show w1").stdout.contains("w1    mast  yard")
+    expect run_on("2026-06-01", "record more.csv").exit_code == 0
+    expect run_on("2026-06-01", "show w1").stdout.contains("w1    mast  yard")
   })
 }
 
@@ -912,7 +938,7 @@ test "a rule under a second spelling of a kind isn't left out of a kit check" wi
   (kind, shown) = each(("winch\u{a0}", "winch<U+00A0>"), ("Winch", "Winch"))
   with_yard(() => {
     write_file("rules.csv", samples.rules_csv + "\n{kind},brakes,80,,,")
-    expect craneclock("check W2 --until 2026-06-30 --hours 100")
+    expect run_on("2026-06-01", "check W2 --until 2026-06-30 --hours 100")
       == refused_with("rules.csv: the kinds \"winch\" and \"{shown}\" are too alike to tell apart")
   })
 }
@@ -927,7 +953,7 @@ test "a kit check names the kinds whose rules apply to no part" with scenarios {
     2026-10-02 08:00,service,W1,,,,,oil
     """
   with_ledger(rules, rows, () => {
-    expect run_command("--today 2026-12-01 check W1 --until 2027-02-15 --hours 180") == printed("""
+    expect run_on("2026-12-01", "check W1 --until 2027-02-15 --hours 180") == printed("""
       The kit passes. The rental is for 180 hours and 1 assembly, until 2027-02-15.
 
       PART  KIND   WHERE  SERVICE  HOURS  ASSEMBLIES  SINCE       DUE ON      STATUS
@@ -954,7 +980,7 @@ test "due names such kinds too, after its last readings" with scenarios {
     2026-10-01 07:00,fit,W1,TC1,,,,
     """
   with_ledger(rules, unread_rope + others, () => {
-    expect run_command("--today 2026-12-01 due") == printed("""
+    expect run_on("2026-12-01", "due") == printed("""
       1 due, 1 may be due, and 1 coming due by 2026-12-31 or within 50 hours or 1 assembly.
 
       PART  KIND   WHERE  SERVICE  HOURS    ASSEMBLIES  SINCE       DUE ON      STATUS
@@ -1009,19 +1035,19 @@ test "due and check end by naming each kind whose rules reach no part, and chang
 
   // The list is empty or not, and the kit passes or fails.
   commands = [
-    "--today 2026-10-10 due",
-    "--today 2026-12-01 due",
-    "--today 2026-12-01 check R2 --until 2026-12-02 --hours 8",
-    "--today 2026-12-01 check R1 --until 2026-12-02 --hours 8",
+    ("2026-10-10", "due"),
+    ("2026-12-01", "due"),
+    ("2026-12-01", "check R2 --until 2026-12-02 --hours 8"),
+    ("2026-12-01", "check R1 --until 2026-12-02 --hours 8"),
   ]
   with_ledger(rules_for(ruled.filter(kind => owned.has(kind))), rows, () => {
-    without = commands.map(command => run_command(command))
+    without = commands.map(((today, command)) => run_on(today, command))
     expect without.map(outcome => outcome.exit_code) == [0, 0, 0, 1]
     expect not without.any(outcome => outcome.stdout.contains("rules.csv"))
 
     write_file("rules.csv", rules_header + rules_for(ruled))
-    for index, command in commands {
-      expect run_command(command)
+    for index, (today, command) in commands {
+      expect run_on(today, command)
         == CommandResult { ..without[index], stdout: without[index].stdout + notice }
     }
   })
@@ -1037,7 +1063,7 @@ test "a hidden character doesn't give a part new clocks and a second crane" with
       "more.csv",
       header + "2026-03-01 08:00,new,W1\u{a0},,,,winch,\n2026-03-01 08:00,fit,W1\u{a0},TC2,,,,",
     )
-    expect craneclock("record more.csv")
+    expect run_on("2026-06-01", "record more.csv")
       == refused_with(`the parts "W1" and "W1<U+00A0>" are too alike to tell apart`)
   })
 }
@@ -1045,7 +1071,7 @@ test "a hidden character doesn't give a part new clocks and a second crane" with
 test "a hidden character doesn't bring a scrapped part back with new clocks" with scenarios {
   with_ledger(rope_rule, new_rope + "2026-11-01 08:00,retire,R1,,,,,", () => {
     write_file("new.csv", header + "2026-11-02 08:00,new,R1\u{a0},,,,rope,")
-    expect run_command("--today 2026-12-01 record new.csv")
+    expect run_on("2026-12-01", "record new.csv")
       == refused_with(`the parts "R1" and "R1<U+00A0>" are too alike to tell apart`)
   })
 }
@@ -1053,7 +1079,7 @@ test "a hidden character doesn't bring a scrapped part back with new clocks" wit
 test "a hidden character doesn't keep a reading from its crane's parts" with scenarios {
   with_yard(() => {
     write_file("more.csv", header + "2026-03-01 08:00,reading,,\u{feff}TC1,5400,,,")
-    expect craneclock("record more.csv")
+    expect run_on("2026-06-01", "record more.csv")
       == refused_with(`the cranes "TC1" and "<U+FEFF>TC1" are too alike to tell apart`)
   })
 }
@@ -1062,33 +1088,35 @@ test "a ledger that has two names that look the same is mended by a withdrawal" 
   with_yard(() => {
     twin = "2026-03-01 08:00,reading,,TC1\u{a0},5400,,,"
     write_file("ledger.csv", samples.opening + twin)
-    expect craneclock("due")
+    expect run_on("2026-06-01", "due")
       == refused_with(`the cranes "TC1" and "TC1<U+00A0>" are too alike to tell apart`)
     write_file("wrong.csv", header + twin)
     write_file("right.csv", header + "2026-03-01 08:00,reading,,TC1,5400,,,")
-    expect craneclock("record --withdraw wrong.csv right.csv").exit_code == 0
-    expect craneclock("show W1").stdout.contains("400+/250")
+    expect run_on("2026-06-01", "record --withdraw wrong.csv right.csv").exit_code == 0
+    expect run_on("2026-06-01", "show W1").stdout.contains("400+/250")
   })
 }
 
 test "the current rules apply to the whole history" with scenarios {
   with_yard(() => {
     write_file("more.csv", header + "2026-03-01 08:00,service,W2,,,,,overhaul")
-    expect craneclock("record more.csv").exit_code == 0
+    expect run_on("2026-06-01", "record more.csv").exit_code == 0
     columns = "kind,service,months,includes\n"
     others = "winch,oil,,\nmast,bolts,,\n"
 
     write_file("rules.csv", columns + others + "winch,overhaul,1,")
-    expect craneclock("show W2").stdout.contains("oil       0      0           2026-01-01  -  ")
+    expect run_on("2026-06-01", "show W2").stdout
+      .contains("oil       0      0           2026-01-01  -  ")
     write_file("rules.csv", columns + others + "winch,overhaul,1,oil")
-    expect craneclock("show W2").stdout.contains("oil       0      0           2026-03-01  -  ")
+    expect run_on("2026-06-01", "show W2").stdout
+      .contains("oil       0      0           2026-03-01  -  ")
 
     write_file("rules.csv", columns + others)
-    expect craneclock("due") == refused_with(
+    expect run_on("2026-06-01", "due") == refused_with(
       "2026-03-01 08:00 service overhaul on W2: the rules have no such service for winch"
     )
     write_file("rules.csv", columns + "winch,overhaul,1,")
-    expect craneclock("due")
+    expect run_on("2026-06-01", "due")
       == refused_with("2026-01-01 08:00 new mast M1: the rules have no kind named mast")
   })
 }
@@ -1103,10 +1131,10 @@ test "every command refuses a place that's wrong" with scenarios {
   )
   with_yard(() => {
     write_file("rules.csv", "kind,service,place\nmast,bolts,yard")
-    expect craneclock(command)
+    expect run_on("2026-06-01", command)
       == refused_with(`rules.csv: line 2: place must be site or workshop, not "yard"`)
     write_file("rules.csv", "kind,service,includes,place\nmast,bolts,,\nmast,welds,bolts,site")
-    expect craneclock(command)
+    expect run_on("2026-06-01", command)
       == refused_with("rules.csv: welds for mast is done on site, but includes bolts, which isn't")
   })
 }
@@ -1120,11 +1148,11 @@ test "no command answers for a day before the ledger's last record, or with no l
     "plan W2 --until 2026-06-30 --hours 1",
   )
   with_yard(() => {
-    expect run_command("--today 2026-02-01 {command}").exit_code == 0
-    expect run_command("--today 2026-01-31 {command}")
+    expect run_on("2026-02-01", command).exit_code == 0
+    expect run_on("2026-01-31", command)
       == refused_with("2026-02-01 08:00 reading of 5100 on TC1: that's after today, 2026-01-31")
     write_file("other/rules.csv", samples.rules_csv)
-    expect craneclock("--yard other {command}")
+    expect run_on("2026-06-01", "--yard other {command}")
       == refused_with("other/ledger.csv: no such file or folder")
   })
 }
@@ -1142,21 +1170,22 @@ test "today is the date in the computer's own time zone" with scenarios {
 test "several files are withdrawn at once, and a record that's also sent again stays"
     with scenarios {
   with_yard(() => {
-    expect craneclock("record late.csv").exit_code == 0
+    expect run_on("2026-06-01", "record late.csv").exit_code == 0
     before = read_file("ledger.csv")
-    expect craneclock("record swap.csv").exit_code == 0
-    expect craneclock("record --withdraw swap.csv --withdraw late.csv late.csv") == printed("""
-      Records: 1 added, 0 already known, 4 withdrawn.
+    expect run_on("2026-06-01", "record swap.csv").exit_code == 0
+    expect run_on("2026-06-01", "record --withdraw swap.csv --withdraw late.csv late.csv")
+      == printed("""
+        Records: 1 added, 0 already known, 4 withdrawn.
 
-      Taken out of the ledger:
-        2026-02-10 08:00 remove W1 from TC1
-        2026-02-10 08:00 fit W2 to TC1
-        2026-03-01 08:00 reading of 5180 on TC1
+        Taken out of the ledger:
+          2026-02-10 08:00 remove W1 from TC1
+          2026-02-10 08:00 fit W2 to TC1
+          2026-03-01 08:00 reading of 5180 on TC1
 
-      PART  HOURS CREDITED  HOURS SINCE NEW
-      M1               -50              130
-      W2               -50                0
-      """)
+        PART  HOURS CREDITED  HOURS SINCE NEW
+        M1               -50              130
+        W2               -50                0
+        """)
     expect read_file("ledger.csv") == before
   })
 }
@@ -1191,19 +1220,19 @@ test "each command prints what the model does, after records that came late and 
     write_file("early.csv", header + early.join("\n"))
     write_file("all.csv", header + world.rows.reversed().join("\n"))
     today = time.date(world.now)
-    expect run_command("--today {today} record early.csv").exit_code == 0
-    expect run_command("--today {today} record all.csv").exit_code == 0
+    expect run_on("{today}", "record early.csv").exit_code == 0
+    expect run_on("{today}", "record all.csv").exit_code == 0
 
     last_day = today.plus_days(days) else panic("that's within the calendar")
     use = Use { last_day, hours, assemblies }
     amounts = "--hours {hours} --assemblies {assemblies}"
-    expect summarized(run_command("--today {today} show")) == (0, printouts.show(world, today))
-    expect summarized(run_command("--today {today} due --days {days} {amounts} --daily {daily}"))
+    expect summarized(run_on("{today}", "show")) == (0, printouts.show(world, today))
+    expect summarized(run_on("{today}", "due --days {days} {amounts} --daily {daily}"))
       == (0, printouts.due(world, today, use, daily))
     kits: List<List<Int>> = [[0], [1], [1, 0]]
     for winches in kits {
       names = winches.map(winch => "W{winch}").join(" ")
-      expect summarized(run_command("--today {today} check {names} --until {last_day} {amounts}"))
+      expect summarized(run_on("{today}", "check {names} --until {last_day} {amounts}"))
         == printouts.check(world, winches, use)
     }
   })
@@ -1214,11 +1243,12 @@ fn with_case(drawn: Case, weekdays: Bool, scene: fn((Int, List<Text>), (Int, Lis
   scenarios.run(main, autostart: false, () => {
     write_file("rules.csv", drawn.rules_csv())
     write_file("ledger.csv", drawn.ledger_csv())
-    today = "--today {plan_model.today}"
     option = if weekdays { " --weekdays" } else { "" }
     scene(
-      summarized(run_command("{today} check {drawn.arguments()}")),
-      summarized(run_command("{today} plan {drawn.arguments()} --from {drawn.date(1)}{option}")),
+      summarized(run_on(plan_model.today, "check {drawn.arguments()}")),
+      summarized(
+        run_on(plan_model.today, "plan {drawn.arguments()} --from {drawn.date(1)}{option}")
+      ),
     )
   })
 }
@@ -1292,18 +1322,23 @@ test "two commands at once act as if one ran after the other" (
   first: Concurrent,
   second: Concurrent,
 ) with scenarios {
-  with_yard(() => check_concurrent(on_june_1(first.arguments), on_june_1(second.arguments)))
+  with_yard(
+    () => check_concurrent(
+      dated("2026-06-01", first.arguments),
+      dated("2026-06-01", second.arguments),
+    )
+  )
 }
 
 test "whatever fails, the ledger has all of a batch or none of it" with scenarios {
-  with_yard(() => check_all_or_nothing(on_june_1("record swap.csv late.csv")))
+  with_yard(() => check_all_or_nothing(dated("2026-06-01", "record swap.csv late.csv")))
 }
 
 test "a full disk exits with 3, and leaves the ledger alone" with scenarios {
   with_yard(() => {
     before = read_file("ledger.csv")
     scenarios.main_host().edit_disk((edit disk) => disk.free_bytes = 0)
-    outcome = craneclock("record swap.csv")
+    outcome = run_on("2026-06-01", "record swap.csv")
     expect outcome.exit_code == 3 and outcome.stdout == ""
     expect outcome.stderr.starts_with("craneclock: the records may not have been saved: ")
     expect read_file("ledger.csv") == before
@@ -1329,9 +1364,9 @@ test "damaged input is either read, or refused with the ledger left alone" (
   with_yard(() => {
     write_file(input.name, damaged)
     before = scenarios.read_file_bytes("ledger.csv")
-    outcome = craneclock("record swap.csv")
+    outcome = run_on("2026-06-01", "record swap.csv")
     if outcome.exit_code == 0 {
-      expect craneclock("due").exit_code == 0
+      expect run_on("2026-06-01", "due").exit_code == 0
     } else {
       expect outcome.exit_code == 2 and outcome.stderr.starts_with("craneclock: ")
       expect scenarios.read_file_bytes("ledger.csv") == before
@@ -1368,8 +1403,6 @@ fn after_autumn(rows: Str, scene: fn()) {
   })
 }
 
-fn on_january_7(arguments: Str) -> CommandResult { run_command("--today 2027-01-07 {arguments}") }
-
 test "readings of 5.000 and 5.300 aren't taken for 0.3 hours of work" with scenarios {
   after_autumn("", () => {
     write_file(
@@ -1382,7 +1415,7 @@ test "readings of 5.000 and 5.300 aren't taken for 0.3 hours of work" with scena
         2026-12-31 17:00,remove,W2,TC2,
         """,
     )
-    expect on_january_7("record site.csv")
+    expect run_on("2027-01-07", "record site.csv")
       == refused_with("site.csv: hours: must be a number with at most 2 decimal places, on line 2")
     expect read_file("ledger.csv") == header + autumn
   })
@@ -1390,7 +1423,7 @@ test "readings of 5.000 and 5.300 aren't taken for 0.3 hours of work" with scena
 
 test "a rental of 1.400 hours isn't taken for one of 1.4" with scenarios {
   after_autumn("", () => {
-    expect on_january_7("check W1 --until 2027-02-15 --hours 1.400")
+    expect run_on("2027-01-07", "check W1 --until 2027-02-15 --hours 1.400")
       == refused_with("--hours has to be a number with at most 2 decimal places (see --help)")
   })
 }
@@ -1431,7 +1464,7 @@ test "hours are accepted anywhere with up to two digits after the point, and now
     }
 
     before = read_file("ledger.csv")
-    outcome = on_january_7(slot.command.replace("#", written))
+    outcome = run_on("2027-01-07", slot.command.replace("#", written))
     if places.size <= 2 {
       expect outcome.exit_code == 0
     } else {
@@ -1444,13 +1477,13 @@ test "hours are accepted anywhere with up to two digits after the point, and now
 test "hours that go to no part are named" with scenarios {
   after_autumn("", () => {
     write_file("site.csv", header + "2027-01-06 17:00,reading,,TC1,5500,,,")
-    expect on_january_7("record site.csv") == printed("""
+    expect run_on("2027-01-07", "record site.csv") == printed("""
       Records: 1 added, 0 already known, 0 withdrawn.
 
       Hours worked with no part fitted:
         TC1: 284.5 between 2026-11-30 17:00 and 2027-01-06 17:00
       """)
-    expect on_january_7("record site.csv")
+    expect run_on("2027-01-07", "record site.csv")
       == printed("Records: 0 added, 1 already known, 0 withdrawn.")
   })
 }
@@ -1475,7 +1508,7 @@ test "each crane's new bare intervals are added up, after the credited hours" wi
         2027-01-06 17:00,reading,,TC1,5500,,,
         """,
     )
-    expect on_january_7("record site.csv") == printed("""
+    expect run_on("2027-01-07", "record site.csv") == printed("""
       Records: 7 added, 0 already known, 0 withdrawn.
 
       PART  HOURS CREDITED  HOURS SINCE NEW
@@ -1495,7 +1528,7 @@ fn with_change(change: Change, scene: fn(Text)) {
     write_file("ledger.csv", change.ledger_csv())
     write_file("wrong.csv", change.withdrawn_csv())
     write_file("site.csv", change.sent_csv())
-    outcome = run_command("--today {batch_model.today} record --withdraw wrong.csv site.csv")
+    outcome = run_on(batch_model.today, "record --withdraw wrong.csv site.csv")
     expect outcome.exit_code == 0
     scene(outcome.stdout)
   })
@@ -1519,7 +1552,7 @@ test "a withdrawal names the retirement that it takes out, but not what it puts 
   after_autumn(wrong, () => {
     write_file("wrong.csv", header + wrong)
     write_file("site.csv", header + oil)
-    expect on_january_7("record --withdraw wrong.csv site.csv") == printed("""
+    expect run_on("2027-01-07", "record --withdraw wrong.csv site.csv") == printed("""
       Records: 1 added, 0 already known, 4 withdrawn.
 
       Taken out of the ledger:
@@ -1555,10 +1588,10 @@ test "a meter can't gain more than 72 hours from 30 November to 2 December" with
   hours = each("52235", "5287.51")
   after_autumn(winch_back_on, () => {
     write_file("site.csv", header + "2026-12-02 17:00,reading,,TC1,{hours},,,")
-    expect on_january_7("record site.csv") == too_fast(hours)
+    expect run_on("2027-01-07", "record site.csv") == too_fast(hours)
     expect read_file("ledger.csv") == header + autumn + winch_back_on
     write_file("site.csv", header + "2026-12-02 17:00,reading,,TC1,5287.5,,,")
-    expect on_january_7("record site.csv").exit_code == 0
+    expect run_on("2027-01-07", "record site.csv").exit_code == 0
   })
 }
 
@@ -1567,8 +1600,8 @@ test "a ledger whose meter outruns time is refused until that reading is withdra
   after_autumn(winch_back_on + wrong + bare_week, () => {
     write_file("wrong.csv", header + wrong)
     write_file("site.csv", header + "2026-12-02 17:00,reading,,TC1,5223.5,,,")
-    expect on_january_7("due") == too_fast("52235")
-    expect on_january_7("record --withdraw wrong.csv site.csv") == printed("""
+    expect run_on("2027-01-07", "due") == too_fast("52235")
+    expect run_on("2027-01-07", "record --withdraw wrong.csv site.csv") == printed("""
       Records: 1 added, 0 already known, 1 withdrawn.
 
       Taken out of the ledger:
@@ -1577,7 +1610,7 @@ test "a ledger whose meter outruns time is refused until that reading is withdra
       Hours worked with no part fitted:
         TC2: 10 between 2026-11-02 07:00 and 2026-11-09 07:00
       """)
-    expect on_january_7("due").exit_code == 0
+    expect run_on("2027-01-07", "due").exit_code == 0
   })
 }
 
@@ -1586,7 +1619,7 @@ test "another dash doesn't bring a scrapped part back with new clocks" with scen
   scrapped = "2026-09-01 08:00,new,W-1,,,,winch,\n2026-12-01 08:00,retire,W-1,,,,,\n"
   after_autumn(scrapped, () => {
     write_file("site.csv", header + "2026-12-02 08:00,new,W{dash}1,,,,winch,")
-    expect on_january_7("record site.csv")
+    expect run_on("2027-01-07", "record site.csv")
       == refused_with("the parts \"W-1\" and \"W{shown}1\" are too alike to tell apart")
     expect read_file("ledger.csv") == header + autumn + scrapped
   })
@@ -1597,7 +1630,7 @@ const blank_refusal = `the name "<U+00A0>" can't be blank`
 test "a part can't be named with only a no-break space" with scenarios {
   after_autumn("", () => {
     write_file("site.csv", header + "2026-12-02 08:00,new,\u{a0},,,,winch,")
-    expect on_january_7("record site.csv")
+    expect run_on("2027-01-07", "record site.csv")
       == refused_with("2026-12-02 08:00 new winch \u{a0}: {blank_refusal}")
     expect read_file("ledger.csv") == header + autumn
   })
@@ -1612,9 +1645,10 @@ test "a ledger that's refused for a name is mended by withdrawing its records" w
   twins = "2026-12-01 08:00,new,X-1,,,,winch,\n2026-12-01 08:00,reading,,X-1,0,,,\n"
   after_autumn(twins + wrong, () => {
     write_file("wrong.csv", header + wrong)
-    expect on_january_7("due").exit_code == 2 and on_january_7("record wrong.csv").exit_code == 2
-    expect on_january_7("record --withdraw wrong.csv").exit_code == 0
-    expect on_january_7("due").exit_code == 0
+    expect run_on("2027-01-07", "due").exit_code == 2
+      and run_on("2027-01-07", "record wrong.csv").exit_code == 2
+    expect run_on("2027-01-07", "record --withdraw wrong.csv").exit_code == 0
+    expect run_on("2027-01-07", "due").exit_code == 0
   })
 }
 
@@ -1622,6 +1656,6 @@ test "a blank name on the command line is refused as blank" with scenarios {
   rental = "--until 2027-02-15 --hours 1"
   command = each("show", "check {rental}", "plan {rental}")
   after_autumn("", () => {
-    expect on_january_7("{command} W1 \u{a0}") == refused_with(blank_refusal)
+    expect run_on("2027-01-07", "{command} W1 \u{a0}") == refused_with(blank_refusal)
   })
 }
