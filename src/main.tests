@@ -26,10 +26,18 @@ fn refused_with(message: Str) -> CommandResult {
   CommandResult { exit_code: 2, stderr: "craneclock: {message}\n" }
 }
 
-// Runs a scene in a yard that has the opening records in its ledger.
-fn with_yard(scene: fn()) {
+// Runs a scene in a folder that has this rules.csv, and this ledger.csv if there's one.
+fn with_yard(rules: Str, ledger: Str?, scene: fn()) {
   scenarios.run(main, autostart: false, () => {
-    write_file("rules.csv", samples.rules_csv)
+    write_file("rules.csv", rules)
+    if ledger is some(text) { write_file("ledger.csv", text) }
+    scene()
+  })
+}
+
+// Runs a scene in the sample yard. Of its four files of records, only opening.csv has been sent.
+fn with_sample_yard(scene: fn()) {
+  with_yard(samples.rules_csv, none, () => {
     write_file("opening.csv", samples.opening)
     write_file("swap.csv", swap)
     write_file("rival.csv", rival)
@@ -40,18 +48,10 @@ fn with_yard(scene: fn()) {
 }
 
 const rules_header = "kind,service,hours,months,assemblies,includes\n"
-
-// Runs a scene in a yard that has these rows in its rules and its ledger.
-fn with_ledger(rules: Str, rows: Str, scene: fn()) {
-  scenarios.run(main, autostart: false, () => {
-    write_file("rules.csv", rules_header + rules)
-    write_file("ledger.csv", header + rows)
-    scene()
-  })
-}
+const placed_header = "kind,service,hours,months,assemblies,includes,place\n"
 
 test "each run credits the new hours, and a late reading corrects them" with scenarios {
-  with_yard(() => {
+  with_sample_yard(() => {
     expect run_on("2026-06-01", "record swap.csv") == printed("""
       Records: 3 added, 0 already known, 0 withdrawn.
 
@@ -71,7 +71,7 @@ test "each run credits the new hours, and a late reading corrects them" with sce
 }
 
 test "records that are sent twice count once" with scenarios {
-  with_yard(() => {
+  with_sample_yard(() => {
     before = read_file("ledger.csv")
     expect run_on("2026-06-01", "record opening.csv opening.csv")
       == printed("Records: 0 added, 8 already known, 0 withdrawn.")
@@ -89,7 +89,7 @@ fn repeated_use(file: Str, line: Int) -> CommandResult {
 }
 
 test "two hires with the same row aren't credited as one" with scenarios {
-  with_ledger(rope_rule, new_rope, () => {
+  with_yard(rope_rules, header + new_rope, () => {
     write_file("hire.csv", header + hire + hire)
     expect run_on("2026-12-01", "record hire.csv") == repeated_use("hire.csv", 3)
     expect read_file("ledger.csv") == header + new_rope
@@ -97,7 +97,7 @@ test "two hires with the same row aren't credited as one" with scenarios {
 }
 
 test "a use that's twice in the ledger or in a file to withdraw counts once" with scenarios {
-  with_ledger(rope_rule, new_rope + hire + hire, () => {
+  with_yard(rope_rules, header + new_rope + hire + hire, () => {
     expect run_on("2026-12-01", "show").stdout.contains(" 100/200 ")
     write_file("wrong.csv", header + hire + hire)
     write_file("right.csv", header + hire + "2026-11-01 08:01,used,R1,,100,1,,")
@@ -108,7 +108,7 @@ test "a use that's twice in the ledger or in a file to withdraw counts once" wit
 }
 
 test "uses of one minute that differ in their part or amounts all count" with scenarios {
-  with_ledger(rope_rule, new_rope + "2026-09-01 08:00,new,R2,,,,rope,", () => {
+  with_yard(rope_rules, header + new_rope + "2026-09-01 08:00,new,R2,,,,rope,", () => {
     others =
       ["R2,,100,1", "R1,,100,2", "R1,,100.01,1"].map(use => "2026-11-01 08:00,used,{use},,\n")
     write_file("hires.csv", header + hire + others.join(""))
@@ -157,7 +157,7 @@ test "a batch credits every use in each of its files, or else is refused at the 
     hires.add_all(in_file)
   }
 
-  with_ledger(rope_rule, new_rope + hire, () => {
+  with_yard(rope_rules, header + new_rope + hire, () => {
     for number, lines in files {
       write_file("{number}.csv", header + lines.map(line => line.row()).join(""))
     }
@@ -177,7 +177,7 @@ test "a batch credits every use in each of its files, or else is refused at the 
 type FileCount = Int where 1 <= it <= 12
 
 test "every file of a batch is added, or withdrawn" (count: FileCount) with scenarios {
-  with_yard(() => {
+  with_sample_yard(() => {
     before = read_file("ledger.csv")
     names = List.filled_by(count, index => "use{index}.csv")
     for index, name in names {
@@ -192,7 +192,7 @@ test "every file of a batch is added, or withdrawn" (count: FileCount) with scen
 }
 
 test "one impossible record keeps the whole batch out" with scenarios {
-  with_yard(() => {
+  with_sample_yard(() => {
     before = read_file("ledger.csv")
     expect run_on("2026-06-01", "record swap.csv rival.csv")
       == refused_with("2026-02-10 08:00 fit W2 to TC1: the part is on TC2, since 2026-02-09 08:00")
@@ -201,7 +201,7 @@ test "one impossible record keeps the whole batch out" with scenarios {
 }
 
 test "a wrong record is withdrawn and replaced in one step" with scenarios {
-  with_yard(() => {
+  with_sample_yard(() => {
     expect run_on("2026-06-01", "record rival.csv").exit_code == 0
     expect run_on("2026-06-01", "record swap.csv --withdraw rival.csv").stdout
       .starts_with("Records: 3 added, 0 already known, 1 withdrawn.")
@@ -215,7 +215,7 @@ test "a wrong record is withdrawn and replaced in one step" with scenarios {
 }
 
 test "a ledger that no longer replays can be mended by a withdrawal" with scenarios {
-  with_yard(() => {
+  with_sample_yard(() => {
     write_file("ahead.csv", header + "2062-01-01 08:00,service,W1,,,,,oil")
     expect run_on("2062-01-01", "record ahead.csv").exit_code == 0
     expect run_on("2026-06-01", "record late.csv").exit_code == 2
@@ -229,7 +229,7 @@ test "a ledger that no longer replays can be mended by a withdrawal" with scenar
 }
 
 test "a file that can't be read is named, and a damaged ledger is left alone" with scenarios {
-  with_yard(() => {
+  with_sample_yard(() => {
     expect run_on("2026-06-01", "record") == refused_with("name a file of records")
     expect run_on("2026-06-01", "record x.csv") == refused_with("x.csv: no such file or folder")
     write_file("bad.csv", header + "2026-03-01 08:00,fit,W2,,,,,")
@@ -245,7 +245,7 @@ test "a file that can't be read is named, and a damaged ledger is left alone" wi
 test "a ledger that isn't UTF-8 is refused, even by a batch that could start a new one"
     with scenarios {
   command = each("record opening.csv", "due")
-  with_yard(() => {
+  with_sample_yard(() => {
     // This is how a spreadsheet on Windows may save an accented letter.
     resaved =
       concat([samples.opening.bytes, "2026-03-01 08:00,new,W".bytes, [0xe9], ",,,,winch,".bytes])
@@ -257,7 +257,7 @@ test "a ledger that isn't UTF-8 is refused, even by a batch that could start a n
 }
 
 test "show prints each clock, and marks hours that await a reading" with scenarios {
-  with_yard(() => {
+  with_sample_yard(() => {
     write_file(
       "more.csv",
       header + """
@@ -284,7 +284,7 @@ test "show prints each clock, and marks hours that await a reading" with scenari
 }
 
 test "due lists what's due, then what's coming, with the limits that cause it" with scenarios {
-  with_yard(() => {
+  with_sample_yard(() => {
     write_file("more.csv", header + "2026-01-01 08:00,used,W2,,250,1,,")
     expect run_on("2026-06-01", "record more.csv").exit_code == 0
     expect run_on("2026-06-01", "due") == printed("""
@@ -318,7 +318,7 @@ test "due lists what's due, then what's coming, with the limits that cause it" w
 }
 
 test "an empty list still warns of old readings, and leaves out retired parts" with scenarios {
-  with_yard(() => {
+  with_sample_yard(() => {
     write_file(
       "more.csv",
       header + "2026-01-01 08:00,used,W2,,250,1,,\n2026-01-02 08:00,retire,W2,,,,,",
@@ -334,7 +334,7 @@ test "an empty list still warns of old readings, and leaves out retired parts" w
   })
 }
 
-const rope_rule = "rope,inspect,200,6,,\n"
+const rope_rules = rules_header + "rope,inspect,200,6,,\n"
 
 // R1 has 56 hours, and is on a crane that was last read on 9 October.
 const unread_rope = """
@@ -347,7 +347,7 @@ const unread_rope = """
 
 test "a part on an unread crane is listed once 12 hours a day would reach its limit"
     with scenarios {
-  with_ledger(rope_rule, unread_rope, () => {
+  with_yard(rope_rules, header + unread_rope, () => {
     expect run_on("2026-12-01", "due").stdout.contains(" may be due: hours\n")
     expect run_on("2026-10-20", "due") == printed("""
       0 due, 1 may be due, and 0 coming due by 2026-11-19 or within 50 hours or 1 assembly.
@@ -373,7 +373,7 @@ test "the unread days of every crane that a part waits for are added up" with sc
     2026-10-14 07:00,reading,,TC2,900,,,
     2026-10-14 07:00,fit,R1,TC2,,,,
     """
-  with_ledger(rope_rule, unread_rope + moves, () => {
+  with_yard(rope_rules, header + unread_rope + moves, () => {
     expect run_on("2026-10-17", "due --daily 11.5 --hours 150") == printed("""
       0 due, 1 may be due, and 0 coming due by 2026-11-16 or within 150 hours or 1 assembly.
 
@@ -389,7 +389,7 @@ test "the unread days of every crane that a part waits for are added up" with sc
 }
 
 test "--daily is from 0 to 24 with two decimals, and only due takes it" with scenarios {
-  with_ledger(rope_rule, unread_rope, () => {
+  with_yard(rope_rules, header + unread_rope, () => {
     for hours in ["0", "0.01", "23.99", "24"] {
       expect run_on("2026-10-20", "due --daily {hours}").exit_code == 0
     }
@@ -409,13 +409,13 @@ test "--daily is from 0 to 24 with two decimals, and only due takes it" with sce
 }
 
 test "a folder with no ledger doesn't pass for a yard with nothing due" with scenarios {
-  scenarios.run(main, autostart: false, files: [("rules.csv", samples.rules_csv)], () => {
+  with_yard(samples.rules_csv, none, () => {
     expect run_on("2026-06-01", "due") == refused_with("./ledger.csv: no such file or folder")
   })
 }
 
 test "check exits with 0 for a kit that lasts, and 1 for one that may not" with scenarios {
-  with_yard(() => {
+  with_sample_yard(() => {
     expect run_on("2026-06-01", "check W2 --until 2026-06-30 --hours 250") == printed("""
       The kit passes. The rental is for 250 hours and 1 assembly, until 2026-06-30.
 
@@ -444,7 +444,7 @@ test "check exits with 0 for a kit that lasts, and 1 for one that may not" with 
 }
 
 test "a kit or a rental that makes no sense gets no verdict" with scenarios {
-  with_yard(() => {
+  with_sample_yard(() => {
     expect run_on("2026-06-01", "check W2 W9 --until 2026-06-30 --hours 1")
       == refused_with("there's no part named W9")
     expect run_on("2026-06-01", "check W2 --until 2026-05-31 --hours 1")
@@ -457,7 +457,7 @@ test "a kit or a rental that makes no sense gets no verdict" with scenarios {
 }
 
 test "due and check look ahead by just the number of assemblies that's given" with scenarios {
-  with_yard(() => {
+  with_sample_yard(() => {
     write_file("rules.csv", "kind,service,assemblies\nwinch,pins,\nmast,bolts,4\n")
     write_file("more.csv", header + "2026-02-10 08:00,remove,M1,TC1,,,,")
     expect run_on("2026-06-01", "record more.csv").exit_code == 0
@@ -475,7 +475,7 @@ test "due and check look ahead by just the number of assemblies that's given" wi
 }
 
 test "a rental may end today" with scenarios {
-  with_yard(() => {
+  with_sample_yard(() => {
     expect run_on("2026-06-01", "check W2 --until 2026-06-01 --hours 8").stdout
       .starts_with("The kit passes. The rental is for 8 hours and 1 assembly, until 2026-06-01.")
     expect run_on("2026-07-01", "check W2 --until 2026-07-01 --hours 0").exit_code == 1
@@ -483,7 +483,7 @@ test "a rental may end today" with scenarios {
 }
 
 test "a retired part fails a kit, is never due, and keeps its name" with scenarios {
-  with_yard(() => {
+  with_sample_yard(() => {
     write_file(
       "more.csv",
       header + "2026-01-01 08:00,used,W2,,250,1,,\n2026-01-02 08:00,retire,W2,,,,,",
@@ -509,7 +509,7 @@ test "a retired part fails a kit, is never due, and keeps its name" with scenari
   })
 }
 
-const placed_rules = """
+const example_rules = placed_header + """
   mast,bolts,,12,4,,site
   mast,welds,,48,12,bolts,workshop
   winch,oil,250,6,,,site
@@ -539,20 +539,11 @@ const crane_parts = """
 
   """
 
-const site_rope_rule = "rope,inspect,200,3,,,site\n"
+const site_rope_rules = placed_header + "rope,inspect,200,3,,,site\n"
 const spare_rope = "2026-11-30 08:00,new,R2,,,,rope,\n"
 
-// Runs a scene in a yard whose rules have a place.
-fn with_places(rules: Str, rows: Str, scene: fn()) {
-  with_ledger("", rows, () => {
-    write_file("rules.csv", "kind,service,hours,months,assemblies,includes,place\n{rules}")
-    scene()
-    expect read_file("ledger.csv") == header + rows
-  })
-}
-
 test "a kit that fails a check passes with site visits" with scenarios {
-  with_places(placed_rules, yard_parts, () => {
+  with_yard(example_rules, header + yard_parts, () => {
     expect run_on("2026-12-01", "check M1 W2 R2 --until 2027-12-10 --hours 1400") == CommandResult {
       exit_code: 1,
       stdout: """
@@ -596,11 +587,12 @@ test "a kit that fails a check passes with site visits" with scenarios {
         2027-10-20  site   1182.03       R2    inspect
         2027-12-06  site   1379.04       R2    inspect
         """)
+    expect read_file("ledger.csv") == header + yard_parts
   })
 }
 
 test "a plan starts today, and may use up a limit exactly" with scenarios {
-  with_places(site_rope_rule, spare_rope, () => {
+  with_yard(site_rope_rules, header + spare_rope, () => {
     expect run_on("2026-12-01", "plan R2 --until 2027-01-19 --hours 400") == printed("""
       The kit passes with 1 site visit. The rental is for 400 hours and 1 assembly, from 2026-12-01 until 2027-01-19.
 
@@ -610,6 +602,7 @@ test "a plan starts today, and may use up a limit exactly" with scenarios {
       DATE        WHERE  RENTAL HOURS  PART  SERVICE
       2026-12-26  site   200           R2    inspect
       """)
+    expect read_file("ledger.csv") == header + spare_rope
   })
 }
 
@@ -620,7 +613,8 @@ test "a planned job restarts the services that it includes, and stands in for th
     winch,brakes,,4,,oil,site
     jib,pins,,12,,,
     """
-  with_places(rules, "2026-11-30 08:00,new,W3,,,,winch,", () => {
+  winch = "2026-11-30 08:00,new,W3,,,,winch,"
+  with_yard(placed_header + rules, header + winch, () => {
     expect run_on("2026-12-01", "plan W3 --from 2026-12-31 --until 2027-04-28 --hours 0")
       == printed("""
         The kit passes with 4 site visits. The rental is for 0 hours and 1 assembly, from 2026-12-31 until 2027-04-28.
@@ -639,11 +633,12 @@ test "a planned job restarts the services that it includes, and stands in for th
 
         No part is of these kinds in rules.csv: jib
         """)
+    expect read_file("ledger.csv") == header + winch
   })
 }
 
 test "a job in the yard settles a missing reading, and isn't a visit" with scenarios {
-  with_places(placed_rules, yard_parts + crane_parts, () => {
+  with_yard(example_rules, header + yard_parts + crane_parts, () => {
     expect run_on("2026-12-01", "plan R1 M1 --until 2026-12-20 --hours 100 --assemblies 2")
       == printed("""
         The kit passes with 0 site visits. The rental is for 100 hours and 2 assemblies, from 2026-12-01 until 2026-12-20.
@@ -660,11 +655,12 @@ test "a job in the yard settles a missing reading, and isn't a visit" with scena
         2026-12-01  yard   0             R1    inspect
         2026-12-01  yard   0             M1    bolts
         """)
+    expect read_file("ledger.csv") == header + yard_parts + crane_parts
   })
 }
 
 test "a plan fails on a workshop service, a whole limit or a part on a crane" with scenarios {
-  with_places(placed_rules, yard_parts + crane_parts, () => {
+  with_yard(example_rules, header + yard_parts + crane_parts, () => {
     expect run_on(
       "2026-12-01",
       "plan R2 W2 M1 W1 --from 2027-01-11 --until 2027-12-10 --hours 1914.51 --assemblies 5",
@@ -688,23 +684,23 @@ test "a plan fails on a workshop service, a whole limit or a part on a crane" wi
 
           """,
       }
+
+    expect read_file("ledger.csv") == header + yard_parts + crane_parts
   })
 }
 
 test "a site service that includes a workshop one gets no plan" with scenarios {
-  with_places(
-    "winch,oil,250,6,,,\nwinch,brakes,500,12,,oil,site",
-    "2026-09-01 08:00,new,W2,,,,winch,",
-    () => {
-      expect run_on("2026-12-01", "plan W2 --until 2026-12-20 --hours 100") == refused_with(
-        "rules.csv: brakes for winch is done on site, but includes oil, which isn't"
-      )
-    },
-  )
+  rules = "winch,oil,250,6,,,\nwinch,brakes,500,12,,oil,site"
+  winch = "2026-09-01 08:00,new,W2,,,,winch,"
+  with_yard(placed_header + rules, header + winch, () => {
+    expect run_on("2026-12-01", "plan W2 --until 2026-12-20 --hours 100")
+      == refused_with("rules.csv: brakes for winch is done on site, but includes oil, which isn't")
+    expect read_file("ledger.csv") == header + winch
+  })
 }
 
 test "a kit or a rental that makes no sense gets no plan" with scenarios {
-  with_places(site_rope_rule, spare_rope, () => {
+  with_yard(site_rope_rules, header + spare_rope, () => {
     expect run_on("2026-12-01", "plan R2 --from 2026-12-11 --until 2026-12-20 --hours 240.01")
       == refused_with("--hours averages more than 24 hours a day over 10 days")
     expect run_on("2026-12-01", "plan R2 R9 --until 2026-12-20 --hours 1")
@@ -715,11 +711,13 @@ test "a kit or a rental that makes no sense gets no plan" with scenarios {
       outcome = run_on("2026-12-01", "plan --until 2026-12-20 {arguments}")
       expect outcome.exit_code == 2 and outcome.stdout == ""
     }
+
+    expect read_file("ledger.csv") == header + spare_rope
   })
 }
 
 test "--weekdays moves a Saturday's visit to Friday, with Friday's hours" with scenarios {
-  with_places(placed_rules, yard_parts, () => {
+  with_yard(example_rules, header + yard_parts, () => {
     expect run_on(
       "2026-12-01",
       "plan M1 W2 R2 --from 2027-01-11 --until 2027-04-02 --hours 348.5 --weekdays",
@@ -740,11 +738,12 @@ test "--weekdays moves a Saturday's visit to Friday, with Friday's hours" with s
         2027-02-26  site   195.5         W2    oil
         2027-02-26  site   195.5         R2    inspect
         """)
+    expect read_file("ledger.csv") == header + yard_parts
   })
 }
 
 test "--weekdays moves a Sunday's visit, and leaves those on weekdays" with scenarios {
-  with_places(site_rope_rule, spare_rope, () => {
+  with_yard(site_rope_rules, header + spare_rope, () => {
     expect run_on(
       "2026-12-01",
       "plan R2 --from 2026-12-07 --until 2027-05-14 --hours 715.5 --weekdays",
@@ -760,11 +759,12 @@ test "--weekdays moves a Sunday's visit, and leaves those on weekdays" with scen
         2027-03-05  site   396           R2    inspect
         2027-04-16  site   585           R2    inspect
         """)
+    expect read_file("ledger.csv") == header + spare_rope
   })
 }
 
 test "the first day's jobs are done in the yard, even on a Saturday" with scenarios {
-  with_places(placed_rules, yard_parts, () => {
+  with_yard(example_rules, header + yard_parts, () => {
     expect run_on(
       "2026-12-01",
       "plan W2 R2 --from 2026-12-05 --until 2027-02-05 --hours 504 --weekdays",
@@ -784,12 +784,13 @@ test "the first day's jobs are done in the yard, even on a Saturday" with scenar
         2027-01-22  site   384           W2    oil
         2027-01-22  site   384           R2    inspect
         """)
+    expect read_file("ledger.csv") == header + yard_parts
   })
 }
 
 test "the jobs are chosen for the new dates" with scenarios {
   winch = "2026-09-01 08:00,new,W3,,,,winch,\n2026-11-02 08:00,used,W3,,55,1,,\n"
-  with_places(placed_rules, yard_parts + winch, () => {
+  with_yard(example_rules, header + yard_parts + winch, () => {
     expect run_on(
       "2026-12-01",
       "plan W3 R2 --from 2026-12-07 --until 2027-01-29 --hours 324 --weekdays",
@@ -820,11 +821,12 @@ test "the jobs are chosen for the new dates" with scenarios {
         2027-01-09  site   198           W3    oil
         2027-01-09  site   198           R2    inspect
         """)
+    expect read_file("ledger.csv") == header + yard_parts + winch
   })
 }
 
 test "a visit that can't move says weekend, and still counts" with scenarios {
-  with_places("rope,look,24,,,,site\n", spare_rope, () => {
+  with_yard(placed_header + "rope,look,24,,,,site\n", header + spare_rope, () => {
     expect run_on(
       "2026-12-01",
       "plan R2 --from 2026-12-03 --until 2026-12-07 --hours 100 --weekdays",
@@ -854,11 +856,12 @@ test "a visit that can't move says weekend, and still counts" with scenarios {
         DATE        WHERE    RENTAL HOURS  PART  SERVICE
         2026-12-06  weekend  24            R2    look
         """)
+    expect read_file("ledger.csv") == header + spare_rope
   })
 }
 
 test "a kit that fails gets no jobs with --weekdays either" with scenarios {
-  with_places(placed_rules, yard_parts, () => {
+  with_yard(example_rules, header + yard_parts, () => {
     expect run_on(
       "2026-12-01",
       "plan W2 R2 --from 2027-01-11 --until 2027-12-10 --hours 1914.51 --weekdays",
@@ -875,12 +878,14 @@ test "a kit that fails gets no jobs with --weekdays either" with scenarios {
 
           """,
       }
+
+    expect read_file("ledger.csv") == header + yard_parts
   })
 }
 
 // If only the weekend visits moved, the rope would work 201.2 hours from 26 February to 15 April.
 test "a visit that moves brings the next one forward, if a part wouldn't last" with scenarios {
-  with_places(placed_rules, yard_parts, () => {
+  with_yard(example_rules, header + yard_parts, () => {
     outcome = run_on(
       "2026-12-01",
       "plan M1 W2 R2 --from 2027-01-11 --until 2027-12-10 --hours 1400 --weekdays",
@@ -896,11 +901,12 @@ test "a visit that moves brings the next one forward, if a part wouldn't last" w
       "2027-10-18  site   1173.65       R2    inspect",
       "2027-12-03  site   1366.46       R2    inspect",
     ]
+    expect read_file("ledger.csv") == header + yard_parts
   })
 }
 
 test "--weekdays takes no value, and only plan takes it" with scenarios {
-  with_places(site_rope_rule, spare_rope, () => {
+  with_yard(site_rope_rules, header + spare_rope, () => {
     expect run_on("2026-12-01", "plan --weekdays R2 --until 2026-12-20 --hours 1").exit_code == 0
     write_file("none.csv", header)
     for command in ["record none.csv", "due", "show", "check R2 --until 2026-12-20 --hours 1"] {
@@ -912,21 +918,23 @@ test "--weekdays takes no value, and only plan takes it" with scenarios {
     outcome =
       run_on("2026-12-01", "plan R2 --until 2026-12-20 --hours 1 --weekdays={each("true", "5")}")
     expect outcome.exit_code == 2 and outcome.stdout == ""
+    expect read_file("ledger.csv") == header + spare_rope
   })
 }
 
 test "--weekdays changes no refusal" with scenarios {
   arguments =
     each("R2 --hours 480.01", "R9 --hours 1", "R2 --from 2026-11-30 --hours 1", "R2 R2 --hours 1")
-  with_places(site_rope_rule, spare_rope, () => {
+  with_yard(site_rope_rules, header + spare_rope, () => {
     without = run_on("2026-12-01", "plan {arguments} --until 2026-12-20")
     expect without.exit_code == 2
     expect run_on("2026-12-01", "plan {arguments} --until 2026-12-20 --weekdays") == without
+    expect read_file("ledger.csv") == header + spare_rope
   })
 }
 
 test "names that differ in case are different parts" with scenarios {
-  with_yard(() => {
+  with_sample_yard(() => {
     expect run_on("2026-06-01", "show w1") == refused_with("there's no part named w1")
     write_file("more.csv", header + "2026-03-01 08:00,new,w1,,,,mast,")
     expect run_on("2026-06-01", "record more.csv").exit_code == 0
@@ -936,7 +944,7 @@ test "names that differ in case are different parts" with scenarios {
 
 test "a rule under a second spelling of a kind isn't left out of a kit check" with scenarios {
   (kind, shown) = each(("winch\u{a0}", "winch<U+00A0>"), ("Winch", "Winch"))
-  with_yard(() => {
+  with_sample_yard(() => {
     write_file("rules.csv", samples.rules_csv + "\n{kind},brakes,80,,,")
     expect run_on("2026-06-01", "check W2 --until 2026-06-30 --hours 100")
       == refused_with("rules.csv: the kinds \"winch\" and \"{shown}\" are too alike to tell apart")
@@ -952,7 +960,7 @@ test "a kit check names the kinds whose rules apply to no part" with scenarios {
     2026-10-01 08:00,used,W1,,2100,5,,
     2026-10-02 08:00,service,W1,,,,,oil
     """
-  with_ledger(rules, rows, () => {
+  with_yard(rules_header + rules, header + rows, () => {
     expect run_on("2026-12-01", "check W1 --until 2027-02-15 --hours 180") == printed("""
       The kit passes. The rental is for 180 hours and 1 assembly, until 2027-02-15.
 
@@ -979,7 +987,7 @@ test "due names such kinds too, after its last readings" with scenarios {
     2026-10-01 07:00,fit,M1,TC1,,,,
     2026-10-01 07:00,fit,W1,TC1,,,,
     """
-  with_ledger(rules, unread_rope + others, () => {
+  with_yard(rules_header + rules, header + unread_rope + others, () => {
     expect run_on("2026-12-01", "due") == printed("""
       1 due, 1 may be due, and 1 coming due by 2026-12-31 or within 50 hours or 1 assembly.
 
@@ -1040,12 +1048,12 @@ test "due and check end by naming each kind whose rules reach no part, and chang
     ("2026-12-01", "check R2 --until 2026-12-02 --hours 8"),
     ("2026-12-01", "check R1 --until 2026-12-02 --hours 8"),
   ]
-  with_ledger(rules_for(ruled.filter(kind => owned.has(kind))), rows, () => {
+  with_yard(rules_for(ruled.filter(kind => owned.has(kind))), header + rows, () => {
     without = commands.map(((today, command)) => run_on(today, command))
     expect without.map(outcome => outcome.exit_code) == [0, 0, 0, 1]
     expect not without.any(outcome => outcome.stdout.contains("rules.csv"))
 
-    write_file("rules.csv", rules_header + rules_for(ruled))
+    write_file("rules.csv", rules_for(ruled))
     for index, (today, command) in commands {
       expect run_on(today, command)
         == CommandResult { ..without[index], stdout: without[index].stdout + notice }
@@ -1054,11 +1062,11 @@ test "due and check end by naming each kind whose rules reach no part, and chang
 }
 
 fn rules_for(kinds: [Kind]) -> Text {
-  rope_rule + kinds.map(kind => "{kind.written},oil,250,,,\n{kind.written},pins,,12,,\n").join("")
+  rope_rules + kinds.map(kind => "{kind.written},oil,250,,,\n{kind.written},pins,,12,,\n").join("")
 }
 
 test "a hidden character doesn't give a part new clocks and a second crane" with scenarios {
-  with_yard(() => {
+  with_sample_yard(() => {
     write_file(
       "more.csv",
       header + "2026-03-01 08:00,new,W1\u{a0},,,,winch,\n2026-03-01 08:00,fit,W1\u{a0},TC2,,,,",
@@ -1069,7 +1077,7 @@ test "a hidden character doesn't give a part new clocks and a second crane" with
 }
 
 test "a hidden character doesn't bring a scrapped part back with new clocks" with scenarios {
-  with_ledger(rope_rule, new_rope + "2026-11-01 08:00,retire,R1,,,,,", () => {
+  with_yard(rope_rules, header + new_rope + "2026-11-01 08:00,retire,R1,,,,,", () => {
     write_file("new.csv", header + "2026-11-02 08:00,new,R1\u{a0},,,,rope,")
     expect run_on("2026-12-01", "record new.csv")
       == refused_with(`the parts "R1" and "R1<U+00A0>" are too alike to tell apart`)
@@ -1077,7 +1085,7 @@ test "a hidden character doesn't bring a scrapped part back with new clocks" wit
 }
 
 test "a hidden character doesn't keep a reading from its crane's parts" with scenarios {
-  with_yard(() => {
+  with_sample_yard(() => {
     write_file("more.csv", header + "2026-03-01 08:00,reading,,\u{feff}TC1,5400,,,")
     expect run_on("2026-06-01", "record more.csv")
       == refused_with(`the cranes "TC1" and "<U+FEFF>TC1" are too alike to tell apart`)
@@ -1085,7 +1093,7 @@ test "a hidden character doesn't keep a reading from its crane's parts" with sce
 }
 
 test "a ledger that has two names that look the same is mended by a withdrawal" with scenarios {
-  with_yard(() => {
+  with_sample_yard(() => {
     twin = "2026-03-01 08:00,reading,,TC1\u{a0},5400,,,"
     write_file("ledger.csv", samples.opening + twin)
     expect run_on("2026-06-01", "due")
@@ -1098,7 +1106,7 @@ test "a ledger that has two names that look the same is mended by a withdrawal" 
 }
 
 test "the current rules apply to the whole history" with scenarios {
-  with_yard(() => {
+  with_sample_yard(() => {
     write_file("more.csv", header + "2026-03-01 08:00,service,W2,,,,,overhaul")
     expect run_on("2026-06-01", "record more.csv").exit_code == 0
     columns = "kind,service,months,includes\n"
@@ -1129,7 +1137,7 @@ test "every command refuses a place that's wrong" with scenarios {
     "check W2 --until 2026-06-30 --hours 1",
     "plan W2 --until 2026-06-30 --hours 1",
   )
-  with_yard(() => {
+  with_sample_yard(() => {
     write_file("rules.csv", "kind,service,place\nmast,bolts,yard")
     expect run_on("2026-06-01", command)
       == refused_with(`rules.csv: line 2: place must be site or workshop, not "yard"`)
@@ -1147,7 +1155,7 @@ test "no command answers for a day before the ledger's last record, or with no l
     "check W2 --until 2026-06-30 --hours 1",
     "plan W2 --until 2026-06-30 --hours 1",
   )
-  with_yard(() => {
+  with_sample_yard(() => {
     expect run_on("2026-02-01", command).exit_code == 0
     expect run_on("2026-01-31", command)
       == refused_with("2026-02-01 08:00 reading of 5100 on TC1: that's after today, 2026-01-31")
@@ -1160,16 +1168,15 @@ test "no command answers for a day before the ledger's last record, or with no l
 // The simulated clock starts on 2027-03-01, just after 09:00 UTC.
 test "today is the date in the computer's own time zone" with scenarios {
   (rule, today) = each(("UTC", "2027-03-01"), ("HST10", "2027-02-28"), ("XYZ-15", "2027-03-02"))
-  scenarios.run(main, autostart: false, settings: ["TZ={rule}"], () => {
-    write_file("rules.csv", samples.rules_csv)
-    write_file("ledger.csv", header)
-    expect run_command("due --days 0").stdout.starts_with("0 due, and 0 coming due by {today} ")
+  with_yard(samples.rules_csv, header, () => {
+    expect run_command("TZ={rule} due --days 0").stdout
+      .starts_with("0 due, and 0 coming due by {today} ")
   })
 }
 
 test "several files are withdrawn at once, and a record that's also sent again stays"
     with scenarios {
-  with_yard(() => {
+  with_sample_yard(() => {
     expect run_on("2026-06-01", "record late.csv").exit_code == 0
     before = read_file("ledger.csv")
     expect run_on("2026-06-01", "record swap.csv").exit_code == 0
@@ -1215,8 +1222,7 @@ test "each command prints what the model does, after records that came late and 
   early = world.rows[..opening_size] + world.rows[opening_size..].filter(
     row => not row.contains("reading") and not row.contains("service")
   )
-  scenarios.run(main, autostart: false, () => {
-    write_file("rules.csv", printouts.rules_csv)
+  with_yard(printouts.rules_csv, none, () => {
     write_file("early.csv", header + early.join("\n"))
     write_file("all.csv", header + world.rows.reversed().join("\n"))
     today = time.date(world.now)
@@ -1240,9 +1246,7 @@ test "each command prints what the model does, after records that came late and 
 
 // Passes the scene what `check` and `plan` say of a generated kit.
 fn with_case(drawn: Case, weekdays: Bool, scene: fn((Int, List<Text>), (Int, List<Text>))) {
-  scenarios.run(main, autostart: false, () => {
-    write_file("rules.csv", drawn.rules_csv())
-    write_file("ledger.csv", drawn.ledger_csv())
+  with_yard(drawn.rules_csv(), drawn.ledger_csv(), () => {
     option = if weekdays { " --weekdays" } else { "" }
     scene(
       summarized(run_on(plan_model.today, "check {drawn.arguments()}")),
@@ -1322,7 +1326,7 @@ test "two commands at once act as if one ran after the other" (
   first: Concurrent,
   second: Concurrent,
 ) with scenarios {
-  with_yard(
+  with_sample_yard(
     () => check_concurrent(
       dated("2026-06-01", first.arguments),
       dated("2026-06-01", second.arguments),
@@ -1331,11 +1335,11 @@ test "two commands at once act as if one ran after the other" (
 }
 
 test "whatever fails, the ledger has all of a batch or none of it" with scenarios {
-  with_yard(() => check_all_or_nothing(dated("2026-06-01", "record swap.csv late.csv")))
+  with_sample_yard(() => check_all_or_nothing(dated("2026-06-01", "record swap.csv late.csv")))
 }
 
 test "a full disk exits with 3, and leaves the ledger alone" with scenarios {
-  with_yard(() => {
+  with_sample_yard(() => {
     before = read_file("ledger.csv")
     scenarios.main_host().edit_disk((edit disk) => disk.free_bytes = 0)
     outcome = run_on("2026-06-01", "record swap.csv")
@@ -1361,7 +1365,7 @@ test "damaged input is either read, or refused with the ledger left alone" (
   index = Int(position) % damaged.size
   if new_byte is some(byte) { damaged[index] = byte } else { damaged.truncate(index) }
 
-  with_yard(() => {
+  with_sample_yard(() => {
     write_file(input.name, damaged)
     before = scenarios.read_file_bytes("ledger.csv")
     outcome = run_on("2026-06-01", "record swap.csv")
@@ -1395,16 +1399,8 @@ const autumn = """
 
   """
 
-// Runs a scene in the example yard, whose ledger has its autumn and then these rows.
-fn after_autumn(rows: Str, scene: fn()) {
-  with_ledger("", autumn + rows, () => {
-    write_file("rules.csv", "kind,service,hours,months,assemblies,includes,place\n{placed_rules}")
-    scene()
-  })
-}
-
 test "readings of 5.000 and 5.300 aren't taken for 0.3 hours of work" with scenarios {
-  after_autumn("", () => {
+  with_yard(example_rules, header + autumn, () => {
     write_file(
       "site.csv",
       """
@@ -1422,7 +1418,7 @@ test "readings of 5.000 and 5.300 aren't taken for 0.3 hours of work" with scena
 }
 
 test "a rental of 1.400 hours isn't taken for one of 1.4" with scenarios {
-  after_autumn("", () => {
+  with_yard(example_rules, header + autumn, () => {
     expect run_on("2027-01-07", "check W1 --until 2027-02-15 --hours 1.400")
       == refused_with("--hours has to be a number with at most 2 decimal places (see --help)")
   })
@@ -1455,7 +1451,8 @@ test "hours are accepted anywhere with up to two digits after the point, and now
   full = short.pad_end(2, '0')
   places = each(short, full, "{full}0", "{full}{third}", "{full}000")
   written = "{whole}.{places}"
-  after_autumn("2026-12-01 08:00,used,W2,,{whole}.{full},0,,\n", () => {
+  recorded = "2026-12-01 08:00,used,W2,,{whole}.{full},0,,\n"
+  with_yard(example_rules, header + autumn + recorded, () => {
     write_file("site.csv", header)
     if not slot.file.is_empty() {
       start = if slot is :limit { "" } else { "2026-12-01 08:00," }
@@ -1475,7 +1472,7 @@ test "hours are accepted anywhere with up to two digits after the point, and now
 }
 
 test "hours that go to no part are named" with scenarios {
-  after_autumn("", () => {
+  with_yard(example_rules, header + autumn, () => {
     write_file("site.csv", header + "2027-01-06 17:00,reading,,TC1,5500,,,")
     expect run_on("2027-01-07", "record site.csv") == printed("""
       Records: 1 added, 0 already known, 0 withdrawn.
@@ -1495,7 +1492,7 @@ const bare_week = """
   """
 
 test "each crane's new bare intervals are added up, after the credited hours" with scenarios {
-  after_autumn(bare_week, () => {
+  with_yard(example_rules, header + autumn + bare_week, () => {
     write_file(
       "site.csv",
       header + """
@@ -1523,9 +1520,7 @@ test "each crane's new bare intervals are added up, after the credited hours" wi
 
 // Passes the scene what `record` prints for a generated ledger and batch.
 fn with_change(change: Change, scene: fn(Text)) {
-  scenarios.run(main, autostart: false, () => {
-    write_file("rules.csv", samples.rules_csv)
-    write_file("ledger.csv", change.ledger_csv())
+  with_yard(samples.rules_csv, change.ledger_csv(), () => {
     write_file("wrong.csv", change.withdrawn_csv())
     write_file("site.csv", change.sent_csv())
     outcome = run_on(batch_model.today, "record --withdraw wrong.csv site.csv")
@@ -1549,7 +1544,7 @@ test "a withdrawal names the retirement that it takes out, but not what it puts 
     2026-12-02 09:00,service,R1,,,,,inspect
     2026-12-02 08:00,retire,W1,,,,,
     """
-  after_autumn(wrong, () => {
+  with_yard(example_rules, header + autumn + wrong, () => {
     write_file("wrong.csv", header + wrong)
     write_file("site.csv", header + oil)
     expect run_on("2027-01-07", "record --withdraw wrong.csv site.csv") == printed("""
@@ -1586,7 +1581,7 @@ fn too_fast(hours: Str) -> CommandResult {
 
 test "a meter can't gain more than 72 hours from 30 November to 2 December" with scenarios {
   hours = each("52235", "5287.51")
-  after_autumn(winch_back_on, () => {
+  with_yard(example_rules, header + autumn + winch_back_on, () => {
     write_file("site.csv", header + "2026-12-02 17:00,reading,,TC1,{hours},,,")
     expect run_on("2027-01-07", "record site.csv") == too_fast(hours)
     expect read_file("ledger.csv") == header + autumn + winch_back_on
@@ -1597,7 +1592,7 @@ test "a meter can't gain more than 72 hours from 30 November to 2 December" with
 
 test "a ledger whose meter outruns time is refused until that reading is withdrawn" with scenarios {
   wrong = "2026-12-02 17:00,reading,,TC1,52235,,,\n"
-  after_autumn(winch_back_on + wrong + bare_week, () => {
+  with_yard(example_rules, header + autumn + winch_back_on + wrong + bare_week, () => {
     write_file("wrong.csv", header + wrong)
     write_file("site.csv", header + "2026-12-02 17:00,reading,,TC1,5223.5,,,")
     expect run_on("2027-01-07", "due") == too_fast("52235")
@@ -1617,7 +1612,7 @@ test "a ledger whose meter outruns time is refused until that reading is withdra
 test "another dash doesn't bring a scrapped part back with new clocks" with scenarios {
   (dash, shown) = each(("\u{2011}", "<U+2011>"), ("\u{2013}", "<U+2013>"))
   scrapped = "2026-09-01 08:00,new,W-1,,,,winch,\n2026-12-01 08:00,retire,W-1,,,,,\n"
-  after_autumn(scrapped, () => {
+  with_yard(example_rules, header + autumn + scrapped, () => {
     write_file("site.csv", header + "2026-12-02 08:00,new,W{dash}1,,,,winch,")
     expect run_on("2027-01-07", "record site.csv")
       == refused_with("the parts \"W-1\" and \"W{shown}1\" are too alike to tell apart")
@@ -1628,7 +1623,7 @@ test "another dash doesn't bring a scrapped part back with new clocks" with scen
 const blank_refusal = `the name "<U+00A0>" can't be blank`
 
 test "a part can't be named with only a no-break space" with scenarios {
-  after_autumn("", () => {
+  with_yard(example_rules, header + autumn, () => {
     write_file("site.csv", header + "2026-12-02 08:00,new,\u{a0},,,,winch,")
     expect run_on("2027-01-07", "record site.csv")
       == refused_with("2026-12-02 08:00 new winch \u{a0}: {blank_refusal}")
@@ -1643,7 +1638,7 @@ test "a ledger that's refused for a name is mended by withdrawing its records" w
     "2026-12-02 08:00,reading,,{name},0,,,\n2026-12-03 08:00,fit,W1,{name},,,,\n",
   )
   twins = "2026-12-01 08:00,new,X-1,,,,winch,\n2026-12-01 08:00,reading,,X-1,0,,,\n"
-  after_autumn(twins + wrong, () => {
+  with_yard(example_rules, header + autumn + twins + wrong, () => {
     write_file("wrong.csv", header + wrong)
     expect run_on("2027-01-07", "due").exit_code == 2
       and run_on("2027-01-07", "record wrong.csv").exit_code == 2
@@ -1655,7 +1650,7 @@ test "a ledger that's refused for a name is mended by withdrawing its records" w
 test "a blank name on the command line is refused as blank" with scenarios {
   rental = "--until 2027-02-15 --hours 1"
   command = each("show", "check {rental}", "plan {rental}")
-  after_autumn("", () => {
+  with_yard(example_rules, header + autumn, () => {
     expect run_on("2027-01-07", "{command} W1 \u{a0}") == refused_with(blank_refusal)
   })
 }
