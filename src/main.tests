@@ -1,4 +1,5 @@
-// These tests run the real main on a simulated machine.
+// The helpers that run the real main on a simulated machine, and the tests of what all its commands
+// share. The other tests that use these helpers are in scenes/, with a file for each subject.
 import server/scenarios {
   CommandResult, check_all_or_nothing, check_concurrent, read_file, run_command, write_file,
 }
@@ -6,28 +7,28 @@ import ./batch_model { Change }
 import ./model { Amount, Step, World }
 import ./plan_model { Case }
 import ./printouts { Use }
-import ./samples { header }
+import ./samples {
+  autumn, example_rules, header, late_reading, new_rope, placed_header, rival, rope_rules,
+  rules_header, site_rope_rules, spare_rope, swap, unread_rope, yard_parts,
+}
 
-const swap = header + """
-  2026-02-10 08:00,remove,W1,TC1,,,,
-  2026-02-10 08:00,fit,W2,TC1,,,,
-  2026-03-01 08:00,reading,,TC1,5180,,,
-  """
+pub fn dated(today: Str, arguments: Str) -> Text { "--today {today} {arguments}" }
+pub fn run_on(today: Str, arguments: Str) -> CommandResult { run_command(dated(today, arguments)) }
+pub fn printed(text: Str) -> CommandResult { CommandResult { stdout: "{text}\n" } }
 
-// This and the swap can't both be true.
-const rival = header + "2026-02-09 08:00,fit,W2,TC2,,,,"
-const late_reading = header + "2026-02-10 08:00,reading,,TC1,5130,,,"
-
-fn dated(today: Str, arguments: Str) -> Text { "--today {today} {arguments}" }
-fn run_on(today: Str, arguments: Str) -> CommandResult { run_command(dated(today, arguments)) }
-fn printed(text: Str) -> CommandResult { CommandResult { stdout: "{text}\n" } }
-
-fn refused_with(message: Str) -> CommandResult {
+pub fn refused_with(message: Str) -> CommandResult {
   CommandResult { exit_code: 2, stderr: "craneclock: {message}\n" }
 }
 
+// Returns the exit code and the lines, in the models' form: single spaces, and no blank lines.
+pub fn summarized(outcome: CommandResult) -> (Int, List<Text>) {
+  expect outcome.stderr == ""
+  lines = outcome.stdout.lines().filter(line => not line.is_blank())
+  (outcome.exit_code, lines.map(line => line.words().list().join(" ")))
+}
+
 // Runs a scene in a folder that has this rules.csv, and this ledger.csv if there's one.
-fn with_yard(rules: Str, ledger: Str?, scene: fn()) {
+pub fn with_yard(rules: Str, ledger: Str?, scene: fn()) {
   scenarios.run(main, autostart: false, () => {
     write_file("rules.csv", rules)
     if ledger is some(text) { write_file("ledger.csv", text) }
@@ -36,7 +37,7 @@ fn with_yard(rules: Str, ledger: Str?, scene: fn()) {
 }
 
 // Runs a scene in the sample yard. Of its four files of records, only opening.csv has been sent.
-fn with_sample_yard(scene: fn()) {
+pub fn with_sample_yard(scene: fn()) {
   with_yard(samples.rules_csv, none, () => {
     write_file("opening.csv", samples.opening)
     write_file("swap.csv", swap)
@@ -44,159 +45,6 @@ fn with_sample_yard(scene: fn()) {
     write_file("late.csv", late_reading)
     expect run_on("2026-06-01", "record opening.csv").exit_code == 0
     scene()
-  })
-}
-
-const rules_header = "kind,service,hours,months,assemblies,includes\n"
-const placed_header = "kind,service,hours,months,assemblies,includes,place\n"
-
-test "each run credits the new hours, and a late reading corrects them" with scenarios {
-  with_sample_yard(() => {
-    expect run_on("2026-06-01", "record swap.csv") == printed("""
-      Records: 3 added, 0 already known, 0 withdrawn.
-
-      PART  HOURS CREDITED  HOURS SINCE NEW
-      M1               +80              180
-      W1               +80              180
-      W2               +80               80
-      """)
-    expect run_on("2026-06-01", "record late.csv") == printed("""
-      Records: 1 added, 0 already known, 0 withdrawn.
-
-      PART  HOURS CREDITED  HOURS SINCE NEW
-      W1               -50              130
-      W2               -30               50
-      """)
-  })
-}
-
-test "records that are sent twice count once" with scenarios {
-  with_sample_yard(() => {
-    before = read_file("ledger.csv")
-    expect run_on("2026-06-01", "record opening.csv opening.csv")
-      == printed("Records: 0 added, 8 already known, 0 withdrawn.")
-    expect read_file("ledger.csv") == before
-  })
-}
-
-const new_rope = "2026-09-01 08:00,new,R1,,,,rope,\n"
-const hire = "2026-11-01 08:00,used,R1,,100,1,,\n"
-
-fn repeated_use(file: Str, line: Int) -> CommandResult {
-  refused_with(
-    "{file}: line {line}: this \"used\" record is in the file twice, so give each use its own minute"
-  )
-}
-
-test "two hires with the same row aren't credited as one" with scenarios {
-  with_yard(rope_rules, header + new_rope, () => {
-    write_file("hire.csv", header + hire + hire)
-    expect run_on("2026-12-01", "record hire.csv") == repeated_use("hire.csv", 3)
-    expect read_file("ledger.csv") == header + new_rope
-  })
-}
-
-test "a use that's twice in the ledger or in a file to withdraw counts once" with scenarios {
-  with_yard(rope_rules, header + new_rope + hire + hire, () => {
-    expect run_on("2026-12-01", "show").stdout.contains(" 100/200 ")
-    write_file("wrong.csv", header + hire + hire)
-    write_file("right.csv", header + hire + "2026-11-01 08:01,used,R1,,100,1,,")
-    expect run_on("2026-12-01", "record --withdraw wrong.csv right.csv right.csv").stdout
-      .starts_with("Records: 2 added, 0 already known, 1 withdrawn.")
-    expect run_on("2026-12-01", "due").stdout.contains(" 200/200 ")
-  })
-}
-
-test "uses of one minute that differ in their part or amounts all count" with scenarios {
-  with_yard(rope_rules, header + new_rope + "2026-09-01 08:00,new,R2,,,,rope,", () => {
-    others =
-      ["R2,,100,1", "R1,,100,2", "R1,,100.01,1"].map(use => "2026-11-01 08:00,used,{use},,\n")
-    write_file("hires.csv", header + hire + others.join(""))
-    expect run_on("2026-12-01", "record hires.csv").stdout.starts_with("Records: 4 added")
-  })
-}
-
-// Two rows can spell the same hire differently, and other lines can come between them.
-data Hire { is_later: Bool, is_longer: Bool }
-type Line = hire(Hire, is_respelled: Bool) | reading | blank
-type Lines = List<Line> where it.size <= 5
-type Files = List<Lines> where 1 <= it.size <= 3
-
-fn Hire.hours(self) -> Int {
-  if @is_longer { 100 } else { 7 }
-}
-
-fn Line.row(self) -> Text {
-  match self {
-    :hire(job, is_respelled) => {
-      minute = if job.is_later { "01" } else { "00" }
-      if is_respelled {
-        return "2026-11-01 8:{minute},used,\"R1\",, {job.hours()}.00,1,,\n"
-      }
-
-      "2026-11-01 08:{minute},used,R1,,{job.hours()},1,,\n"
-    }
-    :reading => "2026-11-01 08:00,reading,,TC1,40,,,\n"
-    :blank => "\n"
-  }
-}
-
-test "a batch credits every use in each of its files, or else is refused at the one it would lose" (
-  files: Files,
-) with scenarios {
-  // One hire is in the ledger already, from an earlier run.
-  var hires = Set.of([Hire { is_later: false, is_longer: true }]), lost = List<CommandResult>()
-  for number, lines in files {
-    var in_file = Set<Hire>()
-    for index, line in lines {
-      :hire(job, _) = line else continue
-      if in_file.has(job) { lost.push(repeated_use("{number}.csv", index + 2)) }
-      in_file.add(job)
-    }
-
-    hires.add_all(in_file)
-  }
-
-  with_yard(rope_rules, header + new_rope + hire, () => {
-    for number, lines in files {
-      write_file("{number}.csv", header + lines.map(line => line.row()).join(""))
-    }
-
-    names = List.filled_by(files.size, number => "{number}.csv").join(" ")
-    outcome = run_on("2026-12-01", "record {names}")
-    if lost.first() is some(complaint) {
-      expect outcome == complaint and read_file("ledger.csv") == header + new_rope + hire
-    } else {
-      expect outcome.exit_code == 0
-      shown = run_on("2026-12-01", "show").stdout.words().list().join(" ")
-      expect shown.contains(" {hires.keys().sum(job => job.hours())}/200 {hires.size} ")
-    }
-  })
-}
-
-type FileCount = Int where 1 <= it <= 12
-
-test "every file of a batch is added, or withdrawn" (count: FileCount) with scenarios {
-  with_sample_yard(() => {
-    before = read_file("ledger.csv")
-    names = List.filled_by(count, index => "use{index}.csv")
-    for index, name in names {
-      write_file(name, header + "2026-03-01 08:{index.zero_pad(2)},used,W2,,10,0,,")
-    }
-
-    expect run_on("2026-06-01", "record {names.join(" ")}").exit_code == 0
-    expect run_on("2026-06-01", "show W2").stdout.contains(" {count * 10}/250 ")
-    expect run_on("2026-06-01", "record --withdraw {names.join(" --withdraw ")}").exit_code == 0
-    expect read_file("ledger.csv") == before
-  })
-}
-
-test "one impossible record keeps the whole batch out" with scenarios {
-  with_sample_yard(() => {
-    before = read_file("ledger.csv")
-    expect run_on("2026-06-01", "record swap.csv rival.csv")
-      == refused_with("2026-02-10 08:00 fit W2 to TC1: the part is on TC2, since 2026-02-09 08:00")
-    expect read_file("ledger.csv") == before
   })
 }
 
@@ -225,20 +73,6 @@ test "a ledger that no longer replays can be mended by a withdrawal" with scenar
       Taken out of the ledger:
         2062-01-01 08:00 service oil on W1
       """)
-  })
-}
-
-test "a file that can't be read is named, and a damaged ledger is left alone" with scenarios {
-  with_sample_yard(() => {
-    expect run_on("2026-06-01", "record") == refused_with("name a file of records")
-    expect run_on("2026-06-01", "record x.csv") == refused_with("x.csv: no such file or folder")
-    write_file("bad.csv", header + "2026-03-01 08:00,fit,W2,,,,,")
-    expect run_on("2026-06-01", "record bad.csv")
-      == refused_with("bad.csv: line 2: this event needs a value under crane")
-    write_file("ledger.csv", "")
-    expect run_on("2026-06-01", "record opening.csv")
-      == refused_with("ledger.csv: there's no header row")
-    expect read_file("ledger.csv") == ""
   })
 }
 
@@ -333,17 +167,6 @@ test "an empty list still warns of old readings, and leaves out retired parts" w
         """)
   })
 }
-
-const rope_rules = rules_header + "rope,inspect,200,6,,\n"
-
-// R1 has 56 hours, and is on a crane that was last read on 9 October.
-const unread_rope = """
-  2026-09-01 08:00,new,R1,,,,rope,
-  2026-10-01 07:00,reading,,TC1,5000,,,
-  2026-10-01 07:00,fit,R1,TC1,,,,
-  2026-10-09 17:00,reading,,TC1,5056,,,
-
-  """
 
 test "a part on an unread crane is listed once 12 hours a day would reach its limit"
     with scenarios {
@@ -509,24 +332,6 @@ test "a retired part fails a kit, is never due, and keeps its name" with scenari
   })
 }
 
-const example_rules = placed_header + """
-  mast,bolts,,12,4,,site
-  mast,welds,,48,12,bolts,workshop
-  winch,oil,250,6,,,site
-  winch,overhaul,2000,36,,oil,
-  rope,inspect,200,3,,,site
-
-  """
-
-const yard_parts = """
-  2026-03-02 08:00,new,M1,,,,mast,
-  2026-09-01 08:00,new,W2,,,,winch,
-  2026-11-02 08:00,used,M1,,615.5,3,,
-  2026-11-02 08:00,used,W2,,85.5,1,,
-  2026-11-30 08:00,new,R2,,,,rope,
-
-  """
-
 // W1 is still on TC1, and R1 came off it after its last reading.
 const crane_parts = """
   2026-10-30 08:00,new,R1,,,,rope,
@@ -538,9 +343,6 @@ const crane_parts = """
   2026-11-20 12:00,remove,R1,TC1,,,,
 
   """
-
-const site_rope_rules = placed_header + "rope,inspect,200,3,,,site\n"
-const spare_rope = "2026-11-30 08:00,new,R2,,,,rope,\n"
 
 test "a kit that fails a check passes with site visits" with scenarios {
   with_yard(example_rules, header + yard_parts, () => {
@@ -1201,12 +1003,6 @@ type Steps = List<Step> where it.size <= 30
 type Days = Int where 0 <= it <= 70
 type Count = Int where 0 <= it <= 5
 
-fn summarized(outcome: CommandResult) -> (Int, List<Text>) {
-  expect outcome.stderr == ""
-  lines = outcome.stdout.lines().filter(line => not line.is_blank())
-  (outcome.exit_code, lines.map(line => line.words().list().join(" ")))
-}
-
 test "each command prints what the model does, after records that came late and twice" (
   steps: Steps,
   days: Days,
@@ -1377,27 +1173,6 @@ test "damaged input is either read, or refused with the ledger left alone" (
     }
   })
 }
-
-const autumn = """
-  2026-03-02 08:00,new,M1,,,,mast,
-  2026-09-01 08:00,used,M1,,400,2,,
-  2026-09-01 08:00,new,W1,,,,winch,
-  2026-09-01 08:00,new,W2,,,,winch,
-  2026-09-01 08:00,new,R1,,,,rope,
-  2026-10-01 07:00,reading,,TC1,5000,,,
-  2026-10-01 07:00,fit,M1,TC1,,,,
-  2026-10-01 07:00,fit,W1,TC1,,,,
-  2026-10-01 07:00,fit,R1,TC1,,,,
-  2026-10-30 17:00,reading,,TC1,5130,,,
-  2026-11-12 10:00,remove,W1,TC1,,,,
-  2026-11-12 10:00,fit,W2,TC1,,,,
-  2026-11-13 09:00,service,W1,,,,,oil
-  2026-11-30 17:00,reading,,TC1,5215.5,,,
-  2026-11-30 17:00,remove,M1,TC1,,,,
-  2026-11-30 17:00,remove,W2,TC1,,,,
-  2026-11-30 17:00,remove,R1,TC1,,,,
-
-  """
 
 test "readings of 5.000 and 5.300 aren't taken for 0.3 hours of work" with scenarios {
   with_yard(example_rules, header + autumn, () => {
