@@ -1,9 +1,6 @@
 // The helpers that run the real main on a simulated machine, and the tests of what all its commands
 // share. The other tests that use these helpers are in scenes/, with a file for each subject.
-import server/scenarios {
-  CommandResult, check_all_or_nothing, check_concurrent, read_file, run_command, write_file,
-}
-import ./batch_model { Change }
+import server/scenarios { CommandResult, read_file, run_command, write_file }
 import ./model { Amount, Step, World }
 import ./plan_model { Case }
 import ./printouts { Use }
@@ -45,48 +42,6 @@ pub fn with_sample_yard(scene: fn()) {
     write_file("late.csv", late_reading)
     expect run_on("2026-06-01", "record opening.csv").exit_code == 0
     scene()
-  })
-}
-
-test "a wrong record is withdrawn and replaced in one step" with scenarios {
-  with_sample_yard(() => {
-    expect run_on("2026-06-01", "record rival.csv").exit_code == 0
-    expect run_on("2026-06-01", "record swap.csv --withdraw rival.csv").stdout
-      .starts_with("Records: 3 added, 0 already known, 1 withdrawn.")
-    expect run_on("2026-06-01", "record --withdraw rival.csv") == refused_with(
-      "2026-02-09 08:00 fit W2 to TC2: that isn't in the ledger, so it can't be withdrawn"
-    )
-
-    // The swap needs those.
-    expect run_on("2026-06-01", "record --withdraw opening.csv").exit_code == 2
-  })
-}
-
-test "a ledger that no longer replays can be mended by a withdrawal" with scenarios {
-  with_sample_yard(() => {
-    write_file("ahead.csv", header + "2062-01-01 08:00,service,W1,,,,,oil")
-    expect run_on("2062-01-01", "record ahead.csv").exit_code == 0
-    expect run_on("2026-06-01", "record late.csv").exit_code == 2
-    expect run_on("2026-06-01", "record --withdraw ahead.csv") == printed("""
-      Records: 0 added, 0 already known, 1 withdrawn.
-
-      Taken out of the ledger:
-        2062-01-01 08:00 service oil on W1
-      """)
-  })
-}
-
-test "a ledger that isn't UTF-8 is refused, even by a batch that could start a new one"
-    with scenarios {
-  command = each("record opening.csv", "due")
-  with_sample_yard(() => {
-    // This is how a spreadsheet on Windows may save an accented letter.
-    resaved =
-      concat([samples.opening.bytes, "2026-03-01 08:00,new,W".bytes, [0xe9], ",,,,winch,".bytes])
-    write_file("ledger.csv", resaved)
-    outcome = run_on("2026-06-01", command)
-    expect outcome.exit_code == 2 and outcome.stderr.starts_with("craneclock: ./ledger.csv: ")
-    expect scenarios.read_file_bytes("ledger.csv") == resaved
   })
 }
 
@@ -976,29 +931,6 @@ test "today is the date in the computer's own time zone" with scenarios {
   })
 }
 
-test "several files are withdrawn at once, and a record that's also sent again stays"
-    with scenarios {
-  with_sample_yard(() => {
-    expect run_on("2026-06-01", "record late.csv").exit_code == 0
-    before = read_file("ledger.csv")
-    expect run_on("2026-06-01", "record swap.csv").exit_code == 0
-    expect run_on("2026-06-01", "record --withdraw swap.csv --withdraw late.csv late.csv")
-      == printed("""
-        Records: 1 added, 0 already known, 4 withdrawn.
-
-        Taken out of the ledger:
-          2026-02-10 08:00 remove W1 from TC1
-          2026-02-10 08:00 fit W2 to TC1
-          2026-03-01 08:00 reading of 5180 on TC1
-
-        PART  HOURS CREDITED  HOURS SINCE NEW
-        M1               -50              130
-        W2               -50                0
-        """)
-    expect read_file("ledger.csv") == before
-  })
-}
-
 type Steps = List<Step> where it.size <= 30
 type Days = Int where 0 <= it <= 70
 type Count = Int where 0 <= it <= 5
@@ -1111,69 +1043,6 @@ test "a plan that's followed breaks no limit, has the fewest visits, and is empt
   })
 }
 
-table Concurrent | arguments: Str {
-  swap           | "record swap.csv"
-  rival          | "record rival.csv"
-  late           | "record late.csv"
-  show           | "show"
-}
-
-test "two commands at once act as if one ran after the other" (
-  first: Concurrent,
-  second: Concurrent,
-) with scenarios {
-  with_sample_yard(
-    () => check_concurrent(
-      dated("2026-06-01", first.arguments),
-      dated("2026-06-01", second.arguments),
-    )
-  )
-}
-
-test "whatever fails, the ledger has all of a batch or none of it" with scenarios {
-  with_sample_yard(() => check_all_or_nothing(dated("2026-06-01", "record swap.csv late.csv")))
-}
-
-test "a full disk exits with 3, and leaves the ledger alone" with scenarios {
-  with_sample_yard(() => {
-    before = read_file("ledger.csv")
-    scenarios.main_host().edit_disk((edit disk) => disk.free_bytes = 0)
-    outcome = run_on("2026-06-01", "record swap.csv")
-    expect outcome.exit_code == 3 and outcome.stdout == ""
-    expect outcome.stderr.starts_with("craneclock: the records may not have been saved: ")
-    expect read_file("ledger.csv") == before
-  })
-}
-
-table Input | name: Str    | text: Str {
-  rules     | "rules.csv"  | samples.rules_csv
-  ledger    | "ledger.csv" | samples.opening
-  batch     | "swap.csv"   | swap
-}
-
-// Changes one byte of a file, or cuts the file off there.
-test "damaged input is either read, or refused with the ledger left alone" (
-  input: Input,
-  position: u16,
-  new_byte: u8?,
-) with scenarios {
-  var damaged = copy input.text.bytes
-  index = Int(position) % damaged.size
-  if new_byte is some(byte) { damaged[index] = byte } else { damaged.truncate(index) }
-
-  with_sample_yard(() => {
-    write_file(input.name, damaged)
-    before = scenarios.read_file_bytes("ledger.csv")
-    outcome = run_on("2026-06-01", "record swap.csv")
-    if outcome.exit_code == 0 {
-      expect run_on("2026-06-01", "due").exit_code == 0
-    } else {
-      expect outcome.exit_code == 2 and outcome.stderr.starts_with("craneclock: ")
-      expect scenarios.read_file_bytes("ledger.csv") == before
-    }
-  })
-}
-
 test "readings of 5.000 and 5.300 aren't taken for 0.3 hours of work" with scenarios {
   with_yard(example_rules, header + autumn, () => {
     write_file(
@@ -1243,144 +1112,6 @@ test "hours are accepted anywhere with up to two digits after the point, and now
       expect outcome.exit_code == 2 and outcome.stdout == "" and read_file("ledger.csv") == before
       expect outcome.stderr.contains(slot.file) and outcome.stderr.contains("2 decimal places")
     }
-  })
-}
-
-test "hours that go to no part are named" with scenarios {
-  with_yard(example_rules, header + autumn, () => {
-    write_file("site.csv", header + "2027-01-06 17:00,reading,,TC1,5500,,,")
-    expect run_on("2027-01-07", "record site.csv") == printed("""
-      Records: 1 added, 0 already known, 0 withdrawn.
-
-      Hours worked with no part fitted:
-        TC1: 284.5 between 2026-11-30 17:00 and 2027-01-06 17:00
-      """)
-    expect run_on("2027-01-07", "record site.csv")
-      == printed("Records: 0 added, 1 already known, 0 withdrawn.")
-  })
-}
-
-const bare_week = """
-  2026-11-02 07:00,reading,,TC2,900,,,
-  2026-11-09 07:00,reading,,TC2,910,,,
-
-  """
-
-test "each crane's new bare intervals are added up, after the credited hours" with scenarios {
-  with_yard(example_rules, header + autumn + bare_week, () => {
-    write_file(
-      "site.csv",
-      header + """
-        2026-11-23 07:00,reading,,TC2,910,,,
-        2026-11-30 17:00,reading,,TC2,930,,,
-        2026-12-01 07:00,fit,W1,TC2,,,,
-        2026-12-02 17:00,reading,,TC2,1002,,,
-        2026-12-02 17:00,remove,W1,TC2,,,,
-        2026-12-09 17:00,reading,,TC2,1010.25,,,
-        2027-01-06 17:00,reading,,TC1,5500,,,
-        """,
-    )
-    expect run_on("2027-01-07", "record site.csv") == printed("""
-      Records: 7 added, 0 already known, 0 withdrawn.
-
-      PART  HOURS CREDITED  HOURS SINCE NEW
-      W1               +72            287.5
-
-      Hours worked with no part fitted:
-        TC1: 284.5 between 2026-11-30 17:00 and 2027-01-06 17:00
-        TC2: 28.25 between 2026-11-23 07:00 and 2026-12-09 17:00
-      """)
-  })
-}
-
-// Passes the scene what `record` prints for a generated ledger and batch.
-fn with_change(change: Change, scene: fn(Text)) {
-  with_yard(samples.rules_csv, change.ledger_csv(), () => {
-    write_file("wrong.csv", change.withdrawn_csv())
-    write_file("site.csv", change.sent_csv())
-    outcome = run_on(batch_model.today, "record --withdraw wrong.csv site.csv")
-    expect outcome.exit_code == 0
-    scene(outcome.stdout)
-  })
-}
-
-test "record ends with just the hours that the batch leaves with no part" (change: Change)
-    with scenarios {
-  with_change(change, output => {
-    start = output.find_bytes("\nHours worked") else output.size
-    expect output[start..] == change.bare_notice()
-  })
-}
-
-test "a withdrawal names the retirement that it takes out, but not what it puts back"
-    with scenarios {
-  oil = "2026-12-03 08:00,service,W2,,,,,oil\n"
-  wrong = "2026-12-04 08:00,used,W2,,40,1,,\n" + oil + """
-    2026-12-02 09:00,service,R1,,,,,inspect
-    2026-12-02 08:00,retire,W1,,,,,
-    """
-  with_yard(example_rules, header + autumn + wrong, () => {
-    write_file("wrong.csv", header + wrong)
-    write_file("site.csv", header + oil)
-    expect run_on("2027-01-07", "record --withdraw wrong.csv site.csv") == printed("""
-      Records: 1 added, 0 already known, 4 withdrawn.
-
-      Taken out of the ledger:
-        2026-12-02 08:00 retire W1
-        2026-12-02 09:00 service inspect on R1
-        2026-12-04 08:00 outside use of W2
-
-      PART  HOURS CREDITED  HOURS SINCE NEW
-      W2               -40             85.5
-      """)
-  })
-}
-
-test "record follows its counts with just the records that leave the ledger" (change: Change)
-    with scenarios {
-  with_change(change, output => {
-    start = output.find('\n') else panic("the counts have a line of their own")
-    end = output.find_bytes("\nPART ") else output.find_bytes("\nHours worked") else output.size
-    expect output[start + 1..end] == change.loss_notice()
-  })
-}
-
-const winch_back_on = "2026-11-30 17:00,fit,W1,TC1,,,,\n"
-
-fn too_fast(hours: Str) -> CommandResult {
-  refused_with(
-    "2026-12-02 17:00 reading of {hours} on TC1: the meter read 5215.5 at 2026-11-30 17:00, "
-      + "and can't have gained more than 72 hours since"
-  )
-}
-
-test "a meter can't gain more than 72 hours from 30 November to 2 December" with scenarios {
-  hours = each("52235", "5287.51")
-  with_yard(example_rules, header + autumn + winch_back_on, () => {
-    write_file("site.csv", header + "2026-12-02 17:00,reading,,TC1,{hours},,,")
-    expect run_on("2027-01-07", "record site.csv") == too_fast(hours)
-    expect read_file("ledger.csv") == header + autumn + winch_back_on
-    write_file("site.csv", header + "2026-12-02 17:00,reading,,TC1,5287.5,,,")
-    expect run_on("2027-01-07", "record site.csv").exit_code == 0
-  })
-}
-
-test "a ledger whose meter outruns time is refused until that reading is withdrawn" with scenarios {
-  wrong = "2026-12-02 17:00,reading,,TC1,52235,,,\n"
-  with_yard(example_rules, header + autumn + winch_back_on + wrong + bare_week, () => {
-    write_file("wrong.csv", header + wrong)
-    write_file("site.csv", header + "2026-12-02 17:00,reading,,TC1,5223.5,,,")
-    expect run_on("2027-01-07", "due") == too_fast("52235")
-    expect run_on("2027-01-07", "record --withdraw wrong.csv site.csv") == printed("""
-      Records: 1 added, 0 already known, 1 withdrawn.
-
-      Taken out of the ledger:
-        2026-12-02 17:00 reading of 52235 on TC1
-
-      Hours worked with no part fitted:
-        TC2: 10 between 2026-11-02 07:00 and 2026-11-09 07:00
-      """)
-    expect run_on("2027-01-07", "due").exit_code == 0
   })
 }
 

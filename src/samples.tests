@@ -95,6 +95,13 @@ pub const autumn = """
 
   """
 
+// TC2 works for 10 hours with no part on it.
+pub const bare_week = """
+  2026-11-02 07:00,reading,,TC2,900,,,
+  2026-11-09 07:00,reading,,TC2,910,,,
+
+  """
+
 // Parts for the example's rules, all in the yard and ready for a rental.
 pub const yard_parts = """
   2026-03-02 08:00,new,M1,,,,mast,
