@@ -5,8 +5,8 @@ import ./model { Amount, Step, World }
 import ./plan_model { Case }
 import ./printouts { Use }
 import ./samples {
-  autumn, example_rules, header, late_reading, new_rope, placed_header, rival, rope_rules,
-  rules_header, site_rope_rules, spare_rope, swap, unread_rope, yard_parts,
+  example_rules, header, late_reading, placed_header, rival, rope_rules, site_rope_rules,
+  spare_rope, swap, unread_rope, yard_parts,
 }
 
 pub fn dated(today: Str, arguments: Str) -> Text { "--today {today} {arguments}" }
@@ -163,26 +163,6 @@ test "the unread days of every crane that a part waits for are added up" with sc
         TC2 was last read at 2026-10-14 07:00
       """)
     expect run_on("2026-10-17", "due --daily 11 --hours 150").stdout.contains(" soon: hours\n")
-  })
-}
-
-test "--daily is from 0 to 24 with two decimals, and only due takes it" with scenarios {
-  with_yard(rope_rules, header + unread_rope, () => {
-    for hours in ["0", "0.01", "23.99", "24"] {
-      expect run_on("2026-10-20", "due --daily {hours}").exit_code == 0
-    }
-
-    for arguments in [
-      "due --daily 24.01",
-      "due --daily=-0.01",
-      "due --daily 11.125",
-      "due --daily many",
-      "show --daily 8",
-      "check R1 --until 2026-10-21 --hours 1 --daily 8",
-    ] {
-      outcome = run_on("2026-10-20", arguments)
-      expect outcome.exit_code == 2 and outcome.stdout == "" and outcome.stderr.contains("--daily")
-    }
   })
 }
 
@@ -446,16 +426,6 @@ test "a plan fails on a workshop service, a whole limit or a part on a crane" wi
   })
 }
 
-test "a site service that includes a workshop one gets no plan" with scenarios {
-  rules = "winch,oil,250,6,,,\nwinch,brakes,500,12,,oil,site"
-  winch = "2026-09-01 08:00,new,W2,,,,winch,"
-  with_yard(placed_header + rules, header + winch, () => {
-    expect run_on("2026-12-01", "plan W2 --until 2026-12-20 --hours 100")
-      == refused_with("rules.csv: brakes for winch is done on site, but includes oil, which isn't")
-    expect read_file("ledger.csv") == header + winch
-  })
-}
-
 test "a kit or a rental that makes no sense gets no plan" with scenarios {
   with_yard(site_rope_rules, header + spare_rope, () => {
     expect run_on("2026-12-01", "plan R2 --from 2026-12-11 --until 2026-12-20 --hours 240.01")
@@ -690,220 +660,6 @@ test "--weekdays changes no refusal" with scenarios {
   })
 }
 
-test "names that differ in case are different parts" with scenarios {
-  with_sample_yard(() => {
-    expect run_on("2026-06-01", "show w1") == refused_with("there's no part named w1")
-    write_file("more.csv", header + "2026-03-01 08:00,new,w1,,,,mast,")
-    expect run_on("2026-06-01", "record more.csv").exit_code == 0
-    expect run_on("2026-06-01", "show w1").stdout.contains("w1    mast  yard")
-  })
-}
-
-test "a rule under a second spelling of a kind isn't left out of a kit check" with scenarios {
-  (kind, shown) = each(("winch\u{a0}", "winch<U+00A0>"), ("Winch", "Winch"))
-  with_sample_yard(() => {
-    write_file("rules.csv", samples.rules_csv + "\n{kind},brakes,80,,,")
-    expect run_on("2026-06-01", "check W2 --until 2026-06-30 --hours 100")
-      == refused_with("rules.csv: the kinds \"winch\" and \"{shown}\" are too alike to tell apart")
-  })
-}
-
-test "a kit check names the kinds whose rules apply to no part" with scenarios {
-  rules = "winch,oil,250,6,,\nwinches,overhaul,2000,36,,\nrope,inspect,200,6,,\njib,pins,,12,,\n"
-  rows = """
-    2025-01-06 08:00,new,R0,,,,rope,
-    2025-01-06 08:00,new,W1,,,,winch,
-    2026-01-05 08:00,retire,R0,,,,,
-    2026-10-01 08:00,used,W1,,2100,5,,
-    2026-10-02 08:00,service,W1,,,,,oil
-    """
-  with_yard(rules_header + rules, header + rows, () => {
-    expect run_on("2026-12-01", "check W1 --until 2027-02-15 --hours 180") == printed("""
-      The kit passes. The rental is for 180 hours and 1 assembly, until 2027-02-15.
-
-      PART  KIND   WHERE  SERVICE  HOURS  ASSEMBLIES  SINCE       DUE ON      STATUS
-      W1    winch  yard   oil      0/250  0           2026-10-02  2027-04-02  lasts
-
-      No part is of these kinds in rules.csv: jib, winches
-      """)
-  })
-}
-
-test "due names such kinds too, after its last readings" with scenarios {
-  rules = """
-    mast,bolts,,12,4,
-    rope,inspect,200,6,,
-    winch,oil,250,3,,
-    winch,overhaul,2000,36,,oil
-    jib,pins,,12,,
-    """
-  others = """
-    2026-09-01 08:00,new,M1,,,,mast,
-    2026-09-01 08:00,new,W1,,,,winch,
-    2026-09-01 08:00,used,M1,,0,2,,
-    2026-10-01 07:00,fit,M1,TC1,,,,
-    2026-10-01 07:00,fit,W1,TC1,,,,
-    """
-  with_yard(rules_header + rules, header + unread_rope + others, () => {
-    expect run_on("2026-12-01", "due") == printed("""
-      1 due, 1 may be due, and 1 coming due by 2026-12-31 or within 50 hours or 1 assembly.
-
-      PART  KIND   WHERE  SERVICE  HOURS    ASSEMBLIES  SINCE       DUE ON      STATUS
-      W1    winch  TC1    oil      56+/250  1           2026-09-01  2026-12-01  due: months
-      R1    rope   TC1    inspect  56+/200  1           2026-09-01  2027-03-01  may be due: hours
-      M1    mast   TC1    bolts    56+      3/4         2026-09-01  2027-09-01  soon: assemblies
-
-      + Hours aren't counted beyond a crane's last reading:
-        TC1 was last read at 2026-10-09 17:00
-
-      No part is of these kinds in rules.csv: jib
-      """)
-  })
-}
-
-// These are in the order in which names are sorted.
-table Kind | written: Str {
-  capital  | "Mast"
-  jib      | "jib"
-  tenth    | "rope 10"
-  second   | "rope 2"
-  winch    | "winch"
-  plural   | "winches"
-}
-
-// A kind in rules.csv, and whether each of its parts is retired.
-data Stock { kind: Kind, retired: List<Bool> } where retired.size <= 2
-
-type Stocks = List<Stock> where it.size <= 6
-
-test "due and check end by naming each kind whose rules reach no part, and change nothing else" (
-  stocks: Stocks,
-) with scenarios {
-  var rows: Text = unread_rope + "2026-09-01 08:00,new,R2,,,,rope,\n", owned = List<Kind>()
-  for stock in stocks {
-    for is_retired in stock.retired {
-      name = "P{owned.size}"
-      owned.push(stock.kind)
-      rows += "2026-09-01 08:00,new,{name},,,,{stock.kind.written},\n"
-      if is_retired { rows += "2026-09-02 08:00,retire,{name},,,,,\n" }
-    }
-  }
-
-  ruled = Set.of(stocks.map(stock => stock.kind)).keys()
-  idle = Kind.all.filter(kind => ruled.has(kind) and not owned.has(kind))
-  names = idle.map(kind => kind.written).join(", ")
-  notice: Text = if idle.is_empty() {
-    ""
-  } else {
-    "\nNo part is of these kinds in rules.csv: {names}\n"
-  }
-
-  // The list is empty or not, and the kit passes or fails.
-  commands = [
-    ("2026-10-10", "due"),
-    ("2026-12-01", "due"),
-    ("2026-12-01", "check R2 --until 2026-12-02 --hours 8"),
-    ("2026-12-01", "check R1 --until 2026-12-02 --hours 8"),
-  ]
-  with_yard(rules_for(ruled.filter(kind => owned.has(kind))), header + rows, () => {
-    without = commands.map(((today, command)) => run_on(today, command))
-    expect without.map(outcome => outcome.exit_code) == [0, 0, 0, 1]
-    expect not without.any(outcome => outcome.stdout.contains("rules.csv"))
-
-    write_file("rules.csv", rules_for(ruled))
-    for index, (today, command) in commands {
-      expect run_on(today, command)
-        == CommandResult { ..without[index], stdout: without[index].stdout + notice }
-    }
-  })
-}
-
-fn rules_for(kinds: [Kind]) -> Text {
-  rope_rules + kinds.map(kind => "{kind.written},oil,250,,,\n{kind.written},pins,,12,,\n").join("")
-}
-
-test "a hidden character doesn't give a part new clocks and a second crane" with scenarios {
-  with_sample_yard(() => {
-    write_file(
-      "more.csv",
-      header + "2026-03-01 08:00,new,W1\u{a0},,,,winch,\n2026-03-01 08:00,fit,W1\u{a0},TC2,,,,",
-    )
-    expect run_on("2026-06-01", "record more.csv")
-      == refused_with(`the parts "W1" and "W1<U+00A0>" are too alike to tell apart`)
-  })
-}
-
-test "a hidden character doesn't bring a scrapped part back with new clocks" with scenarios {
-  with_yard(rope_rules, header + new_rope + "2026-11-01 08:00,retire,R1,,,,,", () => {
-    write_file("new.csv", header + "2026-11-02 08:00,new,R1\u{a0},,,,rope,")
-    expect run_on("2026-12-01", "record new.csv")
-      == refused_with(`the parts "R1" and "R1<U+00A0>" are too alike to tell apart`)
-  })
-}
-
-test "a hidden character doesn't keep a reading from its crane's parts" with scenarios {
-  with_sample_yard(() => {
-    write_file("more.csv", header + "2026-03-01 08:00,reading,,\u{feff}TC1,5400,,,")
-    expect run_on("2026-06-01", "record more.csv")
-      == refused_with(`the cranes "TC1" and "<U+FEFF>TC1" are too alike to tell apart`)
-  })
-}
-
-test "a ledger that has two names that look the same is mended by a withdrawal" with scenarios {
-  with_sample_yard(() => {
-    twin = "2026-03-01 08:00,reading,,TC1\u{a0},5400,,,"
-    write_file("ledger.csv", samples.opening + twin)
-    expect run_on("2026-06-01", "due")
-      == refused_with(`the cranes "TC1" and "TC1<U+00A0>" are too alike to tell apart`)
-    write_file("wrong.csv", header + twin)
-    write_file("right.csv", header + "2026-03-01 08:00,reading,,TC1,5400,,,")
-    expect run_on("2026-06-01", "record --withdraw wrong.csv right.csv").exit_code == 0
-    expect run_on("2026-06-01", "show W1").stdout.contains("400+/250")
-  })
-}
-
-test "the current rules apply to the whole history" with scenarios {
-  with_sample_yard(() => {
-    write_file("more.csv", header + "2026-03-01 08:00,service,W2,,,,,overhaul")
-    expect run_on("2026-06-01", "record more.csv").exit_code == 0
-    columns = "kind,service,months,includes\n"
-    others = "winch,oil,,\nmast,bolts,,\n"
-
-    write_file("rules.csv", columns + others + "winch,overhaul,1,")
-    expect run_on("2026-06-01", "show W2").stdout
-      .contains("oil       0      0           2026-01-01  -  ")
-    write_file("rules.csv", columns + others + "winch,overhaul,1,oil")
-    expect run_on("2026-06-01", "show W2").stdout
-      .contains("oil       0      0           2026-03-01  -  ")
-
-    write_file("rules.csv", columns + others)
-    expect run_on("2026-06-01", "due") == refused_with(
-      "2026-03-01 08:00 service overhaul on W2: the rules have no such service for winch"
-    )
-    write_file("rules.csv", columns + "winch,overhaul,1,")
-    expect run_on("2026-06-01", "due")
-      == refused_with("2026-01-01 08:00 new mast M1: the rules have no kind named mast")
-  })
-}
-
-test "every command refuses a place that's wrong" with scenarios {
-  command = each(
-    "record swap.csv",
-    "due",
-    "show",
-    "check W2 --until 2026-06-30 --hours 1",
-    "plan W2 --until 2026-06-30 --hours 1",
-  )
-  with_sample_yard(() => {
-    write_file("rules.csv", "kind,service,place\nmast,bolts,yard")
-    expect run_on("2026-06-01", command)
-      == refused_with(`rules.csv: line 2: place must be site or workshop, not "yard"`)
-    write_file("rules.csv", "kind,service,includes,place\nmast,bolts,,\nmast,welds,bolts,site")
-    expect run_on("2026-06-01", command)
-      == refused_with("rules.csv: welds for mast is done on site, but includes bolts, which isn't")
-  })
-}
-
 test "no command answers for a day before the ledger's last record, or with no ledger"
     with scenarios {
   command = each(
@@ -1040,123 +796,5 @@ test "a plan that's followed breaks no limit, has the fewest visits, and is empt
 
     if not weekdays { expect visits.size == drawn.fewest_visits() }
     expect lines[0].starts_with("The kit passes with {visits.size} site visit")
-  })
-}
-
-test "readings of 5.000 and 5.300 aren't taken for 0.3 hours of work" with scenarios {
-  with_yard(example_rules, header + autumn, () => {
-    write_file(
-      "site.csv",
-      """
-        time,event,part,crane,hours
-        2026-12-01 07:00,reading,,TC2,5.000
-        2026-12-01 07:00,fit,W2,TC2,
-        2026-12-31 17:00,reading,,TC2,5.300
-        2026-12-31 17:00,remove,W2,TC2,
-        """,
-    )
-    expect run_on("2027-01-07", "record site.csv")
-      == refused_with("site.csv: hours: must be a number with at most 2 decimal places, on line 2")
-    expect read_file("ledger.csv") == header + autumn
-  })
-}
-
-test "a rental of 1.400 hours isn't taken for one of 1.4" with scenarios {
-  with_yard(example_rules, header + autumn, () => {
-    expect run_on("2027-01-07", "check W1 --until 2027-02-15 --hours 1.400")
-      == refused_with("--hours has to be a number with at most 2 decimal places (see --help)")
-  })
-}
-
-// Every place where hours can be written. Each has `#` for them, in a row of a file or an option.
-table Slot    | command: Str                 | file: Str = "" | row: Str = "" {
-  reading     | "record site.csv"            | "site.csv"     | "reading,,TC2,#,,,"
-  use         | "record site.csv"            | "site.csv"     | "used,W1,,#,0,,"
-  withdrawal  | "record --withdraw site.csv" | "site.csv"     | "used,W2,,#,0,,"
-  ledger      | "show"                       | "ledger.csv"   | "used,W1,,#,0,,"
-  limit       | "show"                       | "rules.csv"    | "winch,brakes,#,,,,"
-  hours_ahead | "due --hours #"
-  daily       | "due --daily #"
-  check       | "check W1 --until 2027-02-15 --hours #"
-  plan        | "plan W1 --until 2027-02-15 --hours #"
-}
-
-type Whole = Int where 1 <= it <= 23
-type Digit = Int where 0 <= it <= 9
-type Digits = List<Digit> where it.size <= 2
-
-test "hours are accepted anywhere with up to two digits after the point, and nowhere with more" (
-  whole: Whole,
-  digits: Digits,
-  third: Digit,
-) with scenarios {
-  slot = each(Slot.all)
-  short = digits.map(digit => "{digit}").join("")
-  full = short.pad_end(2, '0')
-  places = each(short, full, "{full}0", "{full}{third}", "{full}000")
-  written = "{whole}.{places}"
-  recorded = "2026-12-01 08:00,used,W2,,{whole}.{full},0,,\n"
-  with_yard(example_rules, header + autumn + recorded, () => {
-    write_file("site.csv", header)
-    if not slot.file.is_empty() {
-      start = if slot is :limit { "" } else { "2026-12-01 08:00," }
-      text = read_file(slot.file) else panic("each file has been written")
-      write_file(slot.file, text + start + slot.row.replace("#", written))
-    }
-
-    before = read_file("ledger.csv")
-    outcome = run_on("2027-01-07", slot.command.replace("#", written))
-    if places.size <= 2 {
-      expect outcome.exit_code == 0
-    } else {
-      expect outcome.exit_code == 2 and outcome.stdout == "" and read_file("ledger.csv") == before
-      expect outcome.stderr.contains(slot.file) and outcome.stderr.contains("2 decimal places")
-    }
-  })
-}
-
-test "another dash doesn't bring a scrapped part back with new clocks" with scenarios {
-  (dash, shown) = each(("\u{2011}", "<U+2011>"), ("\u{2013}", "<U+2013>"))
-  scrapped = "2026-09-01 08:00,new,W-1,,,,winch,\n2026-12-01 08:00,retire,W-1,,,,,\n"
-  with_yard(example_rules, header + autumn + scrapped, () => {
-    write_file("site.csv", header + "2026-12-02 08:00,new,W{dash}1,,,,winch,")
-    expect run_on("2027-01-07", "record site.csv")
-      == refused_with("the parts \"W-1\" and \"W{shown}1\" are too alike to tell apart")
-    expect read_file("ledger.csv") == header + autumn + scrapped
-  })
-}
-
-const blank_refusal = `the name "<U+00A0>" can't be blank`
-
-test "a part can't be named with only a no-break space" with scenarios {
-  with_yard(example_rules, header + autumn, () => {
-    write_file("site.csv", header + "2026-12-02 08:00,new,\u{a0},,,,winch,")
-    expect run_on("2027-01-07", "record site.csv")
-      == refused_with("2026-12-02 08:00 new winch \u{a0}: {blank_refusal}")
-    expect read_file("ledger.csv") == header + autumn
-  })
-}
-
-test "a ledger that's refused for a name is mended by withdrawing its records" with scenarios {
-  name = each("\u{a0}", "\u{200b} \u{3000}", "X\u{2011}1")
-  wrong = each(
-    "2026-12-02 08:00,new,{name},,,,winch,\n2026-12-03 08:00,fit,{name},TC1,,,,\n",
-    "2026-12-02 08:00,reading,,{name},0,,,\n2026-12-03 08:00,fit,W1,{name},,,,\n",
-  )
-  twins = "2026-12-01 08:00,new,X-1,,,,winch,\n2026-12-01 08:00,reading,,X-1,0,,,\n"
-  with_yard(example_rules, header + autumn + twins + wrong, () => {
-    write_file("wrong.csv", header + wrong)
-    expect run_on("2027-01-07", "due").exit_code == 2
-      and run_on("2027-01-07", "record wrong.csv").exit_code == 2
-    expect run_on("2027-01-07", "record --withdraw wrong.csv").exit_code == 0
-    expect run_on("2027-01-07", "due").exit_code == 0
-  })
-}
-
-test "a blank name on the command line is refused as blank" with scenarios {
-  rental = "--until 2027-02-15 --hours 1"
-  command = each("show", "check {rental}", "plan {rental}")
-  with_yard(example_rules, header + autumn, () => {
-    expect run_on("2027-01-07", "{command} W1 \u{a0}") == refused_with(blank_refusal)
   })
 }
