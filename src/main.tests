@@ -1,12 +1,10 @@
 // The helpers that run the real main on a simulated machine, and the tests of what all its commands
 // share. The other tests that use these helpers are in scenes/, with a file for each subject.
 import server/scenarios { CommandResult, read_file, run_command, write_file }
-import ./model { Amount, Step, World }
-import ./plan_model { Case }
-import ./printouts { Use }
+
 import ./samples {
-  example_rules, header, late_reading, placed_header, rival, rope_rules, site_rope_rules,
-  spare_rope, swap, unread_rope, yard_parts,
+  example_rules, header, late_reading, placed_header, rival, site_rope_rules, spare_rope, swap,
+  yard_parts,
 }
 
 pub fn dated(today: Str, arguments: Str) -> Text { "--today {today} {arguments}" }
@@ -15,13 +13,6 @@ pub fn printed(text: Str) -> CommandResult { CommandResult { stdout: "{text}\n" 
 
 pub fn refused_with(message: Str) -> CommandResult {
   CommandResult { exit_code: 2, stderr: "craneclock: {message}\n" }
-}
-
-// Returns the exit code and the lines, in the models' form: single spaces, and no blank lines.
-pub fn summarized(outcome: CommandResult) -> (Int, List<Text>) {
-  expect outcome.stderr == ""
-  lines = outcome.stdout.lines().filter(line => not line.is_blank())
-  (outcome.exit_code, lines.map(line => line.words().list().join(" ")))
 }
 
 // Runs a scene in a folder that has this rules.csv, and this ledger.csv if there's one.
@@ -45,225 +36,9 @@ pub fn with_sample_yard(scene: fn()) {
   })
 }
 
-test "show prints each clock, and marks hours that await a reading" with scenarios {
-  with_sample_yard(() => {
-    write_file(
-      "more.csv",
-      header + """
-        2026-01-01 08:00,used,W2,,250,1,,
-        2026-01-01 08:00,new,M2,,,,mast,
-        2026-01-02 08:00,retire,M2,,,,,
-        """,
-    )
-    expect run_on("2026-06-01", "record more.csv").exit_code == 0
-    expect run_on("2026-06-01", "show") == printed("""
-      PART  KIND   WHERE  SERVICE   HOURS      ASSEMBLIES  SINCE       DUE ON      STATUS
-      M1    mast   TC1    bolts     100+       1/2         2026-01-01  2027-01-01  -
-      W1    winch  TC1    oil       100+/250   1           2026-01-01  2026-07-01  -
-      W1    winch  TC1    overhaul  100+/1000  1           2026-01-01  2028-01-01  -
-      W2    winch  yard   oil       250/250    1           2026-01-01  2026-07-01  due
-      W2    winch  yard   overhaul  250/1000   1           2026-01-01  2028-01-01  -
-
-      + Hours aren't counted beyond a crane's last reading:
-        TC1 was last read at 2026-02-01 08:00
-      """)
-    expect run_on("2026-06-01", "show M2").stdout.contains("M2    mast  retired")
-    expect run_on("2026-06-01", "show W1 W9") == refused_with("there's no part named W9")
-  })
-}
-
-test "due lists what's due, then what's coming, with the limits that cause it" with scenarios {
-  with_sample_yard(() => {
-    write_file("more.csv", header + "2026-01-01 08:00,used,W2,,250,1,,")
-    expect run_on("2026-06-01", "record more.csv").exit_code == 0
-    expect run_on("2026-06-01", "due") == printed("""
-      1 due, 2 may be due, and 1 coming due by 2026-07-01 or within 50 hours or 1 assembly.
-
-      PART  KIND   WHERE  SERVICE   HOURS      ASSEMBLIES  SINCE       DUE ON      STATUS
-      W2    winch  yard   oil       250/250    1           2026-01-01  2026-07-01  due: hours
-      W1    winch  TC1    oil       100+/250   1           2026-01-01  2026-07-01  may be due: hours
-      W1    winch  TC1    overhaul  100+/1000  1           2026-01-01  2028-01-01  may be due: hours
-      M1    mast   TC1    bolts     100+       1/2         2026-01-01  2027-01-01  soon: assemblies
-
-      + Hours aren't counted beyond a crane's last reading:
-        TC1 was last read at 2026-02-01 08:00
-      """)
-    expect run_on("2026-06-01", "due --daily 1") == printed("""
-      1 due, and 2 coming due by 2026-07-01 or within 50 hours or 1 assembly.
-
-      PART  KIND   WHERE  SERVICE  HOURS     ASSEMBLIES  SINCE       DUE ON      STATUS
-      W2    winch  yard   oil      250/250   1           2026-01-01  2026-07-01  due: hours
-      M1    mast   TC1    bolts    100+      1/2         2026-01-01  2027-01-01  soon: assemblies
-      W1    winch  TC1    oil      100+/250  1           2026-01-01  2026-07-01  soon: months
-
-      + Hours aren't counted beyond a crane's last reading:
-        TC1 was last read at 2026-02-01 08:00
-      """)
-    expect run_on("2026-06-01", "due --days 0 --hours 150 --assemblies 0 --daily 1").stdout
-      .contains("soon: hours\n")
-    expect run_on("2026-06-01", "due --days 9999999")
-      == refused_with("--days goes beyond the year 9999")
-  })
-}
-
-test "an empty list still warns of old readings, and leaves out retired parts" with scenarios {
-  with_sample_yard(() => {
-    write_file(
-      "more.csv",
-      header + "2026-01-01 08:00,used,W2,,250,1,,\n2026-01-02 08:00,retire,W2,,,,,",
-    )
-    expect run_on("2026-06-01", "record more.csv").exit_code == 0
-    expect run_on("2026-06-01", "due --days 29 --hours 149.99 --assemblies 0 --daily 1")
-      == printed("""
-        0 due, and 0 coming due by 2026-06-30 or within 149.99 hours or 0 assemblies.
-
-        + Hours aren't counted beyond a crane's last reading:
-          TC1 was last read at 2026-02-01 08:00
-        """)
-  })
-}
-
-test "a part on an unread crane is listed once 12 hours a day would reach its limit"
-    with scenarios {
-  with_yard(rope_rules, header + unread_rope, () => {
-    expect run_on("2026-12-01", "due").stdout.contains(" may be due: hours\n")
-    expect run_on("2026-10-20", "due") == printed("""
-      0 due, 1 may be due, and 0 coming due by 2026-11-19 or within 50 hours or 1 assembly.
-
-      PART  KIND  WHERE  SERVICE  HOURS    ASSEMBLIES  SINCE       DUE ON      STATUS
-      R1    rope  TC1    inspect  56+/200  1           2026-09-01  2027-03-01  may be due: hours
-
-      + Hours aren't counted beyond a crane's last reading:
-        TC1 was last read at 2026-10-09 17:00
-      """)
-    expect run_on("2026-10-19", "due") == printed("""
-      0 due, and 0 coming due by 2026-11-18 or within 50 hours or 1 assembly.
-
-      + Hours aren't counted beyond a crane's last reading:
-        TC1 was last read at 2026-10-09 17:00
-      """)
-  })
-}
-
-test "the unread days of every crane that a part waits for are added up" with scenarios {
-  moves = """
-    2026-10-10 12:00,remove,R1,TC1,,,,
-    2026-10-14 07:00,reading,,TC2,900,,,
-    2026-10-14 07:00,fit,R1,TC2,,,,
-    """
-  with_yard(rope_rules, header + unread_rope + moves, () => {
-    expect run_on("2026-10-17", "due --daily 11.5 --hours 150") == printed("""
-      0 due, 1 may be due, and 0 coming due by 2026-11-16 or within 150 hours or 1 assembly.
-
-      PART  KIND  WHERE  SERVICE  HOURS    ASSEMBLIES  SINCE       DUE ON      STATUS
-      R1    rope  TC2    inspect  56+/200  2           2026-09-01  2027-03-01  may be due: hours
-
-      + Hours aren't counted beyond a crane's last reading:
-        TC1 was last read at 2026-10-09 17:00
-        TC2 was last read at 2026-10-14 07:00
-      """)
-    expect run_on("2026-10-17", "due --daily 11 --hours 150").stdout.contains(" soon: hours\n")
-  })
-}
-
 test "a folder with no ledger doesn't pass for a yard with nothing due" with scenarios {
   with_yard(samples.rules_csv, none, () => {
     expect run_on("2026-06-01", "due") == refused_with("./ledger.csv: no such file or folder")
-  })
-}
-
-test "check exits with 0 for a kit that lasts, and 1 for one that may not" with scenarios {
-  with_sample_yard(() => {
-    expect run_on("2026-06-01", "check W2 --until 2026-06-30 --hours 250") == printed("""
-      The kit passes. The rental is for 250 hours and 1 assembly, until 2026-06-30.
-
-      PART  KIND   WHERE  SERVICE   HOURS   ASSEMBLIES  SINCE       DUE ON      STATUS
-      W2    winch  yard   oil       0/250   0           2026-01-01  2026-07-01  lasts
-      W2    winch  yard   overhaul  0/1000  0           2026-01-01  2028-01-01  lasts
-      """)
-
-    write_file("more.csv", header + "2026-02-10 08:00,remove,W1,TC1,,,,")
-    expect run_on("2026-06-01", "record more.csv").exit_code == 0
-    failed = run_on("2026-06-01", "check W1 M1 --until 2026-07-01 --hours 151 --assemblies 2")
-    expect failed.exit_code == 1
-    expect failed.stdout == """
-      The kit fails on W1, M1. The rental is for 151 hours and 2 assemblies, until 2026-07-01.
-
-      PART  KIND   WHERE  SERVICE   HOURS      ASSEMBLIES  SINCE       DUE ON      STATUS
-      W1    winch  yard   oil       100+/250   1           2026-01-01  2026-07-01  runs out: hours, months
-      W1    winch  yard   overhaul  100+/1000  1           2026-01-01  2028-01-01  needs a reading
-      M1    mast   TC1    bolts     100+       1/2         2026-01-01  2027-01-01  still on TC1; runs out: assemblies
-
-      + Hours aren't counted beyond a crane's last reading:
-        TC1 was last read at 2026-02-01 08:00
-
-      """
-  })
-}
-
-test "a kit or a rental that makes no sense gets no verdict" with scenarios {
-  with_sample_yard(() => {
-    expect run_on("2026-06-01", "check W2 W9 --until 2026-06-30 --hours 1")
-      == refused_with("there's no part named W9")
-    expect run_on("2026-06-01", "check W2 --until 2026-05-31 --hours 1")
-      == refused_with("--until is before today, 2026-06-01")
-    for arguments in ["--hours 1", "W2 W2 --hours 1", "W2 --hours=-1", "W2"] {
-      outcome = run_on("2026-06-01", "check --until 2026-06-30 {arguments}")
-      expect outcome.exit_code == 2 and outcome.stdout == ""
-    }
-  })
-}
-
-test "due and check look ahead by just the number of assemblies that's given" with scenarios {
-  with_sample_yard(() => {
-    write_file("rules.csv", "kind,service,assemblies\nwinch,pins,\nmast,bolts,4\n")
-    write_file("more.csv", header + "2026-02-10 08:00,remove,M1,TC1,,,,")
-    expect run_on("2026-06-01", "record more.csv").exit_code == 0
-
-    // M1 has had one assembly of its four, and the winches have no limits.
-    for count in 0..=5 {
-      expect run_on("2026-06-01", "due --assemblies {count}").stdout
-        .starts_with("0 due, and {if count >= 3 { 1 } else { 0 }} coming due")
-      expect run_on(
-        "2026-06-01",
-        "check M1 W2 --until 2099-01-01 --hours 9999 --assemblies {count}",
-      ).exit_code == if count <= 3 { 0 } else { 1 }
-    }
-  })
-}
-
-test "a rental may end today" with scenarios {
-  with_sample_yard(() => {
-    expect run_on("2026-06-01", "check W2 --until 2026-06-01 --hours 8").stdout
-      .starts_with("The kit passes. The rental is for 8 hours and 1 assembly, until 2026-06-01.")
-    expect run_on("2026-07-01", "check W2 --until 2026-07-01 --hours 0").exit_code == 1
-  })
-}
-
-test "a retired part fails a kit, is never due, and keeps its name" with scenarios {
-  with_sample_yard(() => {
-    write_file(
-      "more.csv",
-      header + "2026-01-01 08:00,used,W2,,250,1,,\n2026-01-02 08:00,retire,W2,,,,,",
-    )
-    expect run_on("2026-06-01", "record more.csv").exit_code == 0
-    expect run_on("2026-06-01", "check W2 --until 2026-06-01 --hours 0") == CommandResult {
-      exit_code: 1,
-      stdout: """
-        The kit fails on W2. The rental is for 0 hours and 1 assembly, until 2026-06-01.
-
-        PART  KIND   WHERE    SERVICE   HOURS     ASSEMBLIES  SINCE       DUE ON      STATUS
-        W2    winch  retired  oil       250/250   1           2026-01-01  2026-07-01  retired
-        W2    winch  retired  overhaul  250/1000  1           2026-01-01  2028-01-01  retired
-
-        """,
-    }
-
-    expect not run_on("2026-06-01", "show W2").stdout.contains("due")
-
-    write_file("again.csv", header + "2026-03-01 08:00,new,W2,,,,winch,")
-    expect run_on("2026-06-01", "record again.csv")
-      == refused_with("2026-03-01 08:00 new winch W2: W2 was already new at 2026-01-01 08:00")
   })
 }
 
@@ -684,117 +459,5 @@ test "today is the date in the computer's own time zone" with scenarios {
   with_yard(samples.rules_csv, header, () => {
     expect run_command("TZ={rule} due --days 0").stdout
       .starts_with("0 due, and 0 coming due by {today} ")
-  })
-}
-
-type Steps = List<Step> where it.size <= 30
-type Days = Int where 0 <= it <= 70
-type Count = Int where 0 <= it <= 5
-
-test "each command prints what the model does, after records that came late and twice" (
-  steps: Steps,
-  days: Days,
-  hours: Amount,
-  assemblies: Count,
-  daily: units.DailyHours,
-) with scenarios {
-  var world = World()
-  opening_size = world.rows.size
-  for step in steps { world.step(step) }
-
-  // The services and the later readings are left for the second batch, which is sent backward.
-  early = world.rows[..opening_size] + world.rows[opening_size..].filter(
-    row => not row.contains("reading") and not row.contains("service")
-  )
-  with_yard(printouts.rules_csv, none, () => {
-    write_file("early.csv", header + early.join("\n"))
-    write_file("all.csv", header + world.rows.reversed().join("\n"))
-    today = time.date(world.now)
-    expect run_on("{today}", "record early.csv").exit_code == 0
-    expect run_on("{today}", "record all.csv").exit_code == 0
-
-    last_day = today.plus_days(days) else panic("that's within the calendar")
-    use = Use { last_day, hours, assemblies }
-    amounts = "--hours {hours} --assemblies {assemblies}"
-    expect summarized(run_on("{today}", "show")) == (0, printouts.show(world, today))
-    expect summarized(run_on("{today}", "due --days {days} {amounts} --daily {daily}"))
-      == (0, printouts.due(world, today, use, daily))
-    kits: List<List<Int>> = [[0], [1], [1, 0]]
-    for winches in kits {
-      names = winches.map(winch => "W{winch}").join(" ")
-      expect summarized(run_on("{today}", "check {names} --until {last_day} {amounts}"))
-        == printouts.check(world, winches, use)
-    }
-  })
-}
-
-// Passes the scene what `check` and `plan` say of a generated kit.
-fn with_case(drawn: Case, weekdays: Bool, scene: fn((Int, List<Text>), (Int, List<Text>))) {
-  with_yard(drawn.rules_csv(), drawn.ledger_csv(), () => {
-    option = if weekdays { " --weekdays" } else { "" }
-    scene(
-      summarized(run_on(plan_model.today, "check {drawn.arguments()}")),
-      summarized(
-        run_on(plan_model.today, "plan {drawn.arguments()} --from {drawn.date(1)}{option}")
-      ),
-    )
-  })
-}
-
-const job_heading = "DATE WHERE RENTAL HOURS PART SERVICE"
-
-test "plan prints check's table with the model's verdict and jobs" (drawn: Case) with scenarios {
-  weekdays = each(false, true)
-  with_case(drawn, weekdays, ((_, checked), planned) => {
-    var lines = copy checked
-    for index, counter in drawn.counters() {
-      if drawn.is_planned(counter) {
-        lines[index + 2] = checked[index + 2].words().list()[..8].join(" ") + " planned"
-      }
-    }
-
-    failing = drawn.failing()
-    verdict: Text = if failing.is_empty() {
-      "passes with {drawn.visits(weekdays).size.with_noun("site visit")}"
-    } else {
-      "fails on {failing.join(", ")}"
-    }
-
-    (_, some(rental)) = checked[0].cut('.') else panic("it has two sentences")
-    lines[0] = "The kit {verdict}." + rental.replace("until", "from {drawn.date(1)} until")
-    if failing.is_empty() and not drawn.job_rows(weekdays).is_empty() {
-      lines += [job_heading] + drawn.job_rows(weekdays)
-    }
-
-    expect planned == (if failing.is_empty() { 0 } else { 1 }, lines)
-  })
-}
-
-test "a plan that's followed breaks no limit, has the fewest visits, and is empty just if check passes" (
-  drawn: Case,
-) with scenarios {
-  weekdays = each(false, true)
-  with_case(drawn, weekdays, ((check_code, _), (plan_code, lines)) => {
-    expect (check_code == 0) == (plan_code == 0 and not lines.has(job_heading))
-    if plan_code != 0 { return }
-
-    rows = if lines.find(job_heading) is some(at) { lines[at + 1..] } else { [] }
-    var counters = drawn.counters(), visits = Set<Int>()
-    for number in 1..=drawn.days() {
-      for row in rows.filter(row => row.starts_with("{drawn.date(number)} ")) {
-        job = drawn.counters()
-            .first_where(counter => row.ends_with(" {counter.part} {counter.service}"))
-          else panic("a job is for a part in the kit")
-        expect job.is_site
-        if number > 1 { visits.add(number) }
-        if weekdays and drawn.is_weekend(number) { expect not row.contains(" site ") }
-        counters = drawn.after_job(counters, job, number)
-      }
-
-      expect counters.all(counter => drawn.lasts(counter, number))
-    }
-
-    if not weekdays { expect visits.size == drawn.fewest_visits() }
-    expect lines[0].starts_with("The kit passes with {visits.size} site visit")
   })
 }
