@@ -95,6 +95,22 @@ pub const autumn = """
 
   """
 
+// Rows to follow those: W3 is bought with a past, W1 is retired, and TC1 is put up again.
+pub const winter = """
+  2024-01-08 08:00,new,W3,,,,winch,
+  2026-02-27 17:00,used,W3,,1900,6,,
+  2026-03-02 08:00,service,W3,,,,,overhaul
+  2026-08-28 17:00,used,W3,,230,1,,
+  2026-08-31 08:00,service,W3,,,,,oil
+  2026-11-27 17:00,used,W3,,150,1,,
+  2026-12-02 08:00,retire,W1,,,,,
+  2026-12-07 07:00,fit,M1,TC1,,,,
+  2026-12-07 07:00,fit,W2,TC1,,,,
+  2026-12-18 17:00,reading,,TC1,5260,,,
+  2027-01-05 12:00,remove,W2,TC1,,,,
+
+  """
+
 // TC2 works for 10 hours with no part on it.
 pub const bare_week = """
   2026-11-02 07:00,reading,,TC2,900,,,

@@ -1,7 +1,7 @@
 // The verdicts of `check`.
 import server/scenarios { CommandResult, write_file }
-import ../main { printed, refused_with, run_on, with_sample_yard }
-import ../samples { header }
+import ../main { printed, refused_with, run_on, with_sample_yard, with_yard }
+import ../samples { autumn, example_rules, header, winter }
 
 test "check exits with 0 for a kit that lasts, and 1 for one that may not" with scenarios {
   with_sample_yard(() => {
@@ -29,6 +29,30 @@ test "check exits with 0 for a kit that lasts, and 1 for one that may not" with 
         TC1 was last read at 2026-02-01 08:00
 
       """
+  })
+}
+
+test "a kit fails on just its unread and retired parts, in the order given" with scenarios {
+  with_yard(example_rules, header + autumn + winter, () => {
+    failed = run_on("2027-01-07", "check W3 W2 W1 --until 2027-02-27 --hours 100")
+    expect failed == CommandResult {
+      exit_code: 1,
+      stdout: """
+        The kit fails on W2, W1. The rental is for 100 hours and 1 assembly, until 2027-02-27.
+
+        PART  KIND   WHERE    SERVICE   HOURS       ASSEMBLIES  SINCE       DUE ON      STATUS
+        W3    winch  yard     oil       150/250     1           2026-08-31  2027-02-28  lasts
+        W3    winch  yard     overhaul  380/2000    2           2026-03-02  2029-03-02  lasts
+        W2    winch  yard     oil       130+/250    2           2026-09-01  2027-03-01  needs a reading
+        W2    winch  yard     overhaul  130+/2000   2           2026-09-01  2029-09-01  needs a reading
+        W1    winch  retired  oil       0/250       0           2026-11-13  2027-05-13  retired
+        W1    winch  retired  overhaul  215.5/2000  1           2026-09-01  2029-09-01  retired
+
+        + Hours aren't counted beyond a crane's last reading:
+          TC1 was last read at 2026-12-18 17:00
+
+        """,
+    }
   })
 }
 

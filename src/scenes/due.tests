@@ -1,7 +1,7 @@
 // What `show` and `due` list.
 import server/scenarios { write_file }
 import ../main { printed, refused_with, run_on, with_sample_yard, with_yard }
-import ../samples { header, rope_rules, unread_rope }
+import ../samples { autumn, example_rules, header, rope_rules, unread_rope, winter }
 
 test "show prints each clock, and marks hours that await a reading" with scenarios {
   with_sample_yard(() => {
@@ -27,6 +27,26 @@ test "show prints each clock, and marks hours that await a reading" with scenari
       """)
     expect run_on("2026-06-01", "show M2").stdout.contains("M2    mast  retired")
     expect run_on("2026-06-01", "show W1 W9") == refused_with("there's no part named W9")
+  })
+}
+
+test "show counts a part's past from each service, in the yard that's named" with scenarios {
+  with_sample_yard(() => {
+    write_file("north/rules.csv", example_rules)
+    write_file("north/ledger.csv", header + autumn + winter)
+    expect run_on("2027-01-07", "--yard north show") == printed("""
+      PART  KIND   WHERE  SERVICE   HOURS      ASSEMBLIES  SINCE       DUE ON      STATUS
+      M1    mast   TC1    bolts     660+       4/4         2026-03-02  2027-03-02  due
+      M1    mast   TC1    welds     660+       4/12        2026-03-02  2030-03-02  -
+      R1    rope   yard   inspect   215.5/200  1           2026-09-01  2026-12-01  due
+      W2    winch  yard   oil       130+/250   2           2026-09-01  2027-03-01  -
+      W2    winch  yard   overhaul  130+/2000  2           2026-09-01  2029-09-01  -
+      W3    winch  yard   oil       150/250    1           2026-08-31  2027-02-28  -
+      W3    winch  yard   overhaul  380/2000   2           2026-03-02  2029-03-02  -
+
+      + Hours aren't counted beyond a crane's last reading:
+        TC1 was last read at 2026-12-18 17:00
+      """)
   })
 }
 
@@ -61,6 +81,23 @@ test "due lists what's due, then what's coming, with the limits that cause it" w
       .contains("soon: hours\n")
     expect run_on("2026-06-01", "due --days 9999999")
       == refused_with("--days goes beyond the year 9999")
+  })
+}
+
+test "due looks ahead to the very day and assembly that it's given" with scenarios {
+  with_yard(example_rules, header + autumn + winter, () => {
+    expect run_on("2027-01-07", "due --days 52 --hours 0 --assemblies 8 --daily 0") == printed("""
+      2 due, and 2 coming due by 2027-02-28 or within 0 hours or 8 assemblies.
+
+      PART  KIND   WHERE  SERVICE  HOURS      ASSEMBLIES  SINCE       DUE ON      STATUS
+      M1    mast   TC1    bolts    660+       4/4         2026-03-02  2027-03-02  due: assemblies
+      R1    rope   yard   inspect  215.5/200  1           2026-09-01  2026-12-01  due: hours, months
+      M1    mast   TC1    welds    660+       4/12        2026-03-02  2030-03-02  soon: assemblies
+      W3    winch  yard   oil      150/250    1           2026-08-31  2027-02-28  soon: months
+
+      + Hours aren't counted beyond a crane's last reading:
+        TC1 was last read at 2026-12-18 17:00
+      """)
   })
 }
 

@@ -70,6 +70,12 @@ test "a part can't be named with only a no-break space" with scenarios {
   })
 }
 
+test "a kind can't be named with only a no-break space" with scenarios {
+  with_yard(example_rules + "\u{a0},pins,,12,,,site", header + autumn, () => {
+    expect run_on("2027-01-07", "due") == refused_with("rules.csv: line 7: {blank_refusal}")
+  })
+}
+
 test "a blank name on the command line is refused as blank" with scenarios {
   rental = "--until 2027-02-15 --hours 1"
   command = each("show", "check {rental}", "plan {rental}")

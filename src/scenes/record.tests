@@ -1,7 +1,7 @@
 // What `record` adds to the ledger, and what it refuses.
 import server/scenarios { CommandResult, read_file, write_file }
 import ../main { printed, refused_with, run_on, with_sample_yard, with_yard }
-import ../samples { header, new_rope, rope_rules }
+import ../samples { autumn, example_rules, header, new_rope, rope_rules }
 
 test "each run credits the new hours, and a late reading corrects them" with scenarios {
   with_sample_yard(() => {
@@ -19,6 +19,32 @@ test "each run credits the new hours, and a late reading corrects them" with sce
       PART  HOURS CREDITED  HOURS SINCE NEW
       W1               -50              130
       W2               -30               50
+      """)
+  })
+}
+
+test "the example's autumn starts a ledger, and a late reading settles its swap" with scenarios {
+  with_yard(example_rules, none, () => {
+    write_file("autumn.csv", header + autumn)
+    expect run_on("2027-01-07", "record autumn.csv") == printed("""
+      Records: 17 added, 0 already known, 0 withdrawn.
+
+      PART  HOURS CREDITED  HOURS SINCE NEW
+      M1            +615.5            615.5
+      R1            +215.5            215.5
+      W1            +215.5            215.5
+      W2             +85.5             85.5
+      """)
+    write_file(
+      "late.csv",
+      header + "2026-11-30 17:00,reading,,TC1,5215.5,,,\n2026-11-12 10:00,reading,,TC1,5170,,,",
+    )
+    expect run_on("2027-01-07", "record late.csv") == printed("""
+      Records: 1 added, 1 already known, 0 withdrawn.
+
+      PART  HOURS CREDITED  HOURS SINCE NEW
+      W1             -45.5              170
+      W2               -40             45.5
       """)
   })
 }
@@ -55,6 +81,17 @@ test "one impossible record keeps the whole batch out" with scenarios {
     expect run_on("2026-06-01", "record swap.csv rival.csv")
       == refused_with("2026-02-10 08:00 fit W2 to TC1: the part is on TC2, since 2026-02-09 08:00")
     expect read_file("ledger.csv") == before
+  })
+}
+
+test "a late fitting can't put a part on a second crane" with scenarios {
+  with_yard(example_rules, header + autumn, () => {
+    write_file(
+      "site.csv",
+      header + "2026-11-02 07:00,reading,,TC2,900,,,\n2026-11-02 07:00,fit,M1,TC2,,,,",
+    )
+    expect run_on("2027-01-07", "record site.csv")
+      == refused_with("2026-11-02 07:00 fit M1 to TC2: the part is on TC1, since 2026-10-01 07:00")
   })
 }
 

@@ -1,7 +1,9 @@
 // What the commands make of rules.csv: changed rules, wrong places, and kinds that no part has.
 import server/scenarios { CommandResult, read_file, write_file }
 import ../main { printed, refused_with, run_on, with_sample_yard, with_yard }
-import ../samples { header, placed_header, rope_rules, rules_header, unread_rope }
+import ../samples {
+  autumn, example_rules, header, placed_header, rope_rules, rules_header, unread_rope,
+}
 
 test "the current rules apply to the whole history" with scenarios {
   with_sample_yard(() => {
@@ -52,6 +54,17 @@ test "a site service that includes a workshop one gets no plan" with scenarios {
     expect run_on("2026-12-01", "plan W2 --until 2026-12-20 --hours 100")
       == refused_with("rules.csv: brakes for winch is done on site, but includes oil, which isn't")
     expect read_file("ledger.csv") == header + winch
+  })
+}
+
+test "a site service may not include a workshop one, whichever of several kinds it's for"
+    with scenarios {
+  (kind, smaller) = each(("winch", "overhaul"), ("mast", "welds"), ("rope", "replace"))
+  rules = example_rules + "rope,replace,,24,,,workshop\n{kind},brakes,500,12,,{smaller},site"
+  with_yard(rules, header + autumn, () => {
+    expect run_on("2027-01-07", "show") == refused_with(
+      "rules.csv: brakes for {kind} is done on site, but includes {smaller}, which isn't"
+    )
   })
 }
 
