@@ -64,3 +64,41 @@ test "today is the date in the computer's own time zone" with scenarios {
       .starts_with("0 due, and 0 coming due by {today} ")
   })
 }
+
+test "the help gives each option's range and default" with scenarios {
+  with_yard(samples.rules_csv, none, () => {
+    expect run_command("due --help") == printed("""
+      usage: craneclock due [options]
+      list the work that's due or coming due
+        --yard DIR      the folder with rules.csv and ledger.csv, if not the current one
+        --today DATE    today's date, if not the computer's
+        --days N        look this many days ahead (0 to 10000000) (30 by default)
+        --hours N       look this many working hours ahead (0 to 10000000) (50.00 by default)
+        --assemblies N  look this many assemblies ahead (0 to 10000000) (1 by default)
+        --daily N       the most hours that a crane works in a day (0 to 24) (12.00 by default)
+        -h, --help
+      """)
+    expect run_command("check --help") == printed("""
+      usage: craneclock check [options] [PARTS...]
+      check that a kit of parts will last a rental
+        --yard DIR      the folder with rules.csv and ledger.csv, if not the current one
+        --today DATE    today's date, if not the computer's
+        --until DATE    the rental's last day (required)
+        --hours N       the hours that the crane is expected to work (0 to 10000000) (required)
+        --assemblies N  how many times it will be put up (0 to 10000000) (1 by default)
+        -h, --help
+      """)
+    expect run_command("plan --help") == printed("""
+      usage: craneclock plan [options] [PARTS...]
+      plan a kit's site visits for a long rental
+        --yard DIR      the folder with rules.csv and ledger.csv, if not the current one
+        --today DATE    today's date, if not the computer's
+        --from DATE     the rental's first day, if not today
+        --until DATE    the rental's last day (required)
+        --hours N       the hours that the crane is expected to work (0 to 10000000) (required)
+        --assemblies N  how many times it will be put up (0 to 10000000) (1 by default)
+        --weekdays      move weekend visits to the Friday before
+        -h, --help
+      """)
+  })
+}

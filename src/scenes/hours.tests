@@ -75,6 +75,30 @@ test "hours are accepted anywhere with up to two digits after the point, and now
   })
 }
 
+test "hours that are out of range are refused with their range" with scenarios {
+  command = each("due", "check W1 --until 2027-02-15", "plan W1 --until 2027-02-15")
+  with_yard(example_rules, header + autumn, () => {
+    expect run_on("2027-01-07", "{command} --hours={each("-0.01", "10000000.01")}")
+      == refused_with("--hours: must be 0 to 10000000 (see --help)")
+    expect run_on("2027-01-07", "due --daily 24.01")
+      == refused_with("--daily: must be 0 to 24 (see --help)")
+    expect run_on("2027-01-07", "due --days=-1")
+      == refused_with("--days must be 0 to 10000000 (see --help)")
+    expect run_on("2027-01-07", "due --hours 10000000").exit_code == 0
+  })
+}
+
+test "a third digit is refused in the same words whether or not it's 0" with scenarios {
+  hours = each("5.000", "5.001", "many")
+  with_yard(example_rules, header + autumn, () => {
+    expect run_on("2027-01-07", "due --hours {hours}")
+      == refused_with("--hours has to be a number with at most 2 decimal places (see --help)")
+    write_file("rules.csv", example_rules + "winch,brakes,{hours},,,,")
+    expect run_on("2027-01-07", "due")
+      == refused_with("rules.csv: hours: must be a number with at most 2 decimal places, on line 7")
+  })
+}
+
 test "--daily is from 0 to 24 with two decimals, and only due takes it" with scenarios {
   with_yard(rope_rules, header + unread_rope, () => {
     for hours in ["0", "0.01", "23.99", "24"] {

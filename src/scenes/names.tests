@@ -112,3 +112,17 @@ test "a ledger that's refused for a name is mended by withdrawing its records" w
     expect run_on("2027-01-07", "due").exit_code == 0
   })
 }
+
+test "a ledger with a control character or a direction mark in a name is mended only by hand"
+    with scenarios {
+  wrong = "2026-12-02 08:00,new,W{each("\u{1}", "\u{200e}")}9,,,,winch,"
+  problem = "part: can't hold control characters"
+  with_yard(example_rules, header + autumn + wrong, () => {
+    write_file("wrong.csv", header + wrong)
+    expect run_on("2027-01-07", "due") == refused_with("ledger.csv: {problem}, on line 19")
+    expect run_on("2027-01-07", "record --withdraw wrong.csv")
+      == refused_with("wrong.csv: {problem}, on line 2")
+    write_file("ledger.csv", header + autumn)
+    expect run_on("2027-01-07", "due").exit_code == 0
+  })
+}
