@@ -96,7 +96,7 @@ fn stays_by_crane(state: Yard) -> Map<Name, List<Span>> {
 
 // The spans are those of all the crane's parts, in order of their starts.
 fn intervals_on(crane: Name, gauge: Meter, spans: [Span]) -> List<Interval> {
-  proved require meter.in_order(spans)
+  proved require meter.are_sorted_by_start(spans)
   claim every each: Interval {
     result.has(each)
       == (each.crane == crane

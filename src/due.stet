@@ -11,12 +11,18 @@ pub table Urgency | label: Str {
   soon            | "soon"
 }
 
-// A service that needs attention. `reached` has the limits that make it so.
-pub data Job { part: Name, clock: ServiceClock, urgency: Urgency, reached: List<Limit> }
+// An entry in the list, for a service that needs attention. `reached` has the limits that make it
+// so.
+pub data Reminder { part: Name, clock: ServiceClock, urgency: Urgency, reached: List<Limit> }
 
-// Returns the jobs that are due today, then those that would be if each crane had worked `daily`
-// hours a day since its last reading, and then those that the outlook would make due.
-pub fn jobs(state: Yard, today: time.Date, outlook: Outlook, daily: DailyHours) -> List<Job> {
+// Returns the services that are due today, then those that would be if each crane had worked
+// `daily` hours a day since its last reading, and then those that the outlook would make due.
+pub fn reminders(
+  state: Yard,
+  today: time.Date,
+  outlook: Outlook,
+  daily: DailyHours,
+) -> List<Reminder> {
   // No work is left out.
   claim succeeds and every name, worker in state.parts {
     if worker.retired_at is none {
@@ -26,11 +32,11 @@ pub fn jobs(state: Yard, today: time.Date, outlook: Outlook, daily: DailyHours) 
   }
 
   // None is made up, or given the wrong urgency.
-  claim succeeds and every job in result {
-    is_warranted(job, state, today, outlook, daily)
-      and state.parts.get(job.part) is some(worker)
+  claim succeeds and every reminder in result {
+    is_warranted(reminder, state, today, outlook, daily)
+      and state.parts.get(reminder.part) is some(worker)
       and worker.retired_at is none
-      and any running in clocks_of(state, worker) { identical(running, job.clock) }
+      and any running in clocks_of(state, worker) { identical(running, reminder.clock) }
   }
 
   claim succeeds and every i in 0..result.size {
@@ -42,7 +48,7 @@ pub fn jobs(state: Yard, today: time.Date, outlook: Outlook, daily: DailyHours) 
   }
 
   names = state.names_in_use()
-  var found = List<Job>()
+  var found = List<Reminder>()
   for done, name in names {
     invariant every earlier in names[..done] {
       state.parts.get(earlier) is some(worker)
@@ -50,18 +56,18 @@ pub fn jobs(state: Yard, today: time.Date, outlook: Outlook, daily: DailyHours) 
         and lists_all(found, earlier, clocks_of(state, worker), state, today, outlook, daily)
     }
 
-    invariant every job in found {
-      is_warranted(job, state, today, outlook, daily)
-        and state.parts.get(job.part) is some(worker)
+    invariant every reminder in found {
+      is_warranted(reminder, state, today, outlook, daily)
+        and state.parts.get(reminder.part) is some(worker)
         and worker.retired_at is none
-        and any running in clocks_of(state, worker) { identical(running, job.clock) }
+        and any running in clocks_of(state, worker) { identical(running, reminder.clock) }
     }
 
     clocks = clocks_of(state, state.part_named(name))
-    found.append(jobs_for(name, clocks, state, today, outlook, daily))
+    found.append(reminders_for(name, clocks, state, today, outlook, daily))
   }
 
-  // The loop has listed everything, and the sort only moves the jobs about.
+  // The loop has listed everything, and the sort only moves the reminders about.
   prove every name, worker in state.parts {
     if worker.retired_at is none {
       names.has(name)
@@ -70,57 +76,57 @@ pub fn jobs(state: Yard, today: time.Date, outlook: Outlook, daily: DailyHours) 
     }
   }
 
-  found.sort_by(job => Int(job.urgency))
+  found.sort_by(reminder => Int(reminder.urgency))
   found
 }
 
-fn jobs_for(
+fn reminders_for(
   name: Name,
   clocks: [ServiceClock],
   state: Yard,
   today: time.Date,
   outlook: Outlook,
   daily: DailyHours,
-) -> List<Job> {
+) -> List<Reminder> {
   claim lists_all(result, name, clocks, state, today, outlook, daily)
-  claim every job in result {
-    job.part == name
-      and is_warranted(job, state, today, outlook, daily)
-      and any running in clocks { identical(running, job.clock) }
+  claim every reminder in result {
+    reminder.part == name
+      and is_warranted(reminder, state, today, outlook, daily)
+      and any running in clocks { identical(running, reminder.clock) }
   }
 
-  clocks.filter_map(running => job_for(name, running, state, today, outlook, daily))
+  clocks.filter_map(running => reminder_for(name, running, state, today, outlook, daily))
 }
 
-fn job_for(
+fn reminder_for(
   name: Name,
   running: ServiceClock,
   state: Yard,
   today: time.Date,
   outlook: Outlook,
   daily: DailyHours,
-) -> Job? {
-  claim if running.is_due(today) { result is some(job) and job.urgency is :due }
+) -> Reminder? {
+  claim if running.is_due(today) { result is some(reminder) and reminder.urgency is :due }
   claim (result is not none) == needs_work(running, state, today, outlook, daily)
-  claim if result is some(job) {
-    job.part == name
-      and identical(job.clock, running)
-      and is_warranted(job, state, today, outlook, daily)
+  claim if result is some(reminder) {
+    reminder.part == name
+      and identical(reminder.clock, running)
+      and is_warranted(reminder, state, today, outlook, daily)
   }
 
   if running.is_due(today) {
     reached = running.limits_reached(Outlook { last_day: today })
-    return Job { part: name, clock: running, urgency: :due, reached }
+    return Reminder { part: name, clock: running, urgency: :due, reached }
   }
 
   if running.limits.hours is some(limit)
       and running.hours + daily * unread_days(running, state, today) >= limit {
-    return Job { part: name, clock: running, urgency: :may_be_due, reached: [:hours] }
+    return Reminder { part: name, clock: running, urgency: :may_be_due, reached: [:hours] }
   }
 
   reached = running.limits_reached(outlook)
   if reached.is_empty() { return none }
-  Job { part: name, clock: running, urgency: :soon, reached }
+  Reminder { part: name, clock: running, urgency: :soon, reached }
 }
 
 // Counts the days from the last reading to today, both included, for each crane that a clock waits
@@ -171,7 +177,7 @@ spec fn needs_work(
 }
 
 spec fn lists_all(
-  listed: [Job],
+  listed: [Reminder],
   name: Name,
   clocks: [ServiceClock],
   state: Yard,
@@ -181,27 +187,27 @@ spec fn lists_all(
 ) -> Bool {
   every running in clocks {
     if needs_work(running, state, today, outlook, daily) {
-      any job in listed { job.part == name and identical(job.clock, running) }
+      any reminder in listed { reminder.part == name and identical(reminder.clock, running) }
     }
   }
 }
 
 spec fn is_warranted(
-  job: Job,
+  reminder: Reminder,
   state: Yard,
   today: time.Date,
   outlook: Outlook,
   daily: DailyHours,
 ) -> Bool {
-  needs_work(job.clock, state, today, outlook, daily)
-    and (job.urgency is :due) == job.clock.is_due(today)
-    and (job.urgency is :due
-      or (job.urgency is :may_be_due) == may_have_run_out(job.clock, state, today, daily))
+  needs_work(reminder.clock, state, today, outlook, daily)
+    and (reminder.urgency is :due) == reminder.clock.is_due(today)
+    and (reminder.urgency is :due
+      or (reminder.urgency is :may_be_due) == may_have_run_out(reminder.clock, state, today, daily))
     and every limit: Limit {
-      job.reached.has(limit) == match job.urgency {
-        :due => job.clock.reaches(limit, Outlook { last_day: today })
+      reminder.reached.has(limit) == match reminder.urgency {
+        :due => reminder.clock.reaches(limit, Outlook { last_day: today })
         :may_be_due => limit is :hours
-        :soon => job.clock.reaches(limit, outlook)
+        :soon => reminder.clock.reaches(limit, outlook)
       }
     }
 }

@@ -1,10 +1,10 @@
 import ./samples { day, yard_after }
 
-// Returns the jobs on 2026-06-01, looking ahead by 50 hours alone.
+// Returns the list on 2026-06-01, looking ahead by 50 hours alone.
 fn listed(rows: Str, daily: DailyHours = 0) -> List<Text> {
   today = day("2026-06-01")
-  found = jobs(yard_after(rows), today, Outlook { last_day: today, hours: 50 }, daily)
-  found.map(job => "{job.part} {job.clock.service} {job.urgency.label}")
+  found = reminders(yard_after(rows), today, Outlook { last_day: today, hours: 50 }, daily)
+  found.map(reminder => "{reminder.part} {reminder.clock.service} {reminder.urgency.label}")
 }
 
 test "an oil change doesn't hide an overhaul" {

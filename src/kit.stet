@@ -68,7 +68,7 @@ pub fn obstacle(candidate: Part) -> Obstacle? {
   :on_crane((try candidate.current_stint()).crane)
 }
 
-pub fn part_passes(state: Yard, candidate: Part, rental: Outlook) -> Bool {
+pub fn passes_check(state: Yard, candidate: Part, rental: Outlook) -> Bool {
   claim result
     == (candidate.retired_at is none
       and candidate.stints.all(stint => stint.span.end is not none)
@@ -86,19 +86,19 @@ pub fn failing_parts(state: Yard, names: [Name], rental: Outlook) -> List<Name> 
       result.has(name)
         == (names.has(name)
           and state.parts.get(name) is some(candidate)
-          and not part_passes(state, candidate, rental))
+          and not passes_check(state, candidate, rental))
     }
   }
 
   claim if succeeds {
     result.is_empty() == every name in names {
-      state.parts.get(name) is some(candidate) and part_passes(state, candidate, rental)
+      state.parts.get(name) is some(candidate) and passes_check(state, candidate, rental)
     }
   }
 
   var failing = List<Name>()
   for name in names {
-    if not part_passes(state, state.part_named(name), rental) { failing.push(name) }
+    if not passes_check(state, state.part_named(name), rental) { failing.push(name) }
   }
 
   failing

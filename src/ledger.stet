@@ -111,7 +111,7 @@ pub fn record(folder: Path, batch: Batch, today: time.Date) -> Receipt {
     added,
     known: batch.added.size - added,
     withdrawn: batch.withdrawn.size,
-    taken_out: records.in_order(earlier.difference(history)),
+    taken_out: records.in_order_of_effect(earlier.difference(history)),
   }
 }
 
@@ -130,9 +130,11 @@ fn save(folder: Path, history: Set<Record>) {
   claim never uses files except [io.save]
   claim io.save.calls.size <= 1
   claim if succeeds { io.save returned _ }
-  claim before io.save(_, contents) { contents == records.format(records.in_order(history)).bytes }
+  claim before io.save(_, contents) {
+    contents == records.format(records.in_order_of_effect(history)).bytes
+  }
 
-  io.save("{folder}/ledger.csv", records.format(records.in_order(history))) catch cause {
+  io.save("{folder}/ledger.csv", records.format(records.in_order_of_effect(history))) catch cause {
     fail NotSaved { cause }
   }
 }

@@ -61,7 +61,7 @@ pub fn Meter.add(edit self, reading: Reading) -> Bool {
 // An interval between two readings is charged whole if the part was there for any of it, and only
 // once, however often the part came and went.
 pub fn Meter.charge(self, spans: [Span]) -> Hours {
-  proved require in_order(spans)
+  proved require are_sorted_by_start(spans)
   claim result.units == owed(@readings, spans, @readings.size - 1)
 
   var total: Hours = 0, charged_to = 0
@@ -88,7 +88,7 @@ pub fn Meter.charge(self, spans: [Span]) -> Hours {
   total
 }
 
-pub spec fn in_order(spans: [Span]) -> Bool {
+pub spec fn are_sorted_by_start(spans: [Span]) -> Bool {
   every i in 0..spans.size {
     every j in i..spans.size { spans[i].start <= spans[j].start }
   }

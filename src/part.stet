@@ -124,7 +124,7 @@ pub fn Part.assemblies_since(self, since: Minute) -> Int {
 
 // Returns what's left of the part's stints on one crane when the time before `since` is cut off.
 pub fn Part.spans_on(self, crane: Name, since: Minute) -> List<Span> {
-  claim meter.in_order(result)
+  claim meter.are_sorted_by_start(result)
   claim every span in result { is_during(span.start, span) }
 
   // The spans cover just the minutes that the part spent on this crane from then on.

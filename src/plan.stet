@@ -35,14 +35,14 @@ pub fn venue(hire: Rental, day: Day, avoids_weekends: Bool) -> Venue {
 pub fn is_planned(candidate: Part, running: ServiceClock, hire: Rental) -> Bool {
   claim result == (is_in_yard(candidate) and needs_jobs(running, hire))
 
-  proof rental.agrees_with_check(hire, running)
+  proof rental.limits_match_verdict(hire, running)
   kit.obstacle(candidate) is none
     and running.place is :site
     and kit.verdict(running, hire.use) is not :lasts
     and hire.can_keep(running)
 }
 
-fn part_passes(state: Yard, candidate: Part, hire: Rental) -> Bool {
+fn passes_plan(state: Yard, candidate: Part, hire: Rental) -> Bool {
   claim result == can_go(state, candidate, hire)
 
   prove every running: ServiceClock {
@@ -107,7 +107,7 @@ pub fn judge(state: Yard, names: [Name], hire: Rental, avoids_weekends: Bool) ->
 
   var failing = List<Name>()
   for name in names {
-    if not part_passes(state, state.part_named(name), hire) { failing.push(name) }
+    if not passes_plan(state, state.part_named(name), hire) { failing.push(name) }
   }
 
   if not failing.is_empty() { return :fails_on(failing) }
@@ -325,7 +325,7 @@ pub proof fn agrees_with_check(state: Yard, names: [Name], hire: Rental, avoids_
   prove every running: ServiceClock {
     lasts_unaided(running, hire) == (kit.verdict(running, hire.use) is :lasts)
   } by {
-    rental.agrees_with_check(hire, running)
+    rental.limits_match_verdict(hire, running)
   }
 
   prove every worker: Part {

@@ -53,7 +53,7 @@ table rank(event: Event) -> Int {
   :retire(_)     => 6
 }
 
-pub fn in_order(records: Set<Record>) -> List<Record> {
+pub fn in_order_of_effect(records: Set<Record>) -> List<Record> {
   claim is_permutation(result, records.keys())
   claim every i in 0..result.size {
     every j in i + 1..result.size { may_precede(result[i], result[j]) }

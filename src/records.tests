@@ -38,7 +38,8 @@ test "within a minute, a removal comes before a service and a fitting" {
   service = Record { at: 5, event: :service("W1", "oil") }
   remove = Record { at: 5, event: :remove("W1", "TC1") }
   earlier = Record { at: 4, event: :fit("W1", "TC1") }
-  expect in_order(Set.of([fit, service, remove, earlier])) == [earlier, remove, service, fit]
+  expect in_order_of_effect(Set.of([fit, service, remove, earlier]))
+    == [earlier, remove, service, fit]
 }
 
 test "any two events of one minute take effect in the same order, whichever row is first" {
@@ -54,8 +55,8 @@ test "any two events of one minute take effect in the same order, whichever row 
   minute = events.map(event => Record { at: 5, event })
   for index, first in minute {
     for next in minute[index + 1..] {
-      expect in_order(Set.of([first, next])) == [first, next]
-      expect in_order(Set.of([next, first])) == [first, next]
+      expect in_order_of_effect(Set.of([first, next])) == [first, next]
+      expect in_order_of_effect(Set.of([next, first])) == [first, next]
     }
   }
 }

@@ -140,7 +140,7 @@ pub spec fn Rental.comes_after(self, running: ServiceClock) -> Bool {
 }
 
 // Lasting through the last day with no restart is just what `check` asks.
-pub proof fn agrees_with_check(hire: Rental, running: ServiceClock) {
+pub proof fn limits_match_verdict(hire: Rental, running: ServiceClock) {
   claim hire.is_within_limits(running, none, hire.days)
     == (kit.verdict(running, hire.use) is :lasts)
 }

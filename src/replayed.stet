@@ -33,7 +33,7 @@ spec fn part_shows(worker: Part, event: Event, at: Minute) -> Bool {
 }
 
 // Says whether this record is of a service that restarts this clock on this part.
-pub spec fn is_restart(record: Record, rules: Rules, worker: Part, service: Name) -> Bool {
+pub spec fn record_restarts(record: Record, rules: Rules, worker: Part, service: Name) -> Bool {
   record.event is :service(name, done)
     and name == worker.name
     and restarts(rules.for_kind(worker.kind), done, service)
@@ -43,12 +43,12 @@ pub spec fn is_restart(record: Record, rules: Rules, worker: Part, service: Name
 pub spec fn has_latest_services(worker: Part, rules: Rules, history: [Record]) -> Bool {
   (every service, at in worker.serviced_at {
     any record in history {
-      record.at == at and is_restart(record, rules, worker, service)
+      record.at == at and record_restarts(record, rules, worker, service)
     }
   })
     and every record in history {
       every service: Name {
-        if is_restart(record, rules, worker, service) {
+        if record_restarts(record, rules, worker, service) {
           worker.serviced_at.get(service) is some(at) and at >= record.at
         }
       }
@@ -63,7 +63,7 @@ pub spec fn restarts_rightly(before: Yard, record: Record, after: Yard) -> Bool 
       if before.parts.get(name) is some(was) {
         now.kind == was.kind and every service: Name {
           now.serviced_at.get(service)
-            == if is_restart(record, before.rules, was, service) {
+            == if record_restarts(record, before.rules, was, service) {
               some(record.at)
             } else {
               was.serviced_at.get(service)

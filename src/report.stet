@@ -82,14 +82,14 @@ pub fn parts(state: Yard, names: [Name], today: time.Date) -> Text {
 
 // Lists the work that's due or may be, and the work that the outlook would make due.
 pub fn work(state: Yard, today: time.Date, outlook: Outlook, daily: DailyHours) -> Text {
-  claim if succeeds { due.jobs(state, today, outlook, daily) returned _ }
-  claim due.jobs.calls.size <= 1
+  claim if succeeds { due.reminders(state, today, outlook, daily) returned _ }
+  claim due.reminders.calls.size <= 1
 
-  jobs = due.jobs(state, today, outlook, daily)
+  reminders = due.reminders(state, today, outlook, daily)
   var listing = ClockTable()
-  for job in jobs {
-    status = "{job.urgency.label}: {limit_names(job.reached)}"
-    listing.add(state.part_named(job.part), job.clock, status)
+  for reminder in reminders {
+    status = "{reminder.urgency.label}: {limit_names(reminder.reached)}"
+    listing.add(state.part_named(reminder.part), reminder.clock, status)
   }
 
   // An old reading can keep a part off the list, so this covers the parts that aren't on it too.
@@ -98,15 +98,15 @@ pub fn work(state: Yard, today: time.Date, outlook: Outlook, daily: DailyHours) 
     if each.retired_at is none { unread.add_all(state.unread_cranes(each, each.new_at)) }
   }
 
-  var text = "{job_counts(jobs)} by {outlook_text(outlook)}.\n"
-  if not jobs.is_empty() { text += "\n" + unicode.format_table(listing.rows, []) }
+  var text = "{reminder_counts(reminders)} by {outlook_text(outlook)}.\n"
+  if not reminders.is_empty() { text += "\n" + unicode.format_table(listing.rows, []) }
   text + last_readings(state, unread) + idle_rules(state)
 }
 
-fn job_counts(jobs: [due.Job]) -> Text {
-  now = jobs.count(job => job.urgency is :due)
-  maybe = jobs.count(job => job.urgency is :may_be_due)
-  soon = jobs.count(job => job.urgency is :soon)
+fn reminder_counts(reminders: [due.Reminder]) -> Text {
+  now = reminders.count(reminder => reminder.urgency is :due)
+  maybe = reminders.count(reminder => reminder.urgency is :may_be_due)
+  soon = reminders.count(reminder => reminder.urgency is :soon)
   if maybe == 0 { return "{now} due, and {soon} coming due" }
   "{now} due, {maybe} may be due, and {soon} coming due"
 }

@@ -112,7 +112,7 @@ pub fn jobs_for(
     invariant every service, day in restarted {
       index > 0
         and day <= stretches[index - 1].first
-        and any job in jobs { job.day == day and is_restart(job, rules, worker, service) }
+        and any job in jobs { job.day == day and job_restarts(job, rules, worker, service) }
     }
 
     invariant every earlier in stretches[..index] {
@@ -258,7 +258,7 @@ pub spec fn needs_call_out(clocks: [ServiceClock], hire: Rental, day: Int) -> Bo
   }
 }
 
-pub spec fn is_restart(job: Job, rules: Rules, worker: Part, service: Name) -> Bool {
+pub spec fn job_restarts(job: Job, rules: Rules, worker: Part, service: Name) -> Bool {
   job.part == worker.name and restarts(rules.for_kind(worker.kind), job.service, service)
 }
 
@@ -272,7 +272,7 @@ pub spec fn gets_through(
   stretch: Stretch,
 ) -> Bool {
   hire.is_within_limits(running, none, stretch.last) or any job in jobs {
-    is_restart(job, rules, worker, running.service)
+    job_restarts(job, rules, worker, running.service)
       and job.day <= stretch.first
       and hire.is_within_limits(running, job.day, stretch.last)
   }

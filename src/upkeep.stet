@@ -2,7 +2,7 @@
 import ./clock { ServiceClock }
 import ./part { Part }
 import ./rental { Day, Rental, lasts_for_less }
-import ./schedule { Job, Stretch, gets_through, is_restart, is_split }
+import ./schedule { Job, Stretch, gets_through, job_restarts, is_split }
 import ./service_rules { Rules }
 
 // Returns the latest morning, up to this day's, on which one of the jobs restarts a clock.
@@ -15,18 +15,18 @@ pub spec fn last_restart(
 ) -> Day? {
   claim if result is some(morning) {
     morning <= day and any job in jobs {
-      job.day == morning and is_restart(job, rules, worker, running.service)
+      job.day == morning and job_restarts(job, rules, worker, running.service)
     }
   }
 
   claim every job in jobs {
-    if job.day <= day and is_restart(job, rules, worker, running.service) {
+    if job.day <= day and job_restarts(job, rules, worker, running.service) {
       job.day <= (result else 0)
     }
   }
 
   if day < 1 { return none }
-  if jobs.first_where(job => job.day == day and is_restart(job, rules, worker, running.service))
+  if jobs.first_where(job => job.day == day and job_restarts(job, rules, worker, running.service))
       is some(job) {
     return job.day
   }
@@ -72,7 +72,7 @@ pub proof fn stretches_cover_every_day(
     } else if hire.is_within_limits(running, none, stretch.last) {
       lasts_for_less(hire, running, none, latest, day, stretch.last)
     } else if jobs.first_where(
-      job => is_restart(job, rules, worker, running.service)
+      job => job_restarts(job, rules, worker, running.service)
         and job.day <= stretch.first
         and hire.is_within_limits(running, job.day, stretch.last)
     ) is some(job) {

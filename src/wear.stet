@@ -100,12 +100,14 @@ pub proof fn no_worn_part_is_missed(
   truth: [Work],
 ) {
   require could_be_true(state, truth), is_all_past(state, truth, today), works_at_most(truth, daily)
-  claim if due.jobs(state, today, outlook, daily) returns listed {
+  claim if due.reminders(state, today, outlook, daily) returns listed {
     every name, worker in state.parts {
       every rule in state.rules.for_kind(worker.kind) {
         if worker.retired_at is none and is_worn(worker, rule, truth) {
-          any job in listed {
-            job.part == name and job.clock.service == rule.service and job.urgency is not :soon
+          any reminder in listed {
+            reminder.part == name
+              and reminder.clock.service == rule.service
+              and reminder.urgency is not :soon
           }
         }
       }
@@ -177,7 +179,7 @@ pub proof fn no_part_runs_out(state: Yard, names: [Name], rental: Outlook, truth
   }
 
   prove every name in names {
-    if state.parts.get(name) is some(worker) and kit.part_passes(state, worker, rental) {
+    if state.parts.get(name) is some(worker) and kit.passes_check(state, worker, rental) {
       every rule in state.rules.for_kind(worker.kind) { outlasts(worker, rule, rental, truth) }
     }
   } by {

@@ -58,7 +58,7 @@ pub fn replay(rules: Rules, history: Set<Record>, today: time.Date) -> Yard {
 
   claim if succeeds { replayed.starts_no_clock_after(result, today) }
 
-  ordered = records.in_order(history)
+  ordered = records.in_order_of_effect(history)
   var yard = Yard { rules }
   for done, record in ordered {
     invariant done == ordered.size or yard.is_read_no_later_than(ordered[done].at)
