@@ -1,4 +1,5 @@
-// Whether a proposed kit of parts will last a rental.
+// Whether a proposed kit of parts will last a rental. All that matters of the rental here is its
+// outlook: the last day, the hours and the assemblies.
 import ./clock { Limit, Outlook, ServiceClock, clocks_of }
 import ./part { Part }
 import ./units { Name }
@@ -8,18 +9,18 @@ pub type Verdict = lasts | runs_out(List<Limit>) | needs_reading
 
 // A rental may use up the hours or assemblies that are left, but it may not go past them, start
 // with none left, or run into the day that the part is due.
-pub fn verdict(running: ServiceClock, rental: Outlook) -> Verdict {
-  claim (result is :lasts) == has_room(running, rental)
+pub fn verdict(running: ServiceClock, outlook: Outlook) -> Verdict {
+  claim (result is :lasts) == has_room(running, outlook)
 
   var broken = List<Limit>()
   if running.limits.hours is some(limit)
-      and (running.hours >= limit or running.hours > limit - rental.hours) {
+      and (running.hours >= limit or running.hours > limit - outlook.hours) {
     broken.push(:hours)
   }
 
-  if running.due_date() is some(date) and rental.last_day >= date { broken.push(:months) }
+  if running.due_date() is some(date) and outlook.last_day >= date { broken.push(:months) }
   if running.limits.assemblies is some(limit)
-      and (running.assemblies >= limit or running.assemblies > limit - rental.assemblies) {
+      and (running.assemblies >= limit or running.assemblies > limit - outlook.assemblies) {
     broken.push(:assemblies)
   }
 
@@ -31,21 +32,21 @@ pub fn verdict(running: ServiceClock, rental: Outlook) -> Verdict {
   :lasts
 }
 
-spec fn has_room(running: ServiceClock, rental: Outlook) -> Bool {
-  not running.is_due(rental.last_day)
+spec fn has_room(running: ServiceClock, outlook: Outlook) -> Bool {
+  not running.is_due(outlook.last_day)
     and (running.limits.hours is not some(hours)
-      or (running.hours.units + rental.hours.units <= hours.units
+      or (running.hours.units + outlook.hours.units <= hours.units
         and running.unread_cranes.is_empty()))
     and (running.limits.assemblies is not some(assemblies)
-      or running.assemblies + rental.assemblies <= assemblies)
+      or running.assemblies + outlook.assemblies <= assemblies)
 }
 
 // A part that passes is within its limits on each day of the rental, however much of the expected
 // use has been made by then.
-pub proof fn never_overruns(running: ServiceClock, rental: Outlook, so_far: Outlook) {
-  require verdict(running, rental) is :lasts
-  require so_far.last_day <= rental.last_day
-  require so_far.hours <= rental.hours and so_far.assemblies <= rental.assemblies
+pub proof fn never_overruns(running: ServiceClock, outlook: Outlook, so_far: Outlook) {
+  require verdict(running, outlook) is :lasts
+  require so_far.last_day <= outlook.last_day
+  require so_far.hours <= outlook.hours and so_far.assemblies <= outlook.assemblies
   claim if running.limits.hours is some(limit) {
     running.hours.units + so_far.hours.units <= limit.units
   }
@@ -68,37 +69,37 @@ pub fn obstacle(candidate: Part) -> Obstacle? {
   :on_crane((try candidate.current_stint()).crane)
 }
 
-pub fn passes_check(state: Yard, candidate: Part, rental: Outlook) -> Bool {
+pub fn passes_check(state: Yard, candidate: Part, outlook: Outlook) -> Bool {
   claim result
     == (candidate.retired_at is none
       and candidate.stints.all(stint => stint.span.end is not none)
-      and every running in clocks_of(state, candidate) { has_room(running, rental) })
+      and every running in clocks_of(state, candidate) { has_room(running, outlook) })
 
   obstacle(candidate) is none
-    and clocks_of(state, candidate).all(running => verdict(running, rental) is :lasts)
+    and clocks_of(state, candidate).all(running => verdict(running, outlook) is :lasts)
 }
 
 // Returns the parts that hold the kit back, so it passes if there are none.
-pub fn failing_parts(state: Yard, names: [Name], rental: Outlook) -> List<Name> {
+pub fn failing_parts(state: Yard, names: [Name], outlook: Outlook) -> List<Name> {
   claim succeeds == every name in names { state.parts.has(name) }
   claim if succeeds {
     every name: Name {
       result.has(name)
         == (names.has(name)
           and state.parts.get(name) is some(candidate)
-          and not passes_check(state, candidate, rental))
+          and not passes_check(state, candidate, outlook))
     }
   }
 
   claim if succeeds {
     result.is_empty() == every name in names {
-      state.parts.get(name) is some(candidate) and passes_check(state, candidate, rental)
+      state.parts.get(name) is some(candidate) and passes_check(state, candidate, outlook)
     }
   }
 
   var failing = List<Name>()
   for name in names {
-    if not passes_check(state, state.part_named(name), rental) { failing.push(name) }
+    if not passes_check(state, state.part_named(name), outlook) { failing.push(name) }
   }
 
   failing

@@ -26,13 +26,13 @@ test "a part that's already due fails even an idle rental" {
 
 test "a part with an hour limit waits for the reading that covers its removal" {
   removed = "2026-02-10 08:00,remove,W1,TC1,,,,\n2026-02-10 08:00,remove,M1,TC1,,,,\n"
-  rental = Outlook { last_day: day("2026-06-30"), hours: 100, assemblies: 1 }
+  outlook = Outlook { last_day: day("2026-06-30"), hours: 100, assemblies: 1 }
   names: List<Name> = ["W1", "W2", "M1"]
-  expect failing_parts(yard_after(""), names, rental) == ["W1", "M1"]
-  expect failing_parts(yard_after(removed), names, rental) == ["W1"]
+  expect failing_parts(yard_after(""), names, outlook) == ["W1", "M1"]
+  expect failing_parts(yard_after(removed), names, outlook) == ["W1"]
 
   settled =
     each("2026-02-10 08:00,reading,,TC1,5150,,,", "2026-02-10 08:00,service,W1,,,,,overhaul")
-  expect failing_parts(yard_after(removed + settled), names, rental).is_empty()
-  expect failing_parts(yard_after("2026-03-01 08:00,retire,W2,,,,,"), ["W2"], rental) == ["W2"]
+  expect failing_parts(yard_after(removed + settled), names, outlook).is_empty()
+  expect failing_parts(yard_after("2026-03-01 08:00,retire,W2,,,,,"), ["W2"], outlook) == ["W2"]
 }

@@ -112,10 +112,10 @@ fn run(options: Options) -> Answer {
       and daily == asked.daily.amount
   }
 
-  claim before check_kit(_, names, rental) {
+  claim before check_kit(_, names, outlook) {
     options.command is :check(parts, asked)
       and names == parts
-      and rental == Outlook {
+      and outlook == Outlook {
         last_day: asked.until,
         hours: asked.hours.amount,
         assemblies: asked.assemblies,
@@ -126,17 +126,17 @@ fn run(options: Options) -> Answer {
     any check_kit(_, _, _) returned answer { answer == result }
   }
 
-  claim before plan_kit(_, names, hire, avoids_weekends) {
+  claim before plan_kit(_, names, rental, avoids_weekends) {
     options.command is :plan(parts, asked)
       and names == parts
       and avoids_weekends == asked.weekdays
-      and hire.use == Outlook {
+      and rental.outlook == Outlook {
         last_day: asked.until,
         hours: asked.hours.amount,
         assemblies: asked.assemblies,
       }
-      and (asked.from is none or asked.from == hire.first_day)
-      and (asked.from is not none or options.today is none or options.today == hire.first_day)
+      and (asked.from is none or asked.from == rental.first_day)
+      and (asked.from is not none or options.today is none or options.today == rental.first_day)
   }
 
   claim if succeeds and options.command is :plan(_, _) {
@@ -162,13 +162,13 @@ fn run(options: Options) -> Answer {
     }
     :check(parts, CheckOptions { until, hours, assemblies }) => {
       if until < today { fail refusal("--until is before today, {today}") }
-      use = Outlook { last_day: until, hours: hours.amount, assemblies }
-      check_kit(ledger.load(folder, today), parts, use)
+      outlook = Outlook { last_day: until, hours: hours.amount, assemblies }
+      check_kit(ledger.load(folder, today), parts, outlook)
     }
     :plan(parts, PlanOptions { from, until, hours, assemblies, weekdays }) => {
-      use = Outlook { last_day: until, hours: hours.amount, assemblies }
-      hire = Rental(today, from else today, use)
-      plan_kit(ledger.load(folder, today), parts, hire, avoids_weekends: weekdays)
+      outlook = Outlook { last_day: until, hours: hours.amount, assemblies }
+      rental = Rental(today, from else today, outlook)
+      plan_kit(ledger.load(folder, today), parts, rental, avoids_weekends: weekdays)
     }
     :show(parts) => {
       state = ledger.load(folder, today)
@@ -178,25 +178,25 @@ fn run(options: Options) -> Answer {
   }
 }
 
-fn check_kit(state: Yard, parts: [Name], rental: Outlook) -> Answer {
+fn check_kit(state: Yard, parts: [Name], outlook: Outlook) -> Answer {
   claim if succeeds {
-    result.exit_code == if kit.failing_parts(state, parts, rental).is_empty() { 0 } else { 1 }
+    result.exit_code == if kit.failing_parts(state, parts, outlook).is_empty() { 0 } else { 1 }
   }
 
-  failing = kit.failing_parts(state, parts, rental)
-  text = report.kit_check(state, parts, failing, rental)
+  failing = kit.failing_parts(state, parts, outlook)
+  text = report.kit_check(state, parts, failing, outlook)
   Answer { text, exit_code: if failing.is_empty() { 0 } else { kit_fails } }
 }
 
-fn plan_kit(state: Yard, parts: [Name], hire: Rental, avoids_weekends: Bool) -> Answer {
-  proved require replayed.starts_no_clock_after(state, hire.first_day)
+fn plan_kit(state: Yard, parts: [Name], rental: Rental, avoids_weekends: Bool) -> Answer {
+  proved require replayed.starts_no_clock_after(state, rental.first_day)
   claim if succeeds {
     result.exit_code
-      == if plan.judge(state, parts, hire, avoids_weekends) is :passes(_) { 0 } else { 1 }
+      == if plan.judge(state, parts, rental, avoids_weekends) is :passes(_) { 0 } else { 1 }
   }
 
-  outcome = plan.judge(state, parts, hire, avoids_weekends)
-  text = report.kit_plan(state, parts, outcome, hire, avoids_weekends)
+  outcome = plan.judge(state, parts, rental, avoids_weekends)
+  text = report.kit_plan(state, parts, outcome, rental, avoids_weekends)
   Answer { text, exit_code: if outcome is :passes(_) { 0 } else { kit_fails } }
 }
 

@@ -5,56 +5,58 @@ proof fn has_no_fewer_visits(
   other: Plan,
   state: Yard,
   names: [Name],
-  hire: Rental,
+  rental: Rental,
   avoids_weekends: Bool,
   clocks: [ServiceClock],
   stretches: [Stretch],
 ) {
-  require is_ready(state, hire), is_safe(other, state, names, hire), is_split(stretches, hire.days)
-  require suits_the_week(other, hire, avoids_weekends)
+  require is_ready(state, rental),
+    is_safe(other, state, names, rental),
+    is_split(stretches, rental.days)
+  require suits_the_week(other, rental, avoids_weekends)
   require every running in clocks { is_in_kit(running, state, names) }
   require every stretch in stretches {
-    stretch.last == hire.days or has_to_end(stretch, clocks, hire, avoids_weekends)
+    stretch.last == rental.days or has_to_end(stretch, clocks, rental, avoids_weekends)
   }
 
   claim stretches.size - 1 <= other.visits.size
 
   prove every stretch in stretches {
-    if stretch.last != hire.days {
+    if stretch.last != rental.days {
       any visit in other.visits { stretch.first < visit <= stretch.last + 1 }
     }
   } by {
     prove every day: Day {
-      if stretch.last < day <= hire.days and not all_last(clocks, hire, stretch.first, day) {
+      if stretch.last < day <= rental.days and not all_last(clocks, rental, stretch.first, day) {
         any visit in other.visits { stretch.first < visit <= day }
       }
     } by {
-      takes_a_visit(other, state, names, hire, clocks, stretch.first, day)
+      takes_a_visit(other, state, names, rental, clocks, stretch.first, day)
     }
   }
 
-  upkeep.takes_as_many_visits(stretches, hire.days, other.visits, stretches.size - 1)
+  upkeep.takes_as_many_visits(stretches, rental.days, other.visits, stretches.size - 1)
 }
 
 proof fn takes_a_call_out(
   other: Plan,
   state: Yard,
   names: [Name],
-  hire: Rental,
+  rental: Rental,
   clocks: [ServiceClock],
   day: Day,
 ) {
-  require is_ready(state, hire), is_safe(other, state, names, hire)
+  require is_ready(state, rental), is_safe(other, state, names, rental)
   require every running in clocks { is_in_kit(running, state, names) }
-  require day <= hire.days, needs_call_out(clocks, hire, day)
-  claim calls_out_by(other, hire, day)
+  require day <= rental.days, needs_call_out(clocks, rental, day)
+  claim calls_out_by(other, rental, day)
 
   prove every morning: Day {
-    if morning < day and not all_last(clocks, hire, morning, day) {
+    if morning < day and not all_last(clocks, rental, morning, day) {
       any visit in other.visits { morning < visit <= day }
     }
   } by {
-    takes_a_visit(other, state, names, hire, clocks, morning, day)
+    takes_a_visit(other, state, names, rental, clocks, morning, day)
   }
 }
 
@@ -62,22 +64,22 @@ proof fn takes_a_visit(
   other: Plan,
   state: Yard,
   names: [Name],
-  hire: Rental,
+  rental: Rental,
   clocks: [ServiceClock],
   morning: Day,
   day: Day,
 ) {
-  require is_ready(state, hire), is_safe(other, state, names, hire)
+  require is_ready(state, rental), is_safe(other, state, names, rental)
   require every running in clocks { is_in_kit(running, state, names) }
-  require morning <= day <= hire.days, not all_last(clocks, hire, morning, day)
+  require morning <= day <= rental.days, not all_last(clocks, rental, morning, day)
   claim any visit in other.visits { morning < visit <= day }
 
   prove every running in clocks {
-    if not hire.is_within_limits(running, morning, day) {
+    if not rental.is_within_limits(running, morning, day) {
       any job in other.jobs { morning < job.day <= day }
     }
   } by {
-    kit_takes_a_job(other, state, names, hire, running, morning, day)
+    kit_takes_a_job(other, state, names, rental, running, morning, day)
   }
 }
 
@@ -85,29 +87,29 @@ proof fn kit_takes_a_job(
   other: Plan,
   state: Yard,
   names: [Name],
-  hire: Rental,
+  rental: Rental,
   running: ServiceClock,
   morning: Day,
   day: Day,
 ) {
-  require is_ready(state, hire),
-    is_safe(other, state, names, hire),
+  require is_ready(state, rental),
+    is_safe(other, state, names, rental),
     is_in_kit(running, state, names)
-  require morning <= day <= hire.days, not hire.is_within_limits(running, morning, day)
+  require morning <= day <= rental.days, not rental.is_within_limits(running, morning, day)
   claim any job in other.jobs { morning < job.day <= day }
 
   prove every worker: Part {
-    if keeps(other.jobs, state.rules, worker, running, hire) {
+    if keeps(other.jobs, state.rules, worker, running, rental) {
       any job in other.jobs { morning < job.day <= day }
     }
   } by {
-    upkeep.takes_a_job(other.jobs, state.rules, worker, running, hire, morning, day)
+    upkeep.takes_a_job(other.jobs, state.rules, worker, running, rental, morning, day)
   }
 }
 
-proof fn clocks_are_ready(state: Yard, hire: Rental) {
-  require replayed.starts_no_clock_after(state, hire.first_day)
-  claim is_ready(state, hire)
+proof fn clocks_are_ready(state: Yard, rental: Rental) {
+  require replayed.starts_no_clock_after(state, rental.first_day)
+  claim is_ready(state, rental)
 
   prove every _, worker in state.parts {
     every since: Minute {

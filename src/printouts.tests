@@ -129,13 +129,9 @@ pub fn due(world: World, today: time.Date, ahead: Use, daily: Hours) -> List<Tex
 }
 
 // Returns the exit code too.
-pub fn check(world: World, winches: [Int], rental: Use) -> (Int, List<Text>) {
+pub fn check(world: World, winches: [Int], ahead: Use) -> (Int, List<Text>) {
   // A rental may use up what's left, so it runs out just if one unit less would reach a limit.
-  less = Use {
-    ..rental,
-    hours: max(rental.hours - 1, 0),
-    assemblies: max(rental.assemblies - 1, 0),
-  }
+  less = Use { ..ahead, hours: max(ahead.hours - 1, 0), assemblies: max(ahead.assemblies - 1, 0) }
 
   rows = rows_of(world, winches)
   var lines: List<Text> = [heading], failing = Set<Text>()
@@ -149,8 +145,8 @@ pub fn check(world: World, winches: [Int], rental: Use) -> (Int, List<Text>) {
   }
 
   outcome: Text = if failing.is_empty() { "passes" } else { "fails on {failing.keys().join(", ")}" }
-  use = "{rental.hours} hours and {assemblies_text(rental.assemblies)}"
-  lines.insert(0, "The kit {outcome}. The rental is for {use}, until {rental.last_day}.")
+  use = "{ahead.hours} hours and {assemblies_text(ahead.assemblies)}"
+  lines.insert(0, "The kit {outcome}. The rental is for {use}, until {ahead.last_day}.")
   (
     if failing.is_empty() { 0 } else { 1 },
     lines + warning(world, rows.flat_map(row => row.unread.keys())),

@@ -10,33 +10,33 @@ const max_days = 3660
 // One of a rental's days. The first is day 1.
 pub type Day = Int where 1 <= it <= max_days
 
-// `use` is the whole rental, as `check` would be given it.
+// `outlook` is the whole rental's use, as `check` would be given it.
 pub type Rental {
   pub readonly first_day: time.Date,
-  pub readonly use: Outlook,
+  pub readonly outlook: Outlook,
   pub readonly days: Day,
 }
-  claim @days == @use.last_day.day_number() - @first_day.day_number() + 1
+  claim @days == @outlook.last_day.day_number() - @first_day.day_number() + 1
 
-pub fn Rental.new(today: time.Date, first_day: time.Date, use: Outlook) -> Rental {
-  spec length = use.last_day.day_number() - first_day.day_number() + 1
+pub fn Rental.new(today: time.Date, first_day: time.Date, outlook: Outlook) -> Rental {
+  spec length = outlook.last_day.day_number() - first_day.day_number() + 1
   claim succeeds
-    == (today <= first_day <= use.last_day
+    == (today <= first_day <= outlook.last_day
       and length <= 3660
-      and use.hours.units <= 24 * 100 * length)
-  claim if succeeds { result.first_day == first_day and result.use == use }
+      and outlook.hours.units <= 24 * 100 * length)
+  claim if succeeds { result.first_day == first_day and result.outlook == outlook }
 
-  if use.last_day < today { fail refusal("--until is before today, {today}") }
+  if outlook.last_day < today { fail refusal("--until is before today, {today}") }
   if first_day < today { fail refusal("--from is before today, {today}") }
-  if first_day > use.last_day { fail refusal("--from is after --until") }
+  if first_day > outlook.last_day { fail refusal("--from is after --until") }
 
-  days = Day.of(use.last_day.day_number() - first_day.day_number() + 1)
+  days = Day.of(outlook.last_day.day_number() - first_day.day_number() + 1)
     else fail refusal("a rental can't be longer than {max_days.with_commas()} days")
-  if use.hours.units > 2400 * days {
+  if outlook.hours.units > 2400 * days {
     fail refusal("--hours averages more than 24 hours a day over {days.with_noun("day", "days")}")
   }
 
-  Rental { first_day, use, days }
+  Rental { first_day, outlook, days }
 }
 
 pub fn Rental.date(self, day: Day) -> time.Date {
@@ -60,7 +60,7 @@ pub fn Rental.hours_after(self, days: Int) -> GivenHours {
   require 0 <= days <= @days
   claim result.units == @worked(days)
 
-  GivenHours.units(@use.hours.units * days / @days)
+  GivenHours.units(@outlook.hours.units * days / @days)
 }
 
 // Says whether a clock lasts through a day. `restart` is the day on whose morning a job last
@@ -69,7 +69,7 @@ pub fn Rental.lasts(self, running: ServiceClock, restart: Day?, through: Day) ->
   require (restart else 1) <= through <= @days
   claim result == @is_within_limits(running, restart, through)
 
-  so_far = Outlook { ..@use, last_day: @date(through), hours: @hours_after(through) }
+  so_far = Outlook { ..@outlook, last_day: @date(through), hours: @hours_after(through) }
   day = restart else return kit.verdict(running, so_far) is :lasts
 
   restarted = ServiceClock {
@@ -91,7 +91,7 @@ pub fn Rental.can_keep(self, running: ServiceClock) -> Bool {
     prove every day in 1..=@days {
       @worked(day) - @worked(day - 1) <= @worked(@days) - @worked(@days - 1)
     } by {
-      last_day_is_busiest(@use.hours.units, @days, day)
+      last_day_is_busiest(@outlook.hours.units, @days, day)
     }
   }
 
@@ -99,10 +99,10 @@ pub fn Rental.can_keep(self, running: ServiceClock) -> Bool {
 }
 
 // The hundredths of an hour that the crane has worked by the end of a day.
-pub spec fn Rental.worked(self, day: Int) -> Int { @use.hours.units * day / @days }
+pub spec fn Rental.worked(self, day: Int) -> Int { @outlook.hours.units * day / @days }
 
 pub spec fn Rental.date_of(self, day: Int) -> time.Date {
-  @first_day.plus_days(day - 1) else @use.last_day
+  @first_day.plus_days(day - 1) else @outlook.last_day
 }
 
 pub spec fn Rental.is_weekend(self, day: Int) -> Bool { @date_of(day).weekday() is 6 | 7 }
@@ -124,13 +124,13 @@ pub spec fn Rental.is_within_limits(self, running: ServiceClock, restart: Day?, 
   is_in_date and match restart {
     some(morning) => (running.limits.hours is not some(hours)
         or @worked(day) - @worked(morning - 1) <= hours.units)
-      and (running.limits.assemblies is not some(assemblies) or @use.assemblies <= assemblies)
+      and (running.limits.assemblies is not some(assemblies) or @outlook.assemblies <= assemblies)
     none => (running.limits.hours is not some(hours)
         or (running.unread_cranes.is_empty()
           and running.hours < hours
           and running.hours.units + @worked(day) <= hours.units))
       and (running.limits.assemblies is not some(assemblies)
-        or running.assemblies + max(@use.assemblies, 1) <= assemblies)
+        or running.assemblies + max(@outlook.assemblies, 1) <= assemblies)
   }
 }
 
@@ -140,36 +140,36 @@ pub spec fn Rental.comes_after(self, running: ServiceClock) -> Bool {
 }
 
 // Lasting through the last day with no restart is just what `check` asks.
-pub proof fn limits_match_verdict(hire: Rental, running: ServiceClock) {
-  claim hire.is_within_limits(running, none, hire.days)
-    == (kit.verdict(running, hire.use) is :lasts)
+pub proof fn limits_match_verdict(rental: Rental, running: ServiceClock) {
+  claim rental.is_within_limits(running, none, rental.days)
+    == (kit.verdict(running, rental.outlook) is :lasts)
 }
 
 // A clock that lasts through a day lasts through an earlier one too, and from a later restart.
 pub proof fn lasts_for_less(
-  hire: Rental,
+  rental: Rental,
   running: ServiceClock,
   restart: Day?,
   later: Day?,
   day: Day,
   through: Day,
 ) {
-  require hire.is_within_limits(running, restart, through)
-  require (restart else 0) <= (later else 0) <= day <= through <= hire.days
-  require later is none or hire.comes_after(running)
-  claim hire.is_within_limits(running, later, day)
+  require rental.is_within_limits(running, restart, through)
+  require (restart else 0) <= (later else 0) <= day <= through <= rental.days
+  require later is none or rental.comes_after(running)
+  claim rental.is_within_limits(running, later, day)
 }
 
 // From the same restart, that holds of any clock.
 pub proof fn lasts_for_fewer_days(
-  hire: Rental,
+  rental: Rental,
   running: ServiceClock,
   restart: Day,
   day: Day,
   through: Day,
 ) {
-  require hire.is_within_limits(running, restart, through), day <= through <= hire.days
-  claim hire.is_within_limits(running, restart, day)
+  require rental.is_within_limits(running, restart, through), day <= through <= rental.days
+  claim rental.is_within_limits(running, restart, day)
 }
 
 proof fn last_day_is_busiest(hours: Int, days: Int, day: Int) {

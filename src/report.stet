@@ -112,10 +112,10 @@ fn reminder_counts(reminders: [due.Reminder]) -> Text {
 }
 
 // Says whether a kit passes, and gives the verdict on each of its clocks.
-pub fn kit_check(state: Yard, names: [Name], failing: [Name], rental: Outlook) -> Text {
-  clocks = kit_table(state, names, (candidate, each) => kit_status(candidate, each, rental))
+pub fn kit_check(state: Yard, names: [Name], failing: [Name], outlook: Outlook) -> Text {
+  clocks = kit_table(state, names, (candidate, each) => kit_status(candidate, each, outlook))
   outcome = if failing.is_empty() { "The kit passes." } else { failure_text(failing) }
-  "{outcome} The rental is for {use_text(rental)}, until {rental.last_day}.\n\n{clocks}"
+  "{outcome} The rental is for {use_text(outlook)}, until {outlook.last_day}.\n\n{clocks}"
     + idle_rules(state)
 }
 
@@ -124,35 +124,35 @@ pub fn kit_plan(
   state: Yard,
   names: [Name],
   outcome: Outcome,
-  hire: Rental,
+  rental: Rental,
   avoids_weekends: Bool,
 ) -> Text {
   clocks = kit_table(state, names, (candidate, each) => {
-    if plan.is_planned(candidate, each, hire) {
+    if plan.is_planned(candidate, each, rental) {
       "planned"
     } else {
-      kit_status(candidate, each, hire.use)
+      kit_status(candidate, each, rental.outlook)
     }
   })
 
   (verdict, jobs) = match outcome {
     :fails_on(failing) => (failure_text(failing), "")
     :passes(found) =>
-      (success_text(found.visits.size), job_table(found.jobs, hire, avoids_weekends))
+      (success_text(found.visits.size), job_table(found.jobs, rental, avoids_weekends))
   }
 
-  dates = "from {hire.first_day} until {hire.use.last_day}"
-  "{verdict} The rental is for {use_text(hire.use)}, {dates}.\n\n{clocks}{jobs}{idle_rules(state)}"
+  dates = "from {rental.first_day} until {rental.outlook.last_day}"
+  "{verdict} The rental is for {use_text(rental.outlook)}, {dates}.\n\n{clocks}{jobs}{idle_rules(state)}"
 }
 
-fn job_table(jobs: [Job], hire: Rental, avoids_weekends: Bool) -> Text {
+fn job_table(jobs: [Job], rental: Rental, avoids_weekends: Bool) -> Text {
   if jobs.is_empty() { return "" }
 
   var rows: List<List<Text>> = [["DATE", "WHERE", "RENTAL HOURS", "PART", "SERVICE"]]
   for job in jobs {
-    place = plan.venue(hire, job.day, avoids_weekends).name
-    worked = hours_text(hire.hours_after(job.day - 1))
-    rows.push(["{hire.date(job.day)}", place, worked, job.part, job.service])
+    place = plan.venue(rental, job.day, avoids_weekends).name
+    worked = hours_text(rental.hours_after(job.day - 1))
+    rows.push(["{rental.date(job.day)}", place, worked, job.part, job.service])
   }
 
   "\n" + unicode.format_table(rows, [])
@@ -164,8 +164,8 @@ fn success_text(visits: Int) -> Text {
 
 fn failure_text(failing: [Name]) -> Text { "The kit fails on {failing.join(", ")}." }
 
-fn use_text(rental: Outlook) -> Text {
-  "{hours_text(rental.hours)} hours and {rental.assemblies.with_noun("assembly", "assemblies")}"
+fn use_text(outlook: Outlook) -> Text {
+  "{hours_text(outlook.hours)} hours and {outlook.assemblies.with_noun("assembly", "assemblies")}"
 }
 
 fn kit_table(state: Yard, names: [Name], status: fn(Part, ServiceClock) -> Text) -> Text {
@@ -180,8 +180,8 @@ fn kit_table(state: Yard, names: [Name], status: fn(Part, ServiceClock) -> Text)
   listing.text(state)
 }
 
-fn kit_status(candidate: Part, running: ServiceClock, rental: Outlook) -> Text {
-  verdict = kit.verdict(running, rental)
+fn kit_status(candidate: Part, running: ServiceClock, outlook: Outlook) -> Text {
+  verdict = kit.verdict(running, outlook)
   wear: Text = match verdict {
     :lasts => "lasts"
     :runs_out(limits) => "runs out: {limit_names(limits)}"

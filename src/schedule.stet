@@ -1,7 +1,7 @@
 // When the fitters come, and what they do each time.
 import ./clock { ServiceClock }
 import ./part { Part }
-import ./rental { Day, Rental }
+import ./rental { Day, Rental, lasts_for_fewer_days }
 import ./service_rules { Rules, restarts }
 import ./units { Name }
 
@@ -15,41 +15,45 @@ pub data Job { day: Day, part: Name, service: Name }
 // Puts off each visit until the first day that a clock wouldn't last through, even if it had been
 // restarted at the one before. A visit that's moved off a weekend restarts the clocks sooner, so
 // the next is counted from its new day. Moving them all afterward could overrun a limit.
-pub fn stretches_for(clocks: [ServiceClock], hire: Rental, avoids_weekends: Bool) -> List<Stretch> {
-  claim is_split(result, hire.days)
-  claim if every running in clocks { is_keepable(running, hire) } {
-    every stretch in result { all_last(clocks, hire, stretch.first, stretch.last) }
+pub fn stretches_for(
+  clocks: [ServiceClock],
+  rental: Rental,
+  avoids_weekends: Bool,
+) -> List<Stretch> {
+  claim is_split(result, rental.days)
+  claim if every running in clocks { is_keepable(running, rental) } {
+    every stretch in result { all_last(clocks, rental, stretch.first, stretch.last) }
   }
 
   claim every stretch in result {
-    stretch.last == hire.days or has_to_end(stretch, clocks, hire, avoids_weekends)
+    stretch.last == rental.days or has_to_end(stretch, clocks, rental, avoids_weekends)
   }
 
   claim every stretch in result {
-    if avoids_weekends and stretch.last != hire.days and hire.is_weekend(stretch.last + 1) {
-      needs_call_out(clocks, hire, stretch.last + 1)
+    if avoids_weekends and stretch.last != rental.days and rental.is_weekend(stretch.last + 1) {
+      needs_call_out(clocks, rental, stretch.last + 1)
     }
   }
 
   var stretches = List<Stretch>(), first: Day = 1
-  for last in 1..hire.days {
+  for last in 1..rental.days {
     invariant first <= last and is_split(stretches, first - 1)
-    invariant if every running in clocks { is_keepable(running, hire) } {
-      all_last(clocks, hire, first, last)
-        and every stretch in stretches { all_last(clocks, hire, stretch.first, stretch.last) }
+    invariant if every running in clocks { is_keepable(running, rental) } {
+      all_last(clocks, rental, first, last)
+        and every stretch in stretches { all_last(clocks, rental, stretch.first, stretch.last) }
     }
 
     // Each stretch so far ended only because it had to.
-    invariant every stretch in stretches { has_to_end(stretch, clocks, hire, avoids_weekends) }
+    invariant every stretch in stretches { has_to_end(stretch, clocks, rental, avoids_weekends) }
 
-    if not clocks.all(running => hire.lasts(running, first, last + 1)) {
-      visit = if avoids_weekends { off_weekend(clocks, hire, first, last + 1) } else { last + 1 }
+    if not clocks.all(running => rental.lasts(running, first, last + 1)) {
+      visit = if avoids_weekends { off_weekend(clocks, rental, first, last + 1) } else { last + 1 }
       prove every running in clocks {
-        if hire.is_within_limits(running, first, last) {
-          hire.is_within_limits(running, first, visit - 1)
+        if rental.is_within_limits(running, first, last) {
+          rental.is_within_limits(running, first, visit - 1)
         }
       } by {
-        rental.lasts_for_fewer_days(hire, running, first, visit - 1, last)
+        lasts_for_fewer_days(rental, running, first, visit - 1, last)
       }
 
       stretches.push(Stretch { first, last: visit - 1 })
@@ -57,20 +61,20 @@ pub fn stretches_for(clocks: [ServiceClock], hire: Rental, avoids_weekends: Bool
     }
   }
 
-  stretches.push(Stretch { first, last: hire.days })
+  stretches.push(Stretch { first, last: rental.days })
   stretches
 }
 
 // Returns the day for a visit that can't wait beyond `latest`. At a weekend that's the Friday
 // before, if it's after the previous morning of jobs and would save coming on `latest` as well.
-fn off_weekend(clocks: [ServiceClock], hire: Rental, previous: Day, latest: Day) -> Day {
-  proved require previous < latest <= hire.days, not all_last(clocks, hire, previous, latest)
-  claim previous < result <= latest and hire.is_all_weekend(result + 1, latest)
-  claim result == latest or all_last(clocks, hire, result, latest)
-  claim if hire.is_weekend(result) { needs_call_out(clocks, hire, result) }
+fn off_weekend(clocks: [ServiceClock], rental: Rental, previous: Day, latest: Day) -> Day {
+  proved require previous < latest <= rental.days, not all_last(clocks, rental, previous, latest)
+  claim previous < result <= latest and rental.is_all_weekend(result + 1, latest)
+  claim result == latest or all_last(clocks, rental, result, latest)
+  claim if rental.is_weekend(result) { needs_call_out(clocks, rental, result) }
 
-  moved = latest - hire.days_into_weekend(latest)
-  if previous < moved < latest and clocks.all(running => hire.lasts(running, moved, latest)) {
+  moved = latest - rental.days_into_weekend(latest)
+  if previous < moved < latest and clocks.all(running => rental.lasts(running, moved, latest)) {
     return moved
   }
 
@@ -83,10 +87,10 @@ pub fn jobs_for(
   rules: Rules,
   worker: Part,
   clocks: [ServiceClock],
-  hire: Rental,
+  rental: Rental,
   stretches: [Stretch],
 ) -> List<Job> {
-  proved require is_split(stretches, hire.days)
+  proved require is_split(stretches, rental.days)
   claim every job in result {
     job.part == worker.name
       and (any stretch in stretches { stretch.first == job.day })
@@ -95,8 +99,8 @@ pub fn jobs_for(
 
   claim every stretch in stretches {
     every running in clocks {
-      if hire.is_within_limits(running, stretch.first, stretch.last) {
-        gets_through(result, rules, worker, running, hire, stretch)
+      if rental.is_within_limits(running, stretch.first, stretch.last) {
+        gets_through(result, rules, worker, running, rental, stretch)
       }
     }
   }
@@ -117,13 +121,13 @@ pub fn jobs_for(
 
     invariant every earlier in stretches[..index] {
       every running in clocks {
-        if hire.is_within_limits(running, earlier.first, earlier.last) {
-          gets_through(jobs, rules, worker, running, hire, earlier)
+        if rental.is_within_limits(running, earlier.first, earlier.last) {
+          gets_through(jobs, rules, worker, running, rental, earlier)
         }
       }
     }
 
-    services = largest(rules, worker.kind, running_out(clocks, restarted, hire, stretch.last))
+    services = largest(rules, worker.kind, running_out(clocks, restarted, rental, stretch.last))
     spec earlier_jobs = jobs
     jobs.append(services.map(service => Job { day: stretch.first, part: worker.name, service }))
     restart(edit restarted, rules, worker.kind, services, stretch.first)
@@ -140,7 +144,7 @@ pub fn jobs_for(
 fn running_out(
   clocks: [ServiceClock],
   restarted: Map<Name, Day>,
-  hire: Rental,
+  rental: Rental,
   day: Day,
 ) -> List<Name> {
   claim every service in result {
@@ -149,12 +153,12 @@ fn running_out(
 
   claim every running in clocks {
     result.has(running.service)
-      or hire.is_within_limits(running, restarted.get(running.service), day)
+      or rental.is_within_limits(running, restarted.get(running.service), day)
   }
 
   var services = List<Name>()
   for running in clocks {
-    if not hire.lasts(running, restarted.get(running.service), day) {
+    if not rental.lasts(running, restarted.get(running.service), day) {
       services.push(running.service)
     }
   }
@@ -226,35 +230,35 @@ pub spec fn is_split(stretches: [Stretch], days: Int) -> Bool {
     }
 }
 
-pub spec fn is_keepable(running: ServiceClock, hire: Rental) -> Bool {
-  every day in 1..=hire.days { hire.is_within_limits(running, day, day) }
+pub spec fn is_keepable(running: ServiceClock, rental: Rental) -> Bool {
+  every day in 1..=rental.days { rental.is_within_limits(running, day, day) }
 }
 
-pub spec fn all_last(clocks: [ServiceClock], hire: Rental, restart: Day, through: Int) -> Bool {
-  every running in clocks { hire.is_within_limits(running, restart, through) }
+pub spec fn all_last(clocks: [ServiceClock], rental: Rental, restart: Day, through: Int) -> Bool {
+  every running in clocks { rental.is_within_limits(running, restart, through) }
 }
 
 // Says whether the visit after a stretch can't be put off, or only to a weekend that's avoided.
 pub spec fn has_to_end(
   stretch: Stretch,
   clocks: [ServiceClock],
-  hire: Rental,
+  rental: Rental,
   avoids_weekends: Bool,
 ) -> Bool {
   any day: Day {
-    stretch.last < day <= hire.days
-      and not all_last(clocks, hire, stretch.first, day)
+    stretch.last < day <= rental.days
+      and not all_last(clocks, rental, stretch.first, day)
       and (day == stretch.last + 1
-        or (avoids_weekends and hire.is_all_weekend(stretch.last + 2, day)))
+        or (avoids_weekends and rental.is_all_weekend(stretch.last + 2, day)))
   }
 }
 
 // Says whether the clocks wouldn't last through this day without a visit on its weekend.
-pub spec fn needs_call_out(clocks: [ServiceClock], hire: Rental, day: Int) -> Bool {
+pub spec fn needs_call_out(clocks: [ServiceClock], rental: Rental, day: Int) -> Bool {
   any morning: Day {
     morning < day
-      and hire.is_all_weekend(morning + 1, day)
-      and not all_last(clocks, hire, morning, day)
+      and rental.is_all_weekend(morning + 1, day)
+      and not all_last(clocks, rental, morning, day)
   }
 }
 
@@ -268,12 +272,12 @@ pub spec fn gets_through(
   rules: Rules,
   worker: Part,
   running: ServiceClock,
-  hire: Rental,
+  rental: Rental,
   stretch: Stretch,
 ) -> Bool {
-  hire.is_within_limits(running, none, stretch.last) or any job in jobs {
+  rental.is_within_limits(running, none, stretch.last) or any job in jobs {
     job_restarts(job, rules, worker, running.service)
       and job.day <= stretch.first
-      and hire.is_within_limits(running, job.day, stretch.last)
+      and rental.is_within_limits(running, job.day, stretch.last)
   }
 }

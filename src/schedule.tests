@@ -5,8 +5,8 @@ import ./units { GivenHours, Hours }
 
 // It has 100 days of 10 hours.
 fn spring() -> Rental {
-  use = Outlook { last_day: day("2027-04-10"), hours: 1000, assemblies: 1 }
-  Rental(day("2026-12-01"), day("2027-01-01"), use)
+  outlook = Outlook { last_day: day("2027-04-10"), hours: 1000, assemblies: 1 }
+  Rental(day("2026-12-01"), day("2027-01-01"), outlook)
 }
 
 fn worn(service: Name, limit: HourLimit, hours: Hours = 0) -> ServiceClock {
@@ -51,9 +51,9 @@ test "a job is left out if another includes it, even through one that isn't need
   expect planned(each(clocks, clocks.reversed())) == ["41 brakes", "81 grease"]
 }
 
-fn weekday_visits(limit: HourLimit, hire: Rental) -> List<Text> {
-  stretches = stretches_for([worn("oil", limit)], hire, avoids_weekends: true)
-  stretches[1..].map(stretch => "{hire.date(stretch.first)}")
+fn weekday_visits(limit: HourLimit, rental: Rental) -> List<Text> {
+  stretches = stretches_for([worn("oil", limit)], rental, avoids_weekends: true)
+  stretches[1..].map(stretch => "{rental.date(stretch.first)}")
 }
 
 fn january(first: Str, last: Str, hours: GivenHours) -> Rental {
@@ -71,9 +71,9 @@ test "a weekend visit moves to Friday, and the next is counted from there" {
 }
 
 test "moving a visit can call for another before the rental ends" {
-  hire = january("01", "18", 180)
-  expect stretches_for([worn("oil", 90)], hire, avoids_weekends: false).size == 2
-  expect weekday_visits(90, hire) == ["2027-01-08", "2027-01-15"]
+  rental = january("01", "18", 180)
+  expect stretches_for([worn("oil", 90)], rental, avoids_weekends: false).size == 2
+  expect weekday_visits(90, rental) == ["2027-01-08", "2027-01-15"]
 }
 
 test "a visit doesn't move to the first day or before it, or onto the visit before" {

@@ -40,12 +40,12 @@ pub spec fn keeps(
   rules: Rules,
   worker: Part,
   running: ServiceClock,
-  hire: Rental,
+  rental: Rental,
 ) -> Bool {
   opaque
 
-  every day in 1..=hire.days {
-    hire.is_within_limits(running, last_restart(jobs, rules, worker, running, day), day)
+  every day in 1..=rental.days {
+    rental.is_within_limits(running, last_restart(jobs, rules, worker, running, day), day)
   }
 }
 
@@ -54,29 +54,29 @@ pub proof fn stretches_cover_every_day(
   rules: Rules,
   worker: Part,
   running: ServiceClock,
-  hire: Rental,
+  rental: Rental,
   stretches: [Stretch],
 ) {
-  require is_split(stretches, hire.days), hire.comes_after(running)
-  require hire.is_within_limits(running, none, hire.days)
-    or every stretch in stretches { gets_through(jobs, rules, worker, running, hire, stretch) }
-  claim keeps(jobs, rules, worker, running, hire)
+  require is_split(stretches, rental.days), rental.comes_after(running)
+  require rental.is_within_limits(running, none, rental.days)
+    or every stretch in stretches { gets_through(jobs, rules, worker, running, rental, stretch) }
+  claim keeps(jobs, rules, worker, running, rental)
 
-  prove every day in 1..=hire.days {
-    hire.is_within_limits(running, last_restart(jobs, rules, worker, running, day), day)
+  prove every day in 1..=rental.days {
+    rental.is_within_limits(running, last_restart(jobs, rules, worker, running, day), day)
   } by {
     latest = last_restart(jobs, rules, worker, running, day)
-    stretch = stretches[stretch_of(stretches, hire.days, day, stretches.size - 1)]
-    if hire.is_within_limits(running, none, hire.days) {
-      lasts_for_less(hire, running, none, latest, day, hire.days)
-    } else if hire.is_within_limits(running, none, stretch.last) {
-      lasts_for_less(hire, running, none, latest, day, stretch.last)
+    stretch = stretches[stretch_of(stretches, rental.days, day, stretches.size - 1)]
+    if rental.is_within_limits(running, none, rental.days) {
+      lasts_for_less(rental, running, none, latest, day, rental.days)
+    } else if rental.is_within_limits(running, none, stretch.last) {
+      lasts_for_less(rental, running, none, latest, day, stretch.last)
     } else if jobs.first_where(
       job => job_restarts(job, rules, worker, running.service)
         and job.day <= stretch.first
-        and hire.is_within_limits(running, job.day, stretch.last)
+        and rental.is_within_limits(running, job.day, stretch.last)
     ) is some(job) {
-      lasts_for_less(hire, running, job.day, latest, day, stretch.last)
+      lasts_for_less(rental, running, job.day, latest, day, stretch.last)
     }
   }
 }
@@ -94,16 +94,16 @@ pub proof fn takes_a_job(
   rules: Rules,
   worker: Part,
   running: ServiceClock,
-  hire: Rental,
+  rental: Rental,
   morning: Day,
   day: Day,
 ) {
-  require keeps(jobs, rules, worker, running, hire), hire.comes_after(running)
-  require morning <= day <= hire.days, not hire.is_within_limits(running, morning, day)
+  require keeps(jobs, rules, worker, running, rental), rental.comes_after(running)
+  require morning <= day <= rental.days, not rental.is_within_limits(running, morning, day)
   claim any job in jobs { morning < job.day <= day }
 
   latest = last_restart(jobs, rules, worker, running, day)
-  if (latest else 0) <= morning { lasts_for_less(hire, running, latest, morning, day, day) }
+  if (latest else 0) <= morning { lasts_for_less(rental, running, latest, morning, day, day) }
 }
 
 // Each stretch but the last calls for a visit of its own.

@@ -165,27 +165,27 @@ spec fn is_worn(worker: Part, rule: Rule, truth: [Work]) -> Bool {
 
 // If a kit passes, each of its parts is in the yard, and ends the rental within every limit of
 // every rule for its kind, counting the hours that it really worked.
-pub proof fn no_part_runs_out(state: Yard, names: [Name], rental: Outlook, truth: [Work]) {
+pub proof fn no_part_runs_out(state: Yard, names: [Name], outlook: Outlook, truth: [Work]) {
   require could_be_true(state, truth)
-  claim if kit.failing_parts(state, names, rental) returns failing and failing.is_empty() {
+  claim if kit.failing_parts(state, names, outlook) returns failing and failing.is_empty() {
     every name in names {
       state.parts.get(name) is some(worker)
         and worker.retired_at is none
         and worker.stints.all(stint => stint.span.end is not none)
         and every rule in state.rules.for_kind(worker.kind) {
-          outlasts(worker, rule, rental, truth)
+          outlasts(worker, rule, outlook, truth)
         }
     }
   }
 
   prove every name in names {
-    if state.parts.get(name) is some(worker) and kit.passes_check(state, worker, rental) {
-      every rule in state.rules.for_kind(worker.kind) { outlasts(worker, rule, rental, truth) }
+    if state.parts.get(name) is some(worker) and kit.passes_check(state, worker, outlook) {
+      every rule in state.rules.for_kind(worker.kind) { outlasts(worker, rule, outlook, truth) }
     }
   } by {
     if state.parts.get(name) is some(worker) {
       prove every i, rule in state.rules.for_kind(worker.kind) {
-        outlasts(worker, rule, rental, truth)
+        outlasts(worker, rule, outlook, truth)
       } by {
         running = clocks_of(state, worker)[i]
         prove clock.is_right(running, state, worker, rule)
@@ -197,15 +197,15 @@ pub proof fn no_part_runs_out(state: Yard, names: [Name], rental: Outlook, truth
   }
 }
 
-spec fn outlasts(worker: Part, rule: Rule, rental: Outlook, truth: [Work]) -> Bool {
+spec fn outlasts(worker: Part, rule: Rule, outlook: Outlook, truth: [Work]) -> Bool {
   since = worker.clock_start(rule.service)
   (rule.limits.hours is not some(hours)
-      or hours_worked(worker, since, truth) + rental.hours.units <= hours.units)
+      or hours_worked(worker, since, truth) + outlook.hours.units <= hours.units)
     and (rule.limits.assemblies is not some(assemblies)
-      or charges.assemblies_owed(worker, since) + rental.assemblies <= assemblies)
+      or charges.assemblies_owed(worker, since) + outlook.assemblies <= assemblies)
     and (rule.limits.months is not some(months)
       or units.date_of(since).plus_months(months) is not some(due_on)
-      or rental.last_day < due_on)
+      or outlook.last_day < due_on)
 }
 
 proof fn covers_every_crane(state: Yard, worker: Part, since: Minute, truth: [Work]) {

@@ -88,8 +88,8 @@ test "plan prints check's table with the model's verdict and jobs" (drawn: Case)
       "fails on {failing.join(", ")}"
     }
 
-    (_, some(rental)) = checked[0].cut('.') else panic("it has two sentences")
-    lines[0] = "The kit {verdict}." + rental.replace("until", "from {drawn.date(1)} until")
+    (_, some(terms)) = checked[0].cut('.') else panic("it has two sentences")
+    lines[0] = "The kit {verdict}." + terms.replace("until", "from {drawn.date(1)} until")
     if failing.is_empty() and not drawn.job_rows(weekdays).is_empty() {
       lines += [job_heading] + drawn.job_rows(weekdays)
     }

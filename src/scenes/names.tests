@@ -77,8 +77,8 @@ test "a kind can't be named with only a no-break space" with scenarios {
 }
 
 test "a blank name on the command line is refused as blank" with scenarios {
-  rental = "--until 2027-02-15 --hours 1"
-  command = each("show", "check {rental}", "plan {rental}")
+  terms = "--until 2027-02-15 --hours 1"
+  command = each("show", "check {terms}", "plan {terms}")
   with_yard(example_rules, header + autumn, () => {
     expect run_on("2027-01-07", "{command} W1 \u{a0}") == refused_with(blank_refusal)
   })

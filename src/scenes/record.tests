@@ -109,7 +109,7 @@ test "a file that can't be read is named, and a damaged ledger is left alone" wi
   })
 }
 
-const hire = "2026-11-01 08:00,used,R1,,100,1,,\n"
+const outside_use = "2026-11-01 08:00,used,R1,,100,1,,\n"
 
 fn repeated_use(file: Str, line: Int) -> CommandResult {
   refused_with(
@@ -119,17 +119,17 @@ fn repeated_use(file: Str, line: Int) -> CommandResult {
 
 test "two hires with the same row aren't credited as one" with scenarios {
   with_yard(rope_rules, header + new_rope, () => {
-    write_file("hire.csv", header + hire + hire)
+    write_file("hire.csv", header + outside_use + outside_use)
     expect run_on("2026-12-01", "record hire.csv") == repeated_use("hire.csv", 3)
     expect read_file("ledger.csv") == header + new_rope
   })
 }
 
 test "a use that's twice in the ledger or in a file to withdraw counts once" with scenarios {
-  with_yard(rope_rules, header + new_rope + hire + hire, () => {
+  with_yard(rope_rules, header + new_rope + outside_use + outside_use, () => {
     expect run_on("2026-12-01", "show").stdout.contains(" 100/200 ")
-    write_file("wrong.csv", header + hire + hire)
-    write_file("right.csv", header + hire + "2026-11-01 08:01,used,R1,,100,1,,")
+    write_file("wrong.csv", header + outside_use + outside_use)
+    write_file("right.csv", header + outside_use + "2026-11-01 08:01,used,R1,,100,1,,")
     expect run_on("2026-12-01", "record --withdraw wrong.csv right.csv right.csv").stdout
       .starts_with("Records: 2 added, 0 already known, 1 withdrawn.")
     expect run_on("2026-12-01", "due").stdout.contains(" 200/200 ")
@@ -140,31 +140,31 @@ test "uses of one minute that differ in their part or amounts all count" with sc
   with_yard(rope_rules, header + new_rope + "2026-09-01 08:00,new,R2,,,,rope,", () => {
     others =
       ["R2,,100,1", "R1,,100,2", "R1,,100.01,1"].map(use => "2026-11-01 08:00,used,{use},,\n")
-    write_file("hires.csv", header + hire + others.join(""))
+    write_file("hires.csv", header + outside_use + others.join(""))
     expect run_on("2026-12-01", "record hires.csv").stdout.starts_with("Records: 4 added")
   })
 }
 
-// Two rows can spell the same hire differently, and other lines can come between them.
-data Hire { is_later: Bool, is_longer: Bool }
+// Two rows can spell the same use differently, and other lines can come between them.
+data Use { is_later: Bool, is_longer: Bool }
 
-type Line = hire(Hire, is_respelled: Bool) | reading | blank
+type Line = used(Use, is_respelled: Bool) | reading | blank
 type Lines = List<Line> where it.size <= 5
 type Files = List<Lines> where 1 <= it.size <= 3
 
-fn Hire.hours(self) -> Int {
+fn Use.hours(self) -> Int {
   if @is_longer { 100 } else { 7 }
 }
 
 fn Line.row(self) -> Text {
   match self {
-    :hire(job, is_respelled) => {
-      minute = if job.is_later { "01" } else { "00" }
+    :used(use, is_respelled) => {
+      minute = if use.is_later { "01" } else { "00" }
       if is_respelled {
-        return "2026-11-01 8:{minute},used,\"R1\",, {job.hours()}.00,1,,\n"
+        return "2026-11-01 8:{minute},used,\"R1\",, {use.hours()}.00,1,,\n"
       }
 
-      "2026-11-01 08:{minute},used,R1,,{job.hours()},1,,\n"
+      "2026-11-01 08:{minute},used,R1,,{use.hours()},1,,\n"
     }
     :reading => "2026-11-01 08:00,reading,,TC1,40,,,\n"
     :blank => "\n"
@@ -174,20 +174,20 @@ fn Line.row(self) -> Text {
 test "a batch credits every use in each of its files, or else is refused at the one it would lose" (
   files: Files,
 ) with scenarios {
-  // One hire is in the ledger already, from an earlier run.
-  var hires = Set.of([Hire { is_later: false, is_longer: true }]), lost = List<CommandResult>()
+  // One use is in the ledger already, from an earlier run.
+  var uses = Set.of([Use { is_later: false, is_longer: true }]), lost = List<CommandResult>()
   for number, lines in files {
-    var in_file = Set<Hire>()
+    var in_file = Set<Use>()
     for index, line in lines {
-      :hire(job, _) = line else continue
-      if in_file.has(job) { lost.push(repeated_use("{number}.csv", index + 2)) }
-      in_file.add(job)
+      :used(use, _) = line else continue
+      if in_file.has(use) { lost.push(repeated_use("{number}.csv", index + 2)) }
+      in_file.add(use)
     }
 
-    hires.add_all(in_file)
+    uses.add_all(in_file)
   }
 
-  with_yard(rope_rules, header + new_rope + hire, () => {
+  with_yard(rope_rules, header + new_rope + outside_use, () => {
     for number, lines in files {
       write_file("{number}.csv", header + lines.map(line => line.row()).join(""))
     }
@@ -195,11 +195,11 @@ test "a batch credits every use in each of its files, or else is refused at the 
     names = List.filled_by(files.size, number => "{number}.csv").join(" ")
     outcome = run_on("2026-12-01", "record {names}")
     if lost.first() is some(complaint) {
-      expect outcome == complaint and read_file("ledger.csv") == header + new_rope + hire
+      expect outcome == complaint and read_file("ledger.csv") == header + new_rope + outside_use
     } else {
       expect outcome.exit_code == 0
       shown = run_on("2026-12-01", "show").stdout.words().list().join(" ")
-      expect shown.contains(" {hires.keys().sum(job => job.hours())}/200 {hires.size} ")
+      expect shown.contains(" {uses.keys().sum(use => use.hours())}/200 {uses.size} ")
     }
   })
 }
