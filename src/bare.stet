@@ -21,8 +21,8 @@ spec fn has_rise(gauge: Meter, each: Interval) -> Bool {
 }
 
 spec fn has_part(state: Yard, each: Interval) -> Bool {
-  any _, worker in state.parts {
-    any stint in worker.stints {
+  any _, part in state.parts {
+    any stint in part.stints {
       stint.crane == each.crane and overlaps(stint.span, each.from, each.to)
     }
   }
@@ -70,13 +70,13 @@ fn stays_by_crane(state: Yard) -> Map<Name, List<Span>> {
   claim every crane: Name {
     every span: Span {
       (result.get(crane) is some(spans) and spans.has(span))
-        == any _, worker in state.parts { worker.stints.has(Stint { crane, span }) }
+        == any _, part in state.parts { part.stints.has(Stint { crane, span }) }
     }
   }
 
-  stints = state.parts.values().flat_map(worker => worker.stints)
+  stints = state.parts.values().flat_map(part => part.stints)
   prove every stint: Stint {
-    stints.has(stint) == any _, worker in state.parts { worker.stints.has(stint) }
+    stints.has(stint) == any _, part in state.parts { part.stints.has(stint) }
   }
 
   var stays = Map<Name, List<Span>>()

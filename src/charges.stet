@@ -7,84 +7,84 @@ import ./yard { Yard }
 
 // Every crane in the yard charges a part for each interval between two readings that it was there
 // for any of, from `since` on. Outside use from then on is added.
-pub spec fn hours_owed(meters: Map<Name, Meter>, worker: Part, since: Minute) -> Int {
-  meters.entry_list().sum(crane => owed_on(worker, crane.key, crane.value, since))
-    + outside_hours(worker, since)
+pub spec fn hours_owed(meters: Map<Name, Meter>, part: Part, since: Minute) -> Int {
+  meters.entry_list().sum(crane => owed_on(part, crane.key, crane.value, since))
+    + outside_hours(part, since)
 }
 
-pub spec fn outside_hours(worker: Part, since: Minute) -> Int {
-  worker.outside_use.sum(use => if use.at >= since { use.hours.units } else { 0 })
+pub spec fn outside_hours(part: Part, since: Minute) -> Int {
+  part.outside_use.sum(use => if use.at >= since { use.hours.units } else { 0 })
 }
 
-pub spec fn owed_on(worker: Part, crane: Name, gauge: Meter, since: Minute) -> Int {
-  owed_up_to(worker, crane, gauge.readings, since, gauge.readings.size - 1)
+pub spec fn owed_on(part: Part, crane: Name, gauge: Meter, since: Minute) -> Int {
+  owed_up_to(part, crane, gauge.readings, since, gauge.readings.size - 1)
 }
 
 pub spec fn owed_up_to(
-  worker: Part,
+  part: Part,
   crane: Name,
   readings: [Reading],
   since: Minute,
   last: Int,
 ) -> Int {
   if last <= 0 or last >= readings.size { return 0 }
-  earlier = owed_up_to(worker, crane, readings, since, last - 1)
-  if not was_on(worker, crane, max(since, readings[last - 1].at), readings[last].at) {
+  earlier = owed_up_to(part, crane, readings, since, last - 1)
+  if not was_on(part, crane, max(since, readings[last - 1].at), readings[last].at) {
     return earlier
   }
 
   earlier + readings[last].hours.units - readings[last - 1].hours.units
 }
 
-pub spec fn was_on(worker: Part, crane: Name, from: Int, until: Int) -> Bool {
-  any at in from..until { worker.is_on(crane, at) }
+pub spec fn was_on(part: Part, crane: Name, from: Int, until: Int) -> Bool {
+  any at in from..until { part.is_on(crane, at) }
 }
 
 // Each fitting from `since` on is an assembly, whichever crane it was on and however long it
 // lasted.
-pub spec fn assemblies_owed(worker: Part, since: Minute) -> Int {
-  worker.stints.filter(stint => stint.span.start >= since).size
-    + worker.outside_use.filter(use => use.at >= since).sum(use => use.assemblies)
+pub spec fn assemblies_owed(part: Part, since: Minute) -> Int {
+  part.stints.filter(stint => stint.span.start >= since).size
+    + part.outside_use.filter(use => use.at >= since).sum(use => use.assemblies)
 }
 
 // Says whether the part has been on this crane, from `since` on, after the crane's last reading.
-pub spec fn is_unread(meters: Map<Name, Meter>, worker: Part, crane: Name, since: Minute) -> Bool {
+pub spec fn is_unread(meters: Map<Name, Meter>, part: Part, crane: Name, since: Minute) -> Bool {
   meters.get(crane) is some(gauge) and any at: Minute {
-    at >= since and at >= gauge.readings[gauge.readings.size - 1].at and worker.is_on(crane, at)
+    at >= since and at >= gauge.readings[gauge.readings.size - 1].at and part.is_on(crane, at)
   }
 }
 
 // Says whether these spans cover just the part's time on this crane, from `since` on.
-pub spec fn are_stays(spans: [Span], worker: Part, crane: Name, since: Minute) -> Bool {
+pub spec fn are_stays(spans: [Span], part: Part, crane: Name, since: Minute) -> Bool {
   (every span in spans { is_during(span.start, span) }) and every at: Minute {
-    spans.any(span => is_during(at, span)) == (at >= since and worker.is_on(crane, at))
+    spans.any(span => is_during(at, span)) == (at >= since and part.is_on(crane, at))
   }
 }
 
-pub proof fn spans_are_owed(worker: Part, crane: Name, gauge: Meter, since: Minute, spans: [Span]) {
-  require are_stays(spans, worker, crane, since)
-  claim owed(gauge.readings, spans, gauge.readings.size - 1) == owed_on(worker, crane, gauge, since)
+pub proof fn spans_are_owed(part: Part, crane: Name, gauge: Meter, since: Minute, spans: [Span]) {
+  require are_stays(spans, part, crane, since)
+  claim owed(gauge.readings, spans, gauge.readings.size - 1) == owed_on(part, crane, gauge, since)
 
-  spans_are_owed_up_to(worker, crane, gauge, since, spans, gauge.readings.size - 1)
+  spans_are_owed_up_to(part, crane, gauge, since, spans, gauge.readings.size - 1)
 }
 
 proof fn spans_are_owed_up_to(
-  worker: Part,
+  part: Part,
   crane: Name,
   gauge: Meter,
   since: Minute,
   spans: [Span],
   last: Int,
 ) {
-  require are_stays(spans, worker, crane, since), 0 <= last < gauge.readings.size
-  claim owed(gauge.readings, spans, last) == owed_up_to(worker, crane, gauge.readings, since, last)
+  require are_stays(spans, part, crane, since), 0 <= last < gauge.readings.size
+  claim owed(gauge.readings, spans, last) == owed_up_to(part, crane, gauge.readings, since, last)
 
   if last > 0 {
-    spans_are_owed_up_to(worker, crane, gauge, since, spans, last - 1)
+    spans_are_owed_up_to(part, crane, gauge, since, spans, last - 1)
     earlier = gauge.readings[last - 1]
     later = gauge.readings[last]
     prove every span in spans {
-      if overlaps(span, earlier, later) { was_on(worker, crane, max(since, earlier.at), later.at) }
+      if overlaps(span, earlier, later) { was_on(part, crane, max(since, earlier.at), later.at) }
     }
   }
 }
@@ -92,18 +92,18 @@ proof fn spans_are_owed_up_to(
 // The cranes that a part has never been on charge it nothing, so a sum may leave them out.
 pub proof fn other_cranes_owe_nothing(
   meters: Map<Name, Meter>,
-  worker: Part,
+  part: Part,
   since: Minute,
   cranes: [Name],
   charge: fn(Name) -> Int,
 ) {
   require cranes.all_distinct(crane => crane)
-  require every stint in worker.stints { cranes.has(stint.crane) }
+  require every stint in part.stints { cranes.has(stint.crane) }
   require every crane in cranes {
-    meters.get(crane) is some(gauge) and charge(crane) == owed_on(worker, crane, gauge, since)
+    meters.get(crane) is some(gauge) and charge(crane) == owed_on(part, crane, gauge, since)
   }
 
-  claim cranes.sum(charge) + outside_hours(worker, since) == hours_owed(meters, worker, since)
+  claim cranes.sum(charge) + outside_hours(part, since) == hours_owed(meters, part, since)
 
   entries = meters.entry_list()
 
@@ -111,12 +111,12 @@ pub proof fn other_cranes_owe_nothing(
     cranes,
     entries,
     (crane, entry) => if entry.key == crane {
-      owed_on(worker, entry.key, entry.value, since)
+      owed_on(part, entry.key, entry.value, since)
     } else {
       0
     },
     charge,
-    entry => owed_on(worker, entry.key, entry.value, since),
+    entry => owed_on(part, entry.key, entry.value, since),
   )
 }
 

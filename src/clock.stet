@@ -18,38 +18,36 @@ pub data ServiceClock {
 }
 
 // Returns a clock for each of the rules for this kind of part.
-pub fn clocks_of(state: Yard, worker: Part) -> List<ServiceClock> {
-  claim result.size == state.rules.for_kind(worker.kind).size
-  claim every i, rule in state.rules.for_kind(worker.kind) {
-    is_right(result[i], state, worker, rule)
-  }
+pub fn clocks_of(state: Yard, part: Part) -> List<ServiceClock> {
+  claim result.size == state.rules.for_kind(part.kind).size
+  claim every i, rule in state.rules.for_kind(part.kind) { is_right(result[i], state, part, rule) }
 
-  state.rules.for_kind(worker.kind).map(rule => {
-    since = worker.clock_start(rule.service)
+  state.rules.for_kind(part.kind).map(rule => {
+    since = part.clock_start(rule.service)
     ServiceClock {
       service: rule.service,
       limits: rule.limits,
       place: rule.place,
       started: units.date_of(since),
-      hours: state.hours_since(worker, since),
-      assemblies: worker.assemblies_since(since),
-      unread_cranes: state.unread_cranes(worker, since),
+      hours: state.hours_since(part, since),
+      assemblies: part.assemblies_since(since),
+      unread_cranes: state.unread_cranes(part, since),
     }
   })
 }
 
 // Says whether a clock has its rule's limits and place, and all of the part's use since that
 // service.
-pub spec fn is_right(running: ServiceClock, state: Yard, worker: Part, rule: Rule) -> Bool {
-  since = worker.serviced_at.get(rule.service) else worker.new_at
+pub spec fn is_right(running: ServiceClock, state: Yard, part: Part, rule: Rule) -> Bool {
+  since = part.serviced_at.get(rule.service) else part.new_at
   running.service == rule.service
     and running.limits == rule.limits
     and running.place == rule.place
     and running.started.day_number() == since.floor_div(24 * 60)
-    and running.hours.units == charges.hours_owed(state.meters, worker, since)
-    and running.assemblies == charges.assemblies_owed(worker, since)
+    and running.hours.units == charges.hours_owed(state.meters, part, since)
+    and running.assemblies == charges.assemblies_owed(part, since)
     and every crane: Name {
-      running.unread_cranes.has(crane) == charges.is_unread(state.meters, worker, crane, since)
+      running.unread_cranes.has(crane) == charges.is_unread(state.meters, part, crane, since)
     }
 }
 

@@ -24,19 +24,19 @@ pub fn reminders(
   daily: DailyHours,
 ) -> List<Reminder> {
   // No work is left out.
-  claim succeeds and every name, worker in state.parts {
-    if worker.retired_at is none {
-      clocks_of(state, worker) returns _
-        and lists_all(result, name, clocks_of(state, worker), state, today, outlook, daily)
+  claim succeeds and every name, part in state.parts {
+    if part.retired_at is none {
+      clocks_of(state, part) returns _
+        and lists_all(result, name, clocks_of(state, part), state, today, outlook, daily)
     }
   }
 
   // None is made up, or given the wrong urgency.
   claim succeeds and every reminder in result {
     is_warranted(reminder, state, today, outlook, daily)
-      and state.parts.get(reminder.part) is some(worker)
-      and worker.retired_at is none
-      and any running in clocks_of(state, worker) { identical(running, reminder.clock) }
+      and state.parts.get(reminder.part) is some(part)
+      and part.retired_at is none
+      and any running in clocks_of(state, part) { identical(running, reminder.clock) }
   }
 
   claim succeeds and every i in 0..result.size {
@@ -51,16 +51,16 @@ pub fn reminders(
   var found = List<Reminder>()
   for done, name in names {
     invariant every earlier in names[..done] {
-      state.parts.get(earlier) is some(worker)
-        and clocks_of(state, worker) returns _
-        and lists_all(found, earlier, clocks_of(state, worker), state, today, outlook, daily)
+      state.parts.get(earlier) is some(part)
+        and clocks_of(state, part) returns _
+        and lists_all(found, earlier, clocks_of(state, part), state, today, outlook, daily)
     }
 
     invariant every reminder in found {
       is_warranted(reminder, state, today, outlook, daily)
-        and state.parts.get(reminder.part) is some(worker)
-        and worker.retired_at is none
-        and any running in clocks_of(state, worker) { identical(running, reminder.clock) }
+        and state.parts.get(reminder.part) is some(part)
+        and part.retired_at is none
+        and any running in clocks_of(state, part) { identical(running, reminder.clock) }
     }
 
     clocks = clocks_of(state, state.part_named(name))
@@ -68,11 +68,11 @@ pub fn reminders(
   }
 
   // The loop has listed everything, and the sort only moves the reminders about.
-  prove every name, worker in state.parts {
-    if worker.retired_at is none {
+  prove every name, part in state.parts {
+    if part.retired_at is none {
       names.has(name)
-        and clocks_of(state, worker) returns _
-        and lists_all(found, name, clocks_of(state, worker), state, today, outlook, daily)
+        and clocks_of(state, part) returns _
+        and lists_all(found, name, clocks_of(state, part), state, today, outlook, daily)
     }
   }
 

@@ -64,19 +64,19 @@ pub proof fn never_overruns(running: ServiceClock, outlook: Outlook, so_far: Out
 pub type Obstacle = retired | on_crane(Name)
 
 // Returns what keeps a part out of any kit, whatever its clocks say.
-pub fn obstacle(candidate: Part) -> Obstacle? {
-  if candidate.retired_at is not none { return :retired }
-  :on_crane((try candidate.current_stint()).crane)
+pub fn obstacle(part: Part) -> Obstacle? {
+  if part.retired_at is not none { return :retired }
+  :on_crane((try part.current_stint()).crane)
 }
 
-pub fn passes_check(state: Yard, candidate: Part, outlook: Outlook) -> Bool {
+pub fn passes_check(state: Yard, part: Part, outlook: Outlook) -> Bool {
   claim result
-    == (candidate.retired_at is none
-      and candidate.stints.all(stint => stint.span.end is not none)
-      and every running in clocks_of(state, candidate) { has_room(running, outlook) })
+    == (part.retired_at is none
+      and part.stints.all(stint => stint.span.end is not none)
+      and every running in clocks_of(state, part) { has_room(running, outlook) })
 
-  obstacle(candidate) is none
-    and clocks_of(state, candidate).all(running => verdict(running, outlook) is :lasts)
+  obstacle(part) is none
+    and clocks_of(state, part).all(running => verdict(running, outlook) is :lasts)
 }
 
 // Returns the parts that hold the kit back, so it passes if there are none.
@@ -86,14 +86,14 @@ pub fn failing_parts(state: Yard, names: [Name], outlook: Outlook) -> List<Name>
     every name: Name {
       result.has(name)
         == (names.has(name)
-          and state.parts.get(name) is some(candidate)
-          and not passes_check(state, candidate, outlook))
+          and state.parts.get(name) is some(part)
+          and not passes_check(state, part, outlook))
     }
   }
 
   claim if succeeds {
     result.is_empty() == every name in names {
-      state.parts.get(name) is some(candidate) and passes_check(state, candidate, outlook)
+      state.parts.get(name) is some(part) and passes_check(state, part, outlook)
     }
   }
 

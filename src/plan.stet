@@ -32,45 +32,43 @@ pub fn venue(rental: Rental, day: Day, avoids_weekends: Bool) -> Venue {
 }
 
 // Says whether a clock that would fail a kit check is left to the plan's jobs instead.
-pub fn is_planned(candidate: Part, running: ServiceClock, rental: Rental) -> Bool {
-  claim result == (is_in_yard(candidate) and needs_jobs(running, rental))
+pub fn is_planned(part: Part, running: ServiceClock, rental: Rental) -> Bool {
+  claim result == (is_in_yard(part) and needs_jobs(running, rental))
 
   proof limits_match_verdict(rental, running)
-  kit.obstacle(candidate) is none
+  kit.obstacle(part) is none
     and running.place is :site
     and kit.verdict(running, rental.outlook) is not :lasts
     and rental.can_keep(running)
 }
 
-fn passes_plan(state: Yard, candidate: Part, rental: Rental) -> Bool {
-  claim result == can_go(state, candidate, rental)
+fn passes_plan(state: Yard, part: Part, rental: Rental) -> Bool {
+  claim result == can_go(state, part, rental)
 
   prove every running: ServiceClock {
     lasts_unaided(running, rental) == (kit.verdict(running, rental.outlook) is :lasts)
   }
 
-  kit.obstacle(candidate) is none
-    and clocks_of(state, candidate).all(
-      running => kit.verdict(running, rental.outlook) is :lasts
-        or is_planned(candidate, running, rental)
+  kit.obstacle(part) is none
+    and clocks_of(state, part).all(
+      running => kit.verdict(running, rental.outlook) is :lasts or is_planned(part, running, rental)
     )
 }
 
 // A clock that lasts the whole rental as it stands never calls for a visit or a job.
-fn planned_clocks(state: Yard, candidate: Part, rental: Rental) -> List<ServiceClock> {
-  claim clocks_of(state, candidate) returns _
+fn planned_clocks(state: Yard, part: Part, rental: Rental) -> List<ServiceClock> {
+  claim clocks_of(state, part) returns _
   claim every running in result {
-    needs_jobs(running, rental)
-      and any own in clocks_of(state, candidate) { identical(own, running) }
+    needs_jobs(running, rental) and any own in clocks_of(state, part) { identical(own, running) }
   }
 
-  claim every own in clocks_of(state, candidate) {
-    if is_in_yard(candidate) and needs_jobs(own, rental) {
+  claim every own in clocks_of(state, part) {
+    if is_in_yard(part) and needs_jobs(own, rental) {
       any running in result { identical(own, running) }
     }
   }
 
-  clocks_of(state, candidate).filter(running => is_planned(candidate, running, rental))
+  clocks_of(state, part).filter(running => is_planned(part, running, rental))
 }
 
 pub fn judge(state: Yard, names: [Name], rental: Rental, avoids_weekends: Bool) -> Outcome {
@@ -81,8 +79,8 @@ pub fn judge(state: Yard, names: [Name], rental: Rental, avoids_weekends: Bool) 
     every name: Name {
       failing.has(name)
         == (names.has(name)
-          and state.parts.get(name) is some(candidate)
-          and not can_go(state, candidate, rental))
+          and state.parts.get(name) is some(part)
+          and not can_go(state, part, rental))
     }
   }
 
@@ -138,15 +136,15 @@ fn arrange(state: Yard, names: [Name], rental: Rental, avoids_weekends: Bool) ->
   stretches = schedule.stretches_for(clocks, rental, avoids_weekends)
   jobs = kit_jobs(state, names, rental, stretches)
   prove every name in names {
-    state.parts.get(name) is some(worker)
-      and clocks_of(state, worker) returns _
-      and every running in clocks_of(state, worker) {
-        keeps(jobs, state.rules, worker, running, rental)
+    state.parts.get(name) is some(part)
+      and clocks_of(state, part) returns _
+      and every running in clocks_of(state, part) {
+        keeps(jobs, state.rules, part, running, rental)
       }
   } by {
-    if state.parts.get(name) is some(worker) and clocks_of(state, worker) returns own {
-      prove every running in own { keeps(jobs, state.rules, worker, running, rental) } by {
-        upkeep.stretches_cover_every_day(jobs, state.rules, worker, running, rental, stretches)
+    if state.parts.get(name) is some(part) and clocks_of(state, part) returns own {
+      prove every running in own { keeps(jobs, state.rules, part, running, rental) } by {
+        upkeep.stretches_cover_every_day(jobs, state.rules, part, running, rental, stretches)
       }
     }
   }
@@ -179,7 +177,7 @@ fn kit_clocks(state: Yard, names: [Name], rental: Rental) -> List<ServiceClock> 
   }
 
   claim succeeds and every name in names {
-    state.parts.get(name) is some(worker) and every own in clocks_of(state, worker) {
+    state.parts.get(name) is some(part) and every own in clocks_of(state, part) {
       if needs_jobs(own, rental) {
         any running in result { identical(own, running) }
       }
@@ -202,7 +200,7 @@ fn kit_jobs(state: Yard, names: [Name], rental: Rental, stretches: [Stretch]) ->
   }
 
   claim succeeds and every name in names {
-    state.parts.get(name) is some(worker) and serves(result, state, worker, rental, stretches)
+    state.parts.get(name) is some(part) and serves(result, state, part, rental, stretches)
   }
 
   var jobs = List<Job>()
@@ -213,12 +211,12 @@ fn kit_jobs(state: Yard, names: [Name], rental: Rental, stretches: [Stretch]) ->
     }
 
     invariant every earlier in names[..done] {
-      state.parts.get(earlier) is some(worker) and serves(jobs, state, worker, rental, stretches)
+      state.parts.get(earlier) is some(part) and serves(jobs, state, part, rental, stretches)
     }
 
-    worker = state.part_named(name)
-    clocks = planned_clocks(state, worker, rental)
-    jobs.append(schedule.jobs_for(state.rules, worker, clocks, rental, stretches))
+    part = state.part_named(name)
+    clocks = planned_clocks(state, part, rental)
+    jobs.append(schedule.jobs_for(state.rules, part, clocks, rental, stretches))
   }
 
   // The sort is stable, so each day keeps the order of the parts, and then of the rules.
@@ -226,8 +224,8 @@ fn kit_jobs(state: Yard, names: [Name], rental: Rental, stretches: [Stretch]) ->
   jobs
 }
 
-spec fn is_in_yard(candidate: Part) -> Bool {
-  candidate.retired_at is none and every stint in candidate.stints { stint.span.end is not none }
+spec fn is_in_yard(part: Part) -> Bool {
+  part.retired_at is none and every stint in part.stints { stint.span.end is not none }
 }
 
 spec fn lasts_unaided(running: ServiceClock, rental: Rental) -> Bool {
@@ -238,23 +236,23 @@ spec fn needs_jobs(running: ServiceClock, rental: Rental) -> Bool {
   running.place is :site and not lasts_unaided(running, rental) and is_keepable(running, rental)
 }
 
-spec fn can_go(state: Yard, candidate: Part, rental: Rental) -> Bool {
-  is_in_yard(candidate)
-    and clocks_of(state, candidate) returns _
-    and every running in clocks_of(state, candidate) {
+spec fn can_go(state: Yard, part: Part, rental: Rental) -> Bool {
+  is_in_yard(part)
+    and clocks_of(state, part) returns _
+    and every running in clocks_of(state, part) {
       lasts_unaided(running, rental) or needs_jobs(running, rental)
     }
 }
 
 spec fn can_all_go(state: Yard, names: [Name], rental: Rental) -> Bool {
   every name in names {
-    state.parts.get(name) is some(candidate) and can_go(state, candidate, rental)
+    state.parts.get(name) is some(part) and can_go(state, part, rental)
   }
 }
 
 spec fn is_ready(state: Yard, rental: Rental) -> Bool {
-  every _, worker in state.parts {
-    if clocks_of(state, worker) returns clocks {
+  every _, part in state.parts {
+    if clocks_of(state, part) returns clocks {
       every running in clocks { rental.comes_after(running) }
     }
   }
@@ -265,10 +263,10 @@ spec fn is_ready(state: Yard, rental: Rental) -> Bool {
 spec fn is_safe(proposed: Plan, state: Yard, names: [Name], rental: Rental) -> Bool {
   (every job in proposed.jobs { job.day == 1 or proposed.visits.has(job.day) })
     and every name in names {
-      state.parts.get(name) is some(worker)
-        and clocks_of(state, worker) returns _
-        and every running in clocks_of(state, worker) {
-          keeps(proposed.jobs, state.rules, worker, running, rental)
+      state.parts.get(name) is some(part)
+        and clocks_of(state, part) returns _
+        and every running in clocks_of(state, part) {
+          keeps(proposed.jobs, state.rules, part, running, rental)
         }
     }
 }
@@ -292,33 +290,27 @@ spec fn shares_call_outs(found: Plan, other: Plan, rental: Rental) -> Bool {
 // Says whether a job is a site service that a part of the kit can't do without.
 spec fn is_called_for(job: Job, state: Yard, names: [Name], rental: Rental) -> Bool {
   names.has(job.part)
-    and state.parts.get(job.part) is some(worker)
-    and clocks_of(state, worker) returns _
-    and any running in clocks_of(state, worker) {
+    and state.parts.get(job.part) is some(part)
+    and clocks_of(state, part) returns _
+    and any running in clocks_of(state, part) {
       running.service == job.service and needs_jobs(running, rental)
     }
 }
 
 spec fn is_in_kit(running: ServiceClock, state: Yard, names: [Name]) -> Bool {
   any name in names {
-    state.parts.get(name) is some(worker)
-      and clocks_of(state, worker) returns _
-      and any own in clocks_of(state, worker) { identical(own, running) }
+    state.parts.get(name) is some(part)
+      and clocks_of(state, part) returns _
+      and any own in clocks_of(state, part) { identical(own, running) }
   }
 }
 
-spec fn serves(
-  jobs: [Job],
-  state: Yard,
-  worker: Part,
-  rental: Rental,
-  stretches: [Stretch],
-) -> Bool {
-  clocks_of(state, worker) returns _ and every running in clocks_of(state, worker) {
+spec fn serves(jobs: [Job], state: Yard, part: Part, rental: Rental, stretches: [Stretch]) -> Bool {
+  clocks_of(state, part) returns _ and every running in clocks_of(state, part) {
     every stretch in stretches {
       if needs_jobs(running, rental)
           and rental.is_within_limits(running, stretch.first, stretch.last) {
-        schedule.gets_through(jobs, state.rules, worker, running, rental, stretch)
+        schedule.gets_through(jobs, state.rules, part, running, rental, stretch)
       }
     }
   }
@@ -338,9 +330,9 @@ pub proof fn agrees_with_check(state: Yard, names: [Name], rental: Rental, avoid
     limits_match_verdict(rental, running)
   }
 
-  prove every worker: Part {
+  prove every part: Part {
     every running: ServiceClock {
-      if keeps([], state.rules, worker, running, rental) { lasts_unaided(running, rental) }
+      if keeps([], state.rules, part, running, rental) { lasts_unaided(running, rental) }
     }
   }
 }

@@ -98,12 +98,12 @@ proof fn kit_takes_a_job(
   require morning <= day <= rental.days, not rental.is_within_limits(running, morning, day)
   claim any job in other.jobs { morning < job.day <= day }
 
-  prove every worker: Part {
-    if keeps(other.jobs, state.rules, worker, running, rental) {
+  prove every part: Part {
+    if keeps(other.jobs, state.rules, part, running, rental) {
       any job in other.jobs { morning < job.day <= day }
     }
   } by {
-    upkeep.takes_a_job(other.jobs, state.rules, worker, running, rental, morning, day)
+    upkeep.takes_a_job(other.jobs, state.rules, part, running, rental, morning, day)
   }
 }
 
@@ -111,10 +111,10 @@ proof fn clocks_are_ready(state: Yard, rental: Rental) {
   require replayed.starts_no_clock_after(state, rental.first_day)
   claim is_ready(state, rental)
 
-  prove every _, worker in state.parts {
+  prove every _, part in state.parts {
     every since: Minute {
-      charges.hours_owed(state.meters, worker, since) >= 0
-        and charges.assemblies_owed(worker, since) >= 0
+      charges.hours_owed(state.meters, part, since) >= 0
+        and charges.assemblies_owed(part, since) >= 0
     }
   }
 }

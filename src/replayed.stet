@@ -14,42 +14,40 @@ pub spec fn shows(state: Yard, record: Record) -> Bool {
     :reading(crane, hours) => state.meters.get(crane) is some(gauge)
       and gauge.readings.has(Reading { at: record.at, hours })
     :new(name, _) | :fit(name, _) | :remove(name, _) | :used(name, _, _) | :retire(name) =>
-      state.parts.get(name) is some(worker) and part_shows(worker, record.event, record.at)
+      state.parts.get(name) is some(part) and part_shows(part, record.event, record.at)
     :service(_, _) => false
   }
 }
 
-spec fn part_shows(worker: Part, event: Event, at: Minute) -> Bool {
+spec fn part_shows(part: Part, event: Event, at: Minute) -> Bool {
   match event {
-    :new(name, kind) => worker.name == name and worker.kind == kind and worker.new_at == at
-    :fit(_, crane) => any stint in worker.stints { stint.crane == crane and stint.span.start == at }
-    :remove(_, crane) => any stint in worker.stints {
-      stint.crane == crane and stint.span.end == at
-    }
-    :used(_, hours, assemblies) => worker.outside_use.has(OutsideUse { at, hours, assemblies })
-    :retire(_) => worker.retired_at == at
+    :new(name, kind) => part.name == name and part.kind == kind and part.new_at == at
+    :fit(_, crane) => any stint in part.stints { stint.crane == crane and stint.span.start == at }
+    :remove(_, crane) => any stint in part.stints { stint.crane == crane and stint.span.end == at }
+    :used(_, hours, assemblies) => part.outside_use.has(OutsideUse { at, hours, assemblies })
+    :retire(_) => part.retired_at == at
     :reading(_, _) | :service(_, _) => false
   }
 }
 
 // Says whether this record is of a service that restarts this clock on this part.
-pub spec fn record_restarts(record: Record, rules: Rules, worker: Part, service: Name) -> Bool {
+pub spec fn record_restarts(record: Record, rules: Rules, part: Part, service: Name) -> Bool {
   record.event is :service(name, done)
-    and name == worker.name
-    and restarts(rules.for_kind(worker.kind), done, service)
+    and name == part.name
+    and restarts(rules.for_kind(part.kind), done, service)
 }
 
 // Says whether each of the part's clocks dates from the latest record that restarts it, if any.
-pub spec fn has_latest_services(worker: Part, rules: Rules, history: [Record]) -> Bool {
-  (every service, at in worker.serviced_at {
+pub spec fn has_latest_services(part: Part, rules: Rules, history: [Record]) -> Bool {
+  (every service, at in part.serviced_at {
     any record in history {
-      record.at == at and record_restarts(record, rules, worker, service)
+      record.at == at and record_restarts(record, rules, part, service)
     }
   })
     and every record in history {
       every service: Name {
-        if record_restarts(record, rules, worker, service) {
-          worker.serviced_at.get(service) is some(at) and at >= record.at
+        if record_restarts(record, rules, part, service) {
+          part.serviced_at.get(service) is some(at) and at >= record.at
         }
       }
     }
@@ -78,7 +76,7 @@ pub spec fn restarts_rightly(before: Yard, record: Record, after: Yard) -> Bool 
 pub spec fn has_services(state: Yard, history: [Record]) -> Bool {
   (every record in history {
     record.event is not :service(name, _) or state.parts.has(name)
-  }) and every _, worker in state.parts { has_latest_services(worker, state.rules, history) }
+  }) and every _, part in state.parts { has_latest_services(part, state.rules, history) }
 }
 
 pub proof fn one_more_record(before: Yard, history: [Record], record: Record, after: Yard) {
@@ -88,9 +86,9 @@ pub proof fn one_more_record(before: Yard, history: [Record], record: Record, af
 }
 
 pub spec fn starts_no_clock_after(state: Yard, date: time.Date) -> Bool {
-  every _, worker in state.parts {
-    worker.new_at.floor_div(24 * 60) <= date.day_number()
-      and every _, at in worker.serviced_at { at.floor_div(24 * 60) <= date.day_number() }
+  every _, part in state.parts {
+    part.new_at.floor_div(24 * 60) <= date.day_number()
+      and every _, at in part.serviced_at { at.floor_div(24 * 60) <= date.day_number() }
   }
 }
 
@@ -103,7 +101,7 @@ pub proof fn clocks_start_at_records(state: Yard, history: [Record], today: time
   require every record in history { units.date_of(record.at) <= today }
   claim starts_no_clock_after(state, today)
 
-  prove every name, worker in state.parts {
-    shows(state, Record { at: worker.new_at, event: :new(name, worker.kind) })
+  prove every name, part in state.parts {
+    shows(state, Record { at: part.new_at, event: :new(name, part.kind) })
   }
 }

@@ -113,7 +113,7 @@ fn reminder_counts(reminders: [due.Reminder]) -> Text {
 
 // Says whether a kit passes, and gives the verdict on each of its clocks.
 pub fn kit_check(state: Yard, names: [Name], failing: [Name], outlook: Outlook) -> Text {
-  clocks = kit_table(state, names, (candidate, each) => kit_status(candidate, each, outlook))
+  clocks = kit_table(state, names, (part, each) => kit_status(part, each, outlook))
   outcome = if failing.is_empty() { "The kit passes." } else { failure_text(failing) }
   "{outcome} The rental is for {use_text(outlook)}, until {outlook.last_day}.\n\n{clocks}"
     + idle_rules(state)
@@ -127,11 +127,11 @@ pub fn kit_plan(
   rental: Rental,
   avoids_weekends: Bool,
 ) -> Text {
-  clocks = kit_table(state, names, (candidate, each) => {
-    if plan.is_planned(candidate, each, rental) {
+  clocks = kit_table(state, names, (part, each) => {
+    if plan.is_planned(part, each, rental) {
       "planned"
     } else {
-      kit_status(candidate, each, rental.outlook)
+      kit_status(part, each, rental.outlook)
     }
   })
 
@@ -171,16 +171,14 @@ fn use_text(outlook: Outlook) -> Text {
 fn kit_table(state: Yard, names: [Name], status: fn(Part, ServiceClock) -> Text) -> Text {
   var listing = ClockTable()
   for name in names {
-    candidate = state.part_named(name)
-    for each in clocks_of(state, candidate) {
-      listing.add(candidate, each, status(candidate, each))
-    }
+    part = state.part_named(name)
+    for each in clocks_of(state, part) { listing.add(part, each, status(part, each)) }
   }
 
   listing.text(state)
 }
 
-fn kit_status(candidate: Part, running: ServiceClock, outlook: Outlook) -> Text {
+fn kit_status(part: Part, running: ServiceClock, outlook: Outlook) -> Text {
   verdict = kit.verdict(running, outlook)
   wear: Text = match verdict {
     :lasts => "lasts"
@@ -188,7 +186,7 @@ fn kit_status(candidate: Part, running: ServiceClock, outlook: Outlook) -> Text 
     :needs_reading => "needs a reading"
   }
 
-  match kit.obstacle(candidate) {
+  match kit.obstacle(part) {
     none => wear
     some(:retired) => "retired"
     some(:on_crane(crane)) => "still on {crane}"
@@ -213,13 +211,13 @@ fn ClockTable.new() -> ClockTable {
   }
 }
 
-fn ClockTable.add(edit self, owner: Part, shown: ServiceClock, status: Str) {
+fn ClockTable.add(edit self, part: Part, shown: ServiceClock, status: Str) {
   is_unread = shown.unread_cranes.size > 0
   @unread_cranes.add_all(shown.unread_cranes)
   @rows.push([
-    owner.name,
-    owner.kind,
-    location(owner),
+    part.name,
+    part.kind,
+    location(part),
     shown.service,
     out_of(
       hours_text(shown.hours) + if is_unread { "+" } else { "" },
@@ -259,7 +257,7 @@ fn out_of(used: Str, limit: Text?) -> Text {
   if limit is some(allowed) { "{used}/{allowed}" } else { used }
 }
 
-fn location(owner: Part) -> Text {
-  if owner.retired_at is not none { return "retired" }
-  owner.current_stint()?.crane else "yard"
+fn location(part: Part) -> Text {
+  if part.retired_at is not none { return "retired" }
+  part.current_stint()?.crane else "yard"
 }

@@ -85,14 +85,14 @@ fn off_weekend(clocks: [ServiceClock], rental: Rental, previous: Day, latest: Da
 // clocks' order.
 pub fn jobs_for(
   rules: Rules,
-  worker: Part,
+  part: Part,
   clocks: [ServiceClock],
   rental: Rental,
   stretches: [Stretch],
 ) -> List<Job> {
   proved require is_split(stretches, rental.days)
   claim every job in result {
-    job.part == worker.name
+    job.part == part.name
       and (any stretch in stretches { stretch.first == job.day })
       and any running in clocks { running.service == job.service }
   }
@@ -100,7 +100,7 @@ pub fn jobs_for(
   claim every stretch in stretches {
     every running in clocks {
       if rental.is_within_limits(running, stretch.first, stretch.last) {
-        gets_through(result, rules, worker, running, rental, stretch)
+        gets_through(result, rules, part, running, rental, stretch)
       }
     }
   }
@@ -108,7 +108,7 @@ pub fn jobs_for(
   var jobs = List<Job>(), restarted = Map<Name, Day>()
   for index, stretch in stretches {
     invariant every job in jobs {
-      job.part == worker.name
+      job.part == part.name
         and (any earlier in stretches { earlier.first == job.day })
         and any running in clocks { running.service == job.service }
     }
@@ -116,24 +116,24 @@ pub fn jobs_for(
     invariant every service, day in restarted {
       index > 0
         and day <= stretches[index - 1].first
-        and any job in jobs { job.day == day and job_restarts(job, rules, worker, service) }
+        and any job in jobs { job.day == day and job_restarts(job, rules, part, service) }
     }
 
     invariant every earlier in stretches[..index] {
       every running in clocks {
         if rental.is_within_limits(running, earlier.first, earlier.last) {
-          gets_through(jobs, rules, worker, running, rental, earlier)
+          gets_through(jobs, rules, part, running, rental, earlier)
         }
       }
     }
 
-    services = largest(rules, worker.kind, running_out(clocks, restarted, rental, stretch.last))
+    services = largest(rules, part.kind, running_out(clocks, restarted, rental, stretch.last))
     spec earlier_jobs = jobs
-    jobs.append(services.map(service => Job { day: stretch.first, part: worker.name, service }))
-    restart(edit restarted, rules, worker.kind, services, stretch.first)
+    jobs.append(services.map(service => Job { day: stretch.first, part: part.name, service }))
+    restart(edit restarted, rules, part.kind, services, stretch.first)
     prove every job in earlier_jobs { jobs.has(job) }
     prove every service in services {
-      jobs.has(Job { day: stretch.first, part: worker.name, service })
+      jobs.has(Job { day: stretch.first, part: part.name, service })
     }
   }
 
@@ -262,21 +262,21 @@ pub spec fn needs_call_out(clocks: [ServiceClock], rental: Rental, day: Int) -> 
   }
 }
 
-pub spec fn job_restarts(job: Job, rules: Rules, worker: Part, service: Name) -> Bool {
-  job.part == worker.name and restarts(rules.for_kind(worker.kind), job.service, service)
+pub spec fn job_restarts(job: Job, rules: Rules, part: Part, service: Name) -> Bool {
+  job.part == part.name and restarts(rules.for_kind(part.kind), job.service, service)
 }
 
 // Says whether a clock lasts through a stretch, as it stands or from a job that's done by then.
 pub spec fn gets_through(
   jobs: [Job],
   rules: Rules,
-  worker: Part,
+  part: Part,
   running: ServiceClock,
   rental: Rental,
   stretch: Stretch,
 ) -> Bool {
   rental.is_within_limits(running, none, stretch.last) or any job in jobs {
-    job_restarts(job, rules, worker, running.service)
+    job_restarts(job, rules, part, running.service)
       and job.day <= stretch.first
       and rental.is_within_limits(running, job.day, stretch.last)
   }

@@ -9,70 +9,70 @@ import ./service_rules { Rules }
 pub spec fn last_restart(
   jobs: [Job],
   rules: Rules,
-  worker: Part,
+  part: Part,
   running: ServiceClock,
   day: Int,
 ) -> Day? {
   claim if result is some(morning) {
     morning <= day and any job in jobs {
-      job.day == morning and job_restarts(job, rules, worker, running.service)
+      job.day == morning and job_restarts(job, rules, part, running.service)
     }
   }
 
   claim every job in jobs {
-    if job.day <= day and job_restarts(job, rules, worker, running.service) {
+    if job.day <= day and job_restarts(job, rules, part, running.service) {
       job.day <= (result else 0)
     }
   }
 
   if day < 1 { return none }
-  if jobs.first_where(job => job.day == day and job_restarts(job, rules, worker, running.service))
+  if jobs.first_where(job => job.day == day and job_restarts(job, rules, part, running.service))
       is some(job) {
     return job.day
   }
 
-  last_restart(jobs, rules, worker, running, day - 1)
+  last_restart(jobs, rules, part, running, day - 1)
 }
 
 // Says whether a clock is within its limits on each day, if each job is done on its morning.
 pub spec fn keeps(
   jobs: [Job],
   rules: Rules,
-  worker: Part,
+  part: Part,
   running: ServiceClock,
   rental: Rental,
 ) -> Bool {
   opaque
 
   every day in 1..=rental.days {
-    rental.is_within_limits(running, last_restart(jobs, rules, worker, running, day), day)
+    rental.is_within_limits(running, last_restart(jobs, rules, part, running, day), day)
   }
 }
 
 pub proof fn stretches_cover_every_day(
   jobs: [Job],
   rules: Rules,
-  worker: Part,
+  part: Part,
   running: ServiceClock,
   rental: Rental,
   stretches: [Stretch],
 ) {
   require is_split(stretches, rental.days), rental.comes_after(running)
   require rental.is_within_limits(running, none, rental.days)
-    or every stretch in stretches { gets_through(jobs, rules, worker, running, rental, stretch) }
-  claim keeps(jobs, rules, worker, running, rental)
+    or every stretch in stretches { gets_through(jobs, rules, part, running, rental, stretch) }
+  claim keeps(jobs, rules, part, running, rental)
 
   prove every day in 1..=rental.days {
-    rental.is_within_limits(running, last_restart(jobs, rules, worker, running, day), day)
+    rental.is_within_limits(running, last_restart(jobs, rules, part, running, day), day)
   } by {
-    latest = last_restart(jobs, rules, worker, running, day)
+    latest = last_restart(jobs, rules, part, running, day)
     stretch = stretches[stretch_of(stretches, rental.days, day, stretches.size - 1)]
     if rental.is_within_limits(running, none, rental.days) {
       lasts_for_less(rental, running, none, latest, day, rental.days)
     } else if rental.is_within_limits(running, none, stretch.last) {
       lasts_for_less(rental, running, none, latest, day, stretch.last)
     } else if jobs.first_where(
-      job => job_restarts(job, rules, worker, running.service)
+      job => job_restarts(job, rules, part, running.service)
         and job.day <= stretch.first
         and rental.is_within_limits(running, job.day, stretch.last)
     ) is some(job) {
@@ -92,17 +92,17 @@ spec fn stretch_of(stretches: [Stretch], days: Int, day: Int, index: Int) -> Int
 pub proof fn takes_a_job(
   jobs: [Job],
   rules: Rules,
-  worker: Part,
+  part: Part,
   running: ServiceClock,
   rental: Rental,
   morning: Day,
   day: Day,
 ) {
-  require keeps(jobs, rules, worker, running, rental), rental.comes_after(running)
+  require keeps(jobs, rules, part, running, rental), rental.comes_after(running)
   require morning <= day <= rental.days, not rental.is_within_limits(running, morning, day)
   claim any job in jobs { morning < job.day <= day }
 
-  latest = last_restart(jobs, rules, worker, running, day)
+  latest = last_restart(jobs, rules, part, running, day)
   if (latest else 0) <= morning { lasts_for_less(rental, running, latest, morning, day, day) }
 }
 

@@ -59,33 +59,33 @@ spec fn ran_on(truth: [Work], crane: Name, day: Int) -> Int {
 spec fn day_of(at: Minute) -> Int { at.floor_div(24 * 60) }
 
 // The hundredths of an hour that a part really worked from `since` on, on any crane or outside.
-pub spec fn hours_worked(worker: Part, since: Minute, truth: [Work]) -> Int {
-  truth.sum(work => share(worker, since, work)) + outside_hours(worker, since)
+pub spec fn hours_worked(part: Part, since: Minute, truth: [Work]) -> Int {
+  truth.sum(work => share(part, since, work)) + outside_hours(part, since)
 }
 
-spec fn share(worker: Part, since: Minute, work: Work) -> Int {
-  if work.at >= since and worker.is_on(work.crane, work.at) { work.hours.units } else { 0 }
+spec fn share(part: Part, since: Minute, work: Work) -> Int {
+  if work.at >= since and part.is_on(work.crane, work.at) { work.hours.units } else { 0 }
 }
 
 // A clock that isn't marked as waiting for a reading has at least the hours that the part really
 // worked since that service.
 pub proof fn never_undercharges(state: Yard, name: Name, truth: [Work]) {
   require could_be_true(state, truth)
-  claim if state.parts.get(name) is some(worker) {
-    every running in clocks_of(state, worker) {
+  claim if state.parts.get(name) is some(part) {
+    every running in clocks_of(state, part) {
       if running.unread_cranes.is_empty() {
-        running.hours.units >= hours_worked(worker, worker.clock_start(running.service), truth)
+        running.hours.units >= hours_worked(part, part.clock_start(running.service), truth)
       }
     }
   }
 
-  if state.parts.get(name) is some(worker) {
+  if state.parts.get(name) is some(part) {
     prove every since: Minute {
-      if every crane: Name { not is_unread(state.meters, worker, crane, since) } {
-        hours_owed(state.meters, worker, since) >= hours_worked(worker, since, truth)
+      if every crane: Name { not is_unread(state.meters, part, crane, since) } {
+        hours_owed(state.meters, part, since) >= hours_worked(part, since, truth)
       }
     } by {
-      covers_every_crane(state, worker, since, truth)
+      covers_every_crane(state, part, since, truth)
     }
   }
 }
@@ -101,9 +101,9 @@ pub proof fn no_worn_part_is_missed(
 ) {
   require could_be_true(state, truth), is_all_past(state, truth, today), works_at_most(truth, daily)
   claim if due.reminders(state, today, outlook, daily) returns listed {
-    every name, worker in state.parts {
-      every rule in state.rules.for_kind(worker.kind) {
-        if worker.retired_at is none and is_worn(worker, rule, truth) {
+    every name, part in state.parts {
+      every rule in state.rules.for_kind(part.kind) {
+        if part.retired_at is none and is_worn(part, rule, truth) {
           any reminder in listed {
             reminder.part == name
               and reminder.clock.service == rule.service
@@ -114,15 +114,15 @@ pub proof fn no_worn_part_is_missed(
     }
   }
 
-  prove every _, worker in state.parts {
-    every i, rule in state.rules.for_kind(worker.kind) {
-      if clocks_of(state, worker) returns clocks {
-        shows_wear(clocks[i], state, worker, rule, today, daily, truth)
+  prove every _, part in state.parts {
+    every i, rule in state.rules.for_kind(part.kind) {
+      if clocks_of(state, part) returns clocks {
+        shows_wear(clocks[i], state, part, rule, today, daily, truth)
       }
     }
   } by {
-    if clocks_of(state, worker) returns clocks {
-      clock_shows_wear(clocks[i], state, worker, rule, today, daily, truth)
+    if clocks_of(state, part) returns clocks {
+      clock_shows_wear(clocks[i], state, part, rule, today, daily, truth)
     }
   }
 }
@@ -130,13 +130,13 @@ pub proof fn no_worn_part_is_missed(
 spec fn shows_wear(
   running: ServiceClock,
   state: Yard,
-  worker: Part,
+  part: Part,
   rule: Rule,
   today: time.Date,
   daily: DailyHours,
   truth: [Work],
 ) -> Bool {
-  not is_worn(worker, rule, truth)
+  not is_worn(part, rule, truth)
     or running.is_due(today)
     or due.may_have_run_out(running, state, today, daily)
 }
@@ -144,23 +144,23 @@ spec fn shows_wear(
 proof fn clock_shows_wear(
   running: ServiceClock,
   state: Yard,
-  worker: Part,
+  part: Part,
   rule: Rule,
   today: time.Date,
   daily: DailyHours,
   truth: [Work],
 ) {
   require could_be_true(state, truth), is_all_past(state, truth, today), works_at_most(truth, daily)
-  require yard.is_metered(state.meters, worker), clock.is_right(running, state, worker, rule)
-  claim shows_wear(running, state, worker, rule, today, daily, truth)
+  require yard.is_metered(state.meters, part), clock.is_right(running, state, part, rule)
+  claim shows_wear(running, state, part, rule, today, daily, truth)
 
-  since = worker.clock_start(rule.service)
-  covers_unread_days(state, worker, since, running.unread_cranes.keys(), today, daily, truth)
+  since = part.clock_start(rule.service)
+  covers_unread_days(state, part, since, running.unread_cranes.keys(), today, daily, truth)
 }
 
-spec fn is_worn(worker: Part, rule: Rule, truth: [Work]) -> Bool {
+spec fn is_worn(part: Part, rule: Rule, truth: [Work]) -> Bool {
   rule.limits.hours is some(limit)
-    and hours_worked(worker, worker.clock_start(rule.service), truth) >= limit.units
+    and hours_worked(part, part.clock_start(rule.service), truth) >= limit.units
 }
 
 // If a kit passes, each of its parts is in the yard, and ends the rental within every limit of
@@ -169,57 +169,55 @@ pub proof fn no_part_runs_out(state: Yard, names: [Name], outlook: Outlook, trut
   require could_be_true(state, truth)
   claim if kit.failing_parts(state, names, outlook) returns failing and failing.is_empty() {
     every name in names {
-      state.parts.get(name) is some(worker)
-        and worker.retired_at is none
-        and worker.stints.all(stint => stint.span.end is not none)
-        and every rule in state.rules.for_kind(worker.kind) {
-          outlasts(worker, rule, outlook, truth)
-        }
+      state.parts.get(name) is some(part)
+        and part.retired_at is none
+        and part.stints.all(stint => stint.span.end is not none)
+        and every rule in state.rules.for_kind(part.kind) { outlasts(part, rule, outlook, truth) }
     }
   }
 
   prove every name in names {
-    if state.parts.get(name) is some(worker) and kit.passes_check(state, worker, outlook) {
-      every rule in state.rules.for_kind(worker.kind) { outlasts(worker, rule, outlook, truth) }
+    if state.parts.get(name) is some(part) and kit.passes_check(state, part, outlook) {
+      every rule in state.rules.for_kind(part.kind) { outlasts(part, rule, outlook, truth) }
     }
   } by {
-    if state.parts.get(name) is some(worker) {
-      prove every i, rule in state.rules.for_kind(worker.kind) {
-        outlasts(worker, rule, outlook, truth)
+    if state.parts.get(name) is some(part) {
+      prove every i, rule in state.rules.for_kind(part.kind) {
+        outlasts(part, rule, outlook, truth)
       } by {
-        running = clocks_of(state, worker)[i]
-        prove clock.is_right(running, state, worker, rule)
+        running = clocks_of(state, part)[i]
+        prove clock.is_right(running, state, part, rule)
         if rule.limits.hours is not none {
-          covers_every_crane(state, worker, worker.clock_start(rule.service), truth)
+          covers_every_crane(state, part, part.clock_start(rule.service), truth)
         }
       }
     }
   }
 }
 
-spec fn outlasts(worker: Part, rule: Rule, outlook: Outlook, truth: [Work]) -> Bool {
-  since = worker.clock_start(rule.service)
+spec fn outlasts(part: Part, rule: Rule, outlook: Outlook, truth: [Work]) -> Bool {
+  since = part.clock_start(rule.service)
   (rule.limits.hours is not some(hours)
-      or hours_worked(worker, since, truth) + outlook.hours.units <= hours.units)
+      or hours_worked(part, since, truth) + outlook.hours.units <= hours.units)
     and (rule.limits.assemblies is not some(assemblies)
-      or charges.assemblies_owed(worker, since) + outlook.assemblies <= assemblies)
+      or charges.assemblies_owed(part, since) + outlook.assemblies <= assemblies)
     and (rule.limits.months is not some(months)
       or units.date_of(since).plus_months(months) is not some(due_on)
       or outlook.last_day < due_on)
 }
 
-proof fn covers_every_crane(state: Yard, worker: Part, since: Minute, truth: [Work]) {
-  require could_be_true(state, truth), yard.is_metered(state.meters, worker)
-  require every crane: Name { not is_unread(state.meters, worker, crane, since) }
-  claim hours_owed(state.meters, worker, since) >= hours_worked(worker, since, truth)
+proof fn covers_every_crane(state: Yard, part: Part, since: Minute, truth: [Work]) {
+  require could_be_true(state, truth), yard.is_metered(state.meters, part)
+  require every crane: Name { not is_unread(state.meters, part, crane, since) }
+  claim hours_owed(state.meters, part, since) >= hours_worked(part, since, truth)
 
-  covers_all_but(state, worker, since, truth, _ => 0)
+  covers_all_but(state, part, since, truth, _ => 0)
 }
 
 // A part has worked no more than it's charged, plus `daily` hours for each day that's unread.
 proof fn covers_unread_days(
   state: Yard,
-  worker: Part,
+  part: Part,
   since: Minute,
   unread: [Name],
   today: time.Date,
@@ -227,28 +225,28 @@ proof fn covers_unread_days(
   truth: [Work],
 ) {
   require could_be_true(state, truth), is_all_past(state, truth, today), works_at_most(truth, daily)
-  require yard.is_metered(state.meters, worker), unread.all_distinct(crane => crane)
+  require yard.is_metered(state.meters, part), unread.all_distinct(crane => crane)
   require every crane: Name {
-    unread.has(crane) == is_unread(state.meters, worker, crane, since)
+    unread.has(crane) == is_unread(state.meters, part, crane, since)
   }
 
-  claim hours_owed(state.meters, worker, since)
+  claim hours_owed(state.meters, part, since)
       + daily.units * unread.sum(crane => due.days_unread(state, crane, today))
-    >= hours_worked(worker, since, truth)
+    >= hours_worked(part, since, truth)
 
   prove every crane, gauge in state.meters {
-    worked_unread(worker, since, crane, gauge, truth)
+    worked_unread(part, since, crane, gauge, truth)
       <= if unread.has(crane) { most_unread(state, crane, today, daily) } else { 0 }
   } by {
     if unread.has(crane) {
       first = day_of(gauge.readings[gauge.readings.size - 1].at)
       ran_at_most(truth, crane, first, today.day_number(), daily)
-      prove worked_unread(worker, since, crane, gauge, truth)
+      prove worked_unread(part, since, crane, gauge, truth)
         <= ran_between(truth, crane, first, today.day_number())
     }
   }
 
-  covers_all_but(state, worker, since, truth, crane => if unread.has(crane) {
+  covers_all_but(state, part, since, truth, crane => if unread.has(crane) {
     most_unread(state, crane, today, daily)
   } else {
     0
@@ -301,73 +299,61 @@ proof fn ran_at_most(truth: [Work], crane: Name, first_day: Int, last_day: Int, 
 }
 
 // The work that a part has done on a crane since that crane's last reading.
-spec fn worked_unread(
-  worker: Part,
-  since: Minute,
-  crane: Name,
-  gauge: Meter,
-  truth: [Work],
-) -> Int {
-  worked_on(worker, since, crane, truth)
-    - worked_before(worker, since, crane, truth, gauge.readings[gauge.readings.size - 1].at)
+spec fn worked_unread(part: Part, since: Minute, crane: Name, gauge: Meter, truth: [Work]) -> Int {
+  worked_on(part, since, crane, truth)
+    - worked_before(part, since, crane, truth, gauge.readings[gauge.readings.size - 1].at)
 }
 
 // A part is charged for all of its work, but for what each crane's readings don't cover yet.
 proof fn covers_all_but(
   state: Yard,
-  worker: Part,
+  part: Part,
   since: Minute,
   truth: [Work],
   uncovered: fn(Name) -> Int,
 ) {
-  require could_be_true(state, truth), yard.is_metered(state.meters, worker)
+  require could_be_true(state, truth), yard.is_metered(state.meters, part)
   require every crane, gauge in state.meters {
-    worked_unread(worker, since, crane, gauge, truth) <= uncovered(crane)
+    worked_unread(part, since, crane, gauge, truth) <= uncovered(crane)
   }
 
-  claim hours_owed(state.meters, worker, since)
+  claim hours_owed(state.meters, part, since)
       + state.meters.entry_list().sum(entry => uncovered(entry.key))
-    >= hours_worked(worker, since, truth)
+    >= hours_worked(part, since, truth)
 
   entries = state.meters.entry_list()
 
   sum_by_rows_or_columns(
     truth,
     entries,
-    (work, entry) => share_on(worker, since, entry.key, work),
-    work => share(worker, since, work),
-    entry => worked_on(worker, since, entry.key, truth),
+    (work, entry) => share_on(part, since, entry.key, work),
+    work => share(part, since, work),
+    entry => worked_on(part, since, entry.key, truth),
   )
 
   prove every entry in entries {
-    worked_on(worker, since, entry.key, truth)
-      <= owed_on(worker, entry.key, entry.value, since) + uncovered(entry.key)
+    worked_on(part, since, entry.key, truth)
+      <= owed_on(part, entry.key, entry.value, since) + uncovered(entry.key)
   } by {
     last = entry.value.readings.size - 1
-    covers_up_to(worker, since, entry.key, entry.value, truth, last)
+    covers_up_to(part, since, entry.key, entry.value, truth, last)
   }
 }
 
-spec fn share_on(worker: Part, since: Minute, crane: Name, work: Work) -> Int {
-  if work.crane == crane { share(worker, since, work) } else { 0 }
+spec fn share_on(part: Part, since: Minute, crane: Name, work: Work) -> Int {
+  if work.crane == crane { share(part, since, work) } else { 0 }
 }
 
-spec fn worked_on(worker: Part, since: Minute, crane: Name, truth: [Work]) -> Int {
-  truth.sum(work => share_on(worker, since, crane, work))
+spec fn worked_on(part: Part, since: Minute, crane: Name, truth: [Work]) -> Int {
+  truth.sum(work => share_on(part, since, crane, work))
 }
 
-spec fn worked_before(
-  worker: Part,
-  since: Minute,
-  crane: Name,
-  truth: [Work],
-  until: Minute,
-) -> Int {
-  truth.sum(work => if work.at < until { share_on(worker, since, crane, work) } else { 0 })
+spec fn worked_before(part: Part, since: Minute, crane: Name, truth: [Work], until: Minute) -> Int {
+  truth.sum(work => if work.at < until { share_on(part, since, crane, work) } else { 0 })
 }
 
 proof fn covers_up_to(
-  worker: Part,
+  part: Part,
   since: Minute,
   crane: Name,
   gauge: Meter,
@@ -375,22 +361,22 @@ proof fn covers_up_to(
   last: Int,
 ) {
   require is_counted(crane, gauge, truth), 0 <= last < gauge.readings.size
-  require every stint in worker.stints {
+  require every stint in part.stints {
     stint.crane != crane or gauge.readings[0].at <= stint.span.start
   }
 
-  claim worked_before(worker, since, crane, truth, gauge.readings[last].at)
-    <= owed_up_to(worker, crane, gauge.readings, since, last)
+  claim worked_before(part, since, crane, truth, gauge.readings[last].at)
+    <= owed_up_to(part, crane, gauge.readings, since, last)
 
   if last > 0 {
-    covers_up_to(worker, since, crane, gauge, truth, last - 1)
-    one_interval(worker, since, crane, truth, gauge.readings[last - 1].at, gauge.readings[last].at)
+    covers_up_to(part, since, crane, gauge, truth, last - 1)
+    one_interval(part, since, crane, truth, gauge.readings[last - 1].at, gauge.readings[last].at)
   }
 }
 
 // In any interval, a part works no more than its crane does, and not at all if it's away.
 proof fn one_interval(
-  worker: Part,
+  part: Part,
   since: Minute,
   crane: Name,
   truth: [Work],
@@ -399,8 +385,8 @@ proof fn one_interval(
 ) {
   require from <= until
 
-  spec gain = worked_before(worker, since, crane, truth, until)
-    - worked_before(worker, since, crane, truth, from)
+  spec gain =
+    worked_before(part, since, crane, truth, until) - worked_before(part, since, crane, truth, from)
   claim gain <= ran(truth, crane, from, until)
-  claim gain == 0 or was_on(worker, crane, max(since, from), until)
+  claim gain == 0 or was_on(part, crane, max(since, from), until)
 }

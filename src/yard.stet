@@ -18,12 +18,12 @@ pub type Yard {
   pub readonly meters: Map<Name, Meter> = Map(),
 }
   // No stay on a crane begins before that crane's first reading.
-  claim every _, worker in @parts { is_metered(@meters, worker) }
+  claim every _, part in @parts { is_metered(@meters, part) }
   // Each part is filed under its own name, and has at least one clock.
-  claim every name, worker in @parts { worker.name == name and @rules.by_kind.has(worker.kind) }
+  claim every name, part in @parts { part.name == name and @rules.by_kind.has(part.kind) }
 
-pub spec fn is_metered(meters: Map<Name, Meter>, worker: Part) -> Bool {
-  every stint in worker.stints {
+pub spec fn is_metered(meters: Map<Name, Meter>, part: Part) -> Bool {
+  every stint in part.stints {
     meters.get(stint.crane) is some(gauge) and gauge.readings[0].at <= stint.span.start
   }
 }
@@ -46,7 +46,7 @@ pub fn replay(rules: Rules, history: Set<Record>, today: time.Date) -> Yard {
   }
 
   claim if succeeds {
-    every _, worker in result.parts { worker.outside_use.all_distinct(use => use) }
+    every _, part in result.parts { part.outside_use.all_distinct(use => use) }
   }
 
   // A clock is restarted by its own service or one that includes it, and by nothing else.
@@ -67,7 +67,7 @@ pub fn replay(rules: Rules, history: Set<Record>, today: time.Date) -> Yard {
       each.event is :service(_, _) or shows(yard, each) == ordered[..done].has(each)
     }
 
-    invariant every _, worker in yard.parts { worker.outside_use.all_distinct(use => use) }
+    invariant every _, part in yard.parts { part.outside_use.all_distinct(use => use) }
 
     invariant every earlier in ordered[..done] { units.date_of(earlier.at) <= today }
 
@@ -225,11 +225,10 @@ pub fn Yard.names_in_use(self) -> List<Name> {
 // Returns the kinds whose rules apply to no part, retired or not, in order.
 pub fn Yard.kinds_without_parts(self) -> List<Name> {
   claim every kind: Name {
-    result.has(kind)
-      == (@rules.by_kind.has(kind) and every _, worker in @parts { worker.kind != kind })
+    result.has(kind) == (@rules.by_kind.has(kind) and every _, part in @parts { part.kind != kind })
   }
 
-  owned = Set.of(@parts.map((_, worker) => worker.kind))
+  owned = Set.of(@parts.map((_, part) => part.kind))
   @rules.by_kind.keys().filter(kind => not owned.has(kind)).sorted()
 }
 
@@ -238,42 +237,42 @@ pub fn Yard.meter_of(self, crane: Name) -> read Meter {
 }
 
 // Returns the hours that a part is charged for its work from this time on, on every crane.
-pub fn Yard.hours_since(self, worker: Part, since: Minute) -> Hours {
-  claim result.units == charges.hours_owed(@meters, worker, since)
+pub fn Yard.hours_since(self, part: Part, since: Minute) -> Hours {
+  claim result.units == charges.hours_owed(@meters, part, since)
 
-  cranes = Set.of(worker.stints.map(stint => stint.crane)).keys()
-  on_cranes = cranes.sum(crane => @hours_on(crane, worker, since))
-  prove every stint in worker.stints { cranes.has(stint.crane) }
+  cranes = Set.of(part.stints.map(stint => stint.crane)).keys()
+  on_cranes = cranes.sum(crane => @hours_on(crane, part, since))
+  prove every stint in part.stints { cranes.has(stint.crane) }
   proof charges.other_cranes_owe_nothing(
     @meters,
-    worker,
+    part,
     since,
     cranes,
-    crane => @hours_on(crane, worker, since).units,
+    crane => @hours_on(crane, part, since).units,
   )
-  on_cranes + worker.outside_use.filter(use => use.at >= since).sum(use => use.hours)
+  on_cranes + part.outside_use.filter(use => use.at >= since).sum(use => use.hours)
 }
 
-fn Yard.hours_on(self, crane: Name, worker: Part, since: Minute) -> Hours {
+fn Yard.hours_on(self, crane: Name, part: Part, since: Minute) -> Hours {
   claim @meters.get(crane) is some(gauge)
-    and result.units == charges.owed_on(worker, crane, gauge, since)
+    and result.units == charges.owed_on(part, crane, gauge, since)
 
-  spans = worker.spans_on(crane, since)
-  proof charges.spans_are_owed(worker, crane, @meter_of(crane), since, spans)
+  spans = part.spans_on(crane, since)
+  proof charges.spans_are_owed(part, crane, @meter_of(crane), since, spans)
   @meter_of(crane).charge(spans)
 }
 
 // Returns the cranes on which a part has been since this time and since their latest reading. It
 // may have worked hours there that it hasn't been charged yet.
-pub fn Yard.unread_cranes(self, worker: Part, since: Minute) -> Set<Name> {
+pub fn Yard.unread_cranes(self, part: Part, since: Minute) -> Set<Name> {
   claim every crane: Name {
-    result.has(crane) == charges.is_unread(@meters, worker, crane, since)
+    result.has(crane) == charges.is_unread(@meters, part, crane, since)
   }
 
   var unread = Set<Name>()
-  for done, stint in worker.stints {
-    invariant every crane in unread { charges.is_unread(@meters, worker, crane, since) }
-    invariant every earlier in worker.stints[..done] {
+  for done, stint in part.stints {
+    invariant every crane in unread { charges.is_unread(@meters, part, crane, since) }
+    invariant every earlier in part.stints[..done] {
       @meters.get(earlier.crane) is some(gauge)
         and (unread.has(earlier.crane)
           or not earlier.span.ends_after(max(since, gauge.readings[gauge.readings.size - 1].at)))
@@ -282,7 +281,7 @@ pub fn Yard.unread_cranes(self, worker: Part, since: Minute) -> Set<Name> {
     from = max(since, @meter_of(stint.crane).latest().at)
     if stint.span.ends_after(from) {
       spec at: Minute = max(stint.span.start, from)
-      prove worker.is_on(stint.crane, at)
+      prove part.is_on(stint.crane, at)
       unread.add(stint.crane)
     }
   }
