@@ -1,7 +1,7 @@
 // Hours that a crane worked with no part on it, which is the sign of a missing file of fittings.
 import ./meter { Meter, Reading, Span, overlaps }
+import ./name { Name }
 import ./part { Stint }
-import ./units { Name }
 import ./yard { Yard }
 
 // The time between two consecutive readings of a crane.

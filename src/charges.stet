@@ -1,8 +1,9 @@
 // What a part's clocks should show, said slowly and plainly for the claims. None of this runs.
 // Hours are in hundredths here.
 import ./meter { Meter, Reading, Span, owed, overlaps, was_there }
+import ./name { Name }
 import ./part { Part, is_during }
-import ./units { Minute, Name }
+import ./units { Minute }
 import ./yard { Yard }
 
 // Every crane in the yard charges a part for each interval between two readings that it was there

@@ -1,9 +1,10 @@
 // One service's clock on one part, and when it runs out.
 import time
 import ./charges
+import ./name { Name }
 import ./part { Part }
 import ./service_rules { Limits, Place, Rule }
-import ./units { GivenCount, GivenHours, Hours, Name }
+import ./units { GivenCount, GivenHours, Hours }
 import ./yard { Yard }
 
 // The use that a part has had since a service. Its hours on `unread_cranes` aren't all known yet.

@@ -1,7 +1,8 @@
 // The list of work that's due, may be due or is coming due.
 import time
 import ./clock { Limit, Outlook, ServiceClock, clocks_of }
-import ./units { DailyHours, Name }
+import ./name { Name }
+import ./units { DailyHours }
 import ./yard { Yard }
 
 // These are in the order of the list.

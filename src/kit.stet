@@ -1,8 +1,8 @@
 // Whether a proposed kit of parts will last a rental. All that matters of the rental here is its
 // outlook: the last day, the hours and the assemblies.
 import ./clock { Limit, Outlook, ServiceClock, clocks_of }
+import ./name { Name }
 import ./part { Part }
-import ./units { Name }
 import ./yard { Yard }
 
 pub type Verdict = lasts | runs_out(List<Limit>) | needs_reading

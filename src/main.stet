@@ -8,13 +8,14 @@ import zone
 import ./clock { Outlook }
 import ./kit
 import ./ledger { Batch, NotSaved }
+import ./name { Name }
 import ./plan
 import ./records { Record }
 import ./rental { Rental }
 import ./replayed
 import ./report
 import ./sheet { Refusal, refusal }
-import ./units { GivenCount, Name, TypedHours }
+import ./units { GivenCount, TypedHours }
 import ./yard { Yard }
 
 // Only `ledger.record` changes a file.

@@ -2,7 +2,8 @@
 // counter to reset.
 import ./charges
 import ./meter { Span }
-import ./units { GivenCount, GivenHours, Minute, Name }
+import ./name { Name }
+import ./units { GivenCount, GivenHours, Minute }
 
 // One assembly of the part into a crane, and its stay there.
 pub data Stint { crane: Name, span: Span }

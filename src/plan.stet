@@ -5,11 +5,12 @@ part plan_lemmas
 import ./charges
 import ./clock { ServiceClock, clocks_of }
 import ./kit
+import ./name { Name }
 import ./part { Part }
 import ./rental { Day, Rental, limits_match_verdict }
 import ./replayed
 import ./schedule { Job, Stretch, all_last, has_to_end, is_keepable, is_split, needs_call_out }
-import ./units { Minute, Name }
+import ./units { Minute }
 import ./upkeep { keeps }
 import ./yard { Yard }
 

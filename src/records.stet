@@ -1,8 +1,8 @@
 // The records that the yard sends in, and their form as CSV.
 import csv
+import ./name { Name, refuse_blank }
 import ./sheet { refusal }
-import ./spelling { refuse_blank }
-import ./units { GivenCount, GivenHours, Minute, Name, hours_text, minute_text }
+import ./units { GivenCount, GivenHours, Minute, hours_text, minute_text }
 
 pub data Record { at: Minute, event: Event }
 

@@ -1,10 +1,11 @@
 // What it means for a yard to agree with its records, for the claims. None of this runs.
 import time
 import ./meter { Meter, Reading }
+import ./name { Name }
 import ./part { OutsideUse, Part }
 import ./records { Event, Record }
 import ./service_rules { Rules, restarts }
-import ./units { Minute, Name }
+import ./units { Minute }
 import ./yard { Yard }
 
 // Says whether the yard shows that this happened. Services are left out, since each one replaces

@@ -6,12 +6,13 @@ import ./clock { Limit, Outlook, ServiceClock, clocks_of }
 import ./due
 import ./kit
 import ./ledger { Receipt }
+import ./name { Name }
 import ./part { Part }
 import ./plan { Outcome }
 import ./records { Record }
 import ./rental { Rental }
 import ./schedule { Job }
-import ./units { DailyHours, Hours, Name, hours_text, minute_text }
+import ./units { DailyHours, Hours, hours_text, minute_text }
 import ./yard { Yard }
 
 // Says what a batch added and took out, how it changed the hours that parts are charged, and which

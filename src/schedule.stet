@@ -1,9 +1,9 @@
 // When the fitters come, and what they do each time.
 import ./clock { ServiceClock }
+import ./name { Name }
 import ./part { Part }
 import ./rental { Day, Rental, lasts_for_fewer_days }
 import ./service_rules { Rules, restarts }
-import ./units { Name }
 
 // The days from one morning of jobs until the next. The first stretch starts in the yard, and each
 // of the others with a site visit.

@@ -1,8 +1,8 @@
 // The yard's own service rules, as it writes them in rules.csv.
 import csv
+import ./name { Name, refuse_blank, refuse_look_alikes }
 import ./sheet { refusal }
-import ./spelling { refuse_blank, refuse_look_alikes }
-import ./units { GivenCount, GivenHours, Name }
+import ./units { GivenCount, GivenHours }
 
 pub type HourLimit = GivenHours where it > 0, "must be more than 0"
 pub type CountLimit = GivenCount where it > 0, "must be more than 0"

@@ -1,21 +1,5 @@
-// The names, amounts and times that the yard's files are written in.
+// The amounts and times that the yard's files are written in.
 import time
-import unicode
-
-// The name of a part, a crane, a kind of part or a service. The second rule only gives a better
-// reason for some of what the later ones refuse. Other blank names are left to `refuse_blank`.
-pub type Name = Text
-  where not it.is_empty(), "can't be blank",
-    not (shows_nothing(it) and (it != it.trim() or has_controls(it))), "can't be blank",
-    it == it.trim(), "can't begin or end with a space",
-    not has_controls(it), "can't hold control characters"
-
-fn has_controls(text: Str) -> Bool { text.chars.any(char => char.is_unsafe_to_print()) }
-
-// Says whether this text has only gaps and characters that aren't shown.
-pub fn shows_nothing(text: Str) -> Bool {
-  text.chars.all(char => char.is_space() or unicode.is_default_ignorable(char))
-}
 
 pub type Hours = Decimal(2)
 

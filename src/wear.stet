@@ -5,9 +5,10 @@ import ./clock { Outlook, ServiceClock, clocks_of }
 import ./due
 import ./kit
 import ./meter { Meter }
+import ./name { Name }
 import ./part { Part }
 import ./service_rules { Rule }
-import ./units { DailyHours, GivenHours, Minute, Name }
+import ./units { DailyHours, GivenHours, Minute }
 import ./yard { Yard }
 
 // Some work that a crane really did, in the minute that begins `at`.

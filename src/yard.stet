@@ -4,13 +4,13 @@ import time
 import ./charges
 import ./clock { carries_over, clocks_of }
 import ./meter { Meter, Reading }
+import ./name { Name, refuse_blank, refuse_look_alikes }
 import ./part { Conflict, OutsideUse, Part }
 import ./records { Record }
 import ./replayed { has_services, restarts_rightly, shows }
 import ./service_rules { Rules }
 import ./sheet { Refusal, refusal }
-import ./spelling { refuse_blank, refuse_look_alikes }
-import ./units { Hours, Minute, Name, hours_text, minute_text }
+import ./units { Hours, Minute, hours_text, minute_text }
 
 pub type Yard {
   pub readonly rules: Rules,

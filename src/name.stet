@@ -2,7 +2,21 @@
 // between them, and nobody could see why.
 import unicode
 import ./sheet { refusal }
-import ./units { Name }
+
+// The name of a part, a crane, a kind of part or a service. The second rule only gives a better
+// reason for some of what the later ones refuse. Other blank names are left to `refuse_blank`.
+pub type Name = Text
+  where not it.is_empty(), "can't be blank",
+    not (shows_nothing(it) and (it != it.trim() or has_controls(it))), "can't be blank",
+    it == it.trim(), "can't begin or end with a space",
+    not has_controls(it), "can't hold control characters"
+
+fn has_controls(text: Str) -> Bool { text.chars.any(char => char.is_unsafe_to_print()) }
+
+// Says whether this text has only gaps and characters that aren't shown.
+fn shows_nothing(text: Str) -> Bool {
+  text.chars.all(char => char.is_space() or unicode.is_default_ignorable(char))
+}
 
 // Fails if two of these different names look the same. `things` says what they're the names of.
 pub fn refuse_look_alikes(things: Str, names: [Name], ignore_case: Bool = false) {
@@ -21,7 +35,7 @@ pub fn refuse_look_alikes(things: Str, names: [Name], ignore_case: Bool = false)
 // Fails if there's nothing to see in this name. That isn't a rule of `Name`, since a ledger that
 // has such a name must still be read, for its records to be withdrawn.
 pub fn refuse_blank(name: Name) {
-  if units.shows_nothing(name) {
+  if shows_nothing(name) {
     fail refusal("the name \"{spelled_out(name)}\" can't be blank")
   }
 }
