@@ -1,6 +1,6 @@
 // The records that the yard sends in, and their form as CSV.
 import csv
-import ./name { Name, refuse_blank }
+import ./name { Name }
 import ./sheet { refusal }
 import ./units { GivenCount, GivenHours, Minute, hours_text, minute_text }
 
@@ -28,16 +28,6 @@ Record is Shown {
     }
 
     "{minute_text(@at)} {what}"
-  }
-}
-
-pub fn Event.refuse_blank_names(self) {
-  match self {
-    :reading(name, _) | :used(name, _, _) | :retire(name) => refuse_blank(name)
-    :new(part, other) | :remove(part, other) | :service(part, other) | :fit(part, other) => {
-      refuse_blank(part)
-      refuse_blank(other)
-    }
   }
 }
 

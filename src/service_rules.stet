@@ -1,6 +1,6 @@
 // The yard's own service rules, as it writes them in rules.csv.
 import csv
-import ./name { Name, refuse_blank, refuse_look_alikes }
+import ./name { Name, refuse_blanks_in_rule, refuse_look_alikes_in_rules }
 import ./sheet { refusal }
 import ./units { GivenCount, GivenHours }
 
@@ -167,8 +167,8 @@ pub fn parse(text: Str) -> Rules {
 
     includes = parse_names(row.includes)
       else fail refusal("line {line}: includes must be names with semicolons between them")
-    for name in [row.kind, row.service] + includes {
-      refuse_blank(name) catch e { fail refusal("line {line}: {e.message}") }
+    refuse_blanks_in_rule(row.kind, row.service, includes) catch e {
+      fail refusal("line {line}: {e.message}")
     }
 
     word = row.place else "workshop"
@@ -178,12 +178,7 @@ pub fn parse(text: Str) -> Rules {
     siblings.push(Rule { service: row.service, limits, includes, place })
   }
 
-  // A rule under "Rope" would apply to no "rope".
-  refuse_look_alikes("kinds", by_kind.keys(), ignore_case: true)
-  for kind, siblings in by_kind {
-    refuse_look_alikes("{kind} services", siblings.map(rule => rule.service))
-  }
-
+  refuse_look_alikes_in_rules(by_kind)
   rules = Rules { by_kind }
   rules.refuse_unknown_includes()
   rules.refuse_circles()

@@ -4,7 +4,7 @@ import time
 import ./charges
 import ./clock { carries_over, clocks_of }
 import ./meter { Meter, Reading }
-import ./name { Name, refuse_blank, refuse_look_alikes }
+import ./name { Name, refuse_blanks_in_event, refuse_look_alikes_in_yard, unknown_part }
 import ./part { Conflict, OutsideUse, Part }
 import ./records { Record }
 import ./replayed { has_services, restarts_rightly, shows }
@@ -88,8 +88,7 @@ pub fn replay(rules: Rules, history: Set<Record>, today: time.Date) -> Yard {
   }
 
   proof replayed.clocks_start_at_records(yard, ordered, today)
-  refuse_look_alikes("parts", yard.parts.keys())
-  refuse_look_alikes("cranes", yard.meters.keys())
+  refuse_look_alikes_in_yard(yard.parts.keys(), yard.meters.keys())
   yard
 }
 
@@ -144,7 +143,7 @@ fn Yard.apply(edit self, record: Record) {
     }
   }
 
-  record.event.refuse_blank_names()
+  refuse_blanks_in_event(record.event)
   at = record.at
   match record.event {
     :reading(crane, hours) => @add_reading(crane, Reading { at, hours })
@@ -207,10 +206,7 @@ fn Yard.add_reading(edit self, crane: Name, reading: Reading) {
 }
 
 pub fn Yard.part_named(self, name: Name) -> read Part fails Refusal {
-  @parts.get(name) else {
-    refuse_blank(name)
-    fail refusal("there's no part named {name}")
-  }
+  @parts.get(name) else fail unknown_part(name)
 }
 
 // Returns the names of the parts that haven't been retired, in order.
