@@ -15,7 +15,8 @@ import ./rental { Rental }
 import ./replayed
 import ./report
 import ./sheet { Refusal, refusal }
-import ./units { GivenCount, TypedHours }
+import ./typed_hours { DailyOption, HoursOption }
+import ./units { GivenCount }
 import ./yard { Yard }
 
 // Only `ledger.record` changes a file.
@@ -45,18 +46,11 @@ Options is cli.Cli {
 
 RecordOptions is cli.Cli { withdraw as "--withdraw FILE" }
 
-type HoursOption = TypedHours where 0 <= it.amount <= 10_000_000, "must be 0 to 10000000"
-type DailyOption = TypedHours where 0 <= it.amount <= 24, "must be 0 to 24"
-
 data DueOptions {
-  // look this many days ahead
-  days: GivenCount = 30,
-  // look this many working hours ahead (0 to 10000000)
-  hours: HoursOption = TypedHours { amount: 50 },
-  // look this many assemblies ahead
-  assemblies: GivenCount = 1,
-  // the most hours that a crane works in a day (0 to 24)
-  daily: DailyOption = TypedHours { amount: 12 },
+  days: GivenCount = 30,       // look this many days ahead
+  hours: HoursOption = 50,     // look this many working hours ahead
+  assemblies: GivenCount = 1,  // look this many assemblies ahead
+  daily: DailyOption = 12,     // the most hours that a crane works in a day
 }
 
 type Kit = List<Name>
@@ -65,14 +59,14 @@ type Kit = List<Name>
 
 data CheckOptions {
   until: time.Date,            // the rental's last day
-  hours: HoursOption,          // the hours that the crane is expected to work (0 to 10000000)
+  hours: HoursOption,          // the hours that the crane is expected to work
   assemblies: GivenCount = 1,  // how many times it will be put up
 }
 
 data PlanOptions {
   from: time.Date?,            // the rental's first day, if not today
   until: time.Date,            // the rental's last day
-  hours: HoursOption,          // the hours that the crane is expected to work (0 to 10000000)
+  hours: HoursOption,          // the hours that the crane is expected to work
   assemblies: GivenCount = 1,  // how many times it will be put up
   weekdays: Bool,              // move weekend visits to the Friday before
 }
@@ -108,19 +102,16 @@ fn run(options: Options) -> Answer {
     options.command is :due(asked)
       and (options.today is none or options.today == today)
       and outlook.last_day.day_number() == today.day_number() + asked.days
-      and outlook.hours == asked.hours.amount
+      and outlook.hours == asked.hours
       and outlook.assemblies == asked.assemblies
-      and daily == asked.daily.amount
+      and daily == asked.daily
   }
 
   claim before check_kit(_, names, outlook) {
     options.command is :check(parts, asked)
       and names == parts
-      and outlook == Outlook {
-        last_day: asked.until,
-        hours: asked.hours.amount,
-        assemblies: asked.assemblies,
-      }
+      and outlook
+        == Outlook { last_day: asked.until, hours: asked.hours, assemblies: asked.assemblies }
   }
 
   claim if succeeds and options.command is :check(_, _) {
@@ -131,11 +122,8 @@ fn run(options: Options) -> Answer {
     options.command is :plan(parts, asked)
       and names == parts
       and avoids_weekends == asked.weekdays
-      and rental.outlook == Outlook {
-        last_day: asked.until,
-        hours: asked.hours.amount,
-        assemblies: asked.assemblies,
-      }
+      and rental.outlook
+        == Outlook { last_day: asked.until, hours: asked.hours, assemblies: asked.assemblies }
       and (asked.from is none or asked.from == rental.first_day)
       and (asked.from is not none or options.today is none or options.today == rental.first_day)
   }
@@ -158,16 +146,16 @@ fn run(options: Options) -> Answer {
     }
     :due(DueOptions { days, hours, assemblies, daily }) => {
       last_day = today.plus_days(days) else fail refusal("--days goes beyond the year 9999")
-      outlook = Outlook { last_day, hours: hours.amount, assemblies }
-      Answer { text: report.work(ledger.load(folder, today), today, outlook, daily.amount) }
+      outlook = Outlook { last_day, hours, assemblies }
+      Answer { text: report.work(ledger.load(folder, today), today, outlook, daily) }
     }
     :check(parts, CheckOptions { until, hours, assemblies }) => {
       if until < today { fail refusal("--until is before today, {today}") }
-      outlook = Outlook { last_day: until, hours: hours.amount, assemblies }
+      outlook = Outlook { last_day: until, hours, assemblies }
       check_kit(ledger.load(folder, today), parts, outlook)
     }
     :plan(parts, PlanOptions { from, until, hours, assemblies, weekdays }) => {
-      outlook = Outlook { last_day: until, hours: hours.amount, assemblies }
+      outlook = Outlook { last_day: until, hours, assemblies }
       rental = Rental(today, from else today, outlook)
       plan_kit(ledger.load(folder, today), parts, rental, avoids_weekends: weekdays)
     }
@@ -224,8 +212,16 @@ fn complain(exit_code: u8, message: Str) -> u8 {
   io.report(exit_code, "craneclock: {system.unquoted_line(message)}")
 }
 
+// The library would write "--daily must be 0 to 24". Users get a colon after these two names.
+fn with_colon(problem: cli.Error) -> cli.Error {
+  text = "{problem}"
+  (option, some(rule)) = text.cut(' ') else return problem
+  if option is not "--hours" | "--daily" or not rule.starts_with("must be ") { return problem }
+  cli.invalid("craneclock", system.unquoted_line("{option}: {rule}"))
+}
+
 fn main() -> u8 {
-  options = cli.read<Options>("craneclock") catch e { return cli.report(e) }
+  options = cli.read<Options>("craneclock") catch e { return cli.report(with_colon(e)) }
   answer = run(options) catch e {
     return match e {
       Refusal(reason) => complain(refused, reason.message)

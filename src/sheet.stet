@@ -1,6 +1,6 @@
 // Reads the yard's CSV files, which people write by hand or save from a spreadsheet.
 import csv
-import ./units
+import ./typed_hours
 
 // Input that can't be accepted, with the reason in the user's words.
 pub data Refusal { message: Text }
@@ -33,7 +33,7 @@ fn read_rows<Row: csv.Csv + Owned>(text: Str, optional: [Str]) -> List<(Int, Row
   var found = List<(Int, Row)>()
   while reader.next() {
     if reader.row.all(cell => cell.is_blank()) { continue }
-    if reader.get("hours") is some(cell) and units.has_too_many_places(cell) {
+    if reader.get("hours") is some(cell) and typed_hours.has_too_many_places(cell) {
       fail refusal("hours: must be a number with at most 2 decimal places, on line {reader.line}")
     }
 

@@ -5,33 +5,14 @@ pub type Hours = Decimal(2)
 
 // Hours and counts as they come in. The bounds are far beyond any machine's life, and are only here
 // to keep totals from overflowing.
-pub type GivenHours = Hours where 0 <= it <= 10_000_000
-pub type GivenCount = Int where 0 <= it <= 10_000_000
+pub const max_given = 10_000_000
+pub type GivenHours = Hours where 0 <= it <= max_given
+pub type GivenCount = Int where 0 <= it <= max_given
+
+pub const hours_per_day = 24
 
 // The most hours that a crane works in a day.
-pub type DailyHours = Hours where 0 <= it <= 24
-
-// Hours with a third digit after the point are refused even if it's 0, since "5.000" may mean 5000.
-pub fn has_too_many_places(written: Str) -> Bool {
-  (_, some(fraction)) = written.cut('.') else return false
-  fraction.size >= 3 and fraction.bytes[..3].all(byte => byte.is_digit())
-}
-
-// Hours on the command line. A plain Decimal would be read with any number of zeros at its end.
-pub data TypedHours { amount: Hours }
-
-pub TypedHours is Shown {
-  fn text(self) -> Text { @amount.text() }
-}
-
-pub TypedHours is FromText {
-  misfit = "has to be a number with at most 2 decimal places"
-
-  fn read(text: Str) -> TypedHours? {
-    if has_too_many_places(text) { return none }
-    TypedHours { amount: try Hours.read(text) }
-  }
-}
+pub type DailyHours = Hours where 0 <= it <= hours_per_day
 
 const minutes_per_day = 24 * 60
 
