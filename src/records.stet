@@ -2,6 +2,7 @@
 import csv
 import ./name { Name }
 import ./sheet { refusal }
+import ./typed_hours { refuse_third_place }
 import ./units { GivenCount, GivenHours, Minute, hours_text, minute_text }
 
 pub data Record { at: Minute, event: Event }
@@ -86,8 +87,9 @@ pub fn parse(text: Str, is_to_add: Bool = false) -> List<Record> {
   claim if succeeds and is_to_add { has_each_use_once(result) }
 
   optional = ["part", "crane", "hours", "assemblies", "kind", "service"]
+  rows = sheet.rows<Row>(text, optional, reader => refuse_third_place(reader, "hours"))
   var found = List<Record>(), uses = Set<Record>()
-  for (line, row) in sheet.rows<Row>(text, optional) {
+  for (line, row) in rows {
     invariant if is_to_add {
       has_each_use_once(found)
         and every earlier in found { earlier.event is not :used(_, _, _) or uses.has(earlier) }

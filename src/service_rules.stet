@@ -2,6 +2,7 @@
 import csv
 import ./name { Name, refuse_blanks_in_rule, refuse_look_alikes_in_rules }
 import ./sheet { refusal }
+import ./typed_hours { refuse_third_place }
 import ./units { GivenCount, GivenHours }
 
 pub type HourLimit = GivenHours where it > 0, "must be more than 0"
@@ -156,10 +157,10 @@ data Row is csv.Csv {
 }
 
 pub fn parse(text: Str) -> Rules {
+  optional = ["hours", "months", "assemblies", "includes", "place"]
+  rows = sheet.rows<Row>(text, optional, reader => refuse_third_place(reader, "hours"))
   var by_kind = Map<Name, List<Rule>>()
-  for (line, row) in sheet.rows<Row>(text, optional: [
-    "hours", "months", "assemblies", "includes", "place",
-  ]) {
+  for (line, row) in rows {
     edit siblings = by_kind.get_or_insert(row.kind, [])
     if siblings.any(rule => rule.service == row.service) {
       fail refusal("line {line}: {row.kind} already has a rule for {row.service}")

@@ -1,6 +1,5 @@
 // Reads the yard's CSV files, which people write by hand or save from a spreadsheet.
 import csv
-import ./typed_hours
 
 // Input that can't be accepted, with the reason in the user's words.
 pub data Refusal { message: Text }
@@ -8,9 +7,14 @@ pub data Refusal { message: Text }
 pub fn refusal(message: Str) -> Refusal { Refusal { message } }
 
 // Returns each row with its line number. A file may leave out the `optional` columns. It may not
-// add any, since what's under a misspelled heading would be lost without a word.
-pub fn rows<Row: csv.Csv + Owned>(text: Str, optional: [Str]) -> List<(Int, Row)> {
-  read_rows<Row>(text, optional) catch e {
+// add any, since what's under a misspelled heading would be lost without a word. `check` sees each
+// row before it's decoded, for what only its text shows.
+pub fn rows<Row: csv.Csv + Owned>(
+  text: Str,
+  optional: [Str],
+  check: fn(csv.Reader) fails Refusal,
+) -> List<(Int, Row)> {
+  read_rows<Row>(text, optional, check) catch e {
     fail match e {
       Refusal(refused) => refused
       csv.ParseError(malformed) => refusal("{malformed}")
@@ -19,7 +23,11 @@ pub fn rows<Row: csv.Csv + Owned>(text: Str, optional: [Str]) -> List<(Int, Row)
   }
 }
 
-fn read_rows<Row: csv.Csv + Owned>(text: Str, optional: [Str]) -> List<(Int, Row)> {
+fn read_rows<Row: csv.Csv + Owned>(
+  text: Str,
+  optional: [Str],
+  check: fn(csv.Reader) fails Refusal,
+) -> List<(Int, Row)> {
   var reader = csv.named_reader(text, ',')
   reader.rename_columns(name => name.trim().lower_ascii())
   if reader.names.is_empty() { fail refusal("there's no header row") }
@@ -33,10 +41,7 @@ fn read_rows<Row: csv.Csv + Owned>(text: Str, optional: [Str]) -> List<(Int, Row
   var found = List<(Int, Row)>()
   while reader.next() {
     if reader.row.all(cell => cell.is_blank()) { continue }
-    if reader.get("hours") is some(cell) and typed_hours.has_too_many_places(cell) {
-      fail refusal("hours: must be a number with at most 2 decimal places, on line {reader.line}")
-    }
-
+    check(reader)
     found.push((reader.line, reader.decode<Row>(options)))
   }
 
