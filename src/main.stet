@@ -149,15 +149,16 @@ fn run(options: Options) -> Answer {
       outlook = Outlook { last_day, hours, assemblies }
       Answer { text: report.work(ledger.load(folder, today), today, outlook, daily) }
     }
-    :check(parts, CheckOptions { until, hours, assemblies }) => {
+    :check(parts, CheckOptions { until, hours, assemblies })
+        | :plan(parts, PlanOptions { until, hours, assemblies, .. }) => {
       if until < today { fail refusal("--until is before today, {today}") }
       outlook = Outlook { last_day: until, hours, assemblies }
-      check_kit(ledger.load(folder, today), parts, outlook)
-    }
-    :plan(parts, PlanOptions { from, until, hours, assemblies, weekdays }) => {
-      outlook = Outlook { last_day: until, hours, assemblies }
-      rental = Rental(today, from else today, outlook)
-      plan_kit(ledger.load(folder, today), parts, rental, avoids_weekends: weekdays)
+      if options.command is :plan(_, PlanOptions { from, weekdays, .. }) {
+        rental = Rental(today, from else today, outlook)
+        plan_kit(ledger.load(folder, today), parts, rental, avoids_weekends: weekdays)
+      } else {
+        check_kit(ledger.load(folder, today), parts, outlook)
+      }
     }
     :show(parts) => {
       state = ledger.load(folder, today)
