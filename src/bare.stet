@@ -2,10 +2,14 @@
 import ./meter { Meter, Reading, Span, overlaps }
 import ./name { Name }
 import ./part { Stint }
+import ./units { Hours, Minute }
 import ./yard { Yard }
 
 // The time between two consecutive readings of a crane.
 pub data Interval { crane: Name, from: Reading, to: Reading }
+
+// A crane's hours in some intervals, from the first one's start to the last one's end.
+pub data Total { crane: Name, hours: Hours, start: Minute, end: Minute }
 
 spec fn is_bare(state: Yard, each: Interval) -> Bool {
   state.meters.get(each.crane) is some(gauge)
@@ -37,6 +41,16 @@ pub fn new_intervals(before: Yard?, after: Yard) -> List<Interval> {
   earlier = before else return intervals(after)
   known = Set.of(intervals(earlier))
   intervals(after).filter(each => not known.has(each))
+}
+
+// Adds up each crane's intervals, which are in order of time. The totals are in order of name.
+pub fn totals(found: [Interval]) -> List<Total> {
+  by_crane = found.group_by(each => each.crane)
+  by_crane.keys().sorted().map(crane => {
+    own = by_crane.get(crane) else panic("that's one of its keys")
+    hours = own.sum(each => each.to.hours - each.from.hours)
+    Total { crane, hours, start: own[0].from.at, end: own[own.size - 1].to.at }
+  })
 }
 
 fn intervals(state: Yard) -> List<Interval> {

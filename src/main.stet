@@ -5,9 +5,11 @@ import io
 import system
 import time
 import zone
+import ./bare
 import ./clock { Outlook }
+import ./credits
 import ./kit
-import ./ledger { Batch, NotSaved }
+import ./ledger { Batch, NotSaved, Receipt }
 import ./name { Name }
 import ./plan
 import ./records { Record }
@@ -142,7 +144,7 @@ fn run(options: Options) -> Answer {
         added: read_records(files, is_to_add: true),
       }
 
-      Answer { text: report.receipt(ledger.record(folder, batch, today)) }
+      sum_up_batch(ledger.record(folder, batch, today))
     }
     :due(DueOptions { days, hours, assemblies, daily }) => {
       last_day = today.plus_days(days) else fail refusal("--days goes beyond the year 9999")
@@ -166,6 +168,12 @@ fn run(options: Options) -> Answer {
       Answer { text: report.parts(state, names, today) }
     }
   }
+}
+
+fn sum_up_batch(done: Receipt) -> Answer {
+  credited = credits.between(done.before, done.after)
+  newly_bare = bare.totals(bare.new_intervals(done.before, done.after))
+  Answer { text: report.receipt(done, credited, newly_bare) }
 }
 
 fn check_kit(state: Yard, parts: [Name], outlook: Outlook) -> Answer {

@@ -3,6 +3,7 @@ import time
 import unicode
 import ./bare
 import ./clock { Limit, Outlook, ServiceClock, clocks_of }
+import ./credits { Credit }
 import ./due
 import ./kit
 import ./ledger { Receipt }
@@ -12,15 +13,14 @@ import ./plan { Outcome }
 import ./records { Record }
 import ./rental { Rental }
 import ./schedule { Job }
-import ./units { DailyHours, Hours, hours_text, minute_text }
+import ./units { DailyHours, hours_text, minute_text }
 import ./yard { Yard }
 
 // Says what a batch added and took out, how it changed the hours that parts are charged, and which
 // hours it left with no part.
-pub fn receipt(done: Receipt) -> Text {
+pub fn receipt(done: Receipt, credited: [Credit], newly_bare: [bare.Total]) -> Text {
   summary = "Records: {done.added} added, {done.known} already known, {done.withdrawn} withdrawn.\n"
-  newly_bare = bare.new_intervals(done.before, done.after)
-  summary + taken_out(done.taken_out) + credits(done) + bare_hours(newly_bare)
+  summary + taken_out(done.taken_out) + credit_table(credited) + bare_hours(newly_bare)
 }
 
 fn taken_out(lost: [Record]) -> Text {
@@ -28,43 +28,27 @@ fn taken_out(lost: [Record]) -> Text {
   "\nTaken out of the ledger:\n" + lost.map(record => "  {record}\n").join("")
 }
 
-fn credits(done: Receipt) -> Text {
-  before = done.before else return ""
+fn credit_table(credited: [Credit]) -> Text {
+  if credited.is_empty() { return "" }
 
   var rows: List<List<Text>> = [["PART", "HOURS CREDITED", "HOURS SINCE NEW"]]
-  for name in done.after.parts.keys().sorted() {
-    total = hours_since_new(done.after, name)
-    credit = total - hours_since_new(before, name)
-    if credit != 0 {
-      rows.push([
-        name,
-        "{if credit > 0 { "+" } else { "" }}{hours_text(credit)}",
-        hours_text(total),
-      ])
-    }
+  for credit in credited {
+    sign = if credit.hours > 0 { "+" } else { "" }
+    rows.push([credit.part, "{sign}{hours_text(credit.hours)}", hours_text(credit.since_new)])
   }
 
-  if rows.size == 1 { return "" }
   "\n" + unicode.format_table(rows, [:left, :right, :right])
 }
 
-fn bare_hours(intervals: [bare.Interval]) -> Text {
-  if intervals.is_empty() { return "" }
+fn bare_hours(totals: [bare.Total]) -> Text {
+  if totals.is_empty() { return "" }
 
-  by_crane = intervals.group_by(each => each.crane)
   var text = "\nHours worked with no part fitted:\n"
-  for crane in by_crane.keys().sorted() {
-    own = by_crane.get(crane) else panic("that's one of its keys")
-    total = hours_text(own.sum(each => each.to.hours - each.from.hours))
-    (start, end) = (own[0].from.at, own[own.size - 1].to.at)
-    text += "  {crane}: {total} between {minute_text(start)} and {minute_text(end)}\n"
+  for bare.Total { crane, hours, start, end } in totals {
+    text += "  {crane}: {hours_text(hours)} between {minute_text(start)} and {minute_text(end)}\n"
   }
 
   text
-}
-
-fn hours_since_new(state: Yard, name: Name) -> Hours {
-  if state.parts.get(name) is some(found) { state.hours_since(found, found.new_at) } else { 0 }
 }
 
 // Lists every clock of these parts.
