@@ -81,6 +81,17 @@ pub fn reminders(
   found
 }
 
+// Returns the cranes whose readings a part in use is waiting for. An old reading can keep a part
+// off the list, so this covers the parts that aren't on it too.
+pub fn cranes_to_read(state: Yard) -> Set<Name> {
+  var unread = Set<Name>()
+  for _, part in state.parts {
+    if part.retired_at is none { unread.add_all(state.unread_cranes(part, part.new_at)) }
+  }
+
+  unread
+}
+
 fn reminders_for(
   name: Name,
   clocks: [ServiceClock],

@@ -1,5 +1,5 @@
-// craneclock keeps the service clocks of tower crane parts. This module reads the command line and
-// prints the answer.
+// craneclock keeps the service clocks of tower crane parts. This module reads the command line,
+// gets the answer from the module that decides it, and prints it in report.stet's words.
 import cli
 import io
 import system
@@ -8,6 +8,7 @@ import zone
 import ./bare
 import ./clock { Outlook }
 import ./credits
+import ./due
 import ./kit
 import ./ledger { Batch, NotSaved, Receipt }
 import ./name { Name }
@@ -18,7 +19,7 @@ import ./replayed
 import ./report
 import ./sheet { Refusal, refusal }
 import ./typed_hours { DailyOption, HoursOption }
-import ./units { GivenCount }
+import ./units { DailyHours, GivenCount }
 import ./yard { Yard }
 
 // Only `ledger.record` changes a file.
@@ -100,7 +101,7 @@ fn run(options: Options) -> Answer {
   }
 
   // The list and the kit check get the very amounts that were asked for.
-  claim before report.work(_, today, outlook, daily) {
+  claim before list_work(_, today, outlook, daily) {
     options.command is :due(asked)
       and (options.today is none or options.today == today)
       and outlook.last_day.day_number() == today.day_number() + asked.days
@@ -149,7 +150,7 @@ fn run(options: Options) -> Answer {
     :due(DueOptions { days, hours, assemblies, daily }) => {
       last_day = today.plus_days(days) else fail refusal("--days goes beyond the year 9999")
       outlook = Outlook { last_day, hours, assemblies }
-      Answer { text: report.work(ledger.load(folder, today), today, outlook, daily) }
+      list_work(ledger.load(folder, today), today, outlook, daily)
     }
     :check(parts, CheckOptions { until, hours, assemblies })
         | :plan(parts, PlanOptions { until, hours, assemblies, .. }) => {
@@ -174,6 +175,14 @@ fn sum_up_batch(done: Receipt) -> Answer {
   credited = credits.between(done.before, done.after)
   newly_bare = bare.totals(bare.new_intervals(done.before, done.after))
   Answer { text: report.receipt(done, credited, newly_bare) }
+}
+
+fn list_work(state: Yard, today: time.Date, outlook: Outlook, daily: DailyHours) -> Answer {
+  claim if succeeds { due.reminders(state, today, outlook, daily) returned _ }
+  claim due.reminders.calls.size <= 1
+
+  reminders = due.reminders(state, today, outlook, daily)
+  Answer { text: report.work(state, reminders, due.cranes_to_read(state), outlook) }
 }
 
 fn check_kit(state: Yard, parts: [Name], outlook: Outlook) -> Answer {

@@ -1,10 +1,12 @@
-// The text that each command prints.
+// The text that each command prints. main works out each answer and hands it over ready. This
+// module only looks up the details that it shows beside one, such as a part's clocks and their
+// status.
 import time
 import unicode
 import ./bare
 import ./clock { Limit, Outlook, ServiceClock, clocks_of }
 import ./credits { Credit }
-import ./due
+import ./due { Reminder }
 import ./kit
 import ./ledger { Receipt }
 import ./name { Name }
@@ -13,7 +15,7 @@ import ./plan { Outcome }
 import ./records { Record }
 import ./rental { Rental }
 import ./schedule { Job }
-import ./units { DailyHours, hours_text, minute_text }
+import ./units { hours_text, minute_text }
 import ./yard { Yard }
 
 // Says what a batch added and took out, how it changed the hours that parts are charged, and which
@@ -53,42 +55,25 @@ fn bare_hours(totals: [bare.Total]) -> Text {
 
 // Lists every clock of these parts.
 pub fn parts(state: Yard, names: [Name], today: time.Date) -> Text {
-  var listing = ClockTable()
-  for name in names {
-    shown = state.part_named(name)
-    for each in clocks_of(state, shown) {
-      is_due = shown.retired_at is none and each.is_due(today)
-      listing.add(shown, each, if is_due { "due" } else { "-" })
-    }
-  }
-
-  listing.text(state)
+  clock_listing(state, names, (part, running) => {
+    if part.retired_at is none and running.is_due(today) { "due" } else { "-" }
+  })
 }
 
-// Lists the work that's due or may be, and the work that the outlook would make due.
-pub fn work(state: Yard, today: time.Date, outlook: Outlook, daily: DailyHours) -> Text {
-  claim if succeeds { due.reminders(state, today, outlook, daily) returned _ }
-  claim due.reminders.calls.size <= 1
-
-  reminders = due.reminders(state, today, outlook, daily)
+// Lists the work that's due, may be due or is coming due, and then the cranes that need reading.
+pub fn work(state: Yard, reminders: [Reminder], unread: Set<Name>, outlook: Outlook) -> Text {
   var listing = ClockTable()
   for reminder in reminders {
     status = "{reminder.urgency.label}: {limit_names(reminder.reached)}"
     listing.add(state.part_named(reminder.part), reminder.clock, status)
   }
 
-  // An old reading can keep a part off the list, so this covers the parts that aren't on it too.
-  var unread = Set<Name>()
-  for _, each in state.parts {
-    if each.retired_at is none { unread.add_all(state.unread_cranes(each, each.new_at)) }
-  }
-
   var text = "{reminder_counts(reminders)} by {outlook_text(outlook)}.\n"
-  if not reminders.is_empty() { text += "\n" + unicode.format_table(listing.rows, []) }
+  if not reminders.is_empty() { text += "\n" + listing.text() }
   text + last_readings(state, unread) + idle_rules(state)
 }
 
-fn reminder_counts(reminders: [due.Reminder]) -> Text {
+fn reminder_counts(reminders: [Reminder]) -> Text {
   now = reminders.count(reminder => reminder.urgency is :due)
   maybe = reminders.count(reminder => reminder.urgency is :may_be_due)
   soon = reminders.count(reminder => reminder.urgency is :soon)
@@ -98,7 +83,7 @@ fn reminder_counts(reminders: [due.Reminder]) -> Text {
 
 // Says whether a kit passes, and gives the verdict on each of its clocks.
 pub fn kit_check(state: Yard, names: [Name], failing: [Name], outlook: Outlook) -> Text {
-  clocks = kit_table(state, names, (part, each) => kit_status(part, each, outlook))
+  clocks = clock_listing(state, names, (part, running) => kit_status(part, running, outlook))
   outcome = if failing.is_empty() { "The kit passes." } else { failure_text(failing) }
   "{outcome} The rental is for {use_text(outlook)}, until {outlook.last_day}.\n\n{clocks}"
     + idle_rules(state)
@@ -112,11 +97,11 @@ pub fn kit_plan(
   rental: Rental,
   avoids_weekends: Bool,
 ) -> Text {
-  clocks = kit_table(state, names, (part, each) => {
-    if plan.is_planned(part, each, rental) {
+  clocks = clock_listing(state, names, (part, running) => {
+    if plan.is_planned(part, running, rental) {
       "planned"
     } else {
-      kit_status(part, each, rental.outlook)
+      kit_status(part, running, rental.outlook)
     }
   })
 
@@ -153,14 +138,18 @@ fn use_text(outlook: Outlook) -> Text {
   "{hours_text(outlook.hours)} hours and {outlook.assemblies.with_noun("assembly", "assemblies")}"
 }
 
-fn kit_table(state: Yard, names: [Name], status: fn(Part, ServiceClock) -> Text) -> Text {
-  var listing = ClockTable()
+// Lists every clock of these parts, and then the cranes that those clocks are waiting for.
+fn clock_listing(state: Yard, names: [Name], status: fn(Part, ServiceClock) -> Text) -> Text {
+  var listing = ClockTable(), unread = Set<Name>()
   for name in names {
     part = state.part_named(name)
-    for each in clocks_of(state, part) { listing.add(part, each, status(part, each)) }
+    for running in clocks_of(state, part) {
+      listing.add(part, running, status(part, running))
+      unread.add_all(running.unread_cranes)
+    }
   }
 
-  listing.text(state)
+  listing.text() + last_readings(state, unread)
 }
 
 fn kit_status(part: Part, running: ServiceClock, outlook: Outlook) -> Text {
@@ -186,7 +175,7 @@ fn outlook_text(outlook: Outlook) -> Text {
   "{outlook.last_day} or within {hours_text(outlook.hours)} hours or {assemblies}"
 }
 
-type ClockTable { rows: List<List<Text>>, unread_cranes: Set<Name> = Set() }
+type ClockTable { rows: List<List<Text>> }
 
 fn ClockTable.new() -> ClockTable {
   ClockTable {
@@ -196,28 +185,25 @@ fn ClockTable.new() -> ClockTable {
   }
 }
 
-fn ClockTable.add(edit self, part: Part, shown: ServiceClock, status: Str) {
-  is_unread = shown.unread_cranes.size > 0
-  @unread_cranes.add_all(shown.unread_cranes)
+fn ClockTable.add(edit self, part: Part, running: ServiceClock, status: Str) {
+  is_unread = running.unread_cranes.size > 0
   @rows.push([
     part.name,
     part.kind,
     location(part),
-    shown.service,
+    running.service,
     out_of(
-      hours_text(shown.hours) + if is_unread { "+" } else { "" },
-      shown.limits.hours.map(limit => hours_text(limit)),
+      hours_text(running.hours) + if is_unread { "+" } else { "" },
+      running.limits.hours.map(limit => hours_text(limit)),
     ),
-    out_of("{shown.assemblies}", shown.limits.assemblies.map(limit => "{limit}")),
-    "{shown.started}",
-    if shown.due_date() is some(date) { "{date}" } else { "-" },
+    out_of("{running.assemblies}", running.limits.assemblies.map(limit => "{limit}")),
+    "{running.started}",
+    if running.due_date() is some(date) { "{date}" } else { "-" },
     status,
   ])
 }
 
-fn ClockTable.text(self, state: Yard) -> Text {
-  unicode.format_table(@rows, []) + last_readings(state, @unread_cranes)
-}
+fn ClockTable.text(self) -> Text { unicode.format_table(@rows, []) }
 
 fn last_readings(state: Yard, cranes: Set<Name>) -> Text {
   if cranes.is_empty() { return "" }
