@@ -34,27 +34,30 @@ pub fn Meter.latest(self) -> Reading { @readings[@readings.size - 1] }
 
 // Returns the most hours that the meter can have gained since its latest reading. Whole dates are
 // counted, which leaves room for rough times.
-pub fn Meter.allowance(self, at: Minute) -> Hours {
+fn Meter.allowance(self, at: Minute) -> Hours {
   dates = units.date_of(at).day_number() - units.date_of(@latest().at).day_number() + 1
   Hours.units(dates * 24 * 100)
 }
 
-// Returns false, and adds nothing, unless the reading is later than the latest, no lower, and
-// within the allowance.
-pub fn Meter.add(edit self, reading: Reading) -> Bool {
-  claim @readings == if result { old @readings + [reading] } else { old @readings }
+// Why a reading can't follow the latest one.
+pub type Misreading = backward | too_fast(allowance: Hours)
+
+// Fails, and adds nothing, unless the reading is later than the latest, no lower, and within the
+// allowance.
+pub fn Meter.add(edit self, reading: Reading) {
+  claim @readings == if succeeds { old @readings + [reading] } else { old @readings }
 
   // A true reading is never refused, even of a crane that worked every minute.
   spec latest = (old @latest())
   claim if reading.at > latest.at
       and 0 <= (reading.hours.units - latest.hours.units) * 60 <= (reading.at - latest.at) * 100 {
-    result
+    succeeds
   }
 
-  if reading.at <= @latest().at or reading.hours < @latest().hours { return false }
-  if reading.hours - @latest().hours > @allowance(reading.at) { return false }
+  if reading.at <= @latest().at or reading.hours < @latest().hours { fail Misreading.backward }
+  allowance = @allowance(reading.at)
+  if reading.hours - @latest().hours > allowance { fail Misreading.too_fast(allowance) }
   @readings.push(reading)
-  true
 }
 
 // Returns the hours to charge to a part that was on this crane for these spans, which are in order.

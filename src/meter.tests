@@ -3,9 +3,9 @@ const day = 24 * 60
 // The meter shows 100, 130, 180 and 250 hours on days 10, 20, 30 and 40.
 fn sample() -> Meter {
   var meter = Meter(Reading { at: 10 * day, hours: 100 })
-  expect meter.add(Reading { at: 20 * day, hours: 130 })
-  expect meter.add(Reading { at: 30 * day, hours: 180 })
-  expect meter.add(Reading { at: 40 * day, hours: 250 })
+  meter.add(Reading { at: 20 * day, hours: 130 })
+  meter.add(Reading { at: 30 * day, hours: 180 })
+  meter.add(Reading { at: 40 * day, hours: 250 })
   meter
 }
 
@@ -35,7 +35,13 @@ test "an interval that the part missed isn't charged" {
 
 test "a meter may stand still, but not run backward" {
   var meter = sample()
-  expect not meter.add(Reading { at: 50 * day, hours: 249.99 })
-  expect not meter.add(Reading { at: 40 * day, hours: 251 })
-  expect meter.add(Reading { at: 50 * day, hours: 250 })
+  expect meter.add(Reading { at: 50 * day, hours: 249.99 }) fails :backward
+  expect meter.add(Reading { at: 40 * day, hours: 251 }) fails :backward
+  expect meter.add(Reading { at: 50 * day, hours: 250 }) succeeds
+}
+
+test "a reading that's too fast is refused with its allowance" {
+  var meter = sample()
+  expect meter.add(Reading { at: 41 * day, hours: 298.01 }) fails :too_fast(48)
+  expect meter.add(Reading { at: 41 * day, hours: 298 }) succeeds
 }

@@ -195,13 +195,15 @@ fn Yard.add_reading(edit self, crane: Name, reading: Reading) {
     return
   }
 
-  edit crane_meter = @meters.get(crane) else panic("that was just tested")
-  if not crane_meter.add(reading) {
-    latest = crane_meter.latest()
+  edit gauge = @meters.get(crane) else panic("that was just tested")
+  gauge.add(reading) catch misreading {
+    latest = gauge.latest()
     earlier = "the meter read {hours_text(latest.hours)} at {minute_text(latest.at)}"
-    if reading.at <= latest.at or reading.hours < latest.hours { fail refusal(earlier) }
-    allowed = hours_text(crane_meter.allowance(reading.at))
-    fail refusal("{earlier}, and can't have gained more than {allowed} hours since")
+    fail refusal(match misreading {
+      :backward => earlier
+      :too_fast(allowance) =>
+        "{earlier}, and can't have gained more than {hours_text(allowance)} hours since"
+    })
   }
 }
 
