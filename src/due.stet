@@ -149,7 +149,7 @@ fn unread_days(running: ServiceClock, state: Yard, today: time.Date) -> Int {
   var days = 0
   for crane in running.unread_cranes.keys() {
     last_read = units.date_of(state.meter_of(crane).latest().at)
-    days += today.day_number() - last_read.day_number() + 1
+    days += units.days_through(last_read, today)
   }
 
   days

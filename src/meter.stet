@@ -1,5 +1,5 @@
 // A crane's hour meter, and the hours that its readings charge to a part.
-import ./units { GivenHours, Hours, Minute }
+import ./units { GivenHours, Hours, Minute, date_of, days_through, hours_in }
 
 pub data Reading { at: Minute, hours: GivenHours }
 
@@ -22,7 +22,7 @@ pub type Meter { pub readonly readings: List<Reading> }
   claim every i in 1..@readings.size { fits_its_dates(@readings[i - 1], @readings[i]) }
 
 // Says whether a meter gained at most 24 hours for each date from one reading to the next, both
-// included.
+// included. It counts for itself, so that a slip in units.stet can't change the claim too.
 pub spec fn fits_its_dates(earlier: Reading, later: Reading) -> Bool {
   dates = later.at.floor_div(24 * 60) - earlier.at.floor_div(24 * 60) + 1
   later.hours.units - earlier.hours.units <= dates * 24 * 100
@@ -35,8 +35,7 @@ pub fn Meter.latest(self) -> Reading { @readings[@readings.size - 1] }
 // Returns the most hours that the meter can have gained since its latest reading. Whole dates are
 // counted, which leaves room for rough times.
 fn Meter.allowance(self, at: Minute) -> Hours {
-  dates = units.date_of(at).day_number() - units.date_of(@latest().at).day_number() + 1
-  Hours.units(dates * 24 * 100)
+  hours_in(days_through(date_of(@latest().at), date_of(at)))
 }
 
 // Why a reading can't follow the latest one.

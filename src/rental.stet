@@ -3,7 +3,7 @@ import time
 import ./clock { Outlook, ServiceClock }
 import ./kit
 import ./sheet { refusal }
-import ./units { GivenCount, GivenHours }
+import ./units { GivenCount, GivenHours, days_through, hours_in, hours_per_day }
 
 const max_days = 3660
 
@@ -30,10 +30,11 @@ pub fn Rental.new(today: time.Date, first_day: time.Date, outlook: Outlook) -> R
   if first_day < today { fail refusal("--from is before today, {today}") }
   if first_day > outlook.last_day { fail refusal("--from is after --until") }
 
-  days = Day.of(outlook.last_day.day_number() - first_day.day_number() + 1)
+  days = Day.of(days_through(first_day, outlook.last_day))
     else fail refusal("a rental can't be longer than {max_days.with_commas()} days")
-  if outlook.hours.units > 2400 * days {
-    fail refusal("--hours averages more than 24 hours a day over {days.with_noun("day", "days")}")
+  if outlook.hours > hours_in(days) {
+    period = days.with_noun("day", "days")
+    fail refusal("--hours averages more than {hours_per_day} hours a day over {period}")
   }
 
   Rental { first_day, outlook, days }

@@ -14,7 +14,15 @@ pub const hours_per_day = 24
 // The most hours that a crane works in a day.
 pub type DailyHours = Hours where 0 <= it <= hours_per_day
 
-const minutes_per_day = 24 * 60
+// Counts the dates from one to another, both included.
+pub fn days_through(first: time.Date, last: time.Date) -> Int {
+  last.day_number() - first.day_number() + 1
+}
+
+// Returns the hours that this many whole days have.
+pub fn hours_in(days: Int) -> Hours { Hours(days * hours_per_day) }
+
+const minutes_per_day = hours_per_day * 60
 
 // A time on the yard's own clock, in minutes from 1970. It covers the years 0 to 9999.
 pub type Minute = Int where -719_528 * minutes_per_day <= it < 2_932_897 * minutes_per_day
