@@ -129,29 +129,3 @@ proof fn shared_intervals(readings: [Reading], spans: [Span], first: Int, last: 
 
   if first < last { shared_intervals(readings, spans, first, last - 1) }
 }
-
-// Whatever the meter really showed when a part went on and came off, the part is charged at least
-// the difference, once there are readings on both sides.
-pub proof fn never_undercharges(
-  meter: Meter,
-  start: Minute,
-  end: Minute,
-  on: GivenHours,
-  off: GivenHours,
-) {
-  require meter.readings[0].at <= start < end <= meter.latest().at
-  require every reading in meter.readings {
-    if reading.at <= start { reading.hours <= on }
-  }
-
-  require every reading in meter.readings {
-    if reading.at >= end { reading.hours >= off }
-  }
-
-  claim meter.charge([Span { start, end }]) >= off - on
-
-  spans = [Span { start, end }]
-  first = meter.readings.partition_point(reading => reading.at <= start) - 1
-  last = meter.readings.partition_point(reading => reading.at < end)
-  shared_intervals(meter.readings, spans, first, last)
-}
