@@ -1,12 +1,16 @@
 # craneclock
 
-Carries working hours and inspection dates with tower crane parts as they move between machines,
-lists the work that's coming due, checks whether a kit of parts will last the next rental, and plans
-the site visits for a long one.
+craneclock is a command for a yard that rents out tower cranes, and builds them from interchangeable
+mast sections, winches and ropes. It keeps each part's working hours and inspection dates as the part
+moves between machines. It lists the work that's coming due, checks whether a kit of parts will last
+the next rental, and plans the site visits for a long one.
 
 Build it with `stet release -o out/craneclock`, and put the folder out/ on your PATH.
 
 ## Try it
+
+The folder example/ has a yard's service rules in rules.csv, and some of its records in autumn.csv.
+First, add those records to the yard's ledger.
 
     $ cd example
     $ craneclock record autumn.csv
@@ -19,6 +23,7 @@ Build it with `stet release -o out/craneclock`, and put the folder out/ on your 
     W2             +85.5             85.5
 
 Winch W2 replaced W1 between two readings, so both were charged the 85.5 hours between those.
+Next, list the work that's due, and check two parts against a rental of 180 hours.
 
     $ craneclock --today 2026-12-01 due
     1 due, and 1 coming due by 2026-12-31 or within 50 hours or 1 assembly.
@@ -43,15 +48,20 @@ has been on a crane since that crane's last reading, so it may have worked more.
 
 | Command | What it does |
 |-|-|
-| `record FILE...` | Adds the files' records to the ledger: all of them, or none if one is refused. A record may come late, and one that's sent twice counts once. |
-| `record --withdraw WRONG [FILE...]` | First takes the records in the file WRONG out of the ledger. This is how to correct a mistake. |
-| `due [--days 30] [--hours 50] [--assemblies 1] [--daily 12]` | Lists the services that are due, then those that may be due, and then those that this much more time or use would make due. |
-| `check PART... --until DATE --hours N [--assemblies 1]` | Passes a kit if each part is in the yard and will stay within all its limits until the rental's last day. A part with an hour limit also needs readings that cover its work. |
-| `plan PART... [--from DATE] --until DATE --hours N [--assemblies 1] [--weekdays]` | Judges a kit as `check` does, but plans its site services, with as few visits as possible. The rental starts today unless you give `--from`. `--weekdays` keeps the visits off weekends where it can. |
-| `show [PART...]` | Prints every clock of these parts, or of all that aren't retired. |
+| `record FILE...` | It adds the files' records to the ledger: all of them, or none if one is refused. A record may come late, and one that's sent twice counts once. |
+| `record --withdraw WRONG [FILE...]` | It first takes the records in the file WRONG out of the ledger. This is how to correct a mistake. |
+| `due [--days 30] [--hours 50] [--assemblies 1] [--daily 12]` | It lists the services that are due, then those that may be due, and then those that this much more time or use would make due. |
+| `check PART... --until DATE --hours N [--assemblies 1]` | It passes a kit if each part is in the yard and will stay within all its limits until the rental's last day. A part with an hour limit also needs readings that cover its work. |
+| `plan PART... [--from DATE] --until DATE --hours N [--assemblies 1] [--weekdays]` | It judges a kit as `check` does, but plans its site services, with as few visits as possible. The rental starts today unless you give `--from`. `--weekdays` keeps the visits off weekends where it can. |
+| `show [PART...]` | It prints every clock of these parts, or of all that aren't retired. |
 
 The yard's folder holds rules.csv, which you write, and ledger.csv, which `record` keeps. It's the
 current folder unless you give `--yard DIR`. `--today DATE` stands in for the computer's date.
+
+Give the real path of a yard or a file, since a link that leads out of the current folder is refused.
+
+**A yard on a network drive is untried, and its lock may not keep out another machine.** Two machines
+that ran `record` at once might then lose a batch.
 
 The exit code is 0 on success, 1 for a kit that fails, 2 for input that's refused or can't be read,
 and 3 if the ledger or the output couldn't be written.
@@ -95,7 +105,8 @@ done in the yard, and aren't a visit. Each visit is as late as it can be, and ha
 can't wait for the next one. A job that's included in another isn't listed.
 
 A rental can have up to 3,660 days, and average up to 24 hours a day. Nothing is saved, so record
-each job as a `service` once it's done.
+each job as a `service` once it's done. A rental that has begun can't be planned again, since its
+parts are on a crane.
 
 **A plan supposes even use, and jobs that are done on their dates. So during the rental, go by
 readings and `due`.**
@@ -148,6 +159,8 @@ too:
 This changes no verdict or exit code. **A misspelled kind is noticed only if no part has that
 spelling.**
 
+**A rule that's lost from rules.csv isn't noticed,** unless the ledger or another rule needs it.
+
 ## Records
 
 Each row has a `time` on the yard's clock, such as `2026-10-01 07:00`, and an `event`. A file needs
@@ -156,22 +169,36 @@ only the other columns that its events use. See example/autumn.csv.
 | Event | Columns | Meaning |
 |-|-|-|
 | `new` | part, kind | The part enters service, and all its clocks start. |
-| `reading` | crane, hours | What the crane's hour meter shows. A crane needs one before it gets its first part, or in the same minute. |
+| `reading` | crane, hours | The crane's hour meter shows these hours. A crane needs a reading before it gets its first part, or in the same minute. |
 | `fit` | part, crane | The part goes on the crane, which counts as one assembly. |
 | `remove` | part, crane | The part comes off. |
 | `service` | part, service | The service is done, and its clock restarts. |
-| `used` | part, hours, assemblies | Use that these cranes' records don't show, such as before you bought the part. |
+| `used` | part, hours, assemblies | The part had use that these cranes' records don't show, such as before you bought it. |
 | `retire` | part | The part is scrapped or sold. |
 
 Write hours with no mark between thousands. More than two digits after the point, as in `5.000`, are
 refused, here and in rules and options.
 
-To split the hours exactly at a swap or a service, give a reading with the same time. For a part
-with a past, give `new` its real date, and then its latest services, with a `used` row after each
-for the use that followed.
+If a swap or a service falls between two readings, the whole interval is charged on both sides of it.
+To split the hours exactly, give a reading with the same time.
+
+For a part with a past, give `new` its real date, and then its latest services. Add a `used` row
+after `new` and after each of those services, for the use that followed. Date a `used` row at the end
+of the use, since a service that's dated later clears all of it.
 
 A file to add is refused if it has the same `used` record twice, so give each use its own minute. In
 different files or runs, the same record counts once, as does any other row that's repeated.
+
+### Correcting a mistake
+
+Withdraw a file that has the wrong rows, and send the right ones in the same command. Each file to
+withdraw needs its own `--withdraw`, so `record --withdraw a.csv b.csv` withdraws a.csv and adds
+b.csv. Take a withdrawn row out of its own file too, or it comes back when that's sent again.
+
+A ledger that's refused for what a reading gained, or for a part's or a crane's name that's blank or
+looks like another, is mended by withdrawing those records. But a line that can't be read has to be
+mended by hand in ledger.csv, and the refusal gives its number. That includes a line with hours like
+`5.000`, with an empty cell for a name, or with a control character or a direction mark in a name.
 
 ### Slips that `record` points out
 
@@ -198,9 +225,25 @@ isn't noticed.**
 
 A reading is refused if it gains more than 24 hours for each date from the reading before to its own,
 both included. So 30 November to 2 December allows 72. A ledger that has such a reading is refused
-until it's withdrawn. **A wrong reading within that allowance isn't noticed.**
+until it's withdrawn. **A wrong reading within that allowance isn't noticed,** and a meter that's
+been replaced is noticed only if it reads lower.
 
 ## What's proved
+
+In short, the compiler proves these for any rules and records:
+
+- A part is never on two cranes at once, and moving it never resets its clocks.
+- Once readings cover its work, a part is never charged fewer hours than it worked.
+- Whichever limit comes first makes a part due, and `due` leaves out no clock that's due.
+- A kit that passes `check` stays within its limits for the whole rental. So does one that passes
+  `plan`, if the crane works evenly and the jobs are done on their dates.
+- `record` saves only a ledger that it has accepted as a whole, and drops only the records that were
+  withdrawn.
+
+Reading the files and options, printing the answers, and surviving a crash during a save are only
+tested. The rest of this page says exactly where the line is.
+
+### The proofs in full
 
 The proofs start from the rules and records as they were read. They end at the clocks, the list of
 work, a kit's verdict, a plan and the two lists of `record`, before those are printed. That each
@@ -289,31 +332,35 @@ rules.csv is checked for services that are unknown or include themselves, and fo
 that includes a workshop one. Both are checked for two names that look the same, such as `W1` with
 and without a no-break space after it, or `W-1` with another sort of dash, but not for look-alike
 letters from different alphabets. Both are checked for a name that has only gaps and characters that
-aren't shown. A ledger that's refused for a part's or a crane's name is mended by withdrawing those
-records. Each file to add is checked for a repeated `used` record, and it's proved that no batch
-skips that check.
+aren't shown, which only a file to withdraw may have. Each file to add is checked for a repeated
+`used` record, and it's proved that no batch skips that check.
 
 ## What's only tested
 
-- Reading the command line, rules.csv and the records, and writing the ledger as CSV. That includes
-  opening the right files.
-- Which records, rules and options are accepted, and the reason for a refusal. The proofs would
-  allow a program that refused too much.
-- That the order in which records arrive makes no difference. The clocks are compared with a
-  separate model on generated, shuffled and repeated records.
-- The printed text, the exit codes, today's date, and that no job is listed twice. Every line of
-  `show`, `due` and `check` is compared with the model's, on generated yards of two parts and two
-  cranes. The two lists that `record` prints are compared with a model's on generated batches, and
-  the hours that it says it credited are tested on examples.
-- That hours with a third digit after the point are refused everywhere, and that a ledger that's
-  refused for a reading or a name can be mended.
-- That a plan's visits are as late as they can be, that it has no job that could wait or that
-  another includes, and the order of its jobs. What `plan` prints is compared with a model's on
+- Tests cover reading the command line, rules.csv and the records, and writing the ledger as CSV.
+  That includes opening the right files.
+- They cover which records, rules and options are accepted, and the reason for a refusal. The proofs
+  would allow a program that refused too much.
+- They check that the order in which records arrive makes no difference. The clocks are compared with
+  a separate model on generated, shuffled and repeated records.
+- They check the printed text, the exit codes, today's date, and that no job is listed twice. Every
+  line of `show`, `due` and `check` is compared with the model's, on generated yards of two parts and
+  two cranes. The two lists that `record` prints are compared with a model's on generated batches,
+  and the hours that it says it credited are tested on examples.
+- They check that hours with a third digit after the point are refused everywhere, and that a
+  withdrawal mends a ledger that's refused for a reading, a blank name or names that look the same.
+- They check that a plan's visits are as late as they can be, that it has no job that could wait or
+  that another includes, and the order of its jobs. What `plan` prints is compared with a model's on
   generated kits of up to three parts, with `--weekdays` and without, and each printed plan is lived
   through a day at a time.
-- That `--weekdays` moves a visit to just the Friday before, and moves no other unless a limit calls
-  for it. That it changes no refusal and no row of the clocks, and that no other command takes it.
-- That two commands at once take turns, and that a save is all or nothing. Tests try a kill, a power
-  cut and a failing disk at each step of one.
-- Size and speed. A script runs each command on 460,000 records, which takes each about a second or
-  less, or about two for a ten-year plan of 3,000 parts.
+- They check that `--weekdays` moves a visit to just the Friday before, and moves no other unless a
+  limit calls for it. They also check that it changes no refusal and no row of the clocks, and that
+  no other command takes it.
+- They check that two commands at once take turns, and that a save is all or nothing. They try a
+  kill, a power cut and a failing disk at each step of one.
+- A script runs each command on 460,000 records, which takes each about a second or less, or about
+  two for a ten-year plan of 3,000 parts.
+
+A module's own tests are beside it in src/. Those that run whole commands are in src/scenes/, by
+subject, and use the helpers in src/main.tests. Run `stet prove` for the proofs, and
+`stet test --scripts` for the tests.
