@@ -230,13 +230,14 @@ been replaced is noticed only if it reads lower.
 
 ## What's proved
 
-In short, the compiler proves these for any rules and records:
+In short, these are proved for any yard whose records are true and complete:
 
 - A part is never on two cranes at once, and moving it never resets its clocks.
 - Once readings cover its work, a part is never charged fewer hours than it worked.
-- Whichever limit comes first makes a part due, and `due` leaves out no clock that's due.
-- A kit that passes `check` stays within its limits for the whole rental. So does one that passes
-  `plan`, if the crane works evenly and the jobs are done on their dates.
+- Whichever limit comes first makes a part due, and the list of work has every part in use that's
+  due.
+- A kit that passes `check` stays within its limits, if the rental goes as expected. So does one that
+  passes `plan`, if the crane works evenly and the jobs are done on their dates.
 - `record` saves only a ledger that it has accepted as a whole, and drops only the records that were
   withdrawn.
 
